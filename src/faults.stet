@@ -1,0 +1,94 @@
+// Gathers deviations from the normal thickness into faults.
+
+import ./normal { Length }
+
+pub type Kind = thick | thin
+
+// A thick or thin place in the yarn.
+pub data Fault {
+  kind: Kind,
+  // Where it begins, measured from the start of the lot.
+  start_um: Length,
+  length_um: Length,
+  // Its largest deviation, over the normal if it's thick and under the normal if it's thin.
+  peak_percent: Int,
+}
+
+// The piece of yarn that passed between two readings, and how far the second was from the normal.
+pub data Piece { start_um: Length, end_um: Length, deviation: Int }
+  where start_um < end_um and deviation >= -100
+
+// Gathers the faults of one kind. Thick and thin places are gathered apart, so that a lower
+// threshold for one kind can't break a fault of the other into parts that pass.
+pub type Gatherer {
+  pub readonly kind: Kind,
+  pub readonly threshold_percent: Int,
+  join_um: Int,
+  // The fault that the next pieces may still add to.
+  pub readonly open: Fault? = none,
+}
+  claim if @open is some(fault) {
+    fault.kind == @kind and fault.peak_percent >= @threshold_percent
+  }
+
+pub fn Gatherer.new(kind: Kind, threshold_percent: Int, join_um: Int) -> Gatherer {
+  Gatherer { kind, threshold_percent, join_um }
+}
+
+pub spec fn Gatherer.is_before(self, position_um: Int) -> Bool {
+  if @open is some(fault) { fault.start_um + fault.length_um <= position_um }
+}
+
+// Takes in the next piece of yarn, and returns the open fault if the piece shows that it's over.
+pub fn Gatherer.step(edit self, piece: Piece) -> Fault? {
+  proved require @is_before(piece.start_um)
+
+  claim @is_before(piece.end_um)
+
+  // **Nothing is lost.** A piece that reaches the threshold is part of the open fault.
+  spec size = if (old @kind) is :thick { piece.deviation } else { -piece.deviation }
+  claim if size >= @threshold_percent {
+    @open is some(fault)
+      and fault.start_um <= piece.start_um
+      and fault.start_um + fault.length_um == piece.end_um
+      and fault.peak_percent >= size
+  }
+
+  // An open fault only grows, until it's returned, and then it's no longer open.
+  claim if result is some(fault) { old @open == fault and @open is none }
+  claim if result is none and old @open is some(before) {
+    @open is some(after)
+      and after.start_um == before.start_um
+      and after.length_um >= before.length_um
+      and after.peak_percent >= before.peak_percent
+  }
+
+  // Even yarn neither begins a fault nor adds to one.
+  claim if size < @threshold_percent and result is none { @open == old @open }
+
+  percent = if @kind is :thick { piece.deviation } else { -piece.deviation }
+  if percent >= @threshold_percent {
+    @extend(piece, percent)
+    return none
+  }
+
+  fault = try @open
+  gap_um = piece.end_um - fault.start_um - fault.length_um
+  if gap_um > @join_um { @close() } else { none }
+}
+
+// Returns the open fault, if there is one, as finished.
+pub fn Gatherer.close(edit self) -> Fault? { @open.take() }
+
+fn Gatherer.extend(edit self, piece: Piece, percent: Int) {
+  proved require @is_before(piece.start_um) and percent >= @threshold_percent
+
+  so_far = @open
+    else Fault { kind: @kind, start_um: piece.start_um, length_um: 0, peak_percent: percent }
+
+  @open = Fault {
+    ..so_far,
+    length_um: piece.end_um - so_far.start_um,
+    peak_percent: max(so_far.peak_percent, percent),
+  }
+}
