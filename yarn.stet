@@ -4,14 +4,19 @@
 pub module
 
 // A panic would end the program that holds the sensor connection.
-must not panic
+must only panic explicitly
 
+import ./src/classes { are_rising }
 import ./src/faults { Gatherer, Piece }
 import ./src/normal { Normal }
+import ./src/tally { Tally }
 
 pub type Length = normal.Length
 pub type Kind = faults.Kind
 pub type Fault = faults.Fault
+pub type Table = classes.Table
+pub type Class = classes.Class
+pub type ClassCount = tally.ClassCount
 
 pub data Settings {
   // The thickness that the lot should have. It serves as the normal for the first stretch.
@@ -20,42 +25,90 @@ pub data Settings {
   stretch_um: Int,
   // Deviations of one kind are one fault if no more than this lies between them.
   join_um: Int,
-  thick_percent: Int,
-  thin_percent: Int,
+  table: Table,
 }
 
 // Why the settings were refused.
-pub type BadSettings = nominal_is_zero | stretch_not_positive | join_is_negative
+pub type BadSettings =
+  | nominal_is_zero
+  | stretch_not_positive
+  | join_is_negative
+  // There have to be some, rising from 1 or more.
+  | bad_thick_percents
+  // There have to be some, rising from 1 or more to 100 or less.
+  | bad_thin_percents
+  // There have to be some, rising from 0.
+  | bad_lengths
 
 // A reading's length traveled was less than an earlier one's.
 pub data WentBackward { furthest_um: Int }
 
+// A fault that's over, with its class.
+pub data Finding { fault: Fault, class: Class }
+
+pub data Summary {
+  length_um: Length,
+  normal_thickness: u32,
+  fault_count: Int,
+  // Every class of the table, thick before thin, and then by size and by length.
+  classes: List<ClassCount>,
+}
+
 // One lot of yarn, as it runs through one sensor.
-pub type Lot { length_um: Length = 0, normal: Normal, thick: Gatherer, thin: Gatherer }
+pub type Lot {
+  table: Table,
+  length_um: Length = 0,
+  normal: Normal,
+  thick: Gatherer,
+  thin: Gatherer,
+  tally: Tally,
+}
+  claim @table.is_valid()
+  claim @thick.kind is :thick and @thick.threshold_percent == @table.thick_percents[0]
+  claim @thin.kind is :thin and @thin.threshold_percent == @table.thin_percents[0]
   claim @thick.is_before(@length_um) and @thin.is_before(@length_um)
 
-// Begins a lot.
+// Begins a lot. It keeps its own copy of the settings.
 export fn Lot.new(settings: Settings) -> Lot fails BadSettings {
+  claim if succeeds { result.length_um == 0 and result.tally.total == 0 }
+  claim if succeeds { result.table == settings.table }
+
   if settings.nominal_thickness == 0 { fail :nominal_is_zero }
   if settings.stretch_um <= 0 { fail :stretch_not_positive }
   if settings.join_um < 0 { fail :join_is_negative }
+  check_table(settings.table)
 
   Lot {
+    table: settings.table,
     normal: Normal.new(settings.nominal_thickness, settings.stretch_um),
-    thick: Gatherer.new(:thick, settings.thick_percent, settings.join_um),
-    thin: Gatherer.new(:thin, settings.thin_percent, settings.join_um),
+    thick: Gatherer.new(:thick, settings.table.threshold(:thick), settings.join_um),
+    thin: Gatherer.new(:thin, settings.table.threshold(:thin), settings.join_um),
+    tally: Tally.new(settings.table.classes()),
   }
+}
+
+fn check_table(table: Table) fails BadSettings {
+  claim if succeeds { table.is_valid() }
+
+  thick = table.thick_percents
+  thin = table.thin_percents
+  if not are_rising(thick) or thick[0] < 1 { fail :bad_thick_percents }
+  if not are_rising(thin) or thin[0] < 1 or thin[thin.size - 1] > 100 { fail :bad_thin_percents }
+  if not are_rising(table.lengths_um) or table.lengths_um[0] != 0 { fail :bad_lengths }
 }
 
 // Takes one reading, and returns the faults that it finishes. `traveled_um` is the total since the
 // lot began, and the thickness stands for all the yarn that has passed since the last reading.
-export fn Lot.push(edit self, traveled_um: Int, thickness: u32) -> List<Fault> fails WentBackward {
+export fn Lot.push(edit self, traveled_um: Int, thickness: u32) -> List<Finding>
+    fails WentBackward {
   claim fails == (traveled_um < old @length_um)
   claim @length_um == max(old @length_um, traveled_um)
 
   // **Stopped yarn.** Unless the yarn has moved on, a reading changes nothing at all.
   claim if traveled_um <= old @length_um { identical(self, old self) }
   claim if traveled_um == old @length_um { succeeds and result.is_empty() }
+
+  claim if succeeds { @has_counted(old self, result) }
 
   if traveled_um < @length_um { fail WentBackward { furthest_um: @length_um } }
   if traveled_um == @length_um { return [] }
@@ -70,17 +123,56 @@ export fn Lot.push(edit self, traveled_um: Int, thickness: u32) -> List<Fault> f
 }
 
 // Ends any faults that are still open, and returns them. Call it when the yarn runs out.
-export fn Lot.finish(edit self) -> List<Fault> {
+export fn Lot.finish(edit self) -> List<Finding> {
   claim @thick.open is none and @thin.open is none
+  claim @has_counted(old self, result)
 
   thick = @thick.close()
   thin = @thin.close()
   @record(thick, thin)
 }
 
-fn Lot.record(self, thick: Fault?, thin: Fault?) -> List<Fault> {
-  var finished = List<Fault>()
-  if thick is some(fault) { finished.push(fault) }
-  if thin is some(fault) { finished.push(fault) }
-  finished
+// Sums up the faults that have been returned so far.
+export fn Lot.summary(self) -> Summary {
+  claim result.length_um == @length_um and result.fault_count == @tally.total
+
+  // **The counts add up.**
+  claim result.classes.sum(row => row.count) == result.fault_count
+  claim every row in result.classes { row.count == @tally.count_of(row.class) }
+
+  Summary {
+    length_um: @length_um,
+    normal_thickness: @normal.thickness(),
+    fault_count: @tally.total,
+    classes: @tally.class_counts(),
+  }
+}
+
+// The counts have grown since `before` by exactly these findings, each in the class it belongs to.
+spec fn Lot.has_counted(self, before: Lot, findings: [Finding]) -> Bool {
+  @table == before.table
+    and (every finding in findings { @table.puts(finding.fault, finding.class) })
+    and @tally.total == before.tally.total + findings.size
+    and every class: Class {
+      @tally.count_of(class)
+        == before.tally.count_of(class) + findings.count(finding => finding.class == class)
+    }
+}
+
+fn Lot.record(edit self, thick: Fault?, thin: Fault?) -> List<Finding> {
+  proved require if thick is some(fault) { fault.peak_percent >= @table.threshold(fault.kind) }
+  proved require if thin is some(fault) { fault.peak_percent >= @table.threshold(fault.kind) }
+
+  var findings = List<Finding>()
+  if thick is some(fault) { findings.push(@record_one(fault)) }
+  if thin is some(fault) { findings.push(@record_one(fault)) }
+  findings
+}
+
+fn Lot.record_one(edit self, fault: Fault) -> Finding {
+  proved require fault.peak_percent >= @table.threshold(fault.kind)
+
+  class = @table.class_of(fault)
+  @tally.add(class)
+  Finding { fault, class }
 }

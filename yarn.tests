@@ -6,14 +6,17 @@ fn sample_settings() -> Settings {
     nominal_thickness: 1000,
     stretch_um: 10 * meter,
     join_um: 4 * mm,
-    thick_percent: 45,
-    thin_percent: 30,
+    table: Table {
+      thick_percents: [45, 100, 150, 250, 400],
+      thin_percents: [30, 45],
+      lengths_um: [0, 10 * mm, 20 * mm, 40 * mm, 80 * mm, 320 * mm],
+    },
   }
 }
 
 // Runs yarn of one thickness through the lot, with a reading every 2 mm.
-fn Lot.run(edit self, thickness: u32, length_um: Int) -> List<Fault> {
-  var found = List<Fault>()
+fn Lot.run(edit self, thickness: u32, length_um: Int) -> List<Finding> {
+  var found = List<Finding>()
   for _ in 0..length_um / (2 * mm) { found.append(@push(@length_um + 2 * mm, thickness)) }
   found
 }
@@ -23,15 +26,17 @@ test "a slub is returned once even yarn has followed it" {
   expect lot.run(1000, meter).is_empty()
   expect lot.run(2600, 30 * mm).is_empty()
   expect lot.run(1000, 4 * mm).is_empty()
-  expect lot.run(1000, 2 * mm)
-    == [Fault { kind: :thick, start_um: meter, length_um: 30 * mm, peak_percent: 160 }]
+
+  fault = Fault { kind: :thick, start_um: meter, length_um: 30 * mm, peak_percent: 160 }
+  class = Class { kind: :thick, size_band: 2, length_band: 2 }
+  expect lot.run(1000, 2 * mm) == [Finding { fault, class }]
 }
 
 test "finishing returns the faults that are still open, once" {
   var lot = Lot.new(sample_settings())
   _ = lot.run(2000, 10 * mm)
   _ = lot.run(500, 2 * mm)
-  expect lot.finish().map(fault => fault.kind) == [:thick, :thin]
+  expect lot.finish().map(found => found.fault.kind) == [:thick, :thin]
   expect lot.finish().is_empty()
 }
 
@@ -39,7 +44,7 @@ test "slow drift isn't a fault, and later faults are measured from the new norma
   var lot = Lot.new(sample_settings())
   for thickness in 1000..=2000 by 100 { expect lot.run(u32(thickness), 10 * meter).is_empty() }
   _ = lot.run(1000, 20 * mm)
-  expect lot.finish().map(fault => (fault.kind, fault.peak_percent)) == [(:thin, 50)]
+  expect lot.finish().map(found => (found.fault.kind, found.fault.peak_percent)) == [(:thin, 50)]
 }
 
 test "a stop in the middle of a fault neither ends it nor adds to it" {
@@ -47,7 +52,8 @@ test "a stop in the middle of a fault neither ends it nor adds to it" {
   _ = lot.run(2000, 10 * mm)
   for thickness in [u32(0), 1000, 9000] { expect lot.push(10 * mm, thickness).is_empty() }
   _ = lot.run(2000, 10 * mm)
-  expect lot.finish().map(fault => (fault.length_um, fault.peak_percent)) == [(20 * mm, 100)]
+  expect lot.finish().map(found => found.fault.length_um) == [20 * mm]
+  expect lot.summary().length_um == 20 * mm and lot.summary().fault_count == 1
 }
 
 test "yarn that rolls back and forward again isn't counted twice" {
@@ -63,4 +69,34 @@ test "bad settings are refused" {
   expect Lot.new(Settings { ..good, nominal_thickness: 0 }) fails :nominal_is_zero
   expect Lot.new(Settings { ..good, stretch_um: 0 }) fails :stretch_not_positive
   expect Lot.new(Settings { ..good, join_um: -1 }) fails :join_is_negative
+}
+
+test "a table with a gap or an overlap is refused" {
+  good = sample_settings()
+  thick = Table { ..good.table, thick_percents: each<List<Int>>([], [0, 45], [45, 45]) }
+  thin = Table { ..good.table, thin_percents: each<List<Int>>([], [-30], [45, 30], [30, 101]) }
+  lengths = Table { ..good.table, lengths_um: each<List<Int>>([], [1, 2], [0, 2, 1]) }
+  expect Lot.new(Settings { ..good, table: thick }) fails :bad_thick_percents
+  expect Lot.new(Settings { ..good, table: thin }) fails :bad_thin_percents
+  expect Lot.new(Settings { ..good, table: lengths }) fails :bad_lengths
+}
+
+// Runs a fault through the lot, and enough even yarn to finish it.
+fn Lot.run_fault(edit self, thickness: u32, length_um: Int) {
+  _ = @run(thickness, length_um)
+  _ = @run(1000, 10 * mm)
+}
+
+test "the summary counts each class, and lists the empty ones too" {
+  var lot = Lot.new(sample_settings())
+  lot.run_fault(2000, 10 * mm)
+  lot.run_fault(500, 100 * mm)
+  lot.run_fault(2490, 18 * mm)
+
+  summary = lot.summary()
+  expect summary.fault_count == 3 and summary.classes.size == 42
+  expect summary.classes.filter(row => row.count > 0) == [
+    ClassCount { class: Class { kind: :thick, size_band: 1, length_band: 1 }, count: 2 },
+    ClassCount { class: Class { kind: :thin, size_band: 1, length_band: 4 }, count: 1 },
+  ]
 }
