@@ -8,6 +8,7 @@ must only panic explicitly
 
 import ./src/classes { are_rising }
 import ./src/faults { Gatherer, Piece }
+import ./src/grades
 import ./src/normal { Normal }
 import ./src/tally { Tally }
 
@@ -16,6 +17,8 @@ pub type Kind = faults.Kind
 pub type Fault = faults.Fault
 pub type Table = classes.Table
 pub type Class = classes.Class
+pub type Limit = grades.Limit
+pub type Grade = grades.Grade
 pub type ClassCount = tally.ClassCount
 
 pub data Settings {
@@ -26,6 +29,7 @@ pub data Settings {
   // Deviations of one kind are one fault if no more than this lies between them.
   join_um: Int,
   table: Table,
+  grades: List<Grade>,
 }
 
 // Why the settings were refused.
@@ -39,6 +43,9 @@ pub type BadSettings =
   | bad_thin_percents
   // There have to be some, rising from 0.
   | bad_lengths
+  // The grade at this position has a limit with a negative length, with a percent that's under the
+  // table's first for its kind, or for thin places over 100 percent.
+  | bad_limit(Int)
 
 // A reading's length traveled was less than an earlier one's.
 pub data WentBackward { furthest_um: Int }
@@ -52,6 +59,8 @@ pub data Summary {
   fault_count: Int,
   // Every class of the table, thick before thin, and then by size and by length.
   classes: List<ClassCount>,
+  // How many cuts each grade would require, in the order of the settings.
+  cuts: List<Int>,
 }
 
 // One lot of yarn, as it runs through one sensor.
@@ -71,19 +80,28 @@ pub type Lot {
 // Begins a lot. It keeps its own copy of the settings.
 export fn Lot.new(settings: Settings) -> Lot fails BadSettings {
   claim if succeeds { result.length_um == 0 and result.tally.total == 0 }
-  claim if succeeds { result.table == settings.table }
+  claim if succeeds {
+    result.table == settings.table and result.tally.grades == settings.grades
+  }
+
+  claim if succeeds {
+    every cuts in result.tally.cuts { cuts == 0 }
+  }
 
   if settings.nominal_thickness == 0 { fail :nominal_is_zero }
   if settings.stretch_um <= 0 { fail :stretch_not_positive }
   if settings.join_um < 0 { fail :join_is_negative }
   check_table(settings.table)
+  for at, grade in settings.grades {
+    if not grade.limits.all(limit => can_apply(limit, settings.table)) { fail :bad_limit(at) }
+  }
 
   Lot {
     table: settings.table,
     normal: Normal.new(settings.nominal_thickness, settings.stretch_um),
     thick: Gatherer.new(:thick, settings.table.threshold(:thick), settings.join_um),
     thin: Gatherer.new(:thin, settings.table.threshold(:thin), settings.join_um),
-    tally: Tally.new(settings.table.classes()),
+    tally: Tally.new(settings.table.classes(), settings.grades),
   }
 }
 
@@ -97,6 +115,15 @@ fn check_table(table: Table) fails BadSettings {
   if not are_rising(table.lengths_um) or table.lengths_um[0] != 0 { fail :bad_lengths }
 }
 
+// A limit under the table's threshold would silently pass what it's meant to cut, since that yarn
+// is never gathered into faults. So would a thin limit that no yarn can reach.
+fn can_apply(limit: Limit, table: Table) -> Bool {
+  proved require table.is_valid()
+
+  is_reachable = limit.kind is :thick or limit.percent <= 100
+  limit.percent >= table.threshold(limit.kind) and is_reachable and limit.length_um >= 0
+}
+
 // Takes one reading, and returns the faults that it finishes. `traveled_um` is the total since the
 // lot began, and the thickness stands for all the yarn that has passed since the last reading.
 export fn Lot.push(edit self, traveled_um: Int, thickness: u32) -> List<Finding>
@@ -108,7 +135,9 @@ export fn Lot.push(edit self, traveled_um: Int, thickness: u32) -> List<Finding>
   claim if traveled_um <= old @length_um { identical(self, old self) }
   claim if traveled_um == old @length_um { succeeds and result.is_empty() }
 
-  claim if succeeds { @has_counted(old self, result) }
+  claim if succeeds {
+    @has_counted(old self, result) and @has_graded(old self, result)
+  }
 
   if traveled_um < @length_um { fail WentBackward { furthest_um: @length_um } }
   if traveled_um == @length_um { return [] }
@@ -125,7 +154,7 @@ export fn Lot.push(edit self, traveled_um: Int, thickness: u32) -> List<Finding>
 // Ends any faults that are still open, and returns them. Call it when the yarn runs out.
 export fn Lot.finish(edit self) -> List<Finding> {
   claim @thick.open is none and @thin.open is none
-  claim @has_counted(old self, result)
+  claim @has_counted(old self, result) and @has_graded(old self, result)
 
   thick = @thick.close()
   thin = @thin.close()
@@ -135,6 +164,7 @@ export fn Lot.finish(edit self) -> List<Finding> {
 // Sums up the faults that have been returned so far.
 export fn Lot.summary(self) -> Summary {
   claim result.length_um == @length_um and result.fault_count == @tally.total
+  claim result.cuts == @tally.cuts
 
   // **The counts add up.**
   claim result.classes.sum(row => row.count) == result.fault_count
@@ -145,6 +175,7 @@ export fn Lot.summary(self) -> Summary {
     normal_thickness: @normal.thickness(),
     fault_count: @tally.total,
     classes: @tally.class_counts(),
+    cuts: @tally.cuts,
   }
 }
 
@@ -157,6 +188,13 @@ spec fn Lot.has_counted(self, before: Lot, findings: [Finding]) -> Bool {
       @tally.count_of(class)
         == before.tally.count_of(class) + findings.count(finding => finding.class == class)
     }
+}
+
+// Each grade's cuts have grown since `before` by the number of these findings that it rejects.
+spec fn Lot.has_graded(self, before: Lot, findings: [Finding]) -> Bool {
+  @tally.grades == before.tally.grades and every at, grade in @tally.grades {
+    @tally.cuts[at] == before.tally.cuts[at] + findings.count(found => grade.rejects(found.fault))
+  }
 }
 
 fn Lot.record(edit self, thick: Fault?, thin: Fault?) -> List<Finding> {
@@ -173,6 +211,6 @@ fn Lot.record_one(edit self, fault: Fault) -> Finding {
   proved require fault.peak_percent >= @table.threshold(fault.kind)
 
   class = @table.class_of(fault)
-  @tally.add(class)
+  @tally.add(fault, class)
   Finding { fault, class }
 }

@@ -1,6 +1,10 @@
 const mm = 1000
 const meter = 1000 * mm
 
+fn limit_of(kind: Kind, percent: Int, length_um: Int) -> Limit {
+  Limit { kind, percent, length_um }
+}
+
 fn sample_settings() -> Settings {
   Settings {
     nominal_thickness: 1000,
@@ -11,6 +15,10 @@ fn sample_settings() -> Settings {
       thin_percents: [30, 45],
       lengths_um: [0, 10 * mm, 20 * mm, 40 * mm, 80 * mm, 320 * mm],
     },
+    grades: [
+      Grade { limits: [limit_of(:thick, 100, 10 * mm), limit_of(:thin, 30, 80 * mm)] },
+      Grade { limits: [limit_of(:thick, 250, 20 * mm)] },
+    ],
   }
 }
 
@@ -99,4 +107,26 @@ test "the summary counts each class, and lists the empty ones too" {
     ClassCount { class: Class { kind: :thick, size_band: 1, length_band: 1 }, count: 2 },
     ClassCount { class: Class { kind: :thin, size_band: 1, length_band: 4 }, count: 1 },
   ]
+}
+
+test "the summary gives each grade's cuts" {
+  var lot = Lot.new(sample_settings())
+  lot.run_fault(2000, 8 * mm)  // Both pass this.
+  lot.run_fault(2000, 10 * mm)
+  lot.run_fault(700, 80 * mm)
+  lot.run_fault(3500, 20 * mm)  // Both reject this.
+  expect lot.summary().cuts == [3, 1]
+}
+
+test "a limit that couldn't be applied is refused, and its grade is named" {
+  bad = each(
+    limit_of(:thick, 44, 0),
+    limit_of(:thin, 29, 0),
+    limit_of(:thin, 101, 0),
+    limit_of(:thick, 100, -1),
+  )
+
+  var settings = sample_settings()
+  settings.grades[1].limits.push(bad)
+  expect Lot.new(settings) fails :bad_limit(1)
 }
