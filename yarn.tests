@@ -35,7 +35,14 @@ test "a slub is returned once even yarn has followed it" {
   expect lot.run(2600, 30 * mm).is_empty()
   expect lot.run(1000, 4 * mm).is_empty()
 
-  fault = Fault { kind: :thick, start_um: meter, length_um: 30 * mm, peak_percent: 160 }
+  fault = Fault {
+    kind: :thick,
+    start_um: meter,
+    length_um: 30 * mm,
+    peak_percent: 160,
+    resolution_um: 2 * mm,
+  }
+
   class = Class { kind: :thick, size_band: 2, length_band: 2 }
   expect lot.run(1000, 2 * mm) == [Finding { fault, class }]
 }

@@ -12,6 +12,8 @@ pub data Fault {
   length_um: Length,
   // Its largest deviation, over the normal if it's thick and under the normal if it's thin.
   peak_percent: Int,
+  // The length of its first reading, which is how exactly its start is known.
+  resolution_um: Length = 0,
 }
 
 // The piece of yarn that passed between two readings, and how far the second was from the normal.
@@ -83,8 +85,13 @@ pub fn Gatherer.close(edit self) -> Fault? { @open.take() }
 fn Gatherer.extend(edit self, piece: Piece, percent: Int) {
   proved require @is_before(piece.start_um) and percent >= @threshold_percent
 
-  so_far = @open
-    else Fault { kind: @kind, start_um: piece.start_um, length_um: 0, peak_percent: percent }
+  so_far = @open else Fault {
+    kind: @kind,
+    start_um: piece.start_um,
+    length_um: 0,
+    peak_percent: percent,
+    resolution_um: piece.end_um - piece.start_um,
+  }
 
   @open = Fault {
     ..so_far,

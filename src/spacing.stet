@@ -1,0 +1,96 @@
+// Looks for faults that follow one another at a roller's circumference.
+//
+// Among enough faults, some are that far apart by chance. So each fault is weighed as evidence: we
+// look back between a half and one and a half turns, and ask whether the faults there are closer
+// to exactly one turn than scattered ones would be. Since that only compares nearby faults, a long
+// lot or a bad patch of yarn doesn't count against a roller, and late wear isn't diluted.
+
+import ./faults { Fault }
+import ./normal { Length }
+
+pub data Roller {
+  // The length of yarn that one turn makes. If the yarn is drafted after this roller, that's its
+  // own circumference times the draft.
+  circumference_um: Int,
+  // How far a spacing may be from the circumference, through slip, and still match.
+  tolerance_um: Int,
+}
+
+// With a tolerance of half a turn, every spacing would match, and wear could never be seen.
+pub fn Roller.is_valid(self) -> Bool { 0 <= @tolerance_um < @circumference_um / 2 }
+
+// Faults are said to repeat once that's this many times likelier than chance. Random yarn then
+// takes at least about this many faults to raise a false alarm.
+const convincing_odds = 1e9
+
+// The share of faults that a worn roller is supposed to repeat. A lower one finds fainter wear, but
+// needs more faults to be convinced.
+const repeating_share = 0.25
+
+// What the faults of one kind say about one roller.
+pub data Evidence {
+  roller: Roller,
+  // How many faults came one turn after another.
+  repeats: Int = 0,
+  odds: F64 = 1.0,
+  // Once the odds have been convincing, this is how far from one turn a spacing was allowed to be.
+  convincing_reach_um: Length? = none,
+}
+
+// Follows the faults of one kind.
+pub type Spacings {
+  // Where the recent faults began, in order.
+  starts: List<Length> = [],
+  pub readonly evidence: List<Evidence>,
+}
+  claim every each in @evidence { each.roller.is_valid() }
+
+pub fn Spacings.new(rollers: [Roller]) -> Spacings {
+  proved require rollers.all(roller => roller.is_valid())
+
+  claim result.evidence.size == rollers.size
+
+  Spacings { evidence: rollers.map(roller => Evidence { roller }) }
+}
+
+// Takes in a fault, which has to begin after the earlier ones.
+pub fn Spacings.add(edit self, fault: Fault) {
+  claim @evidence.size == old @evidence.size
+
+  for edit each in @evidence { each.weigh(fault, @starts) }
+
+  // Old starts are dropped in bulk, so that each is moved about once.
+  longest_um = @evidence.max_by(each => each.roller.circumference_um)?.roller.circumference_um
+  stale = @starts.partition_point(start => (i128(fault.start_um) - start) / 2 > (longest_um else 0))
+  if stale > @starts.size / 2 { @starts.remove_range(0, stale) }
+  @starts.push(fault.start_um)
+}
+
+fn Evidence.weigh(edit self, fault: Fault, starts: [Length]) {
+  proved require @roller.is_valid()
+
+  claim @roller == old @roller
+
+  // A start is only known to within one reading, so that's allowed on top of the tolerance.
+  half_turn_um = @roller.circumference_um / 2
+  reach_um = @roller.tolerance_um + min(fault.resolution_um, half_turn_um - @roller.tolerance_um)
+  turn_ago_um = fault.start_um - @roller.circumference_um
+  is_repeat = count_near(starts, turn_ago_um, reach_um) > 0
+  nearby = count_near(starts, turn_ago_um, half_turn_um)
+
+  if is_repeat { @repeats += 1 }
+  if nearby == 0 or @convincing_reach_um is not none { return }
+
+  // Where faults are so dense that one is bound to be in reach, a repeat shows nothing.
+  chance = min(1.0, F64(nearby) * F64(2 * reach_um + 1) / F64(2 * half_turn_um + 1))
+  surprise = if is_repeat { 1.0 / chance } else { 0.0 }
+
+  // The odds never fall under even, so sound yarn earlier in the lot can't excuse later wear.
+  @odds = max(1.0, @odds * (1.0 - repeating_share + repeating_share * surprise))
+  if @odds >= convincing_odds { @convincing_reach_um = reach_um }
+}
+
+fn count_near(starts: [Length], center_um: Int, reach_um: Length) -> Int {
+  starts.partition_point(start => i128(start) - center_um <= reach_um)
+    - starts.partition_point(start => i128(start) - center_um < -reach_um)
+}
