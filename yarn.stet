@@ -10,6 +10,8 @@ import ./src/classes { are_rising }
 import ./src/faults { Gatherer, Piece }
 import ./src/grades
 import ./src/normal { Normal }
+import ./src/rollers { Rollers }
+import ./src/spacing
 import ./src/tally { Tally }
 
 pub type Length = normal.Length
@@ -20,6 +22,9 @@ pub type Class = classes.Class
 pub type Limit = grades.Limit
 pub type Grade = grades.Grade
 pub type ClassCount = tally.ClassCount
+pub type Roller = spacing.Roller
+pub type Verdict = rollers.Verdict
+pub type RollerReport = rollers.RollerReport
 
 pub data Settings {
   // The thickness that the lot should have. It serves as the normal for the first stretch.
@@ -30,6 +35,7 @@ pub data Settings {
   join_um: Int,
   table: Table,
   grades: List<Grade>,
+  rollers: List<Roller>,
 }
 
 // Why the settings were refused.
@@ -46,6 +52,8 @@ pub type BadSettings =
   // The grade at this position has a limit with a negative length, with a percent that's under the
   // table's first for its kind, or for thin places over 100 percent.
   | bad_limit(Int)
+  // The roller at this position needs a tolerance of 0 or more, and under half its circumference.
+  | bad_roller(Int)
 
 // A reading's length traveled was less than an earlier one's.
 pub data WentBackward { furthest_um: Int }
@@ -61,6 +69,8 @@ pub data Summary {
   classes: List<ClassCount>,
   // How many cuts each grade would require, in the order of the settings.
   cuts: List<Int>,
+  // What the faults say about each roller, in the order of the settings.
+  rollers: List<RollerReport>,
 }
 
 // One lot of yarn, as it runs through one sensor.
@@ -71,6 +81,7 @@ pub type Lot {
   thick: Gatherer,
   thin: Gatherer,
   tally: Tally,
+  rollers: Rollers,
 }
   claim @table.is_valid()
   claim @thick.kind is :thick and @thick.threshold_percent == @table.thick_percents[0]
@@ -96,12 +107,17 @@ export fn Lot.new(settings: Settings) -> Lot fails BadSettings {
     if not grade.limits.all(limit => can_apply(limit, settings.table)) { fail :bad_limit(at) }
   }
 
+  if settings.rollers.find_where(roller => not roller.is_valid()) is some(at) {
+    fail :bad_roller(at)
+  }
+
   Lot {
     table: settings.table,
     normal: Normal.new(settings.nominal_thickness, settings.stretch_um),
     thick: Gatherer.new(:thick, settings.table.threshold(:thick), settings.join_um),
     thin: Gatherer.new(:thin, settings.table.threshold(:thin), settings.join_um),
     tally: Tally.new(settings.table.classes(), settings.grades),
+    rollers: Rollers.new(settings.rollers),
   }
 }
 
@@ -176,6 +192,7 @@ export fn Lot.summary(self) -> Summary {
     fault_count: @tally.total,
     classes: @tally.class_counts(),
     cuts: @tally.cuts,
+    rollers: @rollers.reports(),
   }
 }
 
@@ -212,5 +229,6 @@ fn Lot.record_one(edit self, fault: Fault) -> Finding {
 
   class = @table.class_of(fault)
   @tally.add(fault, class)
+  @rollers.add(fault)
   Finding { fault, class }
 }

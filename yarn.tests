@@ -19,6 +19,10 @@ fn sample_settings() -> Settings {
       Grade { limits: [limit_of(:thick, 100, 10 * mm), limit_of(:thin, 30, 80 * mm)] },
       Grade { limits: [limit_of(:thick, 250, 20 * mm)] },
     ],
+    rollers: [
+      Roller { circumference_um: 80 * mm, tolerance_um: mm },
+      Roller { circumference_um: 94 * mm, tolerance_um: mm },
+    ],
   }
 }
 
@@ -136,4 +140,25 @@ test "a limit that couldn't be applied is refused, and its grade is named" {
   var settings = sample_settings()
   settings.grades[1].limits.push(bad)
   expect Lot.new(settings) fails :bad_limit(1)
+}
+
+test "faults at one roller's circumference point to it, even across stops" {
+  var lot = Lot.new(sample_settings())
+  for _ in 0..30 {
+    _ = lot.run(1600, 6 * mm)
+    _ = lot.push(lot.length_um, 5000)
+    _ = lot.run(1000, 88 * mm)
+  }
+
+  expect lot.summary().rollers == [
+    RollerReport { verdict: :no_pattern, thick_repeats: 0, thin_repeats: 0 },
+    RollerReport { verdict: :worn, thick_repeats: 29, thin_repeats: 0 },
+  ]
+}
+
+test "a roller that could never be matched is refused, and named" {
+  (circumference_um, tolerance_um) = each((0, 0), (-80, 1), (80, -1), (80, 40))
+  var settings = sample_settings()
+  settings.rollers.push(Roller { circumference_um, tolerance_um })
+  expect Lot.new(settings) fails :bad_roller(2)
 }
