@@ -117,7 +117,7 @@ export fn Lot.new(settings: Settings) -> Lot fails BadSettings {
     thick: Gatherer.new(:thick, settings.table.threshold(:thick), settings.join_um),
     thin: Gatherer.new(:thin, settings.table.threshold(:thin), settings.join_um),
     tally: Tally.new(settings.table.classes(), settings.grades),
-    rollers: Rollers.new(settings.rollers),
+    rollers: Rollers.new(settings.rollers, settings.join_um),
   }
 }
 

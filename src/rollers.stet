@@ -1,16 +1,19 @@
 // Decides which rollers the repeating faults point to.
 
 import ./faults { Fault }
-import ./spacing { Evidence, Roller, Spacings }
+import ./spacing { Evidence, Roller, Spacings, Watch }
 
 pub type Verdict =
   // Faults don't repeat at this roller's circumference more than chance explains.
   | no_pattern
-  // They do, and no other roller explains it.
+  // They do, and nothing else explains it.
   | worn
   // They do, but the roller at this position shows the pattern too, and could be its cause. Its
   // circumference is the same, or goes into this one's a whole number of times.
   | also_fits(Int)
+  // They do, but they also repeat at about this many micrometers, which goes into its circumference
+  // a whole number of times. So the cause is probably a part that isn't in the settings.
+  | shorter_spacing(Int)
 
 pub data RollerReport {
   verdict: Verdict,
@@ -22,12 +25,12 @@ pub data RollerReport {
 // Thick and thin places are followed apart, so that noise of one kind can't hide a pattern in the
 // other.
 pub type Rollers { thick: Spacings, thin: Spacings }
-  claim @thick.evidence.size == @thin.evidence.size
+  claim @thick.watches.size == @thin.watches.size
 
-pub fn Rollers.new(rollers: [Roller]) -> Rollers {
+pub fn Rollers.new(rollers: [Roller], join_um: Int) -> Rollers {
   proved require rollers.all(roller => roller.is_valid())
 
-  Rollers { thick: Spacings.new(rollers), thin: Spacings.new(rollers) }
+  Rollers { thick: Spacings.new(rollers, join_um), thin: Spacings.new(rollers, join_um) }
 }
 
 pub fn Rollers.add(edit self, fault: Fault) {
@@ -35,25 +38,36 @@ pub fn Rollers.add(edit self, fault: Fault) {
 }
 
 pub fn Rollers.reports(self) -> List<RollerReport> {
-  List.filled_by(@thick.evidence.size, at => RollerReport {
-    verdict: stronger(judge(@thick.evidence, at), judge(@thin.evidence, at)),
-    thick_repeats: @thick.evidence[at].repeats,
-    thin_repeats: @thin.evidence[at].repeats,
+  List.filled_by(@thick.watches.size, at => RollerReport {
+    verdict: stronger(judge(@thick.watches, at), judge(@thin.watches, at)),
+    thick_repeats: @thick.watches[at].turn.repeats,
+    thin_repeats: @thin.watches[at].turn.repeats,
   })
 }
 
-fn judge(evidence: [Evidence], at: Size) -> Verdict {
-  proved require at < evidence.size and every each in evidence { each.roller.is_valid() }
+fn judge(watches: [Watch], at: Size) -> Verdict {
+  proved require at < watches.size and every watch in watches { watch.is_valid() }
 
-  if evidence[at].convincing_reach_um is none { return :no_pattern }
+  if watches[at].turn.convincing_reach_um is none { return :no_pattern }
 
-  // The smallest roller that fits is named, since it would explain any others too.
+  // The smallest spacing that fits is named, since it would explain any others too.
   cause = List
-    .filled_by(evidence.size, other => other)
-    .filter(other => other != at and could_cause(evidence[other], evidence[at]))
-    .min_by(other => evidence[other].roller.circumference_um)
+    .filled_by(watches.size, other => other)
+    .filter(other => other != at and could_cause(watches[other].turn, watches[at].turn))
+    .min_by(other => watches[other].turn.roller.circumference_um)
 
-  if cause is some(other) { :also_fits(other) } else { :worn }
+  if cause is some(other) { return :also_fits(other) }
+
+  if shorter_spacing(watches[at]) is some(spacing_um) { return :shorter_spacing(spacing_um) }
+  :worn
+}
+
+// A fraction that's only near the true spacing catches a few of its repeats, so this passes over
+// any that has under half as many as the best.
+fn shorter_spacing(watch: Watch) -> Int? {
+  convincing = watch.fractions.filter(each => each.convincing_reach_um is not none)
+  best = try convincing.max_by(each => each.repeats)
+  convincing.last_where(each => each.repeats >= best.repeats / 2)?.roller.circumference_um
 }
 
 // Faults that repeat on every turn also repeat on every second turn, every third and so on.

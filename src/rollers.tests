@@ -4,11 +4,8 @@ const mm = 1000
 
 // Each source makes faults of one kind at one spacing, in millimeters, over 20 m.
 fn verdicts(circumferences_mm: [Int], sources: [(Kind, Int)]) -> List<Verdict> {
-  var rollers = Rollers.new(circumferences_mm.map(size => Roller {
-    circumference_um: size * mm,
-    tolerance_um: mm,
-  }))
-
+  listed = circumferences_mm.map(size => Roller { circumference_um: size * mm, tolerance_um: mm })
+  var rollers = Rollers.new(listed, 4 * mm)
   for position in 0..20_000 {
     for phase, (kind, spacing) in sources {
       if position % spacing != phase * 17 { continue }
@@ -43,4 +40,13 @@ test "rollers of one size can't be told apart" {
 
 test "thick places from one roller don't explain thin places from another" {
   expect verdicts([80, 160], [(:thick, 80), (:thin, 160)]) == [:worn, :worn]
+}
+
+test "a roller isn't called worn because the faults of an unlisted part fit it" {
+  expect verdicts([80], [(:thick, 40)]) == [:shorter_spacing(40 * mm)]
+  expect verdicts([94, 660], [(:thin, 110)]) == [:no_pattern, :shorter_spacing(110 * mm)]
+}
+
+test "a roller with two worn spots is named" {
+  expect verdicts([80], [(:thick, 80), (:thick, 80)]) == [:worn]
 }

@@ -37,31 +37,74 @@ pub data Evidence {
   convincing_reach_um: Length? = none,
 }
 
+// Faults that repeat at a half, a third or any such fraction of a turn also repeat at a whole one,
+// though some other part makes them. So those spacings are watched too, as if they were rollers.
+pub data Watch { turn: Evidence, fractions: List<Evidence> }
+
+// This only bounds the work for each fault. A finer fraction would be lost in a tolerance of 0.5%.
+const finest_fraction = 100
+
+// No turning part makes less yarn than this, and the pieces of one ragged fault can look regular.
+const shortest_spacing_um = 20_000
+
+fn Watch.new(roller: Roller, join_um: Int) -> Watch {
+  proved require roller.is_valid()
+
+  claim result.is_valid()
+
+  var fractions = List<Evidence>()
+  for parts in 2..=finest_fraction {
+    invariant every each in fractions { each.roller.is_valid() }
+
+    fraction = Roller {
+      circumference_um: roller.circumference_um / parts,
+      tolerance_um: roller.tolerance_um / parts,
+    }
+
+    // Faults can't be closer than the joining distance, which skews the spacings near it.
+    is_too_short =
+      fraction.circumference_um < shortest_spacing_um or fraction.circumference_um / 2 <= join_um
+
+    if is_too_short or not fraction.is_valid() { break }
+    fractions.push(Evidence { roller: fraction })
+  }
+
+  Watch { turn: Evidence { roller }, fractions }
+}
+
+pub spec fn Watch.is_valid(self) -> Bool {
+  @turn.roller.is_valid() and every each in @fractions { each.roller.is_valid() }
+}
+
 // Follows the faults of one kind.
 pub type Spacings {
   // Where the recent faults began, in order.
   starts: List<Length> = [],
-  pub readonly evidence: List<Evidence>,
+  pub readonly watches: List<Watch>,
 }
-  claim every each in @evidence { each.roller.is_valid() }
+  claim every watch in @watches { watch.is_valid() }
 
-pub fn Spacings.new(rollers: [Roller]) -> Spacings {
+pub fn Spacings.new(rollers: [Roller], join_um: Int) -> Spacings {
   proved require rollers.all(roller => roller.is_valid())
 
-  claim result.evidence.size == rollers.size
+  claim result.watches.size == rollers.size
 
-  Spacings { evidence: rollers.map(roller => Evidence { roller }) }
+  Spacings { watches: rollers.map(roller => Watch.new(roller, join_um)) }
 }
 
 // Takes in a fault, which has to begin after the earlier ones.
 pub fn Spacings.add(edit self, fault: Fault) {
-  claim @evidence.size == old @evidence.size
+  claim @watches.size == old @watches.size
 
-  for edit each in @evidence { each.weigh(fault, @starts) }
+  var longest_um = 0
+  for edit watch in @watches {
+    watch.turn.weigh(fault, @starts)
+    for edit fraction in watch.fractions { fraction.weigh(fault, @starts) }
+    longest_um = max(longest_um, watch.turn.roller.circumference_um)
+  }
 
   // Old starts are dropped in bulk, so that each is moved about once.
-  longest_um = @evidence.max_by(each => each.roller.circumference_um)?.roller.circumference_um
-  stale = @starts.partition_point(start => (i128(fault.start_um) - start) / 2 > (longest_um else 0))
+  stale = @starts.partition_point(start => (i128(fault.start_um) - start) / 2 > longest_um)
   if stale > @starts.size / 2 { @starts.remove_range(0, stale) }
   @starts.push(fault.start_um)
 }

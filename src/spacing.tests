@@ -5,7 +5,7 @@ const front = Roller { circumference_um: 80 * mm, tolerance_um: mm }
 
 // Returns what faults at these places say about the front roller, with a reading every `step_um`.
 fn evidence_from(starts: [Int], step_um: Length = mm) -> Evidence {
-  var spacings = Spacings.new([front]), read_at = starts.map(start => start - start % step_um)
+  var spacings = Spacings.new([front], 0), read_at = starts.map(start => start - start % step_um)
   read_at.sort()
   read_at.dedup()
   for start_um in read_at {
@@ -18,7 +18,7 @@ fn evidence_from(starts: [Int], step_um: Length = mm) -> Evidence {
     })
   }
 
-  spacings.evidence[0]
+  spacings.watches[0].turn
 }
 
 fn Evidence.is_convincing(self) -> Bool { @convincing_reach_um is not none }
@@ -73,7 +73,7 @@ test "a patch with a fault at every other reading isn't blamed on the roller" {
 }
 
 test "only recent faults are kept" {
-  var spacings = Spacings.new([front])
+  var spacings = Spacings.new([front], 0)
   for start_um in every_turn(10_000, 10 * mm) {
     spacings.add(Fault { kind: :thin, start_um, length_um: mm, peak_percent: 50 })
     expect spacings.starts.size < 40

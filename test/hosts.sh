@@ -37,6 +37,10 @@ dist/spin 2000 2544 | dist/inspect_checked > dist/report.txt
 has "The front top roller shows no pattern."
 has "The back bottom roller is worn."
 
+# Faults every 110 mm, from a part that isn't listed, come 23 to a turn of the back roller.
+dist/spin 2000 110 | dist/inspect_checked > dist/report.txt
+has "The back bottom roller shows a pattern that also repeats every 111 mm."
+
 # A whole cone from sound rollers blames none, and its summary agrees with the faults it printed.
 dist/spin 100000 | dist/inspect > dist/report.txt
 [ "$(grep -c 'shows no pattern' dist/report.txt)" = 3 ] || fail "a sound roller was blamed"

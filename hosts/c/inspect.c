@@ -64,6 +64,24 @@ static void report_classes(yarn_ClassCountList classes) {
   putchar('\n');
 }
 
+static void report_roller(const char *name, yarn_Verdict verdict) {
+  printf("The %s roller ", name);
+  switch (verdict.kind) {
+    case yarn_Verdict_no_pattern:
+      puts("shows no pattern.");
+      break;
+    case yarn_Verdict_worn:
+      puts("is worn.");
+      break;
+    case yarn_Verdict_also_fits:
+      printf("shows a pattern that also fits the %s one.\n", roller_names[verdict.also_fits]);
+      break;
+    case yarn_Verdict_shorter_spacing:
+      printf("shows a pattern that also repeats every %.0f mm.\n", verdict.shorter_spacing / 1e3);
+      break;
+  }
+}
+
 static void report_lot(const yarn_Lot *lot) {
   yarn_Summary summary = yarn_Lot_summary(lot);
   printf("\nLength: %.3f m, faults: %" PRId64 "\n", summary.length_um / 1e6, summary.fault_count);
@@ -72,11 +90,7 @@ static void report_lot(const yarn_Lot *lot) {
     printf("Cuts for %s cloth: %" PRId64 "\n", grade_names[i], summary.cuts.data[i]);
   }
   for (size_t i = 0; i < summary.rollers.size; i++) {
-    yarn_Verdict verdict = summary.rollers.data[i].verdict;
-    printf("The %s roller ", roller_names[i]);
-    if (verdict.kind == yarn_Verdict_no_pattern) puts("shows no pattern.");
-    else if (verdict.kind == yarn_Verdict_worn) puts("is worn.");
-    else printf("shows a pattern that also fits the %s one.\n", roller_names[verdict.also_fits]);
+    report_roller(roller_names[i], summary.rollers.data[i].verdict);
   }
   yarn_drop_Summary(&summary);
 }
