@@ -91,6 +91,7 @@ pub type Lot {
 // Begins a lot. It keeps its own copy of the settings.
 export fn Lot.new(settings: Settings) -> Lot fails BadSettings {
   claim if succeeds { result.length_um == 0 and result.tally.total == 0 }
+  claim if succeeds { result.thick.open is none and result.thin.open is none }
   claim if succeeds {
     result.table == settings.table and result.tally.grades == settings.grades
   }
@@ -151,9 +152,14 @@ export fn Lot.push(edit self, traveled_um: Int, thickness: u32) -> List<Finding>
   claim if traveled_um <= old @length_um { identical(self, old self) }
   claim if traveled_um == old @length_um { succeeds and result.is_empty() }
 
-  claim if succeeds {
-    @has_counted(old self, result) and @has_graded(old self, result)
+  // **Nothing is lost.**
+  spec deviation_before = (old @normal).deviation(thickness)
+  claim if traveled_um > old @length_um {
+    @thick.has_taken(old @thick, old @length_um, traveled_um, deviation_before)
+      and @thin.has_taken(old @thin, old @length_um, traveled_um, deviation_before)
   }
+
+  claim if succeeds { @accounts_for(old self, result) }
 
   if traveled_um < @length_um { fail WentBackward { furthest_um: @length_um } }
   if traveled_um == @length_um { return [] }
@@ -170,7 +176,7 @@ export fn Lot.push(edit self, traveled_um: Int, thickness: u32) -> List<Finding>
 // Ends any faults that are still open, and returns them. Call it when the yarn runs out.
 export fn Lot.finish(edit self) -> List<Finding> {
   claim @thick.open is none and @thin.open is none
-  claim @has_counted(old self, result) and @has_graded(old self, result)
+  claim @accounts_for(old self, result)
 
   thick = @thick.close()
   thin = @thin.close()
@@ -185,6 +191,9 @@ export fn Lot.summary(self) -> Summary {
   // **The counts add up.**
   claim result.classes.sum(row => row.count) == result.fault_count
   claim every row in result.classes { row.count == @tally.count_of(row.class) }
+  claim every at, row in result.classes {
+    not result.classes[..at].any(each => each.class == row.class)
+  }
 
   Summary {
     length_um: @length_um,
@@ -194,6 +203,15 @@ export fn Lot.summary(self) -> Summary {
     cuts: @tally.cuts,
     rollers: @rollers.reports(),
   }
+}
+
+// These findings are the faults that have closed since `before`, and each has been counted once.
+spec fn Lot.accounts_for(self, before: Lot, findings: [Finding]) -> Bool {
+  finished = findings.map(finding => finding.fault)
+  @thick.has_kept(before.thick, finished.filter(fault => fault.kind is :thick))
+    and @thin.has_kept(before.thin, finished.filter(fault => fault.kind is :thin))
+    and @has_counted(before, findings)
+    and @has_graded(before, findings)
 }
 
 // The counts have grown since `before` by exactly these findings, each in the class it belongs to.

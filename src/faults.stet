@@ -41,32 +41,41 @@ pub spec fn Gatherer.is_before(self, position_um: Int) -> Bool {
   if @open is some(fault) { fault.start_um + fault.length_um <= position_um }
 }
 
+// If this piece of yarn reaches the threshold, it's part of the open fault. If it doesn't, it
+// has neither begun a fault nor added to one.
+pub spec fn Gatherer.has_taken(
+  self,
+  before: Gatherer,
+  start_um: Int,
+  end_um: Int,
+  deviation: Int,
+) -> Bool {
+  percent = if @kind is :thick { deviation } else { -deviation }
+  if percent < @threshold_percent { return @open is none or @open == before.open }
+
+  @open is some(fault)
+    and fault.start_um <= start_um
+    and fault.start_um + fault.length_um == end_um
+    and fault.peak_percent >= percent
+}
+
+// The fault that was open before is either the one finished, or is still open and no smaller.
+pub spec fn Gatherer.has_kept(self, before: Gatherer, finished: [Fault]) -> Bool {
+  earlier = before.open else return finished.is_empty()
+  later = @open else return finished == [earlier]
+  finished.is_empty()
+    and later.start_um == earlier.start_um
+    and later.length_um >= earlier.length_um
+    and later.peak_percent >= earlier.peak_percent
+}
+
 // Takes in the next piece of yarn, and returns the open fault if the piece shows that it's over.
 pub fn Gatherer.step(edit self, piece: Piece) -> Fault? {
   proved require @is_before(piece.start_um)
 
   claim @is_before(piece.end_um)
-
-  // **Nothing is lost.** A piece that reaches the threshold is part of the open fault.
-  spec size = if (old @kind) is :thick { piece.deviation } else { -piece.deviation }
-  claim if size >= @threshold_percent {
-    @open is some(fault)
-      and fault.start_um <= piece.start_um
-      and fault.start_um + fault.length_um == piece.end_um
-      and fault.peak_percent >= size
-  }
-
-  // An open fault only grows, until it's returned, and then it's no longer open.
-  claim if result is some(fault) { old @open == fault and @open is none }
-  claim if result is none and old @open is some(before) {
-    @open is some(after)
-      and after.start_um == before.start_um
-      and after.length_um >= before.length_um
-      and after.peak_percent >= before.peak_percent
-  }
-
-  // Even yarn neither begins a fault nor adds to one.
-  claim if size < @threshold_percent and result is none { @open == old @open }
+  claim @has_taken(old self, piece.start_um, piece.end_um, piece.deviation)
+  claim @has_kept(old self, if result is some(fault) { [fault] } else { [] })
 
   percent = if @kind is :thick { piece.deviation } else { -piece.deviation }
   if percent >= @threshold_percent {
