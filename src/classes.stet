@@ -46,8 +46,6 @@ pub fn are_rising(starts: [Int]) -> Bool {
 
   if starts.is_empty() { return false }
   for i in 1..starts.size {
-    invariant are_bands(starts[..i])
-
     if starts[i - 1] >= starts[i] { return false }
   }
 

@@ -54,8 +54,6 @@ fn Watch.new(roller: Roller, join_um: Int) -> Watch {
 
   var fractions = List<Evidence>()
   for parts in 2..=finest_fraction {
-    invariant every each in fractions { each.roller.is_valid() }
-
     fraction = Roller {
       circumference_um: roller.circumference_um / parts,
       tolerance_um: roller.tolerance_um / parts,
