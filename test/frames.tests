@@ -124,3 +124,84 @@ test "a part that skips most of its turns has a shorter spacing" {
   marks = some_of(turning(18_181, 110 * mm, [0], 4 * mm), 30, u32(each(0..3)))
   expect marked(marks) == only_back(:shorter_spacing(back_um / 23))
 }
+
+// How much longer than its circumference a turn of the back roller really is.
+type SlipMm = Int where -20 <= it <= 20
+type Percent = Int where 30 <= it <= 100
+type RandomPerMeter = Int where 0 <= it <= 2
+
+// Marks anywhere in a part of the turn, or on the steps that a shorter spacing would have there.
+type Place = Int where 0 <= it <= 1240
+type Places = List<Place> where 1 <= it.size <= 10
+type Parts = Int where 2 <= it <= 100
+data Patch { places_mm: Places, on_steps_of: Parts? }
+
+fn Patch.offsets_um(self) -> List<Int> {
+  step_um = if @on_steps_of is some(parts) { back_um / parts } else { 1 }
+  @places_mm.map(place => place * mm - place * mm % step_um)
+}
+
+test "a roller whose marks keep to under half a turn is worn" (
+  patch: Patch,
+  slip: SlipMm,
+  random_per_meter: RandomPerMeter,
+  seed: u32,
+) {
+  marks = turning(100, back_um + slip * mm, patch.offsets_um(), 6 * mm)
+  expect marked(marks + scattered(254 * random_per_meter, 254 * meter, seed), [back]) == [:worn]
+}
+
+test "marks that keep to under half a turn have no shorter spacing, even if they come and go" (
+  patch: Patch,
+  slip: SlipMm,
+  percent: Percent,
+  random_per_meter: RandomPerMeter,
+  seed: u32,
+) {
+  marks = some_of(turning(100, back_um + slip * mm, patch.offsets_um(), 6 * mm), percent, seed)
+  verdicts = marked(marks + scattered(254 * random_per_meter, 254 * meter, seed), [back])
+  expect verdicts[0] is :worn | :no_pattern
+}
+
+test "marks on every step of under half a turn are wear, whatever the step" {
+  parts = each(3..=44)
+  offsets_um = List.filled_by((parts + 1) / 2, step => step * back_um / parts)
+  expect marked(turning(40, back_um, offsets_um, 4 * mm), [back]) == [:worn]
+}
+
+test "two marks that fall just short of half a turn are wear" {
+  marks = turning(200, back_um, [0, each(1258, 1262, 1265) * mm], 6 * mm)
+  expect marked(some_of(marks, each(100, 40), 1), [back]) == [:worn]
+}
+
+type FewParts = Int where 2 <= it <= 23
+
+test "a sound roller isn't called worn for a part that goes all the way round" (
+  parts: FewParts,
+  slip: SlipMm,
+  percent: Percent,
+  seed: u32,
+) {
+  marks = some_of(turning(200 * parts, (back_um + slip * mm) / parts, [0], 4 * mm), percent, seed)
+  expect marked(marks, [back]) == [:shorter_spacing(back_um / parts)]
+}
+
+test "nor for one that skips nine turns in ten, or is among random marks" {
+  parts = each(2..=7)
+  marks = turning(1500 * parts, back_um / parts, [0], 4 * mm)
+  among_random = some_of(marks, 70, 1) + scattered(7600, 1500 * back_um, 1)
+  expect marked(some_of(marks, 10, 1), [back]) == [:shorter_spacing(back_um / parts)]
+  expect marked(among_random, [back]) == [:shorter_spacing(back_um / parts)]
+}
+
+test "nor for an eccentric one" {
+  parts = each(2..=5)
+  verdicts = noisy(300 * meter, 0.1, 1, at => swinging(at, back_um / parts, 0.4))
+  expect verdicts == only_back(:shorter_spacing(back_um / parts))
+}
+
+test "a part that leaves two marks is named by its turn, and not by the gap between them" {
+  parts = each(2..=6)
+  marks = turning(100 * parts, back_um / parts, [0, 60 * mm], 6 * mm)
+  expect marked(marks, [back]) == [:shorter_spacing(back_um / parts)]
+}
