@@ -11,8 +11,9 @@ pub type Verdict =
   // They do, but the roller at this position shows the pattern too, and could be its cause. Its
   // circumference is the same, or goes into this one's a whole number of times.
   | also_fits(Int)
-  // They do, but they also repeat at about this many micrometers, which goes into its circumference
-  // a whole number of times. So the cause is probably a part that isn't in the settings.
+  // They do, but they also repeat all the way round the turn at about this many micrometers, which
+  // goes into its circumference a whole number of times. So the cause is probably a part that isn't
+  // in the settings.
   | shorter_spacing(Int)
 
 pub data RollerReport {
@@ -65,7 +66,7 @@ fn judge(watches: [Watch], at: Size) -> Verdict {
 // A fraction that's only near the true spacing catches a few of its repeats, so this passes over
 // any that has under half as many as the best.
 fn shorter_spacing(watch: Watch) -> Int? {
-  convincing = watch.fractions.filter(each => each.convincing_reach_um is not none)
+  convincing = watch.all_round()
   best = try convincing.max_by(each => each.repeats)
   convincing.last_where(each => each.repeats >= best.repeats / 2)?.roller.circumference_um
 }

@@ -7,6 +7,8 @@
 
 import ./faults { Fault }
 import ./normal { Length }
+import ./rounds { Round, Steps }
+import ./starts { count_near }
 
 pub data Roller {
   // The length of yarn that one turn makes. If the yarn is drafted after this roller, that's its
@@ -39,7 +41,10 @@ pub data Evidence {
 
 // Faults that repeat at a half, a third or any such fraction of a turn also repeat at a whole one,
 // though some other part makes them. So those spacings are watched too, as if they were rollers.
-pub data Watch { turn: Evidence, fractions: List<Evidence> }
+pub data Watch { turn: Evidence, fractions: List<Fraction> }
+
+// A watch's fractions are in order, from a half down.
+pub data Fraction { evidence: Evidence, round: Round }
 
 // This only bounds the work for each fault. A finer fraction would be lost in a tolerance of 0.5%.
 const finest_fraction = 100
@@ -52,7 +57,7 @@ fn Watch.new(roller: Roller, join_um: Int) -> Watch {
 
   claim result.is_valid()
 
-  var fractions = List<Evidence>()
+  var fractions = List<Fraction>()
   for parts in 2..=finest_fraction {
     fraction = Roller {
       circumference_um: roller.circumference_um / parts,
@@ -64,14 +69,53 @@ fn Watch.new(roller: Roller, join_um: Int) -> Watch {
       fraction.circumference_um < shortest_spacing_um or fraction.circumference_um / 2 <= join_um
 
     if is_too_short or not fraction.is_valid() { break }
-    fractions.push(Evidence { roller: fraction })
+    fractions.push(Fraction {
+      evidence: Evidence { roller: fraction },
+      round: round_of(roller, parts),
+    })
   }
 
   Watch { turn: Evidence { roller }, fractions }
 }
 
+// A turn is halved as often as it can be, and what's left is divided into an odd number of steps.
+// So a twelfth has to go round a quarter, which has to go round a half, which has to go round the
+// turn. Then a patch on an unlisted part isn't taken for a yet shorter spacing either.
+fn round_of(roller: Roller, parts: Steps) -> Round {
+  proved require roller.is_valid()
+
+  var steps = parts, wholes = 1
+  while steps > 2 and steps % 2 == 0 { (steps, wholes) = (steps / 2, wholes * 2) }
+  Round.new(roller.circumference_um / wholes, roller.tolerance_um / wholes, steps)
+}
+
+// Returns the fractions at which faults repeat all the way round the turn.
+pub fn Watch.all_round(self) -> List<Evidence> {
+  var found = List<Evidence>()
+  for at, fraction in @fractions {
+    if fraction.evidence.convincing_reach_um is not none and @goes_round(at + 2) {
+      found.push(fraction.evidence)
+    }
+  }
+
+  found
+}
+
+fn Watch.goes_round(self, parts: Int) -> Bool {
+  proved require parts <= @fractions.size + 1
+
+  var left = parts
+  while left >= 2 {
+    round = @fractions[left - 2].round
+    if not round.is_shown() { return false }
+    left /= round.steps
+  }
+
+  true
+}
+
 pub spec fn Watch.is_valid(self) -> Bool {
-  @turn.roller.is_valid() and every each in @fractions { each.roller.is_valid() }
+  @turn.roller.is_valid() and every each in @fractions { each.evidence.roller.is_valid() }
 }
 
 // Follows the faults of one kind.
@@ -96,18 +140,24 @@ pub fn Spacings.add(edit self, fault: Fault) {
 
   var longest_um = 0
   for edit watch in @watches {
-    watch.turn.weigh(fault, @starts)
-    for edit fraction in watch.fractions { fraction.weigh(fault, @starts) }
+    _ = watch.turn.weigh(fault, @starts)
+    for edit fraction in watch.fractions {
+      is_repeat = fraction.evidence.weigh(fault, @starts)
+      fraction.round.weigh(fault, is_repeat, @starts)
+    }
+
     longest_um = max(longest_um, watch.turn.roller.circumference_um)
   }
 
-  // Old starts are dropped in bulk, so that each is moved about once.
+  // Old starts are dropped in bulk, so that each is moved about once. The last is kept however old
+  // it is, since a round looks at the last two.
   stale = @starts.partition_point(start => (i128(fault.start_um) - start) / 2 > longest_um)
-  if stale > @starts.size / 2 { @starts.remove_range(0, stale) }
+  if stale > @starts.size / 2 { @starts.remove_range(0, stale - 1) }
   @starts.push(fault.start_um)
 }
 
-fn Evidence.weigh(edit self, fault: Fault, starts: [Length]) {
+// Returns whether the fault came one turn after another.
+fn Evidence.weigh(edit self, fault: Fault, starts: [Length]) -> Bool {
   proved require @roller.is_valid()
 
   claim @roller == old @roller
@@ -117,10 +167,11 @@ fn Evidence.weigh(edit self, fault: Fault, starts: [Length]) {
   reach_um = @roller.tolerance_um + min(fault.resolution_um, half_turn_um - @roller.tolerance_um)
   turn_ago_um = fault.start_um - @roller.circumference_um
   is_repeat = count_near(starts, turn_ago_um, reach_um) > 0
-  nearby = count_near(starts, turn_ago_um, half_turn_um)
-
   if is_repeat { @repeats += 1 }
-  if nearby == 0 or @convincing_reach_um is not none { return }
+  if @convincing_reach_um is not none { return is_repeat }
+
+  nearby = count_near(starts, turn_ago_um, half_turn_um)
+  if nearby == 0 { return is_repeat }
 
   // Where faults are so dense that one is bound to be in reach, a repeat shows nothing.
   chance = min(1.0, F64(nearby) * F64(2 * reach_um + 1) / F64(2 * half_turn_um + 1))
@@ -129,9 +180,5 @@ fn Evidence.weigh(edit self, fault: Fault, starts: [Length]) {
   // The odds never fall under even, so sound yarn earlier in the lot can't excuse later wear.
   @odds = max(1.0, @odds * (1.0 - repeating_share + repeating_share * surprise))
   if @odds >= convincing_odds { @convincing_reach_um = reach_um }
-}
-
-fn count_near(starts: [Length], center_um: Int, reach_um: Length) -> Int {
-  starts.partition_point(start => i128(start) - center_um <= reach_um)
-    - starts.partition_point(start => i128(start) - center_um < -reach_um)
+  is_repeat
 }

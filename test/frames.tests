@@ -74,9 +74,15 @@ fn marked(marks: [Mark], rollers: List<Roller> = [front_bottom, front_top, back]
 }
 
 // Runs noisy yarn whose thickness at each place is given.
-fn noisy(lot_um: Int, noise: F64, seed: u32, thickness_at: fn(Int) -> F64) -> List<Verdict> {
+fn noisy(
+  lot_um: Int,
+  noise: F64,
+  seed: u32,
+  thickness_at: fn(Int) -> F64,
+  step_um: Int = reading_um,
+) -> List<Verdict> {
   var lot = new_lot([front_bottom, front_top, back]), rng = random.new(seed)
-  for traveled_um in reading_um..=lot_um by reading_um {
+  for traveled_um in step_um..=lot_um by step_um {
     thickness = thickness_at(traveled_um) * (1.0 + noise * rng.normal())
     _ = lot.push(traveled_um, u32(thickness.to_int_clamped(0, 10_000)))
   }
@@ -147,8 +153,9 @@ test "a roller whose marks keep to under half a turn is worn" (
   random_per_meter: RandomPerMeter,
   seed: u32,
 ) {
-  marks = turning(100, back_um + slip * mm, patch.offsets_um(), 6 * mm)
-  expect marked(marks + scattered(254 * random_per_meter, 254 * meter, seed), [back]) == [:worn]
+  // One mark among five random ones on each turn can take hundreds of turns to show a pattern.
+  marks = turning(500, back_um + slip * mm, patch.offsets_um(), 6 * mm)
+  expect marked(marks + scattered(1272 * random_per_meter, 1272 * meter, seed), [back]) == [:worn]
 }
 
 test "marks that keep to under half a turn have no shorter spacing, even if they come and go" (
@@ -169,6 +176,12 @@ test "marks on every step of under half a turn are wear, whatever the step" {
   expect marked(turning(40, back_um, offsets_um, 4 * mm), [back]) == [:worn]
 }
 
+test "a few random marks opposite two clusters don't pass for a third one" {
+  cluster = List.filled_by(6, at => at * 10 * mm)
+  marks = turning(400, back_um, cluster + cluster.map(offset => offset + back_um / 3), 4 * mm)
+  expect marked(marks + scattered(2000, 400 * back_um, u32(each(0..8))), [back]) == [:worn]
+}
+
 test "two marks that fall just short of half a turn are wear" {
   marks = turning(200, back_um, [0, each(1258, 1262, 1265) * mm], 6 * mm)
   expect marked(some_of(marks, each(100, 40), 1), [back]) == [:worn]
@@ -186,7 +199,7 @@ test "a sound roller isn't called worn for a part that goes all the way round" (
   expect marked(marks, [back]) == [:shorter_spacing(back_um / parts)]
 }
 
-test "nor for one that skips nine turns in ten, or is among random marks" {
+test "a part that skips nine turns in ten, or is among random marks, has a shorter spacing" {
   parts = each(2..=7)
   marks = turning(1500 * parts, back_um / parts, [0], 4 * mm)
   among_random = some_of(marks, 70, 1) + scattered(7600, 1500 * back_um, 1)
@@ -194,10 +207,15 @@ test "nor for one that skips nine turns in ten, or is among random marks" {
   expect marked(among_random, [back]) == [:shorter_spacing(back_um / parts)]
 }
 
-test "nor for an eccentric one" {
+test "an eccentric part has a shorter spacing" {
   parts = each(2..=5)
   verdicts = noisy(300 * meter, 0.1, 1, at => swinging(at, back_um / parts, 0.4))
   expect verdicts == only_back(:shorter_spacing(back_um / parts))
+}
+
+test "a slightly eccentric part has a shorter spacing, even with fine readings" {
+  verdicts = noisy(1000 * meter, 0.1, 1, at => swinging(at, back_um / 2, 0.2), step_um: mm / 2)
+  expect verdicts == only_back(:shorter_spacing(back_um / 2))
 }
 
 test "a part that leaves two marks is named by its turn, and not by the gap between them" {
