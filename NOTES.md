@@ -1,10 +1,7 @@
 # Notes
 
 ## Open questions
-SPEC.md is a brief, so these were decided here. The mill should confirm them.
-- **Is "the length traveled" a running total?** It's taken as one, in micrometers since the lot began. A reading that repeats the total was taken while the yarn was stopped, and one with a lower total is refused.
-- **Is a fault's size its peak or its mean?** It's the peak, so that a bad slub can't hide inside a long, mild fault. A mill that's used to means will see more cuts.
-- **What does the mill's table look like?** It's taken as a grid of size bands and length bands for the classes, and a list of limits for each grade. The caller supplies both. The numbers in the sample caller aren't the mill's.
+- **Should `also_fits` have to go all the way round too?** Marks on one roller that happen to be another's circumference apart can give that one a pattern. It's then called worn, and the first `also_fits` it. The mill asked for that verdict to stay as it is, so it has.
 
 ## Rules that must always hold
 1. Each fault belongs to exactly one class, and the class counts add up to the total.
@@ -12,9 +9,12 @@ SPEC.md is a brief, so these were decided here. The mill should confirm them.
 3. Readings taken while the yarn is stopped add no length and no faults.
 4. No thick or thin place is lost: each is part of a fault, and each fault is returned and counted once.
 5. A grade's cuts are exactly the faults that it rejects.
-6. A worn roller is named, and a sound one isn't blamed for random faults or for another roller's.
+6. A worn roller is named, whether it leaves one clean mark on each turn, several, or a ragged patch.
+7. A sound roller isn't called worn for random faults, for another roller's, or for those of a part that really has a shorter spacing.
+8. Repeating faults that keep to under half of each turn never get the shorter-spacing verdict. README.md gives the limits of this rule and the last.
 
 ## Other rules
+- A reading that repeats the total length was taken while the yarn was stopped.
 - A reading stands for all the yarn since the one before it. If readings are missed, the next one's thickness is taken for the whole gap.
 - Sizes are whole percents, rounded toward zero.
 - A stretch ends with the first reading that completes it. In its mean, a reading counts as at most a quarter over or under the normal, and never as less than one sensor unit.
@@ -25,4 +25,5 @@ SPEC.md is a brief, so these were decided here. The mill should confirm them.
 - Readings may follow `finish`. They carry on the same lot, and begin new faults.
 - Spacings are measured between the starts of faults. They may be off by the roller's tolerance, plus the length of the later fault's first reading.
 - A pattern needs odds of a billion to one over chance, which is about 14 turns in a row for a front roller. Once it's found, it stays for the rest of the lot.
-- A shorter spacing is looked for down to a hundredth of the circumference, but not under 20 mm, or at twice `join_um` or less. A roller with evenly spaced worn spots gets that verdict too.
+- A shorter spacing is looked for down to a hundredth of the circumference, but not under 20 mm, at twice `join_um` or less, or at twice the sum of the roller's tolerance and a reading or less. Once it has been shown to go round, that stays for the rest of the lot.
+- The spacing that's named can be a multiple of the part's own, until there are enough faults to show that the finer one goes round too.

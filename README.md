@@ -28,6 +28,14 @@ Free each result with `yarn_drop_FindingList`, `yarn_drop_Summary` or `yarn_drop
 - **Its class** is its kind, its size band and its length band. A value on an edge is in the higher band.
 - **A grade** is a list of limits. It cuts a fault that reaches both the percent and the length of any limit of that kind.
 - **A roller** shows a pattern when faults of one kind come one circumference apart far more often than chance explains. If the yarn is drafted after a roller, give its circumference times the draft. It's called `worn` unless the pattern `also_fits` another roller, or repeats at a `shorter_spacing`. In those cases, mend the other cause and run again, since it can hide wear in this roller.
+- **A shorter spacing** has to go on all the way round the turn, though it may skip many steps. Faults that keep to under half of each turn are wear, however they're spaced there.
+
+### Where the faults can't settle it
+The rule is that **a roller with a pattern is worn until faults are shown to go round.** What shows it is faults on the steps of the shorter spacing that leave no half of the turn clean, far more often than chance explains. So:
+- A worn patch of half a turn or more can get `shorter_spacing`, and so can worn spots that are evenly spaced all the way round.
+- So can a patch whose ends are nearly half a turn apart, since a part that slips looks the same. That's within two readings, or an eighth of the tolerance if that's more. If the ends are ragged or are among many random faults, it's within half the tolerance plus a reading, which is 14.5 mm for the sample's back roller.
+- A part's faults can give a sound roller a pattern before they're shown to go round, and until then it's called worn. That's brief unless the pattern is barely there, as when the part skips most of its turns among random faults. One that marks one turn in ten, among as many random faults, can take kilometers. If a roller that's called worn looks sound, run a longer lot.
+- If a roller leaves a patch and an unlisted part leaves marks too, the verdict can be either, and the spacing that's named may not be the part's.
 
 ## What's proved
 - Each fault that's returned belongs to exactly one class and is counted once, in that class. The summary's class counts add up to its total.
@@ -41,5 +49,5 @@ Free each result with `yarn_drop_FindingList`, `yarn_drop_Summary` or `yarn_drop
 - The normal, where faults are joined and split, their exact sizes and each roller's count of repeats, against a plain model.
 - That yarn which was cut is still cut after you lower the table's first percents or raise `join_um`.
 - Which settings are refused, and that the summary lists the empty classes too.
-- The verdicts on rollers, on made-up yarn. They're statistical, and nothing here has been tried on a real sensor.
+- The verdicts on rollers, on made-up yarn, including drawn patches and parts with slip, skipped marks and random faults. They're statistical, and nothing here has been tried on a real sensor.
 - The C caller, on lots of up to 100 km.
