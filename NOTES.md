@@ -2,6 +2,7 @@
 
 ## Open questions
 - **Should `also_fits` have to go all the way round too?** Marks on one roller that happen to be another's circumference apart can give that one a pattern. It's then called worn, and the first `also_fits` it. The mill asked for that verdict to stay as it is, so it has.
+- **Should a pattern be harder to show?** Ragged faults from one part can give a pattern to a roller that the part's turn doesn't divide, mostly one of nearly its size. So an eccentric front roller can get the other front roller called worn too, against rule 7. Mending that would change which patterns `also_fits` rests on, so it's left for the mill to decide.
 
 ## Rules that must always hold
 1. Each fault belongs to exactly one class, and the class counts add up to the total.

@@ -35,6 +35,7 @@ The rule is that **a roller with a pattern is worn until faults are shown to go 
 - A worn patch of half a turn or more can get `shorter_spacing`, and so can worn spots that are evenly spaced all the way round.
 - So can a patch whose ends are nearly half a turn apart, since a part that slips looks the same. That's within two readings, or an eighth of the tolerance if that's more. If the ends are ragged or are among many random faults, it's within half the tolerance plus a reading, which is 14.5 mm for the sample's back roller.
 - A part's faults can give a sound roller a pattern before they're shown to go round, and until then it's called worn. That's brief unless the pattern is barely there, as when the part skips most of its turns among random faults. One that marks one turn in ten, among as many random faults, can take kilometers. If a roller that's called worn looks sound, run a longer lot.
+- Ragged faults can give a pattern to the wrong roller, mostly one that's within about a tenth of their source's circumference. If two such rollers are called worn, mend one and run again.
 - If a roller leaves a patch and an unlisted part leaves marks too, the verdict can be either, and the spacing that's named may not be the part's.
 
 ## What's proved
