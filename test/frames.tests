@@ -223,3 +223,61 @@ test "a part that leaves two marks is named by its turn, and not by the gap betw
   marks = turning(100 * parts, back_um / parts, [0, 60 * mm], 6 * mm)
   expect marked(marks, [back]) == [:shorter_spacing(back_um / parts)]
 }
+
+const bottom_um = front_bottom.circumference_um
+const top_um = front_top.circumference_um
+const bottom_worn: List<Verdict> = [:worn, :no_pattern, :no_pattern]
+const top_worn: List<Verdict> = [:no_pattern, :worn, :no_pattern]
+const fronts_worn: List<Verdict> = [:worn, :worn, :no_pattern]
+
+// A pattern that also fits a worn roller blames nothing else, so it's as good as none.
+fn blame(verdicts: [Verdict]) -> List<Verdict> {
+  verdicts.map(verdict => {
+    if verdict is :also_fits(cause) and verdicts[cause] is :worn { :no_pattern } else { verdict }
+  })
+}
+
+test "an eccentric front top roller is worn, and no other is" {
+  verdicts = noisy(1000 * meter, 0.1, u32(each(0..2)), at => swinging(at, top_um, 0.4))
+  expect blame(verdicts) == top_worn
+}
+
+test "an eccentric front bottom roller is worn, and no other is" {
+  verdicts = noisy(100 * meter, 0.1, u32(each(0..5)), at => swinging(at, bottom_um, 0.3))
+  expect blame(verdicts) == bottom_worn
+}
+
+test "two marks on one front roller don't get the other called worn" {
+  expect blame(marked(turning(2000, top_um, [0, 12 * mm], 4 * mm))) == top_worn
+}
+
+test "two marks on the back roller are its wear, though they're a front roller's turn apart" {
+  expect blame(marked(turning(100, back_um, [0, 84 * mm], 6 * mm))) == only_back(:worn)
+}
+
+test "five nicks on the back roller don't give a front one a shorter spacing" {
+  marks = turning(200, back_um, [0, 48 * mm, 94 * mm, 200 * mm, 260 * mm], 6 * mm)
+  random_marks = scattered(153, 200 * back_um, u32(each(0..5)))
+  expect blame(marked(marks + random_marks)) == only_back(:worn)
+}
+
+test "an eccentric part that isn't listed gets no roller called worn" {
+  verdicts = noisy(1000 * meter, 0.1, 1, at => swinging(at, 105 * mm, 0.3))
+  expect verdicts[..2] == [:no_pattern, :no_pattern]
+  expect verdicts[2] is :no_pattern | :shorter_spacing(_)
+}
+
+fn both_swinging(place_um: Int, bottom_swing: F64, top_swing: F64) -> F64 {
+  swinging(place_um, bottom_um, bottom_swing) + swinging(place_um, top_um, top_swing) - 1000.0
+}
+
+test "two eccentric front rollers are both worn" {
+  verdicts = noisy(1000 * meter, 0.1, 1, at => both_swinging(at, 0.3, 0.3))
+  expect blame(verdicts) == fronts_worn
+}
+
+test "a front roller that marks one turn in ten among random marks is worn, and no other is" {
+  seed = u32(each(0..5))
+  marks = some_of(turning(10_615, top_um, [0], 4 * mm), 10, seed)
+  expect blame(marked(marks + scattered(300, 1000 * meter, seed))) == top_worn
+}
