@@ -281,3 +281,111 @@ test "a front roller that marks one turn in ten among random marks is worn, and 
   marks = some_of(turning(10_615, top_um, [0], 4 * mm), 10, seed)
   expect blame(marked(marks + scattered(300, 1000 * meter, seed))) == top_worn
 }
+
+table Front | roller: Roller | worn: [Verdict] {
+  bottom    | front_bottom   | bottom_worn
+  top       | front_top      | top_worn
+}
+
+type FrontSlipUm = Int where -1000 <= it <= 1000
+type SwingPercent = Int where 35 <= it <= 60
+type NoisePercent = Int where 0 <= it <= 12
+
+// Runs yarn from a frame whose only trouble is one eccentric part.
+fn eccentric(turn_um: Int, swing: SwingPercent, noise: NoisePercent, seed: u32) -> List<Verdict> {
+  noisy(60 * meter, F64(noise) / 100.0, seed, at => swinging(at, turn_um, F64(swing) / 100.0))
+}
+
+test "only the front roller that's eccentric is blamed" (
+  front: Front,
+  slip_um: FrontSlipUm,
+  swing: SwingPercent,
+  noise: NoisePercent,
+  seed: u32,
+) {
+  expect blame(eccentric(front.roller.circumference_um + slip_um, swing, noise, seed)) == front.worn
+}
+
+type FrontPlace = Int where 0 <= it <= 36
+type FrontPlaces = List<FrontPlace> where 1 <= it.size <= 4
+
+test "only the front roller that leaves the marks is blamed" (
+  front: Front,
+  slip_um: FrontSlipUm,
+  places_mm: FrontPlaces,
+  seed: u32,
+) {
+  turn_um = front.roller.circumference_um + slip_um
+  marks = turning(600, turn_um, places_mm.map(place => place * mm), 4 * mm)
+  expect blame(marked(marks + scattered(17, 600 * turn_um, seed))) == front.worn
+}
+
+// README.md gives 2% as how close a part can be to a roller, and still be told from it.
+fn is_unlisted(turn_mm: Int) -> Bool {
+  [bottom_um, top_um, back_um].all(listed_um => (turn_mm * mm - listed_um).abs() > listed_um / 50)
+}
+
+type NearFrontMm = Int where 60 <= it <= 130 and is_unlisted(it)
+
+test "no roller is worn for an eccentric part of nearly its size" (
+  turn_mm: NearFrontMm,
+  swing: SwingPercent,
+  noise: NoisePercent,
+  seed: u32,
+) {
+  verdicts = eccentric(turn_mm * mm, swing, noise, seed)
+  expect verdicts[..2] == [:no_pattern, :no_pattern]
+  expect verdicts[2] is :no_pattern | :shorter_spacing(_)
+}
+
+test "the back roller isn't blamed for an eccentric part of nearly its size" {
+  turn_um = each(2300, 2470, 2620, 2800) * mm
+  verdicts = noisy(300 * meter, 0.1, 1, at => swinging(at, turn_um, 0.3))
+  expect verdicts == only_back(:no_pattern)
+}
+
+type LongerPartMm = Int where 300 <= it <= 4000 and is_unlisted(it)
+
+test "no roller is worn for two marks that are its turn apart on some other part" (
+  front: Front,
+  turn_mm: LongerPartMm,
+  seed: u32,
+) {
+  marks = turning(400, turn_mm * mm, [0, front.roller.circumference_um], 4 * mm)
+  verdicts = marked(marks + scattered(turn_mm / 8, 400 * turn_mm * mm, seed))
+  expect verdicts[..2] == [:no_pattern, :no_pattern]
+  expect verdicts[2] is :no_pattern | :shorter_spacing(_)
+}
+
+type Nick = Int where 0 <= it <= 300
+
+test "only the back roller is blamed for its nicks" (nicks_mm: [Nick; 5], slip: SlipMm, seed: u32) {
+  marks = turning(100, back_um + slip * mm, nicks_mm.map(nick => nick * mm), 6 * mm)
+  expect blame(marked(marks + scattered(76, 100 * back_um, seed))) == only_back(:worn)
+}
+
+type MostTurnsPercent = Int where 60 <= it <= 100
+
+test "two front rollers that both leave marks are both worn" (
+  bottom_percent: MostTurnsPercent,
+  top_percent: MostTurnsPercent,
+  seed: u32,
+) {
+  set_time_limit(120s)
+
+  // Each one's marks are misses for the other, so the fainter pattern takes a while to show.
+  bottom_marks = some_of(turning(3000, bottom_um, [0], 4 * mm), bottom_percent, seed)
+  top_marks = some_of(turning(2700, top_um, [0], 4 * mm), top_percent, ~seed)
+  expect blame(marked(bottom_marks + top_marks)) == fronts_worn
+}
+
+test "two eccentric front rollers are both worn, though one swings further" {
+  (bottom_swing, top_swing) = each((0.2, 0.35), (0.35, 0.2))
+  verdicts = noisy(300 * meter, 0.1, 1, at => both_swinging(at, bottom_swing, top_swing))
+  expect blame(verdicts) == fronts_worn
+}
+
+test "wear that comes and goes in a long lot is named" {
+  wear = turning(150, top_um, [1500 * meter], 4 * mm)
+  expect blame(marked(wear + scattered(6000, 3000 * meter, 1))) == top_worn
+}
