@@ -54,11 +54,12 @@ fn judge(watches: [Watch], at: Size) -> Verdict {
   // The smallest spacing that fits is named, since it would explain any others too.
   cause = List
     .filled_by(watches.size, other => other)
-    .filter(other => other != at and could_cause(watches[other].turn, watches[at].turn))
+    .filter(other => other != at and could_cause(watches[other], watches[at]))
     .min_by(other => watches[other].turn.roller.circumference_um)
 
   if cause is some(other) { return :also_fits(other) }
 
+  if not watches[at].keeps_place() { return :no_pattern }
   if shorter_spacing(watches[at]) is some(spacing_um) { return :shorter_spacing(spacing_um) }
   :worn
 }
@@ -66,20 +67,22 @@ fn judge(watches: [Watch], at: Size) -> Verdict {
 // A fraction that's only near the true spacing catches a few of its repeats, so this passes over
 // any that has under half as many as the best.
 fn shorter_spacing(watch: Watch) -> Int? {
-  convincing = watch.all_round()
+  convincing = watch.all_round().map(fraction => fraction.evidence)
   best = try convincing.max_by(each => each.repeats)
   convincing.last_where(each => each.repeats >= best.repeats / 2)?.roller.circumference_um
 }
 
 // Faults that repeat on every turn also repeat on every second turn, every third and so on.
-fn could_cause(cause: Evidence, effect: Evidence) -> Bool {
-  proved require cause.roller.is_valid() and effect.roller.is_valid()
+fn could_cause(cause: Watch, effect: Watch) -> Bool {
+  proved require cause.is_valid() and effect.is_valid()
 
-  cause_reach_um = cause.convincing_reach_um else return false
-  effect_reach_um = effect.convincing_reach_um else return false
-  cause_um = i128(cause.roller.circumference_um)
-  effect_um = i128(effect.roller.circumference_um)
+  cause_reach_um = cause.turn.convincing_reach_um else return false
+  effect_reach_um = effect.turn.convincing_reach_um else return false
+  cause_um = i128(cause.turn.roller.circumference_um)
+  effect_um = i128(effect.turn.roller.circumference_um)
   turns = (effect_um + cause_um / 2) / cause_um
+  if not cause.keeps_place() { return false }
+
   slack_um = effect_reach_um + turns * cause_reach_um
   turns >= 1 and -slack_um <= effect_um - turns * cause_um <= slack_um
 }

@@ -7,6 +7,7 @@
 
 import ./faults { Fault }
 import ./normal { Length }
+import ./placing { Placing }
 import ./rounds { Round, Steps }
 import ./starts { count_near }
 
@@ -41,10 +42,10 @@ pub data Evidence {
 
 // Faults that repeat at a half, a third or any such fraction of a turn also repeat at a whole one,
 // though some other part makes them. So those spacings are watched too, as if they were rollers.
-pub data Watch { turn: Evidence, fractions: List<Fraction> }
+pub data Watch { turn: Evidence, placing: Placing, fractions: List<Fraction> }
 
 // A watch's fractions are in order, from a half down.
-pub data Fraction { evidence: Evidence, round: Round }
+pub data Fraction { evidence: Evidence, round: Round, placing: Placing }
 
 // This only bounds the work for each fault. A finer fraction would be lost in a tolerance of 0.5%.
 const finest_fraction = 100
@@ -72,10 +73,12 @@ fn Watch.new(roller: Roller, join_um: Int) -> Watch {
     fractions.push(Fraction {
       evidence: Evidence { roller: fraction },
       round: round_of(roller, parts),
+      placing: Placing.new(fraction.circumference_um, fraction.tolerance_um),
     })
   }
 
-  Watch { turn: Evidence { roller }, fractions }
+  placing = Placing.new(roller.circumference_um, roller.tolerance_um)
+  Watch { turn: Evidence { roller }, placing, fractions }
 }
 
 // A turn is halved as often as it can be, and what's left is divided into an odd number of steps.
@@ -89,12 +92,20 @@ fn round_of(roller: Roller, parts: Steps) -> Round {
   Round.new(roller.circumference_um / wholes, roller.tolerance_um / wholes, steps)
 }
 
+// Says whether there's a pattern whose faults keep their place on this turn, or on a fraction of it
+// that goes all the way round. Any other pattern is an accident of some other part's faults.
+pub fn Watch.keeps_place(self) -> Bool {
+  if @turn.convincing_reach_um is none { return false }
+
+  @placing.is_kept() or @all_round().any(fraction => fraction.placing.is_lopsided())
+}
+
 // Returns the fractions at which faults repeat all the way round the turn.
-pub fn Watch.all_round(self) -> List<Evidence> {
-  var found = List<Evidence>()
+pub fn Watch.all_round(self) -> List<read Fraction> {
+  var found = List<read Fraction>()
   for at, fraction in @fractions {
     if fraction.evidence.convincing_reach_um is not none and @goes_round(at + 2) {
-      found.push(fraction.evidence)
+      found.push(fraction)
     }
   }
 
@@ -141,9 +152,11 @@ pub fn Spacings.add(edit self, fault: Fault) {
   var longest_um = 0
   for edit watch in @watches {
     _ = watch.turn.weigh(fault, @starts)
+    watch.placing.add(fault)
     for edit fraction in watch.fractions {
       is_repeat = fraction.evidence.weigh(fault, @starts)
       fraction.round.weigh(fault, is_repeat, @starts)
+      if fraction.round.is_shown() { fraction.placing.add(fault) }
     }
 
     longest_um = max(longest_um, watch.turn.roller.circumference_um)

@@ -1,0 +1,211 @@
+// Asks whether faults keep their place on a turn.
+//
+// Repeats one turn apart don't show that. Another part's faults have them too, if it's of nearly
+// this size or leaves two marks that far apart. But only this part's are still in the same place
+// many turns later. So each turn's faults are summed up as an arrow, which is compared with those
+// of the turns before it. The number of turns between two is their lag.
+
+import ./arrows { Arrow }
+import ./faults { Fault }
+import ./normal { Length }
+
+// The lags that are judged. With more, a part of another size could seem to come back into place.
+const near_lags = 16
+
+// The arrows of marks on opposite sides cancel out, so there's an arrow for each half, third and
+// quarter of the turn too. Together they also pick out a clean mark from random faults sooner.
+const all_harmonics = 4
+type Harmonics = Int where 1 <= it <= all_harmonics
+
+// Slip makes the place drift. Drifts are tried in steps of this share of a turn, on each turn.
+const drift_step = 0.0025
+
+// After this many turns with faults, older ones count for half, so sound yarn can't hide late wear.
+const remembered_turns = 2048
+
+data Turn {
+  number: Length,
+  faults: F64 = 0.0,
+  arrows: [Arrow; all_harmonics] = [Arrow {}; all_harmonics],
+}
+
+// Sums over the pairs of turns that have one lag.
+data Lag {
+  fault_pairs: F64 = 0.0,
+  // How far the later turn's faults had moved from the earlier one's.
+  shifts: [Arrow; all_harmonics] = [Arrow {}; all_harmonics],
+  // The variance that a shift would have in any one direction, if the moves were random.
+  variances: [F64; all_harmonics] = [0.0; all_harmonics],
+}
+
+// Of the pairs of faults at a lag, about how many were in the same place, with its standard error.
+data Agreement { fault_pairs: F64 = 0.0, in_place: F64 = 0.0, error: F64 = 0.0 }
+
+// Follows where the faults of one kind fall on one turn. What's shown stays so for the lot.
+pub type Placing {
+  turn_um: Int,
+  // The tolerance, as a share of the turn.
+  slip: F64,
+  open: Turn = Turn { number: 0 },
+  // The turns with faults that are recent enough to be compared.
+  recent: Deque<Turn> = Deque(),
+  // These begin with a lag of one turn.
+  lags: List<Lag>,
+  turns: Size = 0,
+  next_look: Int = near_lags,
+  has_kept: Bool = false,
+  has_leaned: Bool = false,
+}
+  claim @turn_um > 0 and @lags.size == near_lags
+
+pub fn Placing.new(turn_um: Length, tolerance_um: Length) -> Placing {
+  proved require turn_um > 0
+
+  Placing { turn_um, slip: F64(tolerance_um) / F64(turn_um), lags: List.filled(near_lags, Lag {}) }
+}
+
+// Whether faults keep their places on the turn.
+pub fn Placing.is_kept(self) -> Bool { @has_kept }
+
+// Whether they also lean to one side of the turn, at every lag. A shorter part's faults don't.
+pub fn Placing.is_lopsided(self) -> Bool { @has_leaned }
+
+// Takes in a fault, which has to begin after the earlier ones.
+pub fn Placing.add(edit self, fault: Fault) {
+  // A reading of half a turn doesn't say where on it the fault was.
+  if @is_lopsided() or fault.resolution_um >= @turn_um / 2 { return }
+
+  number = fault.start_um / @turn_um
+  if number != @open.number {
+    @close_turn()
+    @open = Turn { number }
+  }
+
+  place = Arrow.at(F64(fault.start_um % @turn_um) / F64(@turn_um))
+  var harmonic = place
+  for edit arrow in @open.arrows {
+    arrow = arrow.plus(harmonic)
+    harmonic = harmonic.turned_by(place)
+  }
+
+  @open.faults += 1.0
+}
+
+fn Placing.close_turn(edit self) {
+  while @recent.first() is some(oldest) and @open.number - oldest.number > @lags.size {
+    @recent.pop_front()
+  }
+
+  for earlier in @recent {
+    if edit @lags.get(@open.number - earlier.number - 1) is some(lag) { lag.add(earlier, @open) }
+  }
+
+  @recent.push_back(@open)
+  @turns += 1
+  if @turns < @next_look { return }
+
+  // Ragged faults show best in the first harmonic alone, and clean marks in all of them.
+  @look(1)
+  @look(all_harmonics)
+  if @turns >= remembered_turns {
+    @turns /= 2
+    for edit lag in @lags { lag.halve() }
+  }
+
+  // Each look takes time, and is another chance of a false alarm.
+  @next_look = @turns + @turns / 8
+}
+
+fn Placing.look(edit self, harmonics: Harmonics) {
+  drift = @best_drift(harmonics) else return
+  by_lag = agreements(@lags, drift, harmonics)
+  overall = weighted_mean(by_lag)
+
+  // Where two other parts' marks merge, or a turn ends among a shorter part's, a few faults seem to
+  // keep their place. The second grows with the slip.
+  least_share = 0.006 + min(0.05, (2.0 * @slip).powi(2))
+  if not overall.exceeds(least_share * overall.fault_pairs, errors: 6.0) { return }
+
+  // A few marks on a longer part only agree at a few lags, and two of them don't at the second. It
+  // can't take all the lags, since another worn part cancels this one out at about half of them.
+  least = overall.in_place / 10.0
+  agreeing = by_lag.count(each => each.exceeds(least, errors: 2.0))
+  if agreeing < near_lags * 3 / 8 or not by_lag[1].exceeds(least, errors: 4.0) { return }
+
+  @has_kept = true
+  if harmonics == 1 and agreeing == near_lags { @has_leaned = true }
+}
+
+// Returns the drift that the faults follow best. If they follow one that's beyond the tolerance
+// even better, they belong to a part of another size, and it returns none.
+fn Placing.best_drift(self, harmonics: Harmonics) -> F64? {
+  beyond = (@slip / drift_step).ceil() + 2.0
+  var best = -beyond, best_in_place = -F64.infinity(), steps = -beyond
+  while steps <= beyond {
+    in_place = weighted_mean(agreements(@lags, steps * drift_step, harmonics)).in_place
+    if in_place > best_in_place { (best, best_in_place) = (steps, in_place) }
+    steps += 1.0
+  }
+
+  if best.abs() < beyond { best * drift_step } else { none }
+}
+
+fn Lag.add(edit self, earlier: Turn, later: Turn) {
+  @fault_pairs += earlier.faults * later.faults
+  for at in 0..all_harmonics {
+    shift = later.arrows[at].seen_from(earlier.arrows[at])
+    @shifts[at] = @shifts[at].plus(shift)
+    @variances[at] += shift.length_squared() / 2.0
+  }
+}
+
+fn Lag.halve(edit self) {
+  @fault_pairs /= 2.0
+  for edit shift in @shifts { shift = shift.halved() }
+  for edit variance in @variances { variance /= 4.0 }
+}
+
+// Says how well the faults at each lag agree with a place that drifts this much on each turn.
+fn agreements(lags: [Lag], drift: F64, harmonics: Harmonics) -> List<Agreement> {
+  claim result.size == lags.size
+
+  one_turn = Arrow.at(drift)
+  var by_lag = List<Agreement>(), drifted = one_turn
+  for lag in lags {
+    by_lag.push(lag.agreement(drifted, harmonics))
+    drifted = drifted.turned_by(one_turn)
+  }
+
+  by_lag
+}
+
+fn Lag.agreement(self, drifted: Arrow, harmonics: Harmonics) -> Agreement {
+  var in_place = 0.0, variance = 0.0, expected = drifted
+  for at in 0..harmonics {
+    in_place += @shifts[at].seen_from(expected).x
+    variance += @variances[at]
+    expected = expected.turned_by(drifted)
+  }
+
+  Agreement {
+    fault_pairs: @fault_pairs,
+    in_place: in_place / F64(harmonics),
+    error: variance.sqrt() / F64(harmonics),
+  }
+}
+
+// The weights fall evenly with the lag. That makes the mean negative for a part of another size.
+fn weighted_mean(by_lag: [Agreement]) -> Agreement {
+  count = F64(by_lag.size)
+  var mean = Agreement {}, variance = 0.0
+  for at, each in by_lag {
+    weight = 2.0 * (count - F64(at)) / (count * (count + 1.0))
+    mean.in_place += weight * each.in_place
+    mean.fault_pairs += weight * each.fault_pairs
+    variance += (weight * each.error).powi(2)
+  }
+
+  Agreement { ..mean, error: variance.sqrt() }
+}
+
+fn Agreement.exceeds(self, least: F64, errors: F64) -> Bool { @in_place > least + errors * @error }
