@@ -389,3 +389,17 @@ test "wear that comes and goes in a long lot is named" {
   wear = turning(150, top_um, [1500 * meter], 4 * mm)
   expect blame(marked(wear + scattered(6000, 3000 * meter, 1))) == top_worn
 }
+
+// Returns the marks of a patch on the back roller that has one at each of these steps.
+fn ribbed(steps: [Int], step_um: Int, turn_um: Int = back_um) -> List<Mark> {
+  turning(100, turn_um, steps.map(step => step * step_um), 4 * mm)
+}
+
+fn steps_in_half_turn(step_um: Int) -> List<Int> {
+  List.filled_by((back_um / 2).ceil_div(step_um), step => step)
+}
+
+test "marks on every front turn of under half the back one are the back roller's wear" {
+  step_um = each(bottom_um, top_um) / each(1..=3)
+  expect blame(marked(ribbed(steps_in_half_turn(step_um), step_um))) == only_back(:worn)
+}
