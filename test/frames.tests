@@ -403,3 +403,36 @@ test "marks on every front turn of under half the back one are the back roller's
   step_um = each(bottom_um, top_um) / each(1..=3)
   expect blame(marked(ribbed(steps_in_half_turn(step_um), step_um))) == only_back(:worn)
 }
+
+type FrontParts = Int where 1 <= it <= 3
+
+test "marks that keep to under half the back roller's turn are its wear, on any of a front's steps" (
+  front: Front,
+  parts: FrontParts,
+  is_skipped: List<Bool>,
+  slip: SlipMm,
+  seed: u32,
+) {
+  set_time_limit(120s)
+
+  step_um = front.roller.circumference_um / parts
+  steps = steps_in_half_turn(step_um).filter(step => is_skipped.get(step) != true)
+  marks = ribbed(steps, step_um, back_um + slip * mm) + scattered(76, 100 * back_um, seed)
+  expect blame(marked(marks)) == only_back(if steps.is_empty() { :no_pattern } else { :worn })
+}
+
+test "the fewest marks that are every number of front turns apart are the back roller's wear" {
+  expect blame(marked(ribbed([0, 1, 2, 6, 10, 13], top_um))) == only_back(:worn)
+}
+
+test "a patch on any longer roller is its wear, whether or not the front one's turn divides it" {
+  turn_um = each(283, 471, 700, 1225, 2500, 3300) * mm
+  steps = List.filled_by((turn_um / 2).ceil_div(top_um), step => step)
+  longer = Roller { circumference_um: turn_um, tolerance_um: turn_um / 100 }
+  expect blame(marked(ribbed(steps, top_um, turn_um), [front_top, longer])) == [:no_pattern, :worn]
+}
+
+test "a front roller isn't blamed for the back one's patch even in a short lot" {
+  marks = turning(each(1..=12), back_um, steps_in_half_turn(top_um).map(at => at * top_um), 4 * mm)
+  expect marked(marks)[..2] == [:no_pattern, :no_pattern]
+}
