@@ -23,6 +23,9 @@ const drift_step = 0.0025
 // After this many turns with faults, older ones count for half, so sound yarn can't hide late wear.
 const remembered_turns = 2048
 
+// This only bounds the work for each turn. A yet longer roller is taken to be this many turns long.
+const most_lags = 128
+
 data Turn {
   number: Length,
   faults: F64 = 0.0,
@@ -39,7 +42,13 @@ data Lag {
 }
 
 // Of the pairs of faults at a lag, about how many were in the same place, with its standard error.
-data Agreement { fault_pairs: F64 = 0.0, in_place: F64 = 0.0, error: F64 = 0.0 }
+data Agreement {
+  fault_pairs: F64 = 0.0,
+  in_place: F64 = 0.0,
+  error: F64 = 0.0,
+  // How many had moved alike, whether or not that kept them in place.
+  in_step: F64 = 0.0,
+}
 
 // Follows where the faults of one kind fall on one turn. What's shown stays so for the lot.
 pub type Placing {
@@ -55,20 +64,31 @@ pub type Placing {
   next_look: Int = near_lags,
   has_kept: Bool = false,
   has_leaned: Bool = false,
+  // For each longer roller that the faults aren't yet shown to go round, the lag nearest its turn.
+  unrounded: List<Size>,
 }
-  claim @turn_um > 0 and @lags.size == near_lags
+  claim @turn_um > 0 and @lags.size >= near_lags
 
-pub fn Placing.new(turn_um: Length, tolerance_um: Length) -> Placing {
+// `longer_um` has the circumferences of the rollers that could fit a turn in under half of theirs.
+pub fn Placing.new(turn_um: Length, tolerance_um: Length, longer_um: [Length]) -> Placing {
   proved require turn_um > 0
 
-  Placing { turn_um, slip: F64(tolerance_um) / F64(turn_um), lags: List.filled(near_lags, Lag {}) }
+  unrounded: List<Size> =
+    longer_um.map(each => (F64(each) / F64(turn_um)).round().to_int_clamped(0, most_lags))
+
+  Placing {
+    turn_um,
+    slip: F64(tolerance_um) / F64(turn_um),
+    lags: List.filled(max(near_lags, unrounded.max() else 0), Lag {}),
+    unrounded,
+  }
 }
 
-// Whether faults keep their places on the turn.
-pub fn Placing.is_kept(self) -> Bool { @has_kept }
+// Whether faults keep their places on the turn, and aren't just one patch of a longer roller.
+pub fn Placing.is_kept(self) -> Bool { @has_kept and @unrounded.is_empty() }
 
 // Whether they also lean to one side of the turn, at every lag. A shorter part's faults don't.
-pub fn Placing.is_lopsided(self) -> Bool { @has_leaned }
+pub fn Placing.is_lopsided(self) -> Bool { @has_leaned and @unrounded.is_empty() }
 
 // Takes in a fault, which has to begin after the earlier ones.
 pub fn Placing.add(edit self, fault: Fault) {
@@ -119,7 +139,7 @@ fn Placing.close_turn(edit self) {
 fn Placing.look(edit self, harmonics: Harmonics) {
   drift = @best_drift(harmonics) else return
   by_lag = agreements(@lags, drift, harmonics)
-  overall = weighted_mean(by_lag)
+  overall = weighted_mean(by_lag[..near_lags])
 
   // Where two other parts' marks merge, or a turn ends among a shorter part's, a few faults seem to
   // keep their place. The second grows with the slip.
@@ -129,11 +149,12 @@ fn Placing.look(edit self, harmonics: Harmonics) {
   // A few marks on a longer part only agree at a few lags, and two of them don't at the second. It
   // can't take all the lags, since another worn part cancels this one out at about half of them.
   least = overall.in_place / 10.0
-  agreeing = by_lag.count(each => each.exceeds(least, errors: 2.0))
+  agreeing = by_lag[..near_lags].count(each => each.exceeds(least, errors: 2.0))
   if agreeing < near_lags * 3 / 8 or not by_lag[1].exceeds(least, errors: 4.0) { return }
 
   @has_kept = true
   if harmonics == 1 and agreeing == near_lags { @has_leaned = true }
+  @unrounded.retain(span => not goes_round(by_lag.first_items(span)))
 }
 
 // Returns the drift that the faults follow best. If they follow one that's beyond the tolerance
@@ -142,12 +163,26 @@ fn Placing.best_drift(self, harmonics: Harmonics) -> F64? {
   beyond = (@slip / drift_step).ceil() + 2.0
   var best = -beyond, best_in_place = -F64.infinity(), steps = -beyond
   while steps <= beyond {
-    in_place = weighted_mean(agreements(@lags, steps * drift_step, harmonics)).in_place
+    in_place = weighted_mean(agreements(@lags[..near_lags], steps * drift_step, harmonics)).in_place
     if in_place > best_in_place { (best, best_in_place) = (steps, in_place) }
     steps += 1.0
   }
 
   if best.abs() < beyond { best * drift_step } else { none }
+}
+
+// Says whether faults go on all the way round a longer roller, given the lags up to its turn.
+//
+// Those of a patch of under half its turn agree best at a whole one. At a lag of a quarter to three
+// quarters of it, at most half of the patch's marks can have a partner. And if they agree at all of
+// n lags, the patch has over √n marks, of which only the two ends are nearly half a turn apart.
+// Beating either bound is enough: two eccentric rollers beat the first, and a faint one the second.
+fn goes_round(by_lag: [Agreement]) -> Bool {
+  span = by_lag.size
+  best = by_lag.map(each => each.in_step).max() else return false
+  middle = by_lag[(3 * span - 1) / 10..7 * span / 10]
+  middle.any(each => each.in_step > 0.6 * best + 3.0 * each.error)
+    or by_lag[..span / 2 + 1].all(each => each.exceeds(best / F64(span).sqrt(), errors: 2.0))
 }
 
 fn Lag.add(edit self, earlier: Turn, later: Turn) {
@@ -180,9 +215,10 @@ fn agreements(lags: [Lag], drift: F64, harmonics: Harmonics) -> List<Agreement> 
 }
 
 fn Lag.agreement(self, drifted: Arrow, harmonics: Harmonics) -> Agreement {
-  var in_place = 0.0, variance = 0.0, expected = drifted
+  var in_place = 0.0, in_step = 0.0, variance = 0.0, expected = drifted
   for at in 0..harmonics {
     in_place += @shifts[at].seen_from(expected).x
+    in_step += @shifts[at].length_squared().sqrt()
     variance += @variances[at]
     expected = expected.turned_by(drifted)
   }
@@ -191,6 +227,7 @@ fn Lag.agreement(self, drifted: Arrow, harmonics: Harmonics) -> Agreement {
     fault_pairs: @fault_pairs,
     in_place: in_place / F64(harmonics),
     error: variance.sqrt() / F64(harmonics),
+    in_step: in_step / F64(harmonics),
   }
 }
 

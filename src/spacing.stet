@@ -53,10 +53,14 @@ const finest_fraction = 100
 // No turning part makes less yarn than this, and the pieces of one ragged fault can look regular.
 const shortest_spacing_um = 20_000
 
-fn Watch.new(roller: Roller, join_um: Int) -> Watch {
+fn Watch.new(roller: Roller, join_um: Int, listed: [Roller]) -> Watch {
   proved require roller.is_valid()
 
   claim result.is_valid()
+
+  longer_um = listed
+    .filter_map(other => Length.of(other.circumference_um))
+    .filter(other_um => other_um / 2 > roller.circumference_um)
 
   var fractions = List<Fraction>()
   for parts in 2..=finest_fraction {
@@ -73,11 +77,11 @@ fn Watch.new(roller: Roller, join_um: Int) -> Watch {
     fractions.push(Fraction {
       evidence: Evidence { roller: fraction },
       round: round_of(roller, parts),
-      placing: Placing.new(fraction.circumference_um, fraction.tolerance_um),
+      placing: Placing.new(fraction.circumference_um, fraction.tolerance_um, longer_um),
     })
   }
 
-  placing = Placing.new(roller.circumference_um, roller.tolerance_um)
+  placing = Placing.new(roller.circumference_um, roller.tolerance_um, longer_um)
   Watch { turn: Evidence { roller }, placing, fractions }
 }
 
@@ -142,7 +146,7 @@ pub fn Spacings.new(rollers: [Roller], join_um: Int) -> Spacings {
 
   claim result.watches.size == rollers.size
 
-  Spacings { watches: rollers.map(roller => Watch.new(roller, join_um)) }
+  Spacings { watches: rollers.map(roller => Watch.new(roller, join_um, rollers)) }
 }
 
 // Takes in a fault, which has to begin after the earlier ones.
