@@ -59,6 +59,7 @@ fn judge(watches: [Watch], at: Size) -> Verdict {
 
   if cause is some(other) { return :also_fits(other) }
 
+  if watches[at].placing.is_lopsided() { return :worn }
   if not watches[at].keeps_place() { return :no_pattern }
   if shorter_spacing(watches[at]) is some(spacing_um) { return :shorter_spacing(spacing_um) }
   :worn

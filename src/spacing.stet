@@ -22,6 +22,13 @@ pub data Roller {
 // With a tolerance of half a turn, every spacing would match, and wear could never be seen.
 pub fn Roller.is_valid(self) -> Bool { 0 <= @tolerance_um < @circumference_um / 2 }
 
+// A start is only known to within one reading, so that's allowed on top of the tolerance.
+fn Roller.reach_um(self, fault: Fault) -> Length {
+  proved require @is_valid()
+
+  @tolerance_um + min(fault.resolution_um, @circumference_um / 2 - @tolerance_um)
+}
+
 // Faults are said to repeat once that's this many times likelier than chance. Random yarn then
 // takes at least about this many faults to raise a false alarm.
 const convincing_odds = 1e9
@@ -104,6 +111,19 @@ pub fn Watch.keeps_place(self) -> Bool {
   @placing.is_kept() or @all_round().any(fraction => fraction.placing.is_lopsided())
 }
 
+// A patch can be so dense that its repeats show nothing, since one was bound to be in reach. It's
+// still a pattern if the faults lean to one side of the turn, and a good share of them repeat.
+fn Watch.accept_dense_patch(edit self, fault: Fault, fault_count: Int) {
+  proved require @is_valid()
+
+  claim @is_valid()
+
+  is_patch = @placing.is_lopsided() and F64(@turn.repeats) > repeating_share * F64(fault_count)
+  if is_patch and @turn.convincing_reach_um is none {
+    @turn.convincing_reach_um = @turn.roller.reach_um(fault)
+  }
+}
+
 // Returns the fractions at which faults repeat all the way round the turn.
 pub fn Watch.all_round(self) -> List<read Fraction> {
   var found = List<read Fraction>()
@@ -137,6 +157,7 @@ pub spec fn Watch.is_valid(self) -> Bool {
 pub type Spacings {
   // Where the recent faults began, in order.
   starts: List<Length> = [],
+  fault_count: Int = 0,
   pub readonly watches: List<Watch>,
 }
   claim every watch in @watches { watch.is_valid() }
@@ -153,10 +174,12 @@ pub fn Spacings.new(rollers: [Roller], join_um: Int) -> Spacings {
 pub fn Spacings.add(edit self, fault: Fault) {
   claim @watches.size == old @watches.size
 
+  @fault_count += 1
   var longest_um = 0
   for edit watch in @watches {
     _ = watch.turn.weigh(fault, @starts)
     watch.placing.add(fault)
+    watch.accept_dense_patch(fault, @fault_count)
     for edit fraction in watch.fractions {
       is_repeat = fraction.evidence.weigh(fault, @starts)
       fraction.round.weigh(fault, is_repeat, @starts)
@@ -179,9 +202,8 @@ fn Evidence.weigh(edit self, fault: Fault, starts: [Length]) -> Bool {
 
   claim @roller == old @roller
 
-  // A start is only known to within one reading, so that's allowed on top of the tolerance.
   half_turn_um = @roller.circumference_um / 2
-  reach_um = @roller.tolerance_um + min(fault.resolution_um, half_turn_um - @roller.tolerance_um)
+  reach_um = @roller.reach_um(fault)
   turn_ago_um = fault.start_um - @roller.circumference_um
   is_repeat = count_near(starts, turn_ago_um, reach_um) > 0
   if is_repeat { @repeats += 1 }

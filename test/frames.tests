@@ -436,3 +436,13 @@ test "a front roller isn't blamed for the back one's patch even in a short lot" 
   marks = turning(each(1..=12), back_um, steps_in_half_turn(top_um).map(at => at * top_um), 4 * mm)
   expect marked(marks)[..2] == [:no_pattern, :no_pattern]
 }
+
+test "a patch so dense that each of its marks is bound to repeat is wear" {
+  step_um = each(12 * mm, bottom_um / 4, bottom_um / 3)
+  marks = ribbed(steps_in_half_turn(step_um), step_um) + scattered(76, 100 * back_um, 1)
+  expect blame(marked(marks)) == only_back(:worn)
+}
+
+test "a part of twice a roller's size doesn't pass for a dense patch on it" {
+  expect marked(turning(2000, 2 * bottom_um, [0], 4 * mm))[0] is :no_pattern
+}
