@@ -446,3 +446,15 @@ test "a patch so dense that each of its marks is bound to repeat is wear" {
 test "a part of twice a roller's size doesn't pass for a dense patch on it" {
   expect marked(turning(2000, 2 * bottom_um, [0], 4 * mm))[0] is :no_pattern
 }
+
+type NickCount = Int where 3 <= it <= 8
+
+test "a worn front roller doesn't hide a patch on the back one" (
+  front: Front,
+  nicks: NickCount,
+  seed: u32,
+) {
+  front_marks = some_of(turning(1500, front.roller.circumference_um, [0], 4 * mm), 80, seed)
+  patch = turning(50, back_um, List.filled_by(nicks, nick => nick * 33 * mm), 4 * mm)
+  expect marked(front_marks + patch) == front.worn[..2] + [:worn]
+}
