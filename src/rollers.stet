@@ -73,7 +73,8 @@ fn shorter_spacing(watch: Watch) -> Int? {
   convincing.last_where(each => each.repeats >= best.repeats / 2)?.roller.circumference_um
 }
 
-// Faults that repeat on every turn also repeat on every second turn, every third and so on.
+// Faults that repeat on every turn also repeat on every second turn, every third and so on. But
+// they're then spread evenly round the longer turn, so they can't make it lopsided.
 fn could_cause(cause: Watch, effect: Watch) -> Bool {
   proved require cause.is_valid() and effect.is_valid()
 
@@ -82,7 +83,7 @@ fn could_cause(cause: Watch, effect: Watch) -> Bool {
   cause_um = i128(cause.turn.roller.circumference_um)
   effect_um = i128(effect.turn.roller.circumference_um)
   turns = (effect_um + cause_um / 2) / cause_um
-  if not cause.keeps_place() { return false }
+  if not cause.keeps_place() or (turns > 1 and effect.placing.is_lopsided()) { return false }
 
   slack_um = effect_reach_um + turns * cause_reach_um
   turns >= 1 and -slack_um <= effect_um - turns * cause_um <= slack_um

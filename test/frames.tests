@@ -447,14 +447,30 @@ test "a part of twice a roller's size doesn't pass for a dense patch on it" {
   expect marked(turning(2000, 2 * bottom_um, [0], 4 * mm))[0] is :no_pattern
 }
 
-type NickCount = Int where 3 <= it <= 8
+// README.md gives a seventh of the faults as the least patch that shows beside another part's.
+type NickCount = Int where 4 <= it <= 8
 
 test "a worn front roller doesn't hide a patch on the back one" (
   front: Front,
   nicks: NickCount,
   seed: u32,
 ) {
-  front_marks = some_of(turning(1500, front.roller.circumference_um, [0], 4 * mm), 80, seed)
-  patch = turning(50, back_um, List.filled_by(nicks, nick => nick * 33 * mm), 4 * mm)
+  set_time_limit(120s)
+
+  front_marks = some_of(turning(3000, front.roller.circumference_um, [0], 4 * mm), 80, seed)
+  patch = turning(100, back_um, List.filled_by(nicks, nick => nick * 33 * mm), 4 * mm)
   expect marked(front_marks + patch) == front.worn[..2] + [:worn]
+}
+
+test "a patch that's too small to show beside a worn front roller also fits that one" {
+  front_marks = some_of(turning(1500, bottom_um, [0], 4 * mm), 80, 0)
+  patch = turning(50, back_um, [0, 33 * mm, 66 * mm], 4 * mm)
+  expect marked(front_marks + patch) == [:worn, :no_pattern, :also_fits(0)]
+}
+
+test "the back roller isn't called worn where the marks of two shorter parts merge" {
+  turn_um = each(191_900, 231_300, 293_400)
+  marks =
+    turning(3000, top_um, [0], 4 * mm) + turning(3000 * top_um / turn_um, turn_um, [0], 4 * mm)
+  expect blame(marked(marks)) == top_worn
 }
