@@ -474,3 +474,8 @@ test "the back roller isn't called worn where the marks of two shorter parts mer
     turning(3000, top_um, [0], 4 * mm) + turning(3000 * top_um / turn_um, turn_um, [0], 4 * mm)
   expect blame(marked(marks)) == top_worn
 }
+
+test "a patch on a roller that slips is measured against half of the turn that it really makes" {
+  marks = some_of(turning(100, back_um - 18 * mm, [1240 * mm, 0, 4 * mm], 6 * mm), 35, 4)
+  expect marked(marks, [back]) == [:worn]
+}
