@@ -74,13 +74,15 @@ fn Round.weigh_half(edit self, fault: Fault, starts: [Length]) {
   if turn_ago_um is some(start_um) { @measure_turn(fault.start_um - start_um, reading_um) }
   turn_um = @last_turn_um else return
 
-  if turn_ago_um is not none or @steady_turns >= @unsteady_turns {
-    // However fine the readings are, a ragged part needs some reach, or it would hardly ever hit.
-    reach_um = max(reading_um - 1, @tolerance_um / 16)
-    @weigh_opposite(fault, starts, fault.start_um - turn_um / 2, reach_um)
+  // However fine the readings are, a ragged part needs some reach, or it would hardly ever hit.
+  is_known = turn_ago_um is not none or @steady_turns >= @unsteady_turns
+  reach_um = if is_known {
+    max(reading_um - 1, @tolerance_um / 16)
   } else {
-    @weigh_far_step(fault, starts)
+    @step_tolerance_um + reading_um
   }
+
+  @weigh_opposite(fault, starts, fault.start_um - turn_um / 2, reach_um)
 }
 
 fn Round.measure_turn(edit self, turn_um: Int, reading_um: Length) {
@@ -92,7 +94,7 @@ fn Round.measure_turn(edit self, turn_um: Int, reading_um: Length) {
   @last_turn_um = Length.of(turn_um)
 }
 
-// Looks for a fault on the step that's half a turn back, or on the first one past that.
+// Looks for a fault on the first step that's over half a turn back.
 fn Round.weigh_far_step(edit self, fault: Fault, starts: [Length]) {
   proved require @can_place(fault)
 
