@@ -87,7 +87,7 @@ pub fn Placing.new(turn_um: Length, tolerance_um: Length, longer_um: [Length]) -
 // Whether faults keep their places on the turn, and aren't just one patch of a longer roller.
 pub fn Placing.is_kept(self) -> Bool { @has_kept and @unrounded.is_empty() }
 
-// Whether they also lean to one side of the turn, at every lag. A shorter part's faults don't.
+// Whether they also lean to one side of the turn. A shorter part's faults don't.
 pub fn Placing.is_lopsided(self) -> Bool { @has_leaned and @unrounded.is_empty() }
 
 // Takes in a fault, which has to begin after the earlier ones.
@@ -153,7 +153,7 @@ fn Placing.look(edit self, harmonics: Harmonics) {
   if agreeing < near_lags * 3 / 8 or not by_lag[1].exceeds(least, errors: 4.0) { return }
 
   @has_kept = true
-  if harmonics == 1 and agreeing == near_lags { @has_leaned = true }
+  if harmonics == 1 { @has_leaned = true }
   @unrounded.retain(span => not goes_round(by_lag.first_items(span)))
 }
 

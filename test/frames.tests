@@ -479,3 +479,8 @@ test "a patch on a roller that slips is measured against half of the turn that i
   marks = some_of(turning(100, back_um - 18 * mm, [1240 * mm, 0, 4 * mm], 6 * mm), 35, 4)
   expect marked(marks, [back]) == [:worn]
 }
+
+test "a part has its shorter spacing though its marks fall on both sides of where its turns end" {
+  marks = some_of(turning(3200, 159 * mm, [0], 4 * mm), each(30, 100), 0)
+  expect marked(marks, [back]) == [:shorter_spacing(159 * mm)]
+}
