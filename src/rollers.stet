@@ -90,7 +90,8 @@ fn could_cause(cause: Watch, effect: Watch) -> Bool {
 }
 
 table stronger(first: Verdict, second: Verdict) -> Verdict {
-  _           | :worn => :worn
-  :no_pattern | _     => second
-  _           | _     => first
+  _                   | :worn         => :worn
+  :no_pattern         | _             => second
+  :shorter_spacing(_) | :also_fits(_) => second
+  _                   | _             => first
 }

@@ -484,3 +484,8 @@ test "a part has its shorter spacing though its marks fall on both sides of wher
   marks = some_of(turning(3200, 159 * mm, [0], 4 * mm), each(30, 100), 0)
   expect marked(marks, [back]) == [:shorter_spacing(159 * mm)]
 }
+
+// Its thick places only reach the table's first percent on one turn in five, which is 424 mm.
+test "a listed roller that explains one kind of fault comes before a shorter spacing in the other" {
+  expect eccentric(bottom_um, 45, 0, 0) == [:worn, :no_pattern, :also_fits(0)]
+}
