@@ -173,10 +173,10 @@ fn Placing.best_drift(self, harmonics: Harmonics) -> F64? {
 
 // Says whether faults go on all the way round a longer roller, given the lags up to its turn.
 //
-// Those of a patch of under half its turn agree best at a whole one. At a lag of a quarter to three
-// quarters of it, at most half of the patch's marks can have a partner. And if they agree at all of
-// n lags, the patch has over √n marks, of which only the two ends are nearly half a turn apart.
-// Beating either bound is enough: two eccentric rollers beat the first, and a faint one the second.
+// A patch of under half its turn agrees best at a whole one, where each mark has a partner. At a
+// lag of a quarter to three quarters of it, at most half of them can. And to agree at every lag up
+// to half a turn takes over √span marks, of which only the two ends agree at the last. Beating
+// either bound is enough: two eccentric rollers beat the first, and one beside a patch the second.
 fn goes_round(by_lag: [Agreement]) -> Bool {
   span = by_lag.size
   best = by_lag.map(each => each.in_step).max() else return false
@@ -223,10 +223,11 @@ fn Lag.agreement(self, drifted: Arrow, harmonics: Harmonics) -> Agreement {
     expected = expected.turned_by(drifted)
   }
 
+  // The error is at least one pair, or two or three that land in place by chance would convince.
   Agreement {
     fault_pairs: @fault_pairs,
     in_place: in_place / F64(harmonics),
-    error: variance.sqrt() / F64(harmonics),
+    error: (variance.sqrt() / F64(harmonics)).hypot(1.0),
     in_step: in_step / F64(harmonics),
   }
 }

@@ -489,3 +489,8 @@ test "a part has its shorter spacing though its marks fall on both sides of wher
 test "a listed roller that explains one kind of fault comes before a shorter spacing in the other" {
   expect eccentric(bottom_um, 45, 0, 0) == [:worn, :no_pattern, :also_fits(0)]
 }
+
+test "a few random marks that land in place don't bear out two marks on some other part" {
+  marks = turning(400, 1598 * mm, [0, top_um], 4 * mm) + scattered(199, 400 * 1598 * mm, 500)
+  expect marked(marks) == only_back(:no_pattern)
+}
