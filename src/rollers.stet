@@ -4,7 +4,8 @@ import ./faults { Fault }
 import ./spacing { Evidence, Roller, Spacings, Watch }
 
 pub type Verdict =
-  // Faults don't repeat at this roller's circumference more than chance explains.
+  // Faults don't repeat at this roller's circumference more than chance explains, or they don't
+  // keep their place on its turn.
   | no_pattern
   // They do, and nothing else explains it.
   | worn
