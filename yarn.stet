@@ -87,6 +87,9 @@ pub type Lot {
   claim @thick.kind is :thick and @thick.threshold_percent == @table.thick_percents[0]
   claim @thin.kind is :thin and @thin.threshold_percent == @table.thin_percents[0]
   claim @thick.is_before(@length_um) and @thin.is_before(@length_um)
+  claim every pub method {
+    @thick.join_um == old @thick.join_um and @thin.join_um == old @thin.join_um
+  }
 
 // Begins a lot. It keeps its own copy of the settings.
 export fn Lot.new(settings: Settings) -> Lot fails BadSettings {
@@ -94,6 +97,10 @@ export fn Lot.new(settings: Settings) -> Lot fails BadSettings {
   claim if succeeds { result.thick.open is none and result.thin.open is none }
   claim if succeeds {
     result.table == settings.table and result.tally.grades == settings.grades
+  }
+
+  claim if succeeds {
+    result.thick.join_um == settings.join_um and result.thin.join_um == settings.join_um
   }
 
   claim if succeeds {
@@ -152,7 +159,7 @@ export fn Lot.push(edit self, traveled_um: Int, thickness: u32) -> List<Finding>
   claim if traveled_um <= old @length_um { identical(self, old self) }
   claim if traveled_um == old @length_um { succeeds and result.is_empty() }
 
-  // **Nothing is lost.**
+  // **Nothing is lost, and nothing is made up.**
   spec deviation_before = (old @normal).deviation(thickness)
   claim if traveled_um > old @length_um {
     @thick.has_taken(old @thick, old @length_um, traveled_um, deviation_before)
@@ -176,6 +183,7 @@ export fn Lot.push(edit self, traveled_um: Int, thickness: u32) -> List<Finding>
 // Ends any faults that are still open, and returns them. Call it when the yarn runs out.
 export fn Lot.finish(edit self) -> List<Finding> {
   claim @thick.open is none and @thin.open is none
+  claim @length_um == old @length_um and @normal == old @normal
   claim @accounts_for(old self, result)
 
   thick = @thick.close()

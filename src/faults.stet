@@ -16,6 +16,8 @@ pub data Fault {
   resolution_um: Length = 0,
 }
 
+pub spec fn Fault.end_um(self) -> Int { @start_um + @length_um }
+
 // The piece of yarn that passed between two readings, and how far the second was from the normal.
 pub data Piece { start_um: Length, end_um: Length, deviation: Int }
   where start_um < end_um and deviation >= -100
@@ -25,7 +27,7 @@ pub data Piece { start_um: Length, end_um: Length, deviation: Int }
 pub type Gatherer {
   pub readonly kind: Kind,
   pub readonly threshold_percent: Int,
-  join_um: Int,
+  pub readonly join_um: Int,
   // The fault that the next pieces may still add to.
   pub readonly open: Fault? = none,
 }
@@ -38,11 +40,11 @@ pub fn Gatherer.new(kind: Kind, threshold_percent: Int, join_um: Int) -> Gathere
 }
 
 pub spec fn Gatherer.is_before(self, position_um: Int) -> Bool {
-  if @open is some(fault) { fault.start_um + fault.length_um <= position_um }
+  if @open is some(fault) { fault.end_um() <= position_um }
 }
 
-// If this piece of yarn reaches the threshold, it's part of the open fault. If it doesn't, it
-// has neither begun a fault nor added to one.
+// If this piece of yarn reaches the threshold, it begins a fault or adds just itself to the open
+// one. If it doesn't, the open fault is left as it was, until more than `join_um` has passed.
 pub spec fn Gatherer.has_taken(
   self,
   before: Gatherer,
@@ -51,12 +53,22 @@ pub spec fn Gatherer.has_taken(
   deviation: Int,
 ) -> Bool {
   percent = if @kind is :thick { deviation } else { -deviation }
-  if percent < @threshold_percent { return @open is none or @open == before.open }
+  if percent < @threshold_percent {
+    may_be_joined = before.open is some(earlier) and end_um - earlier.end_um() <= @join_um
+    return if may_be_joined { @open == before.open } else { @open is none }
+  }
 
-  @open is some(fault)
-    and fault.start_um <= start_um
-    and fault.start_um + fault.length_um == end_um
-    and fault.peak_percent >= percent
+  fault = @open else return false
+  fault.end_um() == end_um
+    and if before.open is some(earlier) {
+      fault.start_um == earlier.start_um
+        and fault.peak_percent == max(earlier.peak_percent, percent)
+        and fault.resolution_um == earlier.resolution_um
+    } else {
+      fault.start_um == start_um
+        and fault.peak_percent == percent
+        and fault.resolution_um == end_um - start_um
+    }
 }
 
 // The fault that was open before is either the one finished, or is still open and no smaller.
