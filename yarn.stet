@@ -96,6 +96,10 @@ export fn Lot.new(settings: Settings) -> Lot fails BadSettings {
   claim if succeeds { result.length_um == 0 and result.tally.total == 0 }
   claim if succeeds { result.thick.open is none and result.thin.open is none }
   claim if succeeds {
+    result.normal.begins_at(settings.nominal_thickness, settings.stretch_um)
+  }
+
+  claim if succeeds {
     result.table == settings.table and result.tally.grades == settings.grades
   }
 
@@ -167,6 +171,9 @@ export fn Lot.push(edit self, traveled_um: Int, thickness: u32) -> List<Finding>
   }
 
   claim if succeeds { @accounts_for(old self, result) }
+  claim if traveled_um > old @length_um {
+    @normal.has_followed(old @normal, thickness, traveled_um - old @length_um)
+  }
 
   if traveled_um < @length_um { fail WentBackward { furthest_um: @length_um } }
   if traveled_um == @length_um { return [] }
@@ -194,7 +201,7 @@ export fn Lot.finish(edit self) -> List<Finding> {
 // Sums up the faults that have been returned so far.
 export fn Lot.summary(self) -> Summary {
   claim result.length_um == @length_um and result.fault_count == @tally.total
-  claim result.cuts == @tally.cuts
+  claim result.cuts == @tally.cuts and result.normal_thickness == @normal.thickness()
 
   // **The counts add up.**
   claim result.classes.sum(row => row.count) == result.fault_count

@@ -23,26 +23,63 @@ pub type Normal {
 }
   claim @covered_um < @stretch_um
   claim @covered_um * parts_per_unit <= @volume <= @covered_um * max_parts
+  claim @covered_um * (@parts - @parts / 4) <= @volume <= @covered_um * (@parts + @parts / 4)
+
+pub spec fn Normal.begins_at(self, nominal: u32, stretch_um: Int) -> Bool {
+  @parts == nominal * 1000 and @stretch_um == stretch_um and @covered_um == 0
+}
 
 pub fn Normal.new(nominal: u32, stretch_um: Length) -> Normal {
   require nominal > 0 and stretch_um > 0
+
+  claim result.begins_at(nominal, stretch_um)
 
   Normal { parts: Int(nominal) * parts_per_unit, stretch_um }
 }
 
 // Returns the normal thickness, to the nearest sensor unit.
-pub fn Normal.thickness(self) -> u32 { u32((@parts + parts_per_unit / 2) / parts_per_unit) }
+pub fn Normal.thickness(self) -> u32 {
+  claim -500 < result * 1000 - @parts <= 500
+
+  u32((@parts + parts_per_unit / 2) / parts_per_unit)
+}
 
 // Returns how far a thickness is over the normal, or under it if the result is negative, in whole
 // percent. It's rounded toward zero, so it only reaches 45 if the exact deviation does.
 pub fn Normal.deviation(self, thickness: u32) -> Int {
   claim -100 <= result <= 100 * Int(thickness)
+  claim every percent: Int {
+    if percent > 0 {
+      (result >= percent) == (100 * thickness * 1000 >= (100 + percent) * @parts)
+        and (result <= -percent) == (100 * thickness * 1000 <= (100 - percent) * @parts)
+    }
+  }
 
   (Int(thickness) * parts_per_unit - @parts) * 100 / @parts
 }
 
+// The piece has been added to the stretch. If that's now full, its mean is the new normal.
+pub spec fn Normal.has_followed(self, before: Normal, thickness: u32, length_um: Int) -> Bool {
+  quarter = before.parts / 4
+  counted = max(max(1000, before.parts - quarter), min(thickness * 1000, before.parts + quarter))
+  covered_um = before.covered_um + length_um
+  volume = before.volume + counted * length_um
+  @stretch_um == before.stretch_um
+    and if covered_um < @stretch_um {
+      @parts == before.parts and @covered_um == covered_um and @volume == volume
+    } else {
+      @parts == volume / covered_um and @covered_um == 0
+    }
+}
+
 // Takes in a piece of yarn of one thickness.
 pub fn Normal.follow(edit self, thickness: u32, length_um: Length) {
+  claim @has_followed(old self, thickness, length_um)
+
+  // **No fault drags the normal after it.** It only moves as a stretch ends, by a quarter at most.
+  claim 4 * (@parts - old @parts).abs() <= old @parts
+  claim @parts == old @parts or old @covered_um + length_um >= @stretch_um
+
   // A fault only counts as a quarter over or under the normal, so that it can't drag the normal
   // after it. A lasting change is still followed, by up to a quarter in each stretch.
   pull = @parts / 4
