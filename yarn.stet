@@ -38,6 +38,29 @@ pub data Settings {
   rollers: List<Roller>,
 }
 
+// None of the reasons in `BadSettings` applies.
+spec fn Settings.is_usable(self) -> Bool {
+  @nominal_thickness > 0
+    and @stretch_um > 0
+    and @join_um >= 0
+    and is_usable_table(@table)
+    and (every grade in @grades {
+      every limit in grade.limits {
+        limit.length_um >= 0 and match limit.kind {
+          :thick => @table.thick_percents[0] <= limit.percent
+          :thin => @table.thin_percents[0] <= limit.percent <= 100
+        }
+      }
+    })
+    and every roller in @rollers { 0 <= roller.tolerance_um < roller.circumference_um / 2 }
+}
+
+spec fn is_usable_table(table: Table) -> Bool {
+  table.is_valid()
+    and (every percent in table.thick_percents { 1 <= percent })
+    and every percent in table.thin_percents { 1 <= percent <= 100 }
+}
+
 // Why the settings were refused.
 pub type BadSettings =
   | nominal_is_zero
@@ -93,6 +116,7 @@ pub type Lot {
 
 // Begins a lot. It keeps its own copy of the settings.
 export fn Lot.new(settings: Settings) -> Lot fails BadSettings {
+  claim succeeds == settings.is_usable()
   claim if succeeds { result.length_um == 0 and result.tally.total == 0 }
   claim if succeeds { result.thick.open is none and result.thin.open is none }
   claim if succeeds {
@@ -134,7 +158,7 @@ export fn Lot.new(settings: Settings) -> Lot fails BadSettings {
 }
 
 fn check_table(table: Table) fails BadSettings {
-  claim if succeeds { table.is_valid() }
+  claim succeeds == is_usable_table(table)
 
   thick = table.thick_percents
   thin = table.thin_percents
