@@ -99,10 +99,11 @@ pub data Summary {
 // One lot of yarn, as it runs through one sensor.
 pub type Lot {
   table: Table,
-  length_um: Length = 0,
-  normal: Normal,
-  thick: Gatherer,
-  thin: Gatherer,
+  // The laws in proved.stet read these.
+  internal readonly length_um: Length = 0,
+  internal readonly normal: Normal,
+  internal readonly thick: Gatherer,
+  internal readonly thin: Gatherer,
   tally: Tally,
   rollers: Rollers,
 }
