@@ -1,8 +1,8 @@
 // Laws about whole lots. Each is a function that makes the real calls, in any number and order.
 // This file is only here for its proofs, and isn't part of the library.
 
-import ./src/faults { Gatherer }
-import ./yarn { Fault, Finding, Lot, Settings }
+import ./src/faults { Gatherer, Piece }
+import ./yarn { Class, Fault, Finding, Kind, Lot, Settings, Summary }
 
 pub type Call = push(Int, u32) | finish
 
@@ -12,6 +12,171 @@ fn make_call(edit lot: Lot, call: Call) -> List<Finding> {
     :push(traveled_um, thickness) => lot.push(traveled_um, thickness) catch _ { [] }
     :finish => lot.finish()
   }
+}
+
+// Makes the calls, and finishes the lot. Returns all of its faults, and its last summary.
+pub fn sum_up(settings: Settings, calls: [Call]) -> (List<Finding>, Summary) {
+  // **The length** is the furthest total that was pushed.
+  claim if succeeds { is_furthest(result.1.length_um, calls) }
+
+  // **Each fault is counted once,** in its own class, and is a cut for each grade that rejects it.
+  claim if succeeds {
+    (findings, summary) = result
+    summary.fault_count == findings.size
+      and summary.classes.sum(row => row.count) == findings.size
+      and (every found in findings { settings.table.puts(found.fault, found.class) })
+      and (every row in summary.classes {
+        row.count == findings.count(found => found.class == row.class)
+      })
+      and summary.cuts.size == settings.grades.size
+      and every at, grade in settings.grades {
+        summary.cuts[at] == findings.count(found => grade.rejects(found.fault))
+      }
+  }
+
+  var lot = Lot.new(settings), findings = List<Finding>()
+  for at, call in calls {
+    invariant is_furthest(lot.length_um, calls[..at]) and has_counted(lot, settings, findings)
+
+    call_and_count(edit lot, call, settings, edit findings)
+  }
+
+  call_and_count(edit lot, :finish, settings, edit findings)
+  (findings, lot.summary())
+}
+
+spec fn is_furthest(length_um: Int, calls: [Call]) -> Bool {
+  (every call in calls {
+    if call is :push(traveled_um, _) { traveled_um <= length_um }
+  })
+    and (length_um == 0
+      or any call in calls { call is :push(traveled_um, _) and traveled_um == length_um })
+}
+
+spec fn has_counted(lot: Lot, settings: Settings, findings: [Finding]) -> Bool {
+  lot.table == settings.table
+    and lot.tally.grades == settings.grades
+    and lot.tally.total == findings.size
+    and (every found in findings { settings.table.puts(found.fault, found.class) })
+    and (every class: Class {
+      lot.tally.count_of(class) == findings.count(found => found.class == class)
+    })
+    and every at, grade in settings.grades {
+      lot.tally.cuts[at] == findings.count(found => grade.rejects(found.fault))
+    }
+}
+
+fn call_and_count(edit lot: Lot, call: Call, settings: Settings, edit findings: List<Finding>) {
+  proved require has_counted(lot, settings, findings)
+
+  claim has_counted(lot, settings, findings)
+  claim lot.length_um
+    == if call is :push(traveled_um, _) {
+      max(old lot.length_um, traveled_um)
+    } else {
+      old lot.length_um
+    }
+
+  findings.append(make_call(edit lot, call))
+}
+
+// The pieces of yarn that passed between a lot's readings, and its faults of one kind.
+pub data Measured { pieces: List<Piece> = [], faults: List<Fault> = [] }
+
+// Makes the calls, and finishes the lot.
+pub fn measure(settings: Settings, calls: [Call], kind: Kind) -> Measured {
+  // **No place is lost.** Each piece that reaches the table is in a fault that's at least as large.
+  claim if succeeds {
+    every piece in result.pieces {
+      if percent_of(piece, kind) >= settings.table.percents(kind)[0] {
+        any fault in result.faults { holds(fault, piece) }
+      }
+    }
+  }
+
+  // **No fault is larger or longer than its readings.**
+  claim if succeeds {
+    every fault in result.faults {
+      is_borne_out(fault, result.pieces, settings.table.percents(kind)[0])
+    }
+  }
+
+  // **No yarn is in two faults of one kind,** so none is returned twice.
+  claim if succeeds { are_in_order(result.faults) }
+
+  var lot = Lot.new(settings), measured = Measured {}
+  for call in calls {
+    invariant lot.table == settings.table and has_gathered(lot, kind, measured)
+
+    call_and_measure(edit lot, call, kind, edit measured)
+  }
+
+  call_and_measure(edit lot, :finish, kind, edit measured)
+  measured
+}
+
+spec fn percent_of(piece: Piece, kind: Kind) -> Int {
+  if kind is :thick { piece.deviation } else { -piece.deviation }
+}
+
+spec fn holds(fault: Fault, piece: Piece) -> Bool {
+  fault.start_um <= piece.start_um
+    and piece.end_um <= fault.end_um()
+    and percent_of(piece, fault.kind) <= fault.peak_percent
+}
+
+// The fault begins and ends with pieces that reach the threshold, and its peak is one of its own.
+spec fn is_borne_out(fault: Fault, pieces: [Piece], threshold: Int) -> Bool {
+  (any first in pieces {
+    first.start_um == fault.start_um and percent_of(first, fault.kind) >= threshold
+  })
+    and (any last in pieces {
+      last.end_um == fault.end_um() and percent_of(last, fault.kind) >= threshold
+    })
+    and any peak in pieces {
+      holds(fault, peak) and percent_of(peak, fault.kind) == fault.peak_percent
+    }
+}
+
+spec fn are_in_order(faults: [Fault]) -> Bool {
+  every at, later in faults {
+    later.length_um > 0 and every earlier in faults[..at] { earlier.end_um() <= later.start_um }
+  }
+}
+
+spec fn has_gathered(lot: Lot, kind: Kind, measured: Measured) -> Bool {
+  gatherer = if kind is :thick { lot.thick } else { lot.thin }
+  (every piece in measured.pieces {
+    if percent_of(piece, kind) >= gatherer.threshold_percent {
+      (gatherer.open is some(open) and holds(open, piece))
+        or any fault in measured.faults { holds(fault, piece) }
+    }
+  })
+    and are_in_order(measured.faults)
+    and (every fault in measured.faults {
+      fault.end_um() <= lot.length_um
+        and is_borne_out(fault, measured.pieces, gatherer.threshold_percent)
+    })
+    and if gatherer.open is some(open) {
+      open.length_um > 0
+        and is_borne_out(open, measured.pieces, gatherer.threshold_percent)
+        and every fault in measured.faults { fault.end_um() <= open.start_um }
+    }
+}
+
+fn call_and_measure(edit lot: Lot, call: Call, kind: Kind, edit measured: Measured) {
+  proved require has_gathered(lot, kind, measured)
+
+  claim has_gathered(lot, kind, measured) and lot.table == old lot.table
+  claim if call is :finish { lot.thick.open is none and lot.thin.open is none }
+
+  if call is :push(end_um, thickness) and end_um > lot.length_um {
+    deviation = lot.normal.deviation(thickness)
+    measured.pieces.push(Piece { start_um: lot.length_um, end_um, deviation })
+  }
+
+  finished = make_call(edit lot, call).map(found => found.fault)
+  measured.faults.append(finished.filter(fault => fault.kind == kind))
 }
 
 // The yarn is measured alike, but the table's first percents may be lower, `join_um` may be longer

@@ -98,13 +98,13 @@ pub data Summary {
 
 // One lot of yarn, as it runs through one sensor.
 pub type Lot {
-  table: Table,
-  // The laws in proved.stet read these.
+  // The laws in proved.stet read the internal fields.
+  internal readonly table: Table,
   internal readonly length_um: Length = 0,
   internal readonly normal: Normal,
   internal readonly thick: Gatherer,
   internal readonly thin: Gatherer,
-  tally: Tally,
+  internal readonly tally: Tally,
   rollers: Rollers,
 }
   claim @table.is_valid()
