@@ -10,7 +10,7 @@ import ./src/classes { are_rising }
 import ./src/faults { Gatherer, Piece }
 import ./src/grades
 import ./src/normal { Normal }
-import ./src/rollers { Rollers }
+import ./src/rollers { Rollers, are_reports_on }
 import ./src/spacing
 import ./src/tally { Tally }
 
@@ -111,6 +111,7 @@ pub type Lot {
   claim @thick.kind is :thick and @thick.threshold_percent == @table.thick_percents[0]
   claim @thin.kind is :thin and @thin.threshold_percent == @table.thin_percents[0]
   claim @thick.is_before(@length_um) and @thin.is_before(@length_um)
+  claim every pub method { @rollers.count() == (old @rollers).count() }
   claim every pub method {
     @thick.join_um == old @thick.join_um and @thin.join_um == old @thin.join_um
   }
@@ -119,6 +120,7 @@ pub type Lot {
 export fn Lot.new(settings: Settings) -> Lot fails BadSettings {
   claim succeeds == settings.is_usable()
   claim if succeeds { result.length_um == 0 and result.tally.total == 0 }
+  claim if succeeds { result.rollers.count() == settings.rollers.size }
   claim if succeeds { result.thick.open is none and result.thin.open is none }
   claim if succeeds {
     result.normal.begins_at(settings.nominal_thickness, settings.stretch_um)
@@ -227,6 +229,7 @@ export fn Lot.finish(edit self) -> List<Finding> {
 export fn Lot.summary(self) -> Summary {
   claim result.length_um == @length_um and result.fault_count == @tally.total
   claim result.cuts == @tally.cuts and result.normal_thickness == @normal.thickness()
+  claim are_reports_on(result.rollers, @rollers.count())
 
   // **The counts add up.**
   claim result.classes.sum(row => row.count) == result.fault_count

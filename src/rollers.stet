@@ -29,8 +29,12 @@ pub data RollerReport {
 pub type Rollers { thick: Spacings, thin: Spacings }
   claim @thick.watches.size == @thin.watches.size
 
+pub spec fn Rollers.count(self) -> Int { @thick.watches.size }
+
 pub fn Rollers.new(rollers: [Roller], join_um: Int) -> Rollers {
   proved require rollers.all(roller => roller.is_valid())
+
+  claim result.count() == rollers.size
 
   Rollers { thick: Spacings.new(rollers, join_um), thin: Spacings.new(rollers, join_um) }
 }
@@ -39,7 +43,30 @@ pub fn Rollers.add(edit self, fault: Fault) {
   if fault.kind is :thick { @thick.add(fault) } else { @thin.add(fault) }
 }
 
+// A caller looks a cause up in its own list of rollers, so it has to be another one of those.
+pub spec fn are_reports_on(reports: [RollerReport], roller_count: Int) -> Bool {
+  reports.size == roller_count and every at, report in reports {
+    if report.verdict is :also_fits(cause) { 0 <= cause < roller_count and cause != at }
+  }
+}
+
 pub fn Rollers.reports(self) -> List<RollerReport> {
+  claim are_reports_on(result, @count())
+
+  // **No blame without a pattern** that keeps its place on this roller's turn.
+  claim every at, report in result {
+    if report.verdict is :worn | :shorter_spacing(_) {
+      @thick.watches[at].keeps_place() or @thin.watches[at].keeps_place()
+    }
+  }
+
+  // **A patch is wear,** whatever the other kind of fault shows, unless another roller fits too.
+  claim every at, report in result {
+    if has_patch(@thick.watches[at]) or has_patch(@thin.watches[at]) {
+      report.verdict is :worn | :also_fits(_)
+    }
+  }
+
   List.filled_by(@thick.watches.size, at => RollerReport {
     verdict: stronger(judge(@thick.watches, at), judge(@thin.watches, at)),
     thick_repeats: @thick.watches[at].turn.repeats,
@@ -47,23 +74,49 @@ pub fn Rollers.reports(self) -> List<RollerReport> {
   })
 }
 
+spec fn has_patch(watch: Watch) -> Bool {
+  watch.turn.convincing_reach_um is not none and watch.placing.is_lopsided()
+}
+
 fn judge(watches: [Watch], at: Size) -> Verdict {
   proved require at < watches.size and every watch in watches { watch.is_valid() }
 
+  claim if result is :also_fits(other) {
+    0 <= other < watches.size and other != at and watches[other].keeps_place()
+  }
+
+  claim if result is :worn | :shorter_spacing(_) { watches[at].keeps_place() }
+  claim if has_patch(watches[at]) { result is :worn | :also_fits(_) }
+
+  // **A patch isn't put down to a shorter roller,** but only to one whose turn rounds to its own.
+  claim if has_patch(watches[at]) and result is :also_fits(other) {
+    3 * watches[other].turn.roller.circumference_um >= 2 * watches[at].turn.roller.circumference_um
+  }
+
   if watches[at].turn.convincing_reach_um is none { return :no_pattern }
 
-  // The smallest spacing that fits is named, since it would explain any others too.
-  cause = List
-    .filled_by(watches.size, other => other)
-    .filter(other => other != at and could_cause(watches[other], watches[at]))
-    .min_by(other => watches[other].turn.roller.circumference_um)
-
-  if cause is some(other) { return :also_fits(other) }
+  if smallest_cause(watches, at) is some(other) { return :also_fits(other) }
 
   if watches[at].placing.is_lopsided() { return :worn }
   if not watches[at].keeps_place() { return :no_pattern }
   if shorter_spacing(watches[at]) is some(spacing_um) { return :shorter_spacing(spacing_um) }
   :worn
+}
+
+// The smallest spacing that fits is named, since it would explain any others too.
+fn smallest_cause(watches: [Watch], at: Size) -> Size? {
+  proved require at < watches.size and every watch in watches { watch.is_valid() }
+
+  var causes = List<Size>()
+  for other, watch in watches {
+    invariant every cause in causes {
+      cause < watches.size and cause != at and could_cause(watches[cause], watches[at])
+    }
+
+    if other != at and could_cause(watch, watches[at]) { causes.push(other) }
+  }
+
+  causes.min_by(other => watches[other].turn.roller.circumference_um)
 }
 
 // A fraction that's only near the true spacing catches a few of its repeats, so this passes over
@@ -78,6 +131,11 @@ fn shorter_spacing(watch: Watch) -> Int? {
 // they're then spread evenly round the longer turn, so they can't make it lopsided.
 fn could_cause(cause: Watch, effect: Watch) -> Bool {
   proved require cause.is_valid() and effect.is_valid()
+
+  claim if result { cause.keeps_place() }
+  claim if result and has_patch(effect) {
+    3 * cause.turn.roller.circumference_um >= 2 * effect.turn.roller.circumference_um
+  }
 
   cause_reach_um = cause.turn.convincing_reach_um else return false
   effect_reach_um = effect.turn.convincing_reach_um else return false
