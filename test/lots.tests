@@ -1,149 +1,268 @@
 // Runs generated lots through the library as a caller would, and compares it with a plain model.
 // The numbers are small, so that readings often land exactly on a band's edge or on a limit.
 
-import yarn { Class, Fault, Finding, Grade, Kind, Limit, Lot, Roller, Settings, Summary, Table }
+import yarn {
+  Class, ClassCount, Fault, Finding, Grade, Kind, Limit, Lot, Roller, Settings, Summary, Table,
+  WentBackward,
+}
 
-type Advance = Int where 0 <= it <= 4
+// A reading is this far past the furthest one so far, and this many tenths of the nominal thick.
+type Advance = Int where -1 <= it <= 4
 type Tenths = Int where 0 <= it <= 30
-type Slack = Int where 0 <= it <= 6
 data Reading { advance: Advance, tenths: Tenths }
 
-fn settings_with(join_um: Int, stretch_um: Int) -> Settings {
+// Some readings, after which the caller asks for a summary, and may call `finish` first.
+type Readings = List<Reading> where it.size <= 60
+data Leg { readings: Readings, is_finished: Bool }
+type Legs = List<Leg> where it.size <= 5
+
+// Settings are drawn as small steps up from the least that's allowed, so none is refused.
+type Slack = Int where 0 <= it <= 6
+type Rises = List<Slack> where 1 <= it.size <= 3
+data DrawnLimit { kind: Kind, percent: Slack, length: Slack }
+type DrawnLimits = List<DrawnLimit> where it.size <= 3
+type DrawnGrades = List<DrawnLimits> where it.size <= 3
+data DrawnRoller { size: Slack, tolerance: Slack }
+type DrawnRollers = List<DrawnRoller> where it.size <= 3
+
+table Sensor | nominal: Int {
+  fine       | 100
+  coarse     | 10
+  crude      | 1
+  widest     | 1_000_000_000
+}
+
+data Mill {
+  sensor: Sensor,
+  stretch: Slack,
+  join_um: Slack,
+  thick: Rises,
+  thin: Rises,
+  lengths: Rises,
+  grades: DrawnGrades,
+  rollers: DrawnRollers,
+}
+
+fn bands(rises: [Slack], unit: Int) -> List<Int> {
+  List.filled_by(rises.size, at => rises[..at + 1].sum(rise => unit * (1 + rise)))
+}
+
+fn Mill.settings(self) -> Settings {
+  table = Table {
+    thick_percents: bands(@thick, 10),
+    thin_percents: bands(@thin, 10).filter(percent => percent <= 100),
+    lengths_um: [0] + bands(@lengths[1..], 1),
+  }
+
   Settings {
-    nominal_thickness: 100,
-    stretch_um,
-    join_um,
-    table: Table { thick_percents: [50, 100, 150], thin_percents: [30, 60], lengths_um: [0, 3, 6] },
-    grades: [
-      Grade { limits: [Limit { kind: :thick, percent: 100, length_um: 4 }] },
-      Grade {
-        limits: [
-          Limit { kind: :thick, percent: 50, length_um: 7 },
-          Limit { kind: :thin, percent: 60, length_um: 3 },
-        ],
-      },
-    ],
-    rollers: [Roller { circumference_um: 12, tolerance_um: 1 }],
+    nominal_thickness: u32(@sensor.nominal),
+    stretch_um: 1 + @stretch * @stretch,
+    join_um: @join_um,
+    table,
+    grades: @grades.map(limits => Grade { limits: limits.map(each => each.limit(table)) }),
+    rollers: @rollers.map(each => each.roller()),
   }
 }
 
-fn inspect(settings: Settings, readings: [Reading]) -> (List<Finding>, Summary) {
-  var lot = Lot.new(settings), findings = List<Finding>(), traveled_um = 0
-  for reading in readings {
-    traveled_um += reading.advance
-    findings.append(lot.push(traveled_um, u32(reading.tenths * 10)))
+fn DrawnLimit.limit(self, table: Table) -> Limit {
+  percent = match @kind {
+    :thick => table.thick_percents[0] + 20 * @percent
+    :thin => min(table.thin_percents[0] + 10 * @percent, 100)
   }
 
-  findings.append(lot.finish())
-  (findings, lot.summary())
+  Limit { kind: @kind, percent, length_um: @length }
 }
 
-// The model lays the whole lot out, with a deviation for each micrometer.
-fn model_deviations(settings: Settings, readings: [Reading]) -> List<Int> {
-  var normal = Int(settings.nominal_thickness) * 1000
-  var deviations = List<Int>(), stretch = List<Int>()
-  for reading in readings {
-    thickness = reading.tenths * 10 * 1000
-    for _ in 0..reading.advance {
-      deviations.push((thickness - normal) * 100 / normal)
-      stretch.push(max(1000, thickness.clamp(normal - normal / 4, normal + normal / 4)))
-    }
+fn DrawnRoller.roller(self) -> Roller {
+  circumference_um = 2 + 5 * @size
+  Roller { circumference_um, tolerance_um: @tolerance % (circumference_um / 2) }
+}
 
-    if stretch.size >= settings.stretch_um {
-      normal = stretch.sum() / stretch.size
-      stretch.clear()
-    }
+fn Reading.thickness(self, settings: Settings) -> u32 {
+  u32(@tenths * Int(settings.nominal_thickness) / 10)
+}
+
+// The model lays the whole lot out, with a spot for each micrometer.
+data Spot { deviation: Int, reading_um: Int }
+
+data Model {
+  settings: Settings,
+  // In thousandths of a sensor unit.
+  normal: Int,
+  stretch: List<Int> = [],
+  spots: List<Spot> = [],
+  finished_at: List<Int> = [],
+}
+
+fn Model.advance(edit self, reading_um: Int, thickness: Int) {
+  for _ in 0..reading_um {
+    @spots.push(Spot { deviation: (thickness * 1000 - @normal) * 100 / @normal, reading_um })
+    @stretch.push(max(1000, (thickness * 1000).clamp(@normal - @normal / 4, @normal + @normal / 4)))
   }
 
-  deviations
+  if @stretch.size >= @settings.stretch_um {
+    @normal = @stretch.sum() / @stretch.size
+    @stretch.clear()
+  }
 }
 
-// Returns (start, length, peak) for each group of places that reach the threshold.
-fn model_faults(percents: [Int], threshold: Int, join_um: Int) -> List<(Int, Int, Int)> {
+fn Model.percents(self, kind: Kind) -> [Int] {
+  if kind is :thick { @settings.table.thick_percents } else { @settings.table.thin_percents }
+}
+
+// Says whether a place that begins at `at` would join one that ended at `end`.
+fn Model.joins(self, end: Int, at: Int) -> Bool {
+  at - end <= @settings.join_um and not @finished_at.any(finish => end <= finish <= at)
+}
+
+// Returns the faults that are over, which are the groups of spots that no later one could join.
+fn Model.findings(self, kind: Kind) -> List<Finding> {
+  percents = @spots.map(spot => if kind is :thick { spot.deviation } else { -spot.deviation })
   var groups = List<(Int, Int)>()
   for at, percent in percents {
-    if percent < threshold { continue }
-    if groups.last() is some((start, end)) and at - end <= join_um {
+    if percent < @percents(kind)[0] { continue }
+    if groups.last() is some((start, end)) and @joins(end, at) {
       groups[groups.size - 1] = (start, at + 1)
     } else {
       groups.push((at, at + 1))
     }
   }
 
-  groups.map(((start, end)) => (start, end - start, percents[start..end].max() else panic("empty")))
+  groups.filter(((_, end)) => not @joins(end, @spots.size)).map(((start, end)) => {
+    @classify(Fault {
+      kind,
+      start_um: start,
+      length_um: end - start,
+      peak_percent: percents[start..end].max() else panic("empty"),
+      resolution_um: @spots[start].reading_um,
+    })
+  })
 }
 
-fn model_class(table: Table, fault: Fault) -> Class {
-  percents = if fault.kind is :thick { table.thick_percents } else { table.thin_percents }
-  Class {
+fn Model.classify(self, fault: Fault) -> Finding {
+  class = Class {
     kind: fault.kind,
-    size_band: percents.count(percent => percent <= fault.peak_percent) - 1,
-    length_band: table.lengths_um.count(length => length <= fault.length_um) - 1,
+    size_band: @percents(fault.kind).count(percent => percent <= fault.peak_percent) - 1,
+    length_band: @settings.table.lengths_um.count(length => length <= fault.length_um) - 1,
   }
+
+  Finding { fault, class }
 }
 
-fn model_repeats(faults: [Fault]) -> Int {
-  faults.count(fault => faults.any(earlier => {
-    (fault.start_um - earlier.start_um - 12).abs() <= 1 + fault.resolution_um
+fn Model.class_counts(self, kind: Kind) -> List<ClassCount> {
+  findings = @findings(kind)
+  lengths = @settings.table.lengths_um.size
+  List.filled_by(@percents(kind).size * lengths, at => {
+    class = Class { kind, size_band: at / lengths, length_band: at % lengths }
+    ClassCount { class, count: findings.count(found => found.class == class) }
+  })
+}
+
+fn model_cuts(grade: Grade, findings: [Finding]) -> Int {
+  findings.count(found => grade.limits.any(limit => {
+    limit.kind == found.fault.kind
+      and limit.percent <= found.fault.peak_percent
+      and limit.length_um <= found.fault.length_um
   }))
 }
 
-fn faults_of(findings: [Finding], kind: Kind) -> List<Fault> {
-  findings.map(finding => finding.fault).filter(fault => fault.kind == kind)
+fn model_repeats(roller: Roller, findings: [Finding]) -> Int {
+  findings.count(later => findings.any(earlier => {
+    off_um = (later.fault.start_um - earlier.fault.start_um - roller.circumference_um).abs()
+    off_um <= roller.tolerance_um + later.fault.resolution_um
+      and 2 * off_um <= roller.circumference_um
+  }))
 }
 
-fn measures(faults: [Fault]) -> List<(Int, Int, Int)> {
-  faults.map(fault => (Int(fault.start_um), Int(fault.length_um), fault.peak_percent))
+fn Model.expect_summary(self, summary: Summary) {
+  thick = @findings(:thick)
+  thin = @findings(:thin)
+  expect summary.length_um == @spots.size and summary.fault_count == thick.size + thin.size
+  expect summary.normal_thickness == (@normal + 500) / 1000
+  expect summary.classes == @class_counts(:thick) + @class_counts(:thin)
+  expect summary.cuts == @settings.grades.map(grade => model_cuts(grade, thick + thin))
+  expect summary.rollers.map(report => (report.thick_repeats, report.thin_repeats))
+    == @settings.rollers.map(roller => (model_repeats(roller, thick), model_repeats(roller, thin)))
 }
 
-test "a lot agrees with the plain model" (readings: List<Reading>, join: Slack, stretch: Slack) {
-  settings = settings_with(join, 1 + stretch * stretch)
-  (findings, summary) = inspect(settings, readings)
-  thick = faults_of(findings, :thick)
-  thin = faults_of(findings, :thin)
-
-  deviations = model_deviations(settings, readings)
-  expect measures(thick) == model_faults(deviations, 50, join)
-  expect measures(thin) == model_faults(deviations.map(percent => -percent), 30, join)
-  expect findings.all(finding => finding.class == model_class(settings.table, finding.fault))
-
-  expect summary.length_um == deviations.size and summary.fault_count == findings.size
-  expect summary.classes.size == 15 and summary.classes.sum(row => row.count) == findings.size
-  expect summary.classes.all(row => row.count == findings.count(each => each.class == row.class))
-  expect summary.cuts == [
-    thick.count(fault => fault.peak_percent >= 100 and fault.length_um >= 4),
-    thick.count(fault => fault.length_um >= 7)
-      + thin.count(fault => fault.peak_percent >= 60 and fault.length_um >= 3),
-  ]
-
-  expect summary.rollers[0].thick_repeats == model_repeats(thick)
-  expect summary.rollers[0].thin_repeats == model_repeats(thin)
+// A call has to return just the faults that are newly over, and the thick one first.
+fn Model.expect_returned(self, returned: [Finding], edit earlier: List<Finding>) {
+  expect returned == (@findings(:thick) + @findings(:thin)).filter(found => not earlier.has(found))
+  earlier.extend(returned)
 }
 
-test "a lot comes out the same without the readings from its stops" (readings: List<Reading>) {
-  settings = settings_with(2, 10)
-  moving = readings.filter(reading => reading.advance > 0)
-  expect inspect(settings, readings) == inspect(settings, moving)
+test "a lot agrees with the plain model after every call" (mill: Mill, legs: Legs) {
+  settings = mill.settings()
+  var lot = Lot.new(settings), findings = List<Finding>()
+  var model = Model { settings, normal: mill.sensor.nominal * 1000 }
+  for leg in legs {
+    for reading in leg.readings {
+      furthest_um = model.spots.size
+      thickness = reading.thickness(settings)
+      if reading.advance < 0 {
+        expect lot.push(furthest_um + reading.advance, thickness) fails WentBackward { furthest_um }
+        continue
+      }
+
+      model.advance(reading.advance, thickness)
+      model.expect_returned(lot.push(furthest_um + reading.advance, thickness), edit findings)
+    }
+
+    if leg.is_finished {
+      model.finished_at.push(model.spots.size)
+      model.expect_returned(lot.finish(), edit findings)
+    }
+
+    model.expect_summary(lot.summary())
+  }
+}
+
+fn inspect(settings: Settings, legs: [Leg]) -> (List<Finding>, Summary) {
+  var lot = Lot.new(settings), findings = List<Finding>(), furthest_um = 0
+  for leg in legs {
+    for reading in leg.readings {
+      found = lot.push(furthest_um + reading.advance, reading.thickness(settings)) catch _ {
+        continue
+      }
+
+      findings.append(found)
+      furthest_um += reading.advance
+    }
+
+    if leg.is_finished { findings.append(lot.finish()) }
+  }
+
+  findings.append(lot.finish())
+  (findings, lot.summary())
+}
+
+test "a lot comes out the same without the readings from its stops, or those that go backward" (
+  mill: Mill,
+  legs: Legs,
+) {
+  moving = legs.map(leg => Leg { ..leg, readings: leg.readings.filter(each => each.advance > 0) })
+  expect inspect(mill.settings(), legs) == inspect(mill.settings(), moving)
 }
 
 // Lower thresholds and a longer joining distance change the faults themselves, and may merge them.
 test "yarn that was cut is still cut when any of the settings is tightened" (
-  readings: List<Reading>,
+  mill: Mill,
+  legs: Legs,
   slack: [Slack; 5],
 ) {
-  loose = settings_with(1, 10)
-  var tight = settings_with(1 + slack[0], 10)
-  tight.table.thick_percents[0] -= 5 * slack[1]
-  tight.table.thin_percents[0] -= 4 * slack[2]
+  loose = mill.settings()
+  var tight = Settings { ..loose, join_um: loose.join_um + slack[0] }
+  tight.table.thick_percents[0] = max(1, loose.table.thick_percents[0] - 5 * slack[1])
+  tight.table.thin_percents[0] = max(1, loose.table.thin_percents[0] - 4 * slack[2])
   for edit grade in tight.grades {
     for edit limit in grade.limits {
-      limit.percent -= 5 * min(slack[1], slack[3])
-      limit.length_um -= slack[4] / 2
+      limit.percent = max(tight.table.percents(limit.kind)[0], limit.percent - 5 * slack[3])
+      limit.length_um = max(0, limit.length_um - slack[4] / 2)
     }
   }
 
-  (before, _) = inspect(loose, readings)
-  (after, _) = inspect(tight, readings)
+  (before, _) = inspect(loose, legs)
+  (after, _) = inspect(tight, legs)
   for at, grade in loose.grades {
     cuts = after.map(finding => finding.fault).filter(fault => tight.grades[at].rejects(fault))
     for finding in before.filter(each => grade.rejects(each.fault)) {
