@@ -1,97 +1,26 @@
 // Runs made-up yarn from frames with a worn roller or an unlisted part, and checks the verdicts.
 // The settings are the sample caller's, and there's a reading every 2 mm.
 
-import math { tau }
-import random
-import yarn { Lot, Roller, Settings, Table, Verdict }
+import yarn { Roller, Verdict }
+import ./spinning {
+  Frame, Mark, back, blame, front_bottom, front_top, meter, mm, scattered, some_of, swinging,
+  turning,
+}
 
-const mm = 1000
-const meter = 1000 * mm
-const reading_um = 2 * mm
-
-const front_bottom = Roller { circumference_um: 84_800, tolerance_um: mm }
-const front_top = Roller { circumference_um: 94_200, tolerance_um: mm }
-const back = Roller { circumference_um: 2544 * mm, tolerance_um: 25 * mm }
 const back_um = back.circumference_um
 
-fn new_lot(rollers: List<Roller>) -> Lot {
-  Lot.new(Settings {
-    nominal_thickness: 1000,
-    stretch_um: 20 * meter,
-    join_um: 4 * mm,
-    table: Table { thick_percents: [45], thin_percents: [30], lengths_um: [0] },
-    grades: [],
-    rollers,
-  })
-}
-
-fn verdicts_of(edit lot: Lot) -> List<Verdict> {
-  _ = lot.finish()
-  lot.summary().rollers.map(report => report.verdict)
-}
-
-data Mark { start_um: Int, length_um: Int }
-
-// Returns the marks of something that turns. `offsets_um` says where they begin in each turn.
-fn turning(turns: Int, turn_um: Int, offsets_um: [Int], length_um: Int) -> List<Mark> {
-  var marks = List<Mark>()
-  for turn in 1..=turns {
-    for offset_um in offsets_um {
-      marks.push(Mark { start_um: turn * turn_um + offset_um, length_um })
-    }
-  }
-
-  marks
-}
-
-fn some_of(marks: [Mark], percent: Int, seed: u32) -> List<Mark> {
-  var rng = random.stream(seed, 0)
-  marks.filter(_ => rng.below(100) < percent)
-}
-
-fn scattered(count: Size, lot_um: Int, seed: u32) -> List<Mark> {
-  var rng = random.stream(seed, 1), marks = List<Mark>()
-  for _ in 0..count {
-    marks.push(Mark { start_um: rng.below(lot_um), length_um: 4 * mm })
-  }
-
-  marks
-}
-
-// Runs even yarn with these marks. To save time, one reading stands for all the yarn between two.
 fn marked(marks: [Mark], rollers: List<Roller> = [front_bottom, front_top, back]) -> List<Verdict> {
-  var lot = new_lot(rollers), traveled_um = 0
-  for mark in marks.sorted_by(each => each.start_um) {
-    traveled_um = max(traveled_um, mark.start_um - mark.start_um % reading_um)
-    _ = lot.push(traveled_um, 1000)
-    while traveled_um + reading_um <= mark.start_um + mark.length_um {
-      traveled_um += reading_um
-      _ = lot.push(traveled_um, 1600)
-    }
-  }
-
-  verdicts_of(edit lot)
+  Frame { rollers }.marked(marks)
 }
 
-// Runs noisy yarn whose thickness at each place is given.
 fn noisy(
   lot_um: Int,
   noise: F64,
   seed: u32,
   thickness_at: fn(Int) -> F64,
-  step_um: Int = reading_um,
+  step_um: Int = 2 * mm,
 ) -> List<Verdict> {
-  var lot = new_lot([front_bottom, front_top, back]), rng = random.new(seed)
-  for traveled_um in step_um..=lot_um by step_um {
-    thickness = thickness_at(traveled_um) * (1.0 + noise * rng.normal())
-    _ = lot.push(traveled_um, u32(thickness.to_int_clamped(0, 10_000)))
-  }
-
-  verdicts_of(edit lot)
-}
-
-fn swinging(place_um: Int, turn_um: Int, swing: F64) -> F64 {
-  1000.0 * (1.0 + swing * (tau * F64(place_um) / F64(turn_um)).sin())
+  Frame { reading_um: step_um }.noisy(lot_um, noise, seed, thickness_at)
 }
 
 fn only_back(verdict: Verdict) -> List<Verdict> { [:no_pattern, :no_pattern, verdict] }
@@ -229,13 +158,6 @@ const top_um = front_top.circumference_um
 const bottom_worn: List<Verdict> = [:worn, :no_pattern, :no_pattern]
 const top_worn: List<Verdict> = [:no_pattern, :worn, :no_pattern]
 const fronts_worn: List<Verdict> = [:worn, :worn, :no_pattern]
-
-// A pattern that also fits a worn roller blames nothing else, so it's as good as none.
-fn blame(verdicts: [Verdict]) -> List<Verdict> {
-  verdicts.map(verdict => {
-    if verdict is :also_fits(cause) and verdicts[cause] is :worn { :no_pattern } else { verdict }
-  })
-}
 
 test "an eccentric front top roller is worn, and no other is" {
   verdicts = noisy(1000 * meter, 0.1, u32(each(0..2)), at => swinging(at, top_um, 0.4))
