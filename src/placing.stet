@@ -64,6 +64,7 @@ pub type Placing {
   next_look: Int = near_lags,
   has_kept: Bool = false,
   has_leaned: Bool = false,
+  may_lean: Bool = false,
   // For each longer roller that the faults aren't yet shown to go round, the lag nearest its turn.
   unrounded: List<Size>,
 }
@@ -90,6 +91,9 @@ pub fn Placing.is_kept(self) -> Bool { @has_kept and @unrounded.is_empty() }
 
 // Whether they also lean to one side of the turn. A shorter part's faults don't.
 pub fn Placing.is_lopsided(self) -> Bool { @has_leaned and @unrounded.is_empty() }
+
+// Whether they'd be lopsided if the second lag were left out.
+pub fn Placing.may_be_lopsided(self) -> Bool { @may_lean and @unrounded.is_empty() }
 
 // Takes in a fault, which has to begin after the earlier ones.
 pub fn Placing.add(edit self, fault: Fault) {
@@ -151,7 +155,10 @@ fn Placing.look(edit self, harmonics: Harmonics) {
   // can't take all the lags, since another worn part cancels this one out at about half of them.
   least = overall.in_place / 10.0
   agreeing = by_lag[..near_lags].count(each => each.exceeds(least, errors: 2.0))
-  if agreeing < near_lags * 3 / 8 or not by_lag[1].exceeds(least, errors: 4.0) { return }
+  if agreeing < near_lags * 3 / 8 { return }
+
+  if harmonics == 1 { @may_lean = true }
+  if not by_lag[1].exceeds(least, errors: 4.0) { return }
 
   @has_kept = true
   if harmonics == 1 { @has_leaned = true }

@@ -99,6 +99,7 @@ fn judge(watches: [Watch], at: Size) -> Verdict {
 
   if watches[at].placing.is_lopsided() { return :worn }
   if not watches[at].keeps_place() { return :no_pattern }
+  if is_one_of_worn_pair(watches, at) { return :worn }
   if shorter_spacing(watches[at]) is some(spacing_um) { return :shorter_spacing(spacing_um) }
   :worn
 }
@@ -117,6 +118,23 @@ fn smallest_cause(watches: [Watch], at: Size) -> Size? {
   }
 
   causes.min_by(other => watches[other].turn.roller.circumference_um)
+}
+
+// Two worn rollers whose sizes are in a ratio such as 5 to 6 cancel each other out at the second
+// lag, and each one's marks fall on even steps of the other's turn. That isn't a shorter spacing.
+fn is_one_of_worn_pair(watches: [Watch], at: Size) -> Bool {
+  proved require at < watches.size
+
+  if not watches[at].placing.may_be_lopsided() { return false }
+
+  turn_um = watches[at].turn.roller.circumference_um
+  for other, watch in watches {
+    other_um = watch.turn.roller.circumference_um
+    is_like = other != at and other_um / 2 < turn_um and turn_um / 2 < other_um
+    if is_like and watch.placing.may_be_lopsided() and watch.keeps_place() { return true }
+  }
+
+  false
 }
 
 // A fraction that's only near the true spacing catches a few of its repeats, so this passes over

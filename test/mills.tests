@@ -1,0 +1,176 @@
+// Checks the verdicts in other mills than the sample's, with drawn rollers, tables, joining
+// distances and sensors.
+
+import random
+import yarn { Kind, Roller, Verdict }
+import ./spinning { Frame, Mark, blame, meter, mm, scattered, some_of, swinging, turning }
+
+type FrontMm = Int where 70 <= it <= 130
+type LargerPercent = Int where 10 <= it <= 40
+type Draft = Int where 10 <= it <= 45
+type TolerancePerMille = Int where 0 <= it <= 15
+type JoinMm = Int where 0 <= it <= 12
+type FirstPercent = Int where 25 <= it <= 60
+type HalfMm = Int where 1 <= it <= 6
+
+// The back roller is the size of the front bottom one, and its yarn is then drafted.
+data Mill {
+  bottom_mm: FrontMm,
+  top_larger_percent: LargerPercent,
+  draft: Draft,
+  tolerance: TolerancePerMille,
+  join_mm: JoinMm,
+  thick_percent: FirstPercent,
+  thin_percent: FirstPercent,
+  reading: HalfMm,
+}
+
+fn Mill.frame(self) -> Frame {
+  bottom_um = @bottom_mm * mm
+  sizes_um = [bottom_um, bottom_um * (100 + @top_larger_percent) / 100, bottom_um * @draft]
+  Frame {
+    rollers: sizes_um.map(size => Roller {
+      circumference_um: size,
+      tolerance_um: size * @tolerance / 1000,
+    }),
+    join_um: @join_mm * mm,
+    thick_percent: @thick_percent,
+    thin_percent: @thin_percent,
+    reading_um: @reading * mm / 2,
+  }
+}
+
+type Position = Int where 0 <= it <= 2
+
+// How much longer than its circumference a turn really is, as a percent of the tolerance.
+type Slip = Int where -80 <= it <= 80
+
+fn real_turn_um(roller: Roller, slip: Slip) -> Int {
+  roller.circumference_um + roller.tolerance_um * slip / 100
+}
+
+fn only_worn(positions: [Int]) -> List<Verdict> {
+  List.filled_by(3, at => if positions.has(at) { Verdict.worn } else { :no_pattern })
+}
+
+// Places in under half of a turn, in hundredths of it.
+type Place = Int where 0 <= it <= 40
+type Places = List<Place> where 1 <= it.size <= 4
+
+test "in any mill, only the roller that leaves the marks is blamed" (
+  mill: Mill,
+  worn: Position,
+  places: Places,
+  slip: Slip,
+  kind: Kind,
+  seed: u32,
+) {
+  frame = mill.frame()
+  turn_um = real_turn_um(frame.rollers[worn], slip)
+  marks = turning(300, turn_um, places.map(place => place * turn_um / 100), 4 * mm)
+  verdicts = frame.marked(marks + scattered(30, 300 * turn_um, seed), kind)
+  expect blame(verdicts) == only_worn([worn])
+}
+
+type FrontPosition = Int where 0 <= it <= 1
+type NoisePercent = Int where 3 <= it <= 8
+
+// The yarn swings just as far as the table's lower first percent, and noise takes it over.
+fn eccentric(frame: Frame, turn_um: Int, noise: NoisePercent, seed: u32) -> List<Verdict> {
+  swing = F64(min(frame.thick_percent, frame.thin_percent)) / 100.0
+  frame.noisy(400 * turn_um, F64(noise) / 100.0, seed, at => swinging(at, turn_um, swing))
+}
+
+test "in any mill, only the front roller that's eccentric is blamed" (
+  mill: Mill,
+  worn: FrontPosition,
+  slip: Slip,
+  noise: NoisePercent,
+  seed: u32,
+) {
+  frame = mill.frame()
+  verdicts = eccentric(frame, real_turn_um(frame.rollers[worn], slip), noise, seed)
+  expect blame(verdicts) == only_worn([worn])
+}
+
+test "in any mill, no roller is worn for an eccentric part between the front ones' sizes" (
+  mill: Mill,
+  noise: NoisePercent,
+  seed: u32,
+) {
+  frame = mill.frame()
+  turn_um = (frame.rollers[0].circumference_um + frame.rollers[1].circumference_um) / 2
+  verdicts = eccentric(frame, turn_um, noise, seed)
+  expect verdicts[..2] == [:no_pattern, :no_pattern]
+  expect verdicts[2] is :no_pattern | :shorter_spacing(_)
+}
+
+type GapMm = Int where 5 <= it <= 500
+
+test "in any mill, random faults give no roller a pattern" (
+  mill: Mill,
+  mean_gap_mm: GapMm,
+  kind: Kind,
+  seed: u32,
+) {
+  marks = scattered(1000, 1000 * mean_gap_mm * mm, seed)
+  expect mill.frame().marked(marks, kind) == only_worn([])
+}
+
+fn front_pair(bottom_mm: Int, top_mm: Int) -> Frame {
+  rollers =
+    [bottom_mm, top_mm].map(size => Roller { circumference_um: size * mm, tolerance_um: mm })
+  Frame { rollers }
+}
+
+test "two front rollers are both worn, though each one's marks are on steps of the other's turn" {
+  (bottom_mm, top_mm) = each((70, 84), (80, 96), (80, 100), (80, 140))
+  marks = [bottom_mm, top_mm].flat_map(size => {
+    some_of(turning(100_000 / size, size * mm, [0], 4 * mm), 80, u32(size))
+  })
+
+  expect front_pair(bottom_mm, top_mm).marked(marks) == [:worn, :worn]
+}
+
+fn both_marking(frame: Frame, seed: u32) -> List<Verdict> {
+  marks = frame.rollers[..2].flat_map(roller => {
+    turn_um = roller.circumference_um
+    some_of(turning(100 * meter / turn_um, turn_um, [0], 4 * mm), 80, seed +% u32(turn_um))
+  })
+
+  blame(frame.marked(marks))
+}
+
+// README.md says that in a few mills, one hides the other.
+test "two front rollers that both leave marks are both worn in nine mills of ten, and one in all" {
+  set_time_limit(120s)
+
+  var rng = random.new(1), both_named = 0
+  for seed in 0..100 {
+    mill = Mill {
+      bottom_mm: 70 + rng.below(61),
+      top_larger_percent: 10 + rng.below(31),
+      draft: 10 + rng.below(36),
+      tolerance: rng.below(16),
+      join_mm: rng.below(13),
+      thick_percent: 45,
+      thin_percent: 30,
+      reading: 1 + rng.below(6),
+    }
+
+    verdicts = both_marking(mill.frame(), u32(seed))
+    if verdicts == only_worn([0, 1]) {
+      both_named += 1
+    } else {
+      expect verdicts == only_worn([0]) or verdicts == only_worn([1])
+    }
+  }
+
+  expect both_named >= 90
+}
+
+test "where the back roller is only ten turns of a front one, one of two can be hidden" {
+  rollers =
+    [82_000, 91_020, 820_000].map(size => Roller { circumference_um: size, tolerance_um: 0 })
+  expect both_marking(Frame { rollers, join_um: 0, reading_um: mm / 2 }, 0) == only_worn([0])
+}
