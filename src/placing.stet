@@ -69,7 +69,7 @@ pub type Placing {
   unrounded: List<Size>,
 }
   claim @turn_um > 0 and @lags.size >= near_lags
-  claim if @has_leaned { @has_kept }
+  claim if @has_leaned { @has_kept and @may_lean }
 
 // `longer_um` has the circumferences of the rollers that could fit a turn in under half of theirs.
 pub fn Placing.new(turn_um: Length, tolerance_um: Length, longer_um: [Length]) -> Placing {

@@ -10,7 +10,8 @@ pub type Verdict =
   // They do, and nothing else explains it.
   | worn
   // They do, but the roller at this position shows the pattern too, and could be its cause. Its
-  // circumference is the same, or goes into this one's a whole number of times.
+  // circumference is the same, goes into this one's a whole number of times, or is in a simple
+  // ratio to it, such as 3 to 4.
   | also_fits(Int)
   // They do, but they also repeat all the way round the turn at about this many micrometers, which
   // goes into its circumference a whole number of times. So the cause is probably a part that isn't
@@ -161,9 +162,29 @@ fn could_cause(cause: Watch, effect: Watch) -> Bool {
   effect_um = i128(effect.turn.roller.circumference_um)
   turns = (effect_um + cause_um / 2) / cause_um
   if not cause.keeps_place() or (turns > 1 and effect.placing.is_lopsided()) { return false }
+  if falls_on_steps(cause, effect) { return true }
 
   slack_um = effect_reach_um + turns * cause_reach_um
   turns >= 1 and -slack_um <= effect_um - turns * cause_um <= slack_um
+}
+
+// The ratios of one roller's size to another's, from a half to double, at which its marks fall on
+// two, three or four even steps of the other's turn.
+const stepping_ratios = [(2, 3), (3, 4), (5, 4), (4, 3), (3, 2), (5, 3), (7, 4)]
+
+// Such marks keep their places on both turns, but only lean to one side of their own.
+fn falls_on_steps(cause: Watch, effect: Watch) -> Bool {
+  if not cause.placing.is_lopsided() or effect.placing.may_be_lopsided() { return false }
+
+  (worn, other) = (cause.turn.roller, effect.turn.roller)
+  effect.keeps_place() and stepping_ratios.any(((other_turns, worn_turns)) => {
+    off_um =
+      F64(worn_turns) * F64(worn.circumference_um) - F64(other_turns) * F64(other.circumference_um)
+
+    // A place is still kept if it drifts by a little more than the tolerance.
+    drift_um = F64(other.tolerance_um) + F64(other.circumference_um) / 100.0
+    off_um.abs() <= F64(worn_turns) * F64(worn.tolerance_um) + F64(other_turns) * drift_um
+  })
 }
 
 table stronger(first: Verdict, second: Verdict) -> Verdict {

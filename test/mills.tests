@@ -174,3 +174,17 @@ test "where the back roller is only ten turns of a front one, one of two can be 
     [82_000, 91_020, 820_000].map(size => Roller { circumference_um: size, tolerance_um: 0 })
   expect both_marking(Frame { rollers, join_um: 0, reading_um: mm / 2 }, 0) == only_worn([0])
 }
+
+// Marks that are exactly on the steps got it a shorter spacing, and those that are near got it
+// worn.
+test "a sound roller isn't blamed for marks on another that fall on even steps of its turn" {
+  (worn_mm, sound_mm, apart_mm) = each((72, 96, 24), (72, 96, 22), (120, 80, 40), (120, 80, 38))
+  marks = turning(400, worn_mm * mm, [0, apart_mm * mm], 4 * mm)
+  expect front_pair(worn_mm, sound_mm).marked(marks) == [:worn, :also_fits(0)]
+}
+
+test "two front rollers whose sizes are in such a ratio are both worn if both leave marks" {
+  (bottom_mm, top_mm) = each((72, 96), (80, 120))
+  marks = turning(1200, bottom_mm * mm, [0], 4 * mm) + turning(900, top_mm * mm, [13 * mm], 4 * mm)
+  expect front_pair(bottom_mm, top_mm).marked(marks) == [:worn, :worn]
+}
