@@ -105,7 +105,8 @@ fn judge(watches: [Watch], at: Size) -> Verdict {
   :worn
 }
 
-// The smallest spacing that fits is named, since it would explain any others too.
+// The smallest spacing that fits is named, since it would explain any others too. Between rollers
+// of one size the tolerance decides, so that the order of the settings doesn't.
 fn smallest_cause(watches: [Watch], at: Size) -> Size? {
   proved require at < watches.size and every watch in watches { watch.is_valid() }
 
@@ -118,7 +119,10 @@ fn smallest_cause(watches: [Watch], at: Size) -> Size? {
     if other != at and could_cause(watch, watches[at]) { causes.push(other) }
   }
 
-  causes.min_by(other => watches[other].turn.roller.circumference_um)
+  causes.min_by(other => {
+    roller = watches[other].turn.roller
+    (roller.circumference_um, roller.tolerance_um)
+  })
 }
 
 // Two worn rollers whose sizes are in a ratio such as 5 to 6 cancel each other out at the second

@@ -188,3 +188,64 @@ test "two front rollers whose sizes are in such a ratio are both worn if both le
   marks = turning(1200, bottom_mm * mm, [0], 4 * mm) + turning(900, top_mm * mm, [13 * mm], 4 * mm)
   expect front_pair(bottom_mm, top_mm).marked(marks) == [:worn, :worn]
 }
+
+// There are few sizes, so that rollers are often the same size, or multiples of one another.
+const sizes_mm = [40, 72, 80, 81, 96, 160, 480, 960]
+type SizeAt = Int where 0 <= it < 8
+type ToleranceMm = Int where 0 <= it <= 2
+data Listed { size: SizeAt, tolerance_mm: ToleranceMm }
+type Listing = List<Listed> where 2 <= it.size <= 5
+
+// A part that leaves marks, and may or may not be listed.
+data Trouble { size: SizeAt, places: Places }
+type Troubles = List<Trouble> where 1 <= it.size <= 2
+
+fn rollers_of(listing: [Listed]) -> List<Roller> {
+  listing.map(each => Roller {
+    circumference_um: sizes_mm[each.size] * mm,
+    tolerance_um: each.tolerance_mm * mm,
+  })
+}
+
+fn marks_of(troubles: [Trouble], seed: u32) -> List<Mark> {
+  scattered(10, 30 * meter, seed) + troubles.flat_map(trouble => {
+    turn_um = sizes_mm[trouble.size] * mm
+    turning(
+      30 * meter / turn_um,
+      turn_um,
+      trouble.places.map(place => place * turn_um / 100),
+      4 * mm,
+    )
+  })
+}
+
+// Gives a cause as the first position that such a roller has in `listed`, and not in `reordered`.
+fn as_listed(verdict: Verdict, reordered: [Roller], listed: [Roller]) -> Verdict {
+  :also_fits(cause) = verdict else return verdict
+  :also_fits(listed.find(reordered[cause]) else panic("the same rollers"))
+}
+
+fn expect_order_is_ignored(listed: [Roller], order: [Int], marks: [Mark]) {
+  reordered = order.map(at => listed[at])
+  verdicts = Frame { rollers: listed }.marked(marks)
+  expect Frame { rollers: reordered }.marked(marks).map(each => as_listed(each, reordered, listed))
+    == order.map(at => as_listed(verdicts[at], listed, listed))
+}
+
+test "the verdicts don't depend on the order in which the rollers are listed" (
+  listing: Listing,
+  troubles: Troubles,
+  seed: u32,
+) {
+  var order = List.filled_by(listing.size, at => Int(at)), rng = random.new(seed)
+  rng.shuffle(edit order)
+  expect_order_is_ignored(rollers_of(listing), order, marks_of(troubles, seed))
+}
+
+test "the order doesn't decide which of two rollers of one size is named as the cause" {
+  rollers = [(80, 1), (80, 2), (160, 1)].map(((size, tolerance)) => {
+    Roller { circumference_um: size * mm, tolerance_um: tolerance * mm }
+  })
+
+  expect_order_is_ignored(rollers, [1, 0, 2], turning(300, 80 * mm, [0], 4 * mm))
+}
