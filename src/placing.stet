@@ -20,7 +20,8 @@ type Harmonics = Int where 1 <= it <= all_harmonics
 // Slip makes the place drift. Drifts are tried in steps of this share of a turn, on each turn.
 const drift_step = 0.0025
 
-// After this many turns with faults, older ones count for half, so sound yarn can't hide late wear.
+// After this many turns with faults, older ones count for half. So sound yarn only delays the
+// naming of late wear, by a number of turns that doesn't grow with the lot. README.md gives it.
 const remembered_turns = 2048
 
 // This only bounds the work for each turn. A yet longer roller is taken to be this many turns long.
