@@ -10,8 +10,8 @@ pub type Verdict =
   // They do, and nothing else explains it.
   | worn
   // They do, but the roller at this position shows the pattern too, and could be its cause. Its
-  // circumference is the same, goes into this one's a whole number of times, or is in a simple
-  // ratio to it, such as 3 to 4.
+  // circumference is the same, goes into this one's a whole number of times or is in a simple ratio
+  // to it, or else its turn fits more of the faults than this one's shorter spacing does.
   | also_fits(Int)
   // They do, but they also repeat all the way round the turn at about this many micrometers, which
   // goes into its circumference a whole number of times. So the cause is probably a part that isn't
@@ -166,7 +166,7 @@ fn could_cause(cause: Watch, effect: Watch) -> Bool {
   effect_um = i128(effect.turn.roller.circumference_um)
   turns = (effect_um + cause_um / 2) / cause_um
   if not cause.keeps_place() or (turns > 1 and effect.placing.is_lopsided()) { return false }
-  if falls_on_steps(cause, effect) { return true }
+  if falls_on_steps(cause, effect) or outnumbers_fractions(cause, effect) { return true }
 
   slack_um = effect_reach_um + turns * cause_reach_um
   turns >= 1 and -slack_um <= effect_um - turns * cause_um <= slack_um
@@ -189,6 +189,19 @@ fn falls_on_steps(cause: Watch, effect: Watch) -> Bool {
     drift_um = F64(other.tolerance_um) + F64(other.circumference_um) / 100.0
     off_um.abs() <= F64(worn_turns) * F64(worn.tolerance_um) + F64(other_turns) * drift_um
   })
+}
+
+// The gaps between a worn roller's marks can pass for a fraction of another turn. But more faults
+// then repeat on its own turn than at that fraction, which isn't so if a shorter part makes them.
+fn outnumbers_fractions(cause: Watch, effect: Watch) -> Bool {
+  if not cause.placing.is_lopsided() or effect.placing.may_be_lopsided() { return false }
+
+  // Where faults are dense, most of them repeat on a much longer turn by chance.
+  if cause.turn.roller.circumference_um / 2 > effect.turn.roller.circumference_um { return false }
+
+  not effect.placing.is_kept()
+    and effect.keeps_place()
+    and effect.all_round().all(fraction => fraction.evidence.repeats < cause.turn.repeats)
 }
 
 table stronger(first: Verdict, second: Verdict) -> Verdict {

@@ -76,9 +76,15 @@ type FrontPosition = Int where 0 <= it <= 1
 type NoisePercent = Int where 3 <= it <= 8
 
 // The yarn swings just as far as the table's lower first percent, and noise takes it over.
-fn eccentric(frame: Frame, turn_um: Int, noise: NoisePercent, seed: u32) -> List<Verdict> {
+fn eccentric(
+  frame: Frame,
+  turn_um: Int,
+  noise: NoisePercent,
+  seed: u32,
+  turns: Int = 400,
+) -> List<Verdict> {
   swing = F64(min(frame.thick_percent, frame.thin_percent)) / 100.0
-  frame.noisy(400 * turn_um, F64(noise) / 100.0, seed, at => swinging(at, turn_um, swing))
+  frame.noisy(turns * turn_um, F64(noise) / 100.0, seed, at => swinging(at, turn_um, swing))
 }
 
 test "in any mill, only the front roller that's eccentric is blamed" (
@@ -89,8 +95,30 @@ test "in any mill, only the front roller that's eccentric is blamed" (
   seed: u32,
 ) {
   frame = mill.frame()
-  verdicts = eccentric(frame, real_turn_um(frame.rollers[worn], slip), noise, seed)
+  turn_um = real_turn_um(frame.rollers[worn], slip)
+  var verdicts = eccentric(frame, turn_um, noise, seed)
+
+  // Ragged faults seldom repeat within a tight tolerance and a fine reading, and need a longer lot.
+  if not verdicts.has(:worn) {
+    verdicts = eccentric(frame, turn_um, noise, seed, turns: 10_000)
+  }
+
   expect blame(verdicts) == only_worn([worn])
+}
+
+test "with no tolerance and fine readings, an eccentric roller takes a longer lot to be named" {
+  rollers =
+    [127_000, 140_970, 1_270_000].map(size => Roller { circumference_um: size, tolerance_um: 0 })
+  frame = Frame {
+    rollers,
+    join_um: 5 * mm,
+    thick_percent: 25,
+    thin_percent: 25,
+    reading_um: mm / 2,
+  }
+
+  expect eccentric(frame, 140_970, 6, 0) == only_worn([])
+  expect blame(eccentric(frame, 140_970, 6, 0, turns: 4000)) == only_worn([1])
 }
 
 test "in any mill, no roller is worn for an eccentric part between the front ones' sizes" (
@@ -183,7 +211,21 @@ test "a sound roller isn't blamed for marks on another that fall on even steps o
   expect front_pair(worn_mm, sound_mm).marked(marks) == [:worn, :also_fits(0)]
 }
 
-test "two front rollers whose sizes are in such a ratio are both worn if both leave marks" {
+test "the gap between a worn roller's marks isn't given as another one's shorter spacing" {
+  rollers =
+    [79_100, 980_000].map(size => Roller { circumference_um: size, tolerance_um: size * 3 / 1000 })
+  marks = turning(300, 79_100, [2373, 30_058], 4 * mm) + scattered(30, 300 * 79_100, 0)
+  expect Frame { rollers, join_um: 0, reading_um: mm }.marked(marks) == [:worn, :also_fits(0)]
+  expect front_pair(75, 125).marked(turning(400, 75 * mm, [0, 25 * mm], 4 * mm))
+    == [:worn, :also_fits(0)]
+}
+
+test "an unlisted part that leaves more marks than a worn roller still has its shorter spacing" {
+  marks = turning(1500, 70 * mm, [0], 4 * mm) + turning(1300, 79 * mm, [0], 4 * mm)
+  expect front_pair(79, 350).marked(marks) == [:worn, :shorter_spacing(70 * mm)]
+}
+
+test "two front rollers whose sizes are as 3 to 4 or 2 to 3 are both worn if both leave marks" {
   (bottom_mm, top_mm) = each((72, 96), (80, 120))
   marks = turning(1200, bottom_mm * mm, [0], 4 * mm) + turning(900, top_mm * mm, [13 * mm], 4 * mm)
   expect front_pair(bottom_mm, top_mm).marked(marks) == [:worn, :worn]
