@@ -168,9 +168,13 @@ fn could_cause(cause: Watch, effect: Watch) -> Bool {
   if not cause.keeps_place() or (turns > 1 and effect.placing.is_lopsided()) { return false }
   if falls_on_steps(cause, effect) or outnumbers_fractions(cause, effect) { return true }
 
-  slack_um = effect_reach_um + turns * cause_reach_um
+  drift_um = if turns > 1 { extra_drift_um(effect.turn.roller) } else { 0 }
+  slack_um = effect_reach_um + turns * cause_reach_um + drift_um
   turns >= 1 and -slack_um <= effect_um - turns * cause_um <= slack_um
 }
+
+// Faults still keep their place on a turn if they drift by up to about this beyond its tolerance.
+fn extra_drift_um(roller: Roller) -> Int { roller.circumference_um / 100 }
 
 // The ratios of one roller's size to another's, from a half to double, at which its marks fall on
 // two, three or four even steps of the other's turn.
@@ -185,8 +189,7 @@ fn falls_on_steps(cause: Watch, effect: Watch) -> Bool {
     off_um =
       F64(worn_turns) * F64(worn.circumference_um) - F64(other_turns) * F64(other.circumference_um)
 
-    // A place is still kept if it drifts by a little more than the tolerance.
-    drift_um = F64(other.tolerance_um) + F64(other.circumference_um) / 100.0
+    drift_um = F64(other.tolerance_um) + F64(extra_drift_um(other))
     off_um.abs() <= F64(worn_turns) * F64(worn.tolerance_um) + F64(other_turns) * drift_um
   })
 }

@@ -121,6 +121,13 @@ test "with no tolerance and fine readings, an eccentric roller takes a longer lo
   expect blame(eccentric(frame, 140_970, 6, 0, turns: 4000)) == only_worn([1])
 }
 
+test "an eccentric roller's own turn isn't given as the shorter spacing of one that's near a multiple" {
+  rollers =
+    [96_800, 1_056_000].map(size => Roller { circumference_um: size, tolerance_um: size / 1000 })
+  frame = Frame { rollers, join_um: mm, thick_percent: 39, thin_percent: 34, reading_um: mm / 2 }
+  expect eccentric(frame, 96_848, 6, 7261) == [:worn, :also_fits(0)]
+}
+
 test "in any mill, no roller is worn for an eccentric part between the front ones' sizes" (
   mill: Mill,
   noise: NoisePercent,
