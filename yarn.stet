@@ -111,6 +111,8 @@ pub type Lot {
   claim @thick.kind is :thick and @thick.threshold_percent == @table.thick_percents[0]
   claim @thin.kind is :thin and @thin.threshold_percent == @table.thin_percents[0]
   claim @thick.is_before(@length_um) and @thin.is_before(@length_um)
+  // The rollers are judged on every fault that has been returned.
+  claim @rollers.fault_count() == @tally.total
   claim every pub method { @rollers.count() == (old @rollers).count() }
   claim every pub method {
     @thick.join_um == old @thick.join_um and @thin.join_um == old @thin.join_um

@@ -32,6 +32,8 @@ pub type Rollers { thick: Spacings, thin: Spacings }
 
 pub spec fn Rollers.count(self) -> Int { @thick.watches.size }
 
+pub spec fn Rollers.fault_count(self) -> Int { @thick.fault_count + @thin.fault_count }
+
 pub fn Rollers.new(rollers: [Roller], join_um: Int) -> Rollers {
   proved require rollers.all(roller => roller.is_valid())
 

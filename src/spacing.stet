@@ -157,7 +157,7 @@ pub spec fn Watch.is_valid(self) -> Bool {
 pub type Spacings {
   // Where the recent faults began, in order.
   starts: List<Length> = [],
-  fault_count: Int = 0,
+  pub readonly fault_count: Int = 0,
   pub readonly watches: List<Watch>,
 }
   claim every watch in @watches { watch.is_valid() }
@@ -172,7 +172,7 @@ pub fn Spacings.new(rollers: [Roller], join_um: Int) -> Spacings {
 
 // Takes in a fault, which has to begin after the earlier ones.
 pub fn Spacings.add(edit self, fault: Fault) {
-  claim @watches.size == old @watches.size
+  claim @watches.size == old @watches.size and @fault_count == old @fault_count + 1
 
   @fault_count += 1
   var longest_um = 0
