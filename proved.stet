@@ -16,6 +16,8 @@ fn make_call(edit lot: Lot, call: Call) -> List<Finding> {
 
 // Makes the calls, and finishes the lot. Returns all of its faults, and its last summary.
 pub fn sum_up(settings: Settings, calls: [Call]) -> (List<Finding>, Summary) {
+  claim succeeds == settings.is_usable()
+
   // **The length** is the furthest total that was pushed.
   claim if succeeds { is_furthest(result.1.length_um, calls) }
 
@@ -85,10 +87,12 @@ pub data Measured { pieces: List<Piece> = [], faults: List<Fault> = [] }
 
 // Makes the calls, and finishes the lot.
 pub fn measure(settings: Settings, calls: [Call], kind: Kind) -> Measured {
+  claim succeeds == settings.is_usable()
+
   // **No place is lost.** Each piece that reaches the table is in a fault that's at least as large.
   claim if succeeds {
     every piece in result.pieces {
-      if percent_of(piece, kind) >= settings.table.percents(kind)[0] {
+      if percent_of(piece, kind) >= first_percent(settings, kind) {
         any fault in result.faults { holds(fault, piece) }
       }
     }
@@ -97,7 +101,7 @@ pub fn measure(settings: Settings, calls: [Call], kind: Kind) -> Measured {
   // **No fault is larger or longer than its readings.**
   claim if succeeds {
     every fault in result.faults {
-      is_borne_out(fault, result.pieces, settings.table.percents(kind)[0])
+      is_borne_out(fault, result.pieces, first_percent(settings, kind))
     }
   }
 
@@ -106,6 +110,7 @@ pub fn measure(settings: Settings, calls: [Call], kind: Kind) -> Measured {
 
   var lot = Lot.new(settings), measured = Measured {}
   for call in calls {
+    // The claims hold all along, if the open fault is counted among the others.
     invariant lot.table == settings.table and has_gathered(lot, kind, measured)
 
     call_and_measure(edit lot, call, kind, edit measured)
@@ -113,6 +118,16 @@ pub fn measure(settings: Settings, calls: [Call], kind: Kind) -> Measured {
 
   call_and_measure(edit lot, :finish, kind, edit measured)
   measured
+}
+
+spec fn first_percent(settings: Settings, kind: Kind) -> Int {
+  percents = if kind is :thick {
+    settings.table.thick_percents
+  } else {
+    settings.table.thin_percents
+  }
+
+  percents.first() else 0
 }
 
 spec fn percent_of(piece: Piece, kind: Kind) -> Int {
@@ -245,6 +260,8 @@ fn call_both(edit loose: Lot, edit tight: Lot, call: Call) -> Compared {
 pub fn compare(loose: Settings, tight: Settings, calls: [Call]) -> Compared {
   proved require tightens(tight, loose)
 
+  claim succeeds == (loose.is_usable() and tight.is_usable())
+
   // **Tightening.** Yarn that a grade cut is still cut, as part of one fault of the same kind.
   claim if succeeds {
     every at, grade in loose.grades {
@@ -260,6 +277,7 @@ pub fn compare(loose: Settings, tight: Settings, calls: [Call]) -> Compared {
 
   var loose_lot = Lot.new(loose), tight_lot = Lot.new(tight), all = Compared {}
   for call in calls {
+    // Whenever the loose lot has a fault open, the tight one has one open around it.
     invariant keeps_up(tight_lot, loose_lot)
     invariant every found in all.loose {
       is_in_any(all.tight, found.fault) or is_open_in(tight_lot, found.fault)

@@ -39,7 +39,7 @@ pub data Settings {
 }
 
 // None of the reasons in `BadSettings` applies.
-spec fn Settings.is_usable(self) -> Bool {
+internal spec fn Settings.is_usable(self) -> Bool {
   @nominal_thickness > 0
     and @stretch_um > 0
     and @join_um >= 0
