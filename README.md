@@ -36,12 +36,23 @@ Free each result with `yarn_drop_FindingList`, `yarn_drop_Summary` or `yarn_drop
 The first rule is that **faults that keep their place on a roller's turn are that roller's,** within its tolerance and about 0.6% more. For the sample's rollers, that's under 2%. So:
 - A part that isn't listed is taken for a roller that it's that close to. If faults keep their place on two listed rollers that are within both their tolerances and two readings, each `also_fits` the other, and neither is called worn.
 - An unlisted part can be taken for a roller that goes into it a whole number of times, if it has marks that roller's circumference apart. With just two marks, the part has to be at most three of the roller's turns long, and a ratio such as 3 to 2 will do. With five nicks, it happens to about one part in 25. List the part to settle it.
+- Two marks on a front roller that are about `join_um` apart can join and part as they creep past the readings. If that happens to repeat once in each turn of the back roller, it's called worn too. The same goes for two worn front rollers whose marks meet once in each of its turns.
 
 The second is that **a roller isn't named until its own faults stand out.** A short lot or a faint pattern gives `no_pattern`. Where there are two troubles, one can hide the other, so mend what's named and run again:
-- A front roller can be hidden by the other one if it marks under about half as many turns, or swings under about half as far.
+- A front roller can be hidden by the other one if it marks under about half as many turns, or swings under about half as far. With other rollers than the sample's, it can be hidden though it marks about as many: in about one mill in 25, and most often if one is about a quarter, a third or two thirds larger, or the draft is 15 or less. At just a quarter larger, either may get a shorter spacing instead.
 - A patch on the back roller shows beside a worn front one if it has about a seventh of the faults. Otherwise the back roller `also_fits` the front one, or shows no pattern.
 - A back roller that's so eccentric that the front one's faults only reach the table in half of its turn is named alone.
 - Two eccentric parts whose sizes differ by a fifth or more can hide each other, so that neither is named.
+
+**Wear that begins late in a lot takes longer to stand out** from the random faults before it, and the lot may end first. Among two random faults a meter, with the sample's settings:
+
+| A roller that leaves | Is named from the lot's start in | And late in a lot in up to |
+|-|-|-|
+| a mark on each front turn | about 30 turns, or 3 m | about 300 turns, or 30 m |
+| a mark on each back turn | 60 to 300 turns, or up to 0.8 km | about 800 turns, or 2 km |
+| a patch on the back one, with marks 25 mm apart or less | about 20 turns, or 50 m | about a fortieth of the lot so far, or 500 m if that's more |
+
+The first two delays stop growing once the lot is about 5 km long. To look at a roller afresh, begin a new lot. Ragged wear also takes longer, even from the start, if the tolerance and a reading add up to under about 1% of the turn.
 
 The third is that **a roller whose faults keep their place is worn until they're shown to go round.** What shows it is faults on the steps of the shorter spacing that leave no half of the turn clean, far more often than chance explains. So:
 - Worn spots that balance one another round the turn can get `shorter_spacing`.
@@ -50,16 +61,24 @@ The third is that **a roller whose faults keep their place is worn until they're
 - If a roller leaves a patch and an unlisted part leaves marks too, the verdict can be either, and the spacing that's named may not be the part's.
 
 ## What's proved
+These hold for any settings that are accepted, and any sequence of calls. The laws about whole lots are in [proved.stet](proved.stet).
+- Settings are accepted exactly when none of the reasons in `yarn_BadSettings` applies.
 - Each fault that's returned belongs to exactly one class and is counted once, in that class. The summary's class counts add up to its total.
 - Each grade's cuts are the number of returned faults that it rejects.
 - Lowering a grade's limits, or adding one, never lets a rejected fault pass. A fault that's larger or longer than a rejected one is rejected too.
-- A reading that's taken while the yarn is stopped returns no faults and changes nothing at all. The lot's length is the furthest total that was pushed.
-- A reading whose deviation reaches the table's first percent becomes part of a fault, and no other reading begins one. That fault never shrinks, and it's returned once, by `finish` at the latest. Working out the normal and the deviation is only tested.
-- No index is out of range and no sum overflows, apart from counts of faults, which are checked at run time.
+- Yarn that a grade cut is still cut if you also lower the table's first percents or raise `join_um`. That compares two finished lots with the same readings, nominal and stretch. Two cuts may merge into one.
+- A reading that's taken while the yarn is stopped, or that goes backward, returns no faults and changes nothing at all. The lot's length is the furthest total that was pushed.
+- The normal starts at the nominal, and only changes as a stretch ends. It becomes the stretch's mean, in which a reading counts as at most a quarter off, so it never moves by more than a quarter. A deviation reaches a percent exactly when the thickness is that far from the normal.
+- A reading whose deviation reaches the table's first percent is part of a fault, which is returned once, by `finish` at the latest. A fault begins and ends with such readings, and its size is their largest deviation. It ends just when more than `join_um` has passed without one, or at `finish`. Two faults of one kind never overlap.
+- The summary has a report for each roller, and `also_fits` always gives the position of another one.
+- No index is out of range and no sum overflows, apart from counts of faults and turns, which are checked at run time.
+
+For the rollers, the proofs stop at the statistics. Given what those found, a roller is never called worn or given a shorter spacing unless faults keep their place on its turn. A pattern that leans to one side is never given a shorter spacing, or put down to a roller of under two thirds the size, though the other kind of fault may be. **Finding a pattern, and whether it keeps its place or leans, is only tested.** So are rules 6 to 8 of NOTES.md as a whole.
 
 ## What's only tested
-- The normal, where faults are joined and split, their exact sizes and each roller's count of repeats, against a plain model.
-- That yarn which was cut is still cut after you lower the table's first percents or raise `join_um`.
-- Which settings are refused, and that the summary lists the empty classes too.
 - The verdicts on rollers, on made-up yarn, including drawn patches, eccentric rollers and unlisted parts, with slip, skipped marks and random faults. They're statistical, and nothing here has been tried on a real sensor.
+- Most of those tests have the sample's settings. Others draw front rollers of 70 to 182 mm, drafts of 10 to 45, tolerances of up to 1.5%, first percents of 25 to 60, a `join_um` of up to 12 mm and readings of 0.5 to 3 mm.
+- That the verdicts don't depend on the order of the rollers, how soon late wear is named, and that a pattern stays once it's found.
+- Each roller's count of repeats, the order of one call's faults, and that the summary lists every class in order. These are compared with a plain model after every call, on drawn settings.
+- Which reason is given when settings are refused, and that memory doesn't grow with the lot.
 - The C caller, on lots of up to 100 km.
