@@ -416,3 +416,16 @@ test "a few random marks that land in place don't bear out two marks on some oth
   marks = turning(400, 1598 * mm, [0, top_um], 4 * mm) + scattered(199, 400 * 1598 * mm, 500)
   expect marked(marks) == only_back(:no_pattern)
 }
+
+test "two readings that are missed don't stop two worn front rollers from being named" {
+  var marks =
+    some_of(turning(220, bottom_um, [0], 4 * mm) + turning(200, top_um, [0], 4 * mm), 80, 1)
+  marks[32].missed = each(0, 2)
+  expect marked(marks, [front_bottom, front_top]) == [:worn, :worn]
+}
+
+test "a sound roller isn't called worn for one that slips to nearly its size" {
+  sound = Roller { ..back, circumference_um: 2600 * mm }
+  marks = turning(200, back_um + 24 * mm, [0, 20 * mm], 6 * mm)
+  expect marked(marks, [back, sound]) == [:also_fits(1), :also_fits(0)]
+}

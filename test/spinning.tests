@@ -40,7 +40,8 @@ pub fn verdicts_of(edit lot: Lot) -> List<Verdict> {
   lot.summary().rollers.map(report => report.verdict)
 }
 
-pub data Mark { start_um: Int, length_um: Int }
+// `missed` is how many readings were lost just before the mark's first.
+pub data Mark { start_um: Int, length_um: Int, missed: Int = 0 }
 
 // Returns the marks of something that turns. `offsets_um` says where they begin in each turn.
 pub fn turning(turns: Int, turn_um: Int, offsets_um: [Int], length_um: Int) -> List<Mark> {
@@ -79,8 +80,9 @@ pub fn Frame.run_marks(self, edit lot: Lot, marks: [Mark], kind: Kind = :thick) 
   percent = if kind is :thick { 115 + @thick_percent } else { 85 - @thin_percent }
   var traveled_um = lot.summary().length_um
   for mark in marks.sorted_by(each => each.start_um) {
-    traveled_um = max(traveled_um, mark.start_um - mark.start_um % @reading_um)
-    _ = lot.push(traveled_um, 1000)
+    start_um = mark.start_um - mark.start_um % @reading_um
+    _ = lot.push(max(traveled_um, start_um - mark.missed * @reading_um), 1000)
+    traveled_um = max(traveled_um, start_um)
     while traveled_um + @reading_um <= mark.start_um + mark.length_um {
       traveled_um += @reading_um
       _ = lot.push(traveled_um, u32(10 * percent))
