@@ -70,6 +70,13 @@ pub fn Rollers.reports(self) -> List<RollerReport> {
     }
   }
 
+  // **It's called worn,** unless a roller that's too close in size to tell from it has a pattern.
+  claim every at, report in result {
+    if has_own_patch(@thick.watches, at) or has_own_patch(@thin.watches, at) {
+      report.verdict is :worn
+    }
+  }
+
   List.filled_by(@thick.watches.size, at => RollerReport {
     verdict: stronger(judge(@thick.watches, at), judge(@thin.watches, at)),
     thick_repeats: @thick.watches[at].turn.repeats,
@@ -79,6 +86,21 @@ pub fn Rollers.reports(self) -> List<RollerReport> {
 
 spec fn has_patch(watch: Watch) -> Bool {
   watch.turn.convincing_reach_um is not none and watch.placing.is_lopsided()
+}
+
+spec fn has_own_patch(watches: [Watch], at: Int) -> Bool {
+  0 <= at < watches.size and has_patch(watches[at]) and every other, watch in watches {
+    if other != at and watch.keeps_place() {
+      not are_too_close(watch.turn.roller, watches[at].turn.roller)
+    }
+  }
+}
+
+// They're within both their tolerances, and about 0.6% of each. No reading has a say in that.
+spec fn are_too_close(first: Roller, second: Roller) -> Bool {
+  apart_um = (first.circumference_um - second.circumference_um).abs()
+  160 * (apart_um - first.tolerance_um - second.tolerance_um)
+    <= first.circumference_um + second.circumference_um
 }
 
 fn judge(watches: [Watch], at: Size) -> Verdict {
@@ -95,6 +117,8 @@ fn judge(watches: [Watch], at: Size) -> Verdict {
   claim if has_patch(watches[at]) and result is :also_fits(other) {
     3 * watches[other].turn.roller.circumference_um >= 2 * watches[at].turn.roller.circumference_um
   }
+
+  claim if has_own_patch(watches, at) { result is :worn }
 
   if watches[at].turn.convincing_reach_um is none { return :no_pattern }
 

@@ -429,3 +429,29 @@ test "a sound roller isn't called worn for one that slips to nearly its size" {
   marks = turning(200, back_um + 24 * mm, [0, 20 * mm], 6 * mm)
   expect marked(marks, [back, sound]) == [:also_fits(1), :also_fits(0)]
 }
+
+type Missed = Int where 0 <= it <= 4
+
+test "two front rollers that leave marks are both worn, though the sensor often misses readings" (
+  missed: Missed,
+  seed: u32,
+) {
+  all = turning(2200, bottom_um, [0], 4 * mm) + turning(2000, top_um, [0], 4 * mm)
+  var marks = some_of(all, 80, seed)
+  for at in 0..marks.size by 5 { marks[at].missed = missed }
+  expect marked(marks, [front_bottom, front_top]) == [:worn, :worn]
+}
+
+type LargerMm = Int where 0 <= it <= 120
+type FullSlipMm = Int where -25 <= it <= 25
+
+test "however close two rollers are in size, the sound one isn't called worn" (
+  larger: LargerMm,
+  slip: FullSlipMm,
+  nicks_mm: [Nick; 5],
+) {
+  sound = Roller { ..back, circumference_um: back_um + larger * mm }
+  marks = turning(100, back_um + slip * mm, nicks_mm.map(nick => nick * mm), 6 * mm)
+  verdicts = blame(marked(marks, [back, sound]))
+  expect verdicts == [:worn, :no_pattern] or verdicts == [:also_fits(1), :also_fits(0)]
+}
