@@ -84,9 +84,7 @@ pub fn Rollers.reports(self) -> List<RollerReport> {
   })
 }
 
-spec fn has_patch(watch: Watch) -> Bool {
-  watch.turn.convincing_reach_um is not none and watch.placing.is_lopsided()
-}
+spec fn has_patch(watch: Watch) -> Bool { watch.turn.is_convincing and watch.placing.is_lopsided() }
 
 spec fn has_own_patch(watches: [Watch], at: Int) -> Bool {
   0 <= at < watches.size and has_patch(watches[at]) and every other, watch in watches {
@@ -112,15 +110,14 @@ fn judge(watches: [Watch], at: Size) -> Verdict {
 
   claim if result is :worn | :shorter_spacing(_) { watches[at].keeps_place() }
   claim if has_patch(watches[at]) { result is :worn | :also_fits(_) }
+  claim if has_own_patch(watches, at) { result is :worn }
 
   // **A patch isn't put down to a shorter roller,** but only to one whose turn rounds to its own.
   claim if has_patch(watches[at]) and result is :also_fits(other) {
     3 * watches[other].turn.roller.circumference_um >= 2 * watches[at].turn.roller.circumference_um
   }
 
-  claim if has_own_patch(watches, at) { result is :worn }
-
-  if watches[at].turn.convincing_reach_um is none { return :no_pattern }
+  if not watches[at].turn.is_convincing { return :no_pattern }
 
   if smallest_cause(watches, at) is some(other) { return :also_fits(other) }
 
@@ -184,23 +181,20 @@ fn could_cause(cause: Watch, effect: Watch) -> Bool {
   claim if result { cause.keeps_place() }
   claim if result and has_patch(effect) {
     3 * cause.turn.roller.circumference_um >= 2 * effect.turn.roller.circumference_um
+      and are_too_close(cause.turn.roller, effect.turn.roller)
   }
 
-  cause_reach_um = cause.turn.convincing_reach_um else return false
-  effect_reach_um = effect.turn.convincing_reach_um else return false
   cause_um = i128(cause.turn.roller.circumference_um)
   effect_um = i128(effect.turn.roller.circumference_um)
   turns = (effect_um + cause_um / 2) / cause_um
   if not cause.keeps_place() or (turns > 1 and effect.placing.is_lopsided()) { return false }
   if falls_on_steps(cause, effect) or outnumbers_fractions(cause, effect) { return true }
 
-  drift_um = if turns > 1 { extra_drift_um(effect.turn.roller) } else { 0 }
-  slack_um = effect_reach_um + turns * cause_reach_um + drift_um
+  // Faults still keep their place on each turn if they drift by up to 1/160 beyond its tolerance.
+  drift_um = (effect_um + turns * cause_um) / 160
+  slack_um = drift_um + effect.turn.roller.tolerance_um + turns * cause.turn.roller.tolerance_um
   turns >= 1 and -slack_um <= effect_um - turns * cause_um <= slack_um
 }
-
-// Faults still keep their place on a turn if they drift by up to about this beyond its tolerance.
-fn extra_drift_um(roller: Roller) -> Int { roller.circumference_um / 100 }
 
 // The ratios of one roller's size to another's, from a half to double, at which its marks fall on
 // two, three or four even steps of the other's turn.
@@ -215,7 +209,8 @@ fn falls_on_steps(cause: Watch, effect: Watch) -> Bool {
     off_um =
       F64(worn_turns) * F64(worn.circumference_um) - F64(other_turns) * F64(other.circumference_um)
 
-    drift_um = F64(other.tolerance_um) + F64(extra_drift_um(other))
+    // The marks may drift a little beyond the other's tolerance, and still keep their places on it.
+    drift_um = F64(other.tolerance_um) + F64(other.circumference_um / 100)
     off_um.abs() <= F64(worn_turns) * F64(worn.tolerance_um) + F64(other_turns) * drift_um
   })
 }

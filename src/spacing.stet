@@ -43,8 +43,8 @@ pub data Evidence {
   // How many faults came one turn after another.
   repeats: Int = 0,
   odds: F64 = 1.0,
-  // Once the odds have been convincing, this is how far from one turn a spacing was allowed to be.
-  convincing_reach_um: Length? = none,
+  // Once it's true, it stays so for the rest of the lot.
+  is_convincing: Bool = false,
 }
 
 // Faults that repeat at a half, a third or any such fraction of a turn also repeat at a whole one,
@@ -106,31 +106,27 @@ fn round_of(roller: Roller, parts: Steps) -> Round {
 // Says whether there's a pattern whose faults keep their place on this turn, or on a fraction of it
 // that goes all the way round. Any other pattern is an accident of some other part's faults.
 pub fn Watch.keeps_place(self) -> Bool {
-  if @turn.convincing_reach_um is none { return false }
+  if not @turn.is_convincing { return false }
 
   @placing.is_kept() or @all_round().any(fraction => fraction.placing.is_lopsided())
 }
 
 // A patch can be so dense that its repeats show nothing, since one was bound to be in reach. It's
 // still a pattern if the faults lean to one side of the turn, and a good share of them repeat.
-fn Watch.accept_dense_patch(edit self, fault: Fault, fault_count: Int) {
+fn Watch.accept_dense_patch(edit self, fault_count: Int) {
   proved require @is_valid()
 
   claim @is_valid()
 
   is_patch = @placing.is_lopsided() and F64(@turn.repeats) > repeating_share * F64(fault_count)
-  if is_patch and @turn.convincing_reach_um is none {
-    @turn.convincing_reach_um = @turn.roller.reach_um(fault)
-  }
+  if is_patch { @turn.is_convincing = true }
 }
 
 // Returns the fractions at which faults repeat all the way round the turn.
 pub fn Watch.all_round(self) -> List<read Fraction> {
   var found = List<read Fraction>()
   for at, fraction in @fractions {
-    if fraction.evidence.convincing_reach_um is not none and @goes_round(at + 2) {
-      found.push(fraction)
-    }
+    if fraction.evidence.is_convincing and @goes_round(at + 2) { found.push(fraction) }
   }
 
   found
@@ -179,7 +175,7 @@ pub fn Spacings.add(edit self, fault: Fault) {
   for edit watch in @watches {
     _ = watch.turn.weigh(fault, @starts)
     watch.placing.add(fault)
-    watch.accept_dense_patch(fault, @fault_count)
+    watch.accept_dense_patch(@fault_count)
     for edit fraction in watch.fractions {
       is_repeat = fraction.evidence.weigh(fault, @starts)
       fraction.round.weigh(fault, is_repeat, @starts)
@@ -207,7 +203,7 @@ fn Evidence.weigh(edit self, fault: Fault, starts: [Length]) -> Bool {
   turn_ago_um = fault.start_um - @roller.circumference_um
   is_repeat = count_near(starts, turn_ago_um, reach_um) > 0
   if is_repeat { @repeats += 1 }
-  if @convincing_reach_um is not none { return is_repeat }
+  if @is_convincing { return is_repeat }
 
   nearby = count_near(starts, turn_ago_um, half_turn_um)
   if nearby == 0 { return is_repeat }
@@ -218,6 +214,6 @@ fn Evidence.weigh(edit self, fault: Fault, starts: [Length]) -> Bool {
 
   // The odds never fall under even, so sound yarn earlier in the lot can't excuse later wear.
   @odds = max(1.0, @odds * (1.0 - repeating_share + repeating_share * surprise))
-  if @odds >= convincing_odds { @convincing_reach_um = reach_um }
+  if @odds >= convincing_odds { @is_convincing = true }
   is_repeat
 }

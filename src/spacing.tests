@@ -21,8 +21,6 @@ fn evidence_from(starts: [Int], step_um: Length = mm) -> Evidence {
   spacings.watches[0].turn
 }
 
-fn Evidence.is_convincing(self) -> Bool { @convincing_reach_um is not none }
-
 fn every_turn(count: Size, spacing_um: Int) -> List<Int> {
   List.filled_by(count, turn => turn * spacing_um)
 }
@@ -35,8 +33,8 @@ fn scattered(seed: u32, count: Size, length_um: Int) -> List<Int> {
 
 test "a fault on every turn is convincing after 14 turns, and a few are not" {
   expect evidence_from(every_turn(13, 80 * mm)).repeats == 12
-  expect not evidence_from(every_turn(12, 80 * mm)).is_convincing()
-  expect evidence_from(every_turn(14, 80 * mm)).is_convincing()
+  expect not evidence_from(every_turn(12, 80 * mm)).is_convincing
+  expect evidence_from(every_turn(14, 80 * mm)).is_convincing
 }
 
 fn repeats_at(spacing_um: Int) -> Int { evidence_from(every_turn(50, spacing_um)).repeats }
@@ -52,24 +50,24 @@ test repeats_at {
 test "wear is found among three times as many random faults" (seed: u32) {
   var rng = random.new(Int(seed) + 1)
   some_turns = every_turn(3000, 80 * mm).filter(_ => rng.below(5) < 2)
-  expect evidence_from(some_turns + scattered(seed, 3600, 240_000 * mm)).is_convincing()
+  expect evidence_from(some_turns + scattered(seed, 3600, 240_000 * mm)).is_convincing
 }
 
 test "wear that comes and goes in a long lot is found, and remembered" {
   late = every_turn(30, 80 * mm).map(start => start + 900_000 * mm)
-  expect evidence_from(late + scattered(1, 10_000, 2_000_000 * mm)).is_convincing()
+  expect evidence_from(late + scattered(1, 10_000, 2_000_000 * mm)).is_convincing
 }
 
 test "random faults convince nobody, however dense they are or coarse the readings" (seed: u32) {
   for mean_gap_um in [3 * mm, 30 * mm, 300 * mm] {
     for step_um in [mm, 20 * mm, 80 * mm] {
-      expect not evidence_from(scattered(seed, 500, 500 * mean_gap_um), step_um).is_convincing()
+      expect not evidence_from(scattered(seed, 500, 500 * mean_gap_um), step_um).is_convincing
     }
   }
 }
 
 test "a patch with a fault at every other reading isn't blamed on the roller" {
-  expect not evidence_from(every_turn(5000, 2 * mm)).is_convincing()
+  expect not evidence_from(every_turn(5000, 2 * mm)).is_convincing
 }
 
 test "only recent faults are kept" {
@@ -81,5 +79,5 @@ test "only recent faults are kept" {
 }
 
 test "dense faults on the grid of coarse readings aren't taken for repeats" {
-  expect not evidence_from(scattered(304, 500, 1500 * mm), each(mm, 20 * mm)).is_convincing()
+  expect not evidence_from(scattered(304, 500, 1500 * mm), each(mm, 20 * mm)).is_convincing
 }
