@@ -369,6 +369,11 @@ test "a part of twice a roller's size doesn't pass for a dense patch on it" {
   expect marked(turning(2000, 2 * bottom_um, [0], 4 * mm))[0] is :no_pattern
 }
 
+test "random faults don't make a part of twice a roller's size pass for a patch on it" {
+  marks = turning(200, 2 * back_um, List.filled_by(8, nick => nick * 33 * mm), 4 * mm)
+  expect marked(marks + scattered(7000, 1000 * meter, 1)) == only_back(:no_pattern)
+}
+
 // README.md gives a seventh of the faults as the least patch that shows beside another part's.
 type NickCount = Int where 4 <= it <= 8
 

@@ -37,11 +37,11 @@ test "late wear on a front roller is named within 300 turns, however long the lo
   expect late_wear(sound_km, 300, top_um, [0], u32(seed)) == [:no_pattern, :worn, :no_pattern]
 }
 
-test "a late patch that's too dense for the odds is named within a fortieth of the lot before it" {
+test "a late patch that's too dense for the odds is named as soon after 60 km as after 20" {
   set_time_limit(120s)
 
   offsets_um = List.filled_by(48, at => at * 25 * mm)
-  verdicts = late_wear(20, 20 * km / 40 / back_um, back_um, offsets_um, 1)
+  verdicts = late_wear(each(20, 60), 500 * meter / back_um, back_um, offsets_um, 1)
   expect verdicts == [:no_pattern, :no_pattern, :worn]
 }
 
