@@ -374,6 +374,22 @@ test "random faults don't make a part of twice a roller's size pass for a patch 
   expect marked(marks + scattered(7000, 1000 * meter, 1)) == only_back(:no_pattern)
 }
 
+type Multiple = Int where 2 <= it <= 4
+type ManyPerMeter = Int where 0 <= it <= 10
+
+test "a roller isn't blamed for a patch that only comes every few turns, among any random faults" (
+  multiple: Multiple,
+  places_mm: [Place; 10],
+  random_per_meter: ManyPerMeter,
+  seed: u32,
+) {
+  set_time_limit(120s)
+
+  marks = turning(240 / multiple, multiple * back_um, places_mm.map(place => place * mm), 4 * mm)
+  random_marks = scattered(610 * random_per_meter, 610 * meter, seed)
+  expect marked(marks + random_marks, [back]) == [:no_pattern]
+}
+
 // README.md gives a seventh of the faults as the least patch that shows beside another part's.
 type NickCount = Int where 4 <= it <= 8
 

@@ -1,6 +1,6 @@
 // Checks the verdicts as a long lot goes on: how soon late wear is named, and that it stays so.
 
-import yarn { Verdict }
+import yarn { Roller, Verdict }
 import ./spinning {
   Frame, Mark, back, blame, front_top, meter, mm, scattered, some_of, turning, verdicts_of,
 }
@@ -43,6 +43,24 @@ test "a late patch that's too dense for the odds is named as soon after 60 km as
   offsets_um = List.filled_by(48, at => at * 25 * mm)
   verdicts = late_wear(each(20, 60), 500 * meter / back_um, back_um, offsets_um, 1)
   expect verdicts == [:no_pattern, :no_pattern, :worn]
+}
+
+type Thousands = Int where 0 <= it <= 40
+type MarkCount = Int where 5 <= it <= 10
+
+// The roller is short, since it's the number of turns that matters and a long one takes more time.
+test "a late patch is named within 280 turns, however many sound ones came before it" (
+  sound_thousands: Thousands,
+  count: MarkCount,
+  seed: u32,
+) {
+  set_time_limit(120s)
+
+  turn_um = 200 * mm
+  frame = Frame { rollers: [Roller { circumference_um: turn_um, tolerance_um: 10 * mm }] }
+  sound = 1000 * sound_thousands
+  patch = turning(280, turn_um, List.filled_by(count, at => sound * turn_um + at * 10 * mm), 4 * mm)
+  expect frame.marked(patch + scattered(sound + 280, (sound + 280) * turn_um, seed)) == [:worn]
 }
 
 // A stretch of 20 m, with random faults and the marks of one part that may or may not be listed.
