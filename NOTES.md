@@ -27,7 +27,7 @@ README.md gives the limits of rules 6 to 8.
 - Readings may follow `finish`. They carry on the same lot, and begin new faults.
 - Spacings are measured between the starts of faults. They may be off by the roller's tolerance, plus the length of the later fault's first reading, up to half a turn in all.
 - A pattern needs odds of a billion to one over chance, and its faults have to be seen to keep their place. With a clean mark on every turn, that's about 22 turns of a front roller, or 17 of the back one. Once it's found, it stays for the rest of the lot.
-- A patch that's too dense for those odds is a pattern if its faults lean to one side of the turn, and over a quarter of the lot's faults of that kind repeat.
+- A patch that's too dense for those odds is a pattern if its faults lean to one side of the turn, and have others one turn back far more often than on the far side of the turn.
 - If thick and thin places give a roller different verdicts, `worn` comes first, then `also_fits`, then `shorter_spacing`.
 - A roller `also_fits` another that's its size or goes into it a whole number of times. If its own faults don't lean to one side, it also fits a worn one whose marks fall on two to four even steps of its turn, or whose turn fits more faults than its own shorter spacing does.
 - Of several causes, the smallest is named, and then the one with the least tolerance. Of two rollers with just the same settings, it's the first. The one that's named may itself only also fit the worn one.

@@ -50,9 +50,9 @@ The second is that **a roller isn't named until its own faults stand out.** A sh
 |-|-|-|
 | a mark on each front turn | about 30 turns, or 3 m | about 300 turns, or 30 m |
 | a mark on each back turn | 60 to 300 turns, or up to 0.8 km | about 800 turns, or 2 km |
-| a patch on the back one, with marks 25 mm apart or less | about 20 turns, or 50 m | about a fortieth of the lot so far, or 500 m if that's more |
+| a patch on the back one, with marks 25 mm apart or less | about 20 turns, or 50 m | about 280 turns, or 0.7 km |
 
-The first two delays stop growing once the lot is about 5 km long. To look at a roller afresh, begin a new lot. Ragged wear also takes longer, even from the start, if the tolerance and a reading add up to under about 1% of the turn.
+The delays stop growing once the lot is about 5 km long. To look at a roller afresh, begin a new lot. Ragged wear also takes longer, even from the start, if the tolerance and a reading add up to under about 1% of the turn.
 
 The third is that **a roller whose faults keep their place is worn until they're shown to go round.** What shows it is faults on the steps of the shorter spacing that leave no half of the turn clean, far more often than chance explains. So:
 - Worn spots that balance one another round the turn can get `shorter_spacing`.

@@ -7,6 +7,7 @@
 
 import ./faults { Fault }
 import ./normal { Length }
+import ./patches { PatchOdds }
 import ./placing { Placing }
 import ./rounds { Round, Steps }
 import ./starts { count_near }
@@ -49,7 +50,7 @@ pub data Evidence {
 
 // Faults that repeat at a half, a third or any such fraction of a turn also repeat at a whole one,
 // though some other part makes them. So those spacings are watched too, as if they were rollers.
-pub data Watch { turn: Evidence, placing: Placing, fractions: List<Fraction> }
+pub data Watch { turn: Evidence, patch: PatchOdds, placing: Placing, fractions: List<Fraction> }
 
 // A watch's fractions are in order, from a half down.
 pub data Fraction { evidence: Evidence, round: Round, placing: Placing }
@@ -89,7 +90,7 @@ fn Watch.new(roller: Roller, join_um: Int, listed: [Roller]) -> Watch {
   }
 
   placing = Placing.new(roller.circumference_um, roller.tolerance_um, longer_um)
-  Watch { turn: Evidence { roller }, placing, fractions }
+  Watch { turn: Evidence { roller }, patch: PatchOdds.new(), placing, fractions }
 }
 
 // A turn is halved as often as it can be, and what's left is divided into an odd number of steps.
@@ -111,15 +112,18 @@ pub fn Watch.keeps_place(self) -> Bool {
   @placing.is_kept() or @all_round().any(fraction => fraction.placing.is_lopsided())
 }
 
-// A patch can be so dense that its repeats show nothing, since one was bound to be in reach. It's
-// still a pattern if the faults lean to one side of the turn, and a good share of them repeat.
-fn Watch.accept_dense_patch(edit self, fault_count: Int) {
+// A patch whose repeats show nothing is still a pattern, if the faults lean to one side of the
+// turn.
+fn Watch.weigh_patch(edit self, fault: Fault, starts: [Length]) {
   proved require @is_valid()
 
   claim @is_valid()
 
-  is_patch = @placing.is_lopsided() and F64(@turn.repeats) > repeating_share * F64(fault_count)
-  if is_patch { @turn.is_convincing = true }
+  if @turn.is_convincing { return }
+
+  roller = @turn.roller
+  @patch.weigh(fault.start_um, starts, roller.circumference_um, roller.reach_um(fault))
+  @turn.is_convincing = @patch.is_convincing() and @placing.is_lopsided()
 }
 
 // Returns the fractions at which faults repeat all the way round the turn.
@@ -153,6 +157,7 @@ pub spec fn Watch.is_valid(self) -> Bool {
 pub type Spacings {
   // Where the recent faults began, in order.
   starts: List<Length> = [],
+  // Only the claims read this, to show that no fault is left out.
   pub readonly fault_count: Int = 0,
   pub readonly watches: List<Watch>,
 }
@@ -175,7 +180,7 @@ pub fn Spacings.add(edit self, fault: Fault) {
   for edit watch in @watches {
     _ = watch.turn.weigh(fault, @starts)
     watch.placing.add(fault)
-    watch.accept_dense_patch(@fault_count)
+    watch.weigh_patch(fault, @starts)
     for edit fraction in watch.fractions {
       is_repeat = fraction.evidence.weigh(fault, @starts)
       fraction.round.weigh(fault, is_repeat, @starts)

@@ -2,9 +2,9 @@
 
 import ./normal { Length }
 
-pub fn count_near(starts: [Length], center_um: Int, reach_um: Length) -> Int {
-  starts.partition_point(start => i128(start) - center_um <= reach_um)
-    - starts.partition_point(start => i128(start) - center_um < -reach_um)
+pub fn count_near(starts: [Length], center_um: i128, reach_um: Length) -> Int {
+  starts.partition_point(start => i128(start) - reach_um <= center_um)
+    - starts.partition_point(start => i128(start) + reach_um < center_um)
 }
 
 // Returns the start that's nearest to the center, if any is in reach.
