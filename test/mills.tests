@@ -84,10 +84,10 @@ fn traced(verdicts: [Verdict]) -> List<Verdict> {
   }))
 }
 
-test "a cause may itself only also fit the worn roller" {
+test "the cause that's named is the worn roller, and not a sound one that also fits it" {
   rollers = [120, 80, 800].map(size => Roller { circumference_um: size * mm, tolerance_um: mm })
   verdicts = Frame { rollers }.marked(turning(600, 120 * mm, [0, 40 * mm], 4 * mm))
-  expect verdicts == [:worn, :also_fits(0), :also_fits(1)]
+  expect verdicts == [:worn, :also_fits(0), :also_fits(0)]
 }
 
 // Says whether the marks of this turn creep by one reading in about one turn of the back roller.
