@@ -68,26 +68,31 @@ test "in any mill, only the roller that leaves the marks is blamed" (
   frame = mill.frame()
   turn_um = real_turn_um(frame.rollers[worn], slip)
   marks = turning(300, turn_um, places.map(place => place * turn_um / 100), 4 * mm)
-  verdicts = traced(frame.marked(marks + scattered(30, 300 * turn_um, seed), kind))
+  verdicts = blame(frame.marked(marks + scattered(30, 300 * turn_um, seed), kind))
   is_back_misled = verdicts[2] is :worn and beats_on_back(frame, turn_um)
   expect verdicts == only_worn(if is_back_misled { [worn, 2] } else { [worn] })
-}
-
-// Blames as `blame` does, but first follows a cause that itself only also fits another roller.
-fn traced(verdicts: [Verdict]) -> List<Verdict> {
-  blame(verdicts.map(verdict => {
-    if verdict is :also_fits(cause) and verdicts[cause] is :also_fits(_) {
-      verdicts[cause]
-    } else {
-      verdict
-    }
-  }))
 }
 
 test "the cause that's named is the worn roller, and not a sound one that also fits it" {
   rollers = [120, 80, 800].map(size => Roller { circumference_um: size * mm, tolerance_um: mm })
   verdicts = Frame { rollers }.marked(turning(600, 120 * mm, [0, 40 * mm], 4 * mm))
   expect verdicts == [:worn, :also_fits(0), :also_fits(0)]
+}
+
+// These are in simple ratios, so one roller's marks often keep their places on another's turn.
+const related_mm = [40, 60, 80, 120, 160, 800]
+type WornAt = Int where 1 <= it <= 4
+
+test "among rollers of related sizes, every pattern is put down to the one that's worn" (
+  worn: WornAt,
+  places: Places,
+) {
+  rollers = related_mm.map(size => Roller { circumference_um: size * mm, tolerance_um: mm })
+  turn_um = related_mm[worn] * mm
+  marks = turning(400, turn_um, places.map(place => place * turn_um / 100), 4 * mm)
+  for at, verdict in blame(Frame { rollers }.marked(marks)) {
+    expect verdict == if at == worn { Verdict.worn } else { :no_pattern }
+  }
 }
 
 // Says whether the marks of this turn creep by one reading in about one turn of the back roller.
@@ -104,7 +109,7 @@ test "marks that join and part in time with the back roller get it called worn t
   frame = Frame { rollers, join_um: 2 * mm }
   expect beats_on_back(frame, 100_119)
   expect frame.marked(turning(300, 100_119, [0, 7008], 4 * mm)) == only_worn([0, 2])
-  expect traced(frame.marked(turning(300, 100_300, [0, 7008], 4 * mm))) == only_worn([0])
+  expect blame(frame.marked(turning(300, 100_300, [0, 7008], 4 * mm))) == only_worn([0])
 }
 
 type FrontPosition = Int where 0 <= it <= 1
@@ -138,7 +143,7 @@ test "in any mill, only the front roller that's eccentric is blamed" (
     verdicts = eccentric(frame, turn_um, noise, seed, turns: 10_000)
   }
 
-  expect traced(verdicts) == only_worn([worn])
+  expect blame(verdicts) == only_worn([worn])
 }
 
 test "with no tolerance and fine readings, an eccentric roller takes a longer lot to be named" {
