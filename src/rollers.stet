@@ -119,7 +119,7 @@ fn judge(watches: [Watch], at: Size) -> Verdict {
 
   if not watches[at].turn.is_convincing { return :no_pattern }
 
-  if smallest_cause(watches, at) is some(other) { return :also_fits(other) }
+  if first_cause(watches, at) is some(other) { return :also_fits(other) }
 
   if watches[at].placing.is_lopsided() { return :worn }
   if not watches[at].keeps_place() { return :no_pattern }
@@ -128,17 +128,31 @@ fn judge(watches: [Watch], at: Size) -> Verdict {
   :worn
 }
 
+// A cause whose faults don't lean may only be passing on the pattern of one whose faults do.
+fn first_cause(watches: [Watch], at: Size) -> Size? {
+  proved require at < watches.size and every watch in watches { watch.is_valid() }
+
+  cause = try smallest_cause(watches, at)
+  if watches[at].placing.is_lopsided() or watches[cause].placing.is_lopsided() { return cause }
+
+  smallest_cause(watches, cause, must_lean: true) else cause
+}
+
 // The smallest spacing that fits is named, since it would explain any others too. Between rollers
 // of one size the tolerance decides, so that the order of the settings doesn't.
-fn smallest_cause(watches: [Watch], at: Size) -> Size? {
+fn smallest_cause(watches: [Watch], at: Size, must_lean: Bool = false) -> Size? {
   proved require at < watches.size and every watch in watches { watch.is_valid() }
 
   var causes = List<Size>()
   for other, watch in watches {
     invariant every cause in causes {
-      cause < watches.size and cause != at and could_cause(watches[cause], watches[at])
+      cause < watches.size
+        and cause != at
+        and could_cause(watches[cause], watches[at])
+        and (not must_lean or watches[cause].placing.is_lopsided())
     }
 
+    if must_lean and not watch.placing.is_lopsided() { continue }
     if other != at and could_cause(watch, watches[at]) { causes.push(other) }
   }
 
