@@ -258,6 +258,11 @@ test "a sound roller isn't blamed for marks on another that fall on even steps o
   expect front_pair(worn_mm, sound_mm).marked(marks) == [:worn, :also_fits(0)]
 }
 
+test "a sound roller isn't called worn for a patch on one that's two and a half times its size" {
+  marks = turning(400, 240 * mm, [7200, 57_600, 100_800], 4 * mm)
+  expect front_pair(240, 96).marked(marks) == [:worn, :also_fits(0)]
+}
+
 test "the gap between a worn roller's marks isn't given as another one's shorter spacing" {
   rollers =
     [79_100, 980_000].map(size => Roller { circumference_um: size, tolerance_um: size * 3 / 1000 })
