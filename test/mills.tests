@@ -263,6 +263,24 @@ test "a sound roller isn't called worn for a patch on one that's two and a half 
   expect front_pair(240, 96).marked(marks) == [:worn, :also_fits(0)]
 }
 
+test "no patch of three marks gets a shorter roller blamed, in any simple ratio up to triple" {
+  set_time_limit(120s)
+
+  steps = each(2..=4)
+  for turns in steps + 1..=3 * steps {
+    if turns.gcd(steps) > 1 { continue }
+
+    worn_mm = 84 * turns / steps
+    for last in 8..=44 by 4 {
+      for middle in 4..last by 4 {
+        offsets_um = [0, middle, last].map(percent => percent * worn_mm * mm / 100)
+        verdicts = front_pair(worn_mm, 84).marked(turning(300, worn_mm * mm, offsets_um, 4 * mm))
+        expect blame(verdicts) == [:worn, :no_pattern]
+      }
+    }
+  }
+}
+
 test "the gap between a worn roller's marks isn't given as another one's shorter spacing" {
   rollers =
     [79_100, 980_000].map(size => Roller { circumference_um: size, tolerance_um: size * 3 / 1000 })
