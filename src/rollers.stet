@@ -210,9 +210,22 @@ fn could_cause(cause: Watch, effect: Watch) -> Bool {
   turns >= 1 and -slack_um <= effect_um - turns * cause_um <= slack_um
 }
 
-// The ratios of one roller's size to another's, from a half to double, at which its marks fall on
+// The ratios of one roller's size to another's, from a half to triple, at which its marks fall on
 // two, three or four even steps of the other's turn.
-const stepping_ratios = [(2, 3), (3, 4), (5, 4), (4, 3), (3, 2), (5, 3), (7, 4)]
+const stepping_ratios = [
+  (2, 3),
+  (3, 4),
+  (5, 4),
+  (4, 3),
+  (3, 2),
+  (5, 3),
+  (7, 4),
+  (9, 4),
+  (7, 3),
+  (5, 2),
+  (8, 3),
+  (11, 4),
+]
 
 // Such marks keep their places on both turns, but only lean to one side of their own.
 fn falls_on_steps(cause: Watch, effect: Watch) -> Bool {
