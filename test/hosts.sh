@@ -25,6 +25,16 @@ for line in "" "5" "5 x" "5 -1" "5 4294967296" "99999999999999999999 5" "5 5 5";
   [ "$(cat dist/errors.txt)" = "Line 1 isn't a length and a thickness." ] || fail "'$line'"
 done
 
+# Nor do readings that only a carriage return parts.
+if printf '1000 1000\r21000 5000\r' | dist/inspect_checked > dist/report.txt 2> dist/errors.txt; then
+  fail "a reading after a carriage return was dropped"
+fi
+
+# A report that can't be written is a failure.
+status=0
+echo "1000 1000" | dist/inspect_checked > /dev/full 2> dist/errors.txt || status=$?
+[ $status = 1 ] && grep -q "^Can't write the report" dist/errors.txt || fail "a full disk"
+
 # The largest length and thickness are measured like any others.
 echo "9223372036854775807 4294967295" | dist/inspect_checked > dist/report.txt
 has "Cuts for coarse cloth: 1"
