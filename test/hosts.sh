@@ -30,6 +30,18 @@ if printf '1000 1000\r21000 5000\r' | dist/inspect_checked > dist/report.txt 2> 
   fail "a reading after a carriage return was dropped"
 fi
 
+# Prints each byte that's accepted in place of the @ in this input.
+accepted_bytes() {
+  for byte in $(seq 0 255); do
+    input="${1%@*}\\$(printf %03o "$byte")${1#*@}"
+    if printf "$input" | dist/inspect > /dev/null 2>&1; then printf '%s ' "$byte"; fi
+  done
+}
+
+# Only a tab or a space parts two numbers, and only a newline parts two readings.
+[ "$(accepted_bytes '5@0')" = "9 32 " ] || fail "the bytes between two numbers"
+[ "$(accepted_bytes '5 5@7 7')" = "10 " ] || fail "the bytes between two readings"
+
 # A report that can't be written is a failure.
 status=0
 echo "1000 1000" | dist/inspect_checked > /dev/full 2> dist/errors.txt || status=$?
