@@ -17,6 +17,10 @@ dist/inspect_checked < test/short_lot/readings.txt > dist/report.txt 2> dist/err
 diff test/short_lot/report.txt dist/report.txt
 [ "$(cat dist/errors.txt)" = "Line 6 goes backward, and was skipped." ] || fail "rolling back"
 
+# Its lines may end as they do on Windows.
+sed 's/$/\r/' test/short_lot/readings.txt | dist/inspect_checked > dist/report.txt 2> dist/errors.txt
+diff test/short_lot/report.txt dist/report.txt
+
 # A damaged reading gives no summary.
 for line in "" "5" "5 x" "5 -1" "5 4294967296" "99999999999999999999 5" "5 5 5"; do
   status=0

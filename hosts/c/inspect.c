@@ -95,20 +95,39 @@ static void report_lot(const yarn_Lot *lot) {
   yarn_drop_Summary(&summary);
 }
 
+// Reads a line without its ending, or returns false if there are no more. One that's too long, or
+// has a zero byte in it, is given as empty.
+static bool read_line(char *line, size_t capacity) {
+  int byte = getchar();
+  if (byte == EOF) return false;
+
+  size_t size = 0;
+  for (; byte != '\n' && byte != EOF; byte = getchar()) {
+    if (byte == '\0' || size + 1 == capacity) {
+      size = 0;
+      break;
+    }
+    line[size++] = (char)byte;
+  }
+  if (size > 0 && line[size - 1] == '\r') size--;
+  line[size] = '\0';
+  return true;
+}
+
 static bool parse_reading(const char *line, int64_t *traveled_um, uint32_t *thickness) {
   char *middle, *end;
   errno = 0;
   *traveled_um = strtoll(line, &middle, 10);
   long long value = strtoll(middle, &end, 10);
   *thickness = (uint32_t)value;
-  bool is_whole_line = *end == '\n' || *end == '\r' || (*end == '\0' && feof(stdin));
-  return errno == 0 && end != middle && is_whole_line && value == *thickness;
+  bool is_parted = *middle == ' ' || *middle == '\t';
+  return errno == 0 && is_parted && *end == '\0' && value == *thickness;
 }
 
 // Pushes every reading, and returns false if they couldn't all be read.
 static bool read_sensor(yarn_Lot *lot) {
   char line[100];
-  for (long long number = 1; fgets(line, sizeof line, stdin); number++) {
+  for (long long number = 1; read_line(line, sizeof line); number++) {
     int64_t traveled_um;
     uint32_t thickness;
     if (!parse_reading(line, &traveled_um, &thickness)) {
@@ -150,5 +169,9 @@ int main(void) {
     report_lot(&made.ok);
   }
   yarn_drop_Lot(&made.ok);
+  if (fflush(stdout) != 0 || ferror(stdout)) {
+    fputs("Can't write the report.\n", stderr);
+    return 1;
+  }
   return is_complete ? 0 : 1;
 }
