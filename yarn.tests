@@ -66,6 +66,15 @@ test "slow drift isn't a fault, and later faults are measured from the new norma
   expect lot.finish().map(found => (found.fault.kind, found.fault.peak_percent)) == [(:thin, 50)]
 }
 
+// NOTES.md asks the owner about this.
+test "a long thick place makes a slub in the next stretch measure smaller" {
+  var lot = Lot.new(sample_settings())
+  _ = lot.run(2000, meter)
+  _ = lot.run(1000, 10 * meter)
+  _ = lot.run(2000, 10 * mm)
+  expect lot.finish().map(found => found.fault.peak_percent) == [95]
+}
+
 test "a stop in the middle of a fault neither ends it nor adds to it" {
   var lot = Lot.new(sample_settings())
   _ = lot.run(2000, 10 * mm)

@@ -76,12 +76,12 @@ pub spec fn Normal.has_followed(self, before: Normal, thickness: u32, length_um:
 pub fn Normal.follow(edit self, thickness: u32, length_um: Length) {
   claim @has_followed(old self, thickness, length_um)
 
-  // **No fault drags the normal after it.** It only moves as a stretch ends, by a quarter at most.
+  // **The normal moves slowly:** only as a stretch ends, and by a quarter at most.
   claim 4 * (@parts - old @parts).abs() <= old @parts
   claim @parts == old @parts or old @covered_um + length_um >= @stretch_um
 
-  // A fault only counts as a quarter over or under the normal, so that it can't drag the normal
-  // after it. A lasting change is still followed, by up to a quarter in each stretch.
+  // A fault only counts as a quarter over or under the normal, so that a short one hardly moves
+  // it. A lasting change is still followed, by up to a quarter in each stretch.
   pull = @parts / 4
   lowest = max(@parts - pull, parts_per_unit)
   counted: Parts = (Int(thickness) * parts_per_unit).clamp(lowest, @parts + pull)

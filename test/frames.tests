@@ -169,6 +169,13 @@ test "an eccentric front bottom roller is worn, and no other is" {
   expect blame(verdicts) == bottom_worn
 }
 
+// README.md gives this limit.
+test "five or more even marks on a front roller show no pattern" {
+  count = each(5, 6)
+  offsets_um = List.filled_by(count, at => at * top_um / count)
+  expect marked(turning(500, top_um, offsets_um, 4 * mm), [front_top]) == [:no_pattern]
+}
+
 test "two marks on one front roller don't get the other called worn" {
   expect blame(marked(turning(2000, top_um, [0, 12 * mm], 4 * mm))) == top_worn
 }
