@@ -1,7 +1,9 @@
 # Notes
 
 ## Open questions
-None.
+1. **Should long faults be left out of the normal?** Today they count in it, so they change how the next stretch is measured. With the sample's settings, a slub of 152% reads as 148% after 1 m of double thickness, and then passes the fine grade. After 40 m of no yarn, 20 m of good yarn is cut as thick. The alternative is to leave out readings that are far from the normal. A wrong nominal or a sudden lasting change would then be one fault for the rest of the lot.
+2. **Should more worn rollers be named, if more sound ones are blamed?** Today repeats have to be within the tolerance and a reading. So two eccentric front rollers often hide each other in other mills than the sample's, and ragged wear is slow to show with a tight tolerance. The alternative is to allow a patch an eighth of a turn. In a trial, that cut the mills where neither was named to a sixth. But it blamed a sound roller for an unlisted part's five nicks in 4% of lots, against 3%.
+3. **Does faint or finely ribbed wear have to be named?** Today a roller isn't named for under about a tenth of the faults of a kind, nor a front one for five or more even marks. Naming them would take looser tests of whether faults keep their place, which are what protects a sound roller.
 
 ## Rules that must always hold
 1. Each fault belongs to exactly one class, and the class counts add up to the total.

@@ -23,7 +23,7 @@ out/yarn.h describes every type. Lengths are in micrometers, and a thickness is 
 Free each result with `yarn_drop_FindingList`, `yarn_drop_Summary` or `yarn_drop_Lot`. Use a lot from one thread at a time. Its memory doesn't grow with the length of the yarn.
 
 ## How it judges yarn
-- **The normal** starts at the nominal thickness, and is then the mean of the last full stretch, such as 20 m.
+- **The normal** starts at the nominal thickness, and is then the mean of the last full stretch, such as 20 m. Faults count in it, as at most a quarter off, so a very long one shifts the sizes in the next stretch.
 - **A fault** is yarn that's over or under the normal by at least the table's first percent. Places of one kind are one fault if no more than `join_um` lies between them. Its size is its peak.
 - **Its class** is its kind, its size band and its length band. A value on an edge is in the higher band.
 - **A grade** is a list of limits. It cuts a fault that reaches both the percent and the length of any limit of that kind.
@@ -35,14 +35,15 @@ Free each result with `yarn_drop_FindingList`, `yarn_drop_Summary` or `yarn_drop
 ### Where the faults can't settle it
 The first rule is that **faults that keep their place on a roller's turn are that roller's,** within its tolerance and about 0.6% more. For the sample's rollers, that's under 2%. So:
 - A part that isn't listed is taken for a roller that it's that close to. If faults keep their place on two listed rollers that are within both their tolerances and 0.6% of each, each `also_fits` the other, and neither is called worn.
-- An unlisted part can be taken for a roller that goes into it a whole number of times, if it has marks that roller's circumference apart. With just two marks, the part has to be at most three of the roller's turns long, and a ratio such as 3 to 2 will do. With five nicks, it happens to about one part in 25. List the part to settle it.
+- An unlisted part can be taken for a roller that goes into it a whole number of times, if it has marks that roller's circumference apart. With just two marks, the part has to be at most three of the roller's turns long, and a ratio such as 3 to 2 will do. With five nicks, it happens to about one part in 25, and it often happens to an eccentric part of three times the roller's size. List the part to settle it.
+- Rarely, a few marks that span nearly half of a listed roller's turn get a sound one blamed too, if their sizes are in a simple ratio such as 2 to 1.
 - Two marks on a front roller that are about `join_um` apart can join and part as they creep past the readings. If that happens to repeat once in each turn of the back roller, it's called worn too. The same goes for two worn front rollers whose marks meet once in each of its turns.
 
-The second is that **a roller isn't named until its own faults stand out.** A short lot or a faint pattern gives `no_pattern`. Where there are two troubles, one can hide the other, so mend what's named and run again:
-- A front roller can be hidden by the other one if it marks under about half as many turns, or swings under about half as far. With other rollers than the sample's, it can be hidden though it marks about as many: in about one mill in 25, and most often if one is about a quarter, a third or two thirds larger, or the draft is 15 or less. At just a quarter larger, either may get a shorter spacing instead.
-- A patch on the back roller shows beside a worn front one if it has about a seventh of the faults. Otherwise the back roller `also_fits` the front one, or shows no pattern.
+The second is that **a roller isn't named until its own faults stand out.** A short lot or a faint pattern gives `no_pattern`. So do under about a tenth of the faults of a kind, however long the lot, such as one mark on each back turn among four random faults a meter. So do five or more evenly spaced marks that are under 20 mm apart all the way round. Where there are two troubles, one can hide the other, so mend what's named and run again:
+- A front roller can be hidden by the other one if it leaves under about half as many marks, or swings under about half as far. With other rollers than the sample's, it can be hidden though it marks about as many: in about one mill in 50, and most often if one is about a quarter, a third or two thirds larger, or the draft is 15 or less. At just a quarter larger, either may get a shorter spacing instead. In about one mill in 250, neither is named.
+- A patch on the back roller shows beside a worn front one if it has about a seventh of the faults, though in about one other mill in ten it takes more. Otherwise the back roller `also_fits` the front one, or shows no pattern.
 - A back roller that's so eccentric that the front one's faults only reach the table in half of its turn is named alone.
-- Two eccentric parts whose sizes differ by a fifth or more can hide each other, so that neither is named.
+- Two eccentric parts often hide each other. The sample's two front rollers are both named. But of other mills whose front rollers differ by 10 to 40%, both are named in about a quarter, and neither in another quarter.
 
 **Wear that begins late in a lot takes longer to stand out** from the random faults before it, and the lot may end first. Among two random faults a meter, with the sample's settings:
 
@@ -73,12 +74,13 @@ These hold for any settings that are accepted, and any sequence of calls. The la
 - The summary has a report for each roller, and `also_fits` always gives the position of another one.
 - No index is out of range and no sum overflows, apart from counts of faults and turns, which are checked at run time.
 
-For the rollers, the proofs stop at the statistics. Given what those found, a roller is never called worn or given a shorter spacing unless faults keep their place on its turn. A pattern that leans to one side is never given a shorter spacing, or put down to a roller of under two thirds the size, though the other kind of fault may be. **Finding a pattern, and whether it keeps its place or leans, is only tested.** So are rules 6 to 8 of NOTES.md as a whole.
+For the rollers, the proofs stop at the statistics. Given what those found, a roller is never called worn or given a shorter spacing unless faults keep their place on its turn. A pattern that leans to one side is never given a shorter spacing, or put down to a roller of under two thirds the size, though the other kind of fault may be. It's called worn unless faults also keep their place on a roller that's within both their tolerances and 0.6% of each. **Finding a pattern, and whether it keeps its place or leans, is only tested.** So are rules 6 to 8 of NOTES.md as a whole.
 
 ## What's only tested
 - The verdicts on rollers, on made-up yarn, including drawn patches, eccentric rollers and unlisted parts, with slip, skipped marks and random faults. They're statistical, and nothing here has been tried on a real sensor.
 - Most of those tests have the sample's settings. Others draw front rollers of 70 to 182 mm, drafts of 10 to 45, tolerances of up to 1.5%, first percents of 25 to 60, a `join_um` of up to 12 mm and readings of 0.5 to 3 mm.
 - That the verdicts don't depend on the order of the rollers, how soon late wear is named, and that a pattern stays once it's found.
+- That the summary gives each roller its own verdict, and that two worn front rollers are named though readings are missed.
 - Each roller's count of repeats, the order of one call's faults, and that the summary lists every class in order. These are compared with a plain model after every call, on drawn settings.
 - Which reason is given when settings are refused, and that memory doesn't grow with the lot.
-- The C caller, on lots of up to 100 km.
+- The C caller, on lots of up to 100 km, on damaged lines and on a full disk.
