@@ -11,7 +11,8 @@ pub type Verdict =
   | worn
   // They do, but the roller at this position shows the pattern too, and could be its cause. Its
   // circumference is the same, goes into this one's a whole number of times or is in a simple ratio
-  // to it, or else its turn fits more of the faults than this one's shorter spacing does.
+  // to it, or else its turn fits more of the faults than this one's shorter spacing does. Or
+  // it's such a cause of a third roller's pattern, which this one's fits.
   | also_fits(Int)
   // They do, but they also repeat all the way round the turn at about this many micrometers, which
   // goes into its circumference a whole number of times. So the cause is probably a part that isn't

@@ -217,7 +217,7 @@ fn both_marking(frame: Frame, seed: u32) -> List<Verdict> {
 }
 
 // README.md says that in a few mills, one hides the other.
-test "two front rollers that both leave marks are both worn in nine mills of ten, and one in all" {
+test "two front rollers that both leave marks are both worn in nine mills of ten" {
   set_time_limit(120s)
 
   var rng = random.new(1), both_named = 0
