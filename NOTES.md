@@ -1,9 +1,7 @@
 # Notes
 
 ## Open questions
-1. **Should long faults be left out of the normal?** Today they count in it, so they change how the next stretch is measured. With the sample's settings, a slub of 152% reads as 148% after 1 m of double thickness, and then passes the fine grade. After 40 m of no yarn, 20 m of good yarn is cut as thick. The alternative is to leave out readings that are far from the normal. A wrong nominal or a sudden lasting change would then be one fault for the rest of the lot.
-2. **Should more worn rollers be named, if more sound ones are blamed?** Today repeats have to be within the tolerance and a reading. So two eccentric front rollers often hide each other in other mills than the sample's, and ragged wear is slow to show with a tight tolerance. The alternative is to allow a patch an eighth of a turn. In a trial, that cut the mills where neither was named to a sixth. But it blamed a sound roller for an unlisted part's five nicks in 4% of lots, against 3%.
-3. **Does faint or finely ribbed wear have to be named?** Today a roller isn't named for under about a tenth of the faults of a kind, nor a front one for five or more even marks. Naming them would take looser tests of whether faults keep their place, which are what protects a sound roller.
+None.
 
 ## Rules that must always hold
 1. Each fault belongs to exactly one class, and the class counts add up to the total.
@@ -14,8 +12,11 @@
 6. A worn roller is named, whether it leaves one clean mark on each turn, several, or a ragged patch, and though some of its marks are another roller's circumference apart. Two front rollers that are both worn are both named.
 7. A sound roller isn't called worn for random faults or for another part's, whether they're clean marks or ragged ones. Nor does it get a shorter spacing for faults that don't keep their place on its turn.
 8. Repeating faults that keep to under half of a roller's turn are its wear. They never get the shorter-spacing verdict, and aren't put down to a shorter roller.
+9. A lot passes a grade exactly when it's long enough and meets every demand, by the figures shown.
+10. Tightening a grade's limits or demands, or adding one, never makes a lot pass that didn't.
+11. Readings taken while the yarn is stopped change no figure and no decision.
 
-README.md gives the limits of rules 6 to 8.
+README.md gives the limits of rules 6 to 8, which the owner has accepted.
 
 ## Other rules
 - A reading that repeats the total length was taken while the yarn was stopped.
@@ -26,7 +27,12 @@ README.md gives the limits of rules 6 to 8.
 - Thick and thin places are gathered apart, so a short thin place can lie inside a thick fault. They're two faults, and two cuts if both are rejected. If one call finishes both, the thick one is returned first.
 - A fault is one cut, however long it is. So a lower first percent or a longer `join_um` can merge two cuts into one.
 - A grade's limit is refused if it's under the table's first percent for its kind, since it could never be applied.
-- Readings may follow `finish`. They carry on the same lot, and begin new faults.
+- Readings may follow `finish`. They carry on the same lot and the same stretch, and begin new faults.
+- The yarn after the last full stretch counts in the lot's length, offset and cuts per 100 km, but not in its evenness, its two worst stretches or an off-count share.
+- An off-count limit and its largest share are one demand, and are set together. If either is negative, so is the demand.
+- A negative demand is only given as the reason for refusing settings if nothing else is wrong with them.
+- Missed demands are listed in the order evenness, offset, cuts, off count, pattern. A lot that's too short for a grade has none listed, though it has the grade's figures once a stretch is full.
+- Any verdict but `no_pattern` misses the demand for no pattern. If no rollers are listed, that demand is always met.
 - Spacings are measured between the starts of faults. They may be off by the roller's tolerance, plus the length of the later fault's first reading, up to half a turn in all.
 - A pattern needs odds of a billion to one over chance, and its faults have to be seen to keep their place. With a clean mark on every turn, that's about 22 turns of a front roller, or 17 of the back one. Once it's found, it stays for the rest of the lot.
 - A patch that's too dense for those odds is a pattern if its faults lean to one side of the turn, and have others one turn back far more often than on the far side of the turn.
