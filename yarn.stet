@@ -12,6 +12,7 @@ import ./src/grades
 import ./src/normal { Normal }
 import ./src/rollers { Rollers, are_reports_on }
 import ./src/spacing
+import ./src/stretches { Stretches }
 import ./src/tally { Tally }
 
 pub type Length = normal.Length
@@ -25,6 +26,8 @@ pub type ClassCount = tally.ClassCount
 pub type Roller = spacing.Roller
 pub type Verdict = rollers.Verdict
 pub type RollerReport = rollers.RollerReport
+pub type Stretch = stretches.Stretch
+pub type LotFigures = stretches.LotFigures
 
 pub data Settings {
   // The thickness that the lot should have. It serves as the normal for the first stretch.
@@ -94,6 +97,8 @@ pub data Summary {
   cuts: List<Int>,
   // What the faults say about each roller, in the order of the settings.
   rollers: List<RollerReport>,
+  // How even the lot is. There are no figures until a stretch is full.
+  figures: LotFigures?,
 }
 
 // One lot of yarn, as it runs through one sensor.
@@ -105,12 +110,15 @@ pub type Lot {
   internal readonly thick: Gatherer,
   internal readonly thin: Gatherer,
   internal readonly tally: Tally,
+  internal readonly stretches: Stretches,
   rollers: Rollers,
 }
   claim @table.is_valid()
   claim @thick.kind is :thick and @thick.threshold_percent == @table.thick_percents[0]
   claim @thin.kind is :thin and @thin.threshold_percent == @table.thin_percents[0]
   claim @thick.is_before(@length_um) and @thin.is_before(@length_um)
+  // The figures cover all the yarn, in the stretches that the normal uses.
+  claim @stretches.length_um() == @length_um and @stretches.open.length_um == @normal.covered_um
   // The rollers are judged on every fault that has been returned.
   claim @rollers.fault_count() == @tally.total
   claim every pub method { @rollers.count() == (old @rollers).count() }
@@ -158,6 +166,7 @@ export fn Lot.new(settings: Settings) -> Lot fails BadSettings {
     thick: Gatherer.new(:thick, settings.table.threshold(:thick), settings.join_um),
     thin: Gatherer.new(:thin, settings.table.threshold(:thin), settings.join_um),
     tally: Tally.new(settings.table.classes(), settings.grades),
+    stretches: Stretches.new(settings.nominal_thickness),
     rollers: Rollers.new(settings.rollers, settings.join_um),
   }
 }
@@ -210,6 +219,8 @@ export fn Lot.push(edit self, traveled_um: Int, thickness: u32) -> List<Finding>
   deviation = @normal.deviation(thickness)
   piece = Piece { start_um: @length_um, end_um: traveled_um, deviation }
   @normal.follow(thickness, traveled_um - @length_um)
+  @stretches.add(thickness, traveled_um - @length_um)
+  if @normal.covered_um == 0 { @stretches.end() }
   @length_um = traveled_um
   thick = @thick.step(piece)
   thin = @thin.step(piece)
@@ -227,7 +238,7 @@ export fn Lot.finish(edit self) -> List<Finding> {
   @record(thick, thin)
 }
 
-// Sums up the faults that have been returned so far.
+// Sums up the readings so far, and the faults that have been returned.
 export fn Lot.summary(self) -> Summary {
   claim result.length_um == @length_um and result.fault_count == @tally.total
   claim result.cuts == @tally.cuts and result.normal_thickness == @normal.thickness()
@@ -247,6 +258,7 @@ export fn Lot.summary(self) -> Summary {
     classes: @tally.class_counts(),
     cuts: @tally.cuts,
     rollers: @rollers.reports(),
+    figures: @stretches.figures(),
   }
 }
 

@@ -16,9 +16,9 @@ type Parts = Int where parts_per_unit <= it <= max_parts
 
 pub type Normal {
   parts: Parts,
-  stretch_um: Length,
+  pub readonly stretch_um: Length,
   // How much of the current stretch has passed, and its sum of thickness times length.
-  covered_um: Length = 0,
+  pub readonly covered_um: Length = 0,
   volume: i128 = 0,
 }
   claim @covered_um < @stretch_um

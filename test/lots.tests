@@ -1,9 +1,10 @@
 // Runs generated lots through the library as a caller would, and compares it with a plain model.
 // The numbers are small, so that readings often land exactly on a band's edge or on a limit.
 
+import big { Integer }
 import yarn {
-  Class, ClassCount, Fault, Finding, Grade, Kind, Limit, Lot, Roller, Settings, Summary, Table,
-  WentBackward,
+  Class, ClassCount, Fault, Finding, Grade, Kind, Limit, Lot, LotFigures, Roller, Settings, Stretch,
+  Summary, Table, WentBackward,
 }
 
 // A reading is this far past the furthest one so far, and this many tenths of the nominal thick.
@@ -83,7 +84,7 @@ fn Reading.thickness(self, settings: Settings) -> u32 {
 }
 
 // The model lays the whole lot out, with a spot for each micrometer.
-data Spot { deviation: Int, reading_um: Int }
+data Spot { thickness: Int, deviation: Int, reading_um: Int }
 
 data Model {
   settings: Settings,
@@ -92,17 +93,61 @@ data Model {
   stretch: List<Int> = [],
   spots: List<Spot> = [],
   finished_at: List<Int> = [],
+  full: List<Stretch> = [],
 }
 
 fn Model.advance(edit self, reading_um: Int, thickness: Int) {
   for _ in 0..reading_um {
-    @spots.push(Spot { deviation: (thickness * 1000 - @normal) * 100 / @normal, reading_um })
+    deviation = (thickness * 1000 - @normal) * 100 / @normal
+    @spots.push(Spot { thickness, deviation, reading_um })
     @stretch.push(max(1000, (thickness * 1000).clamp(@normal - @normal / 4, @normal + @normal / 4)))
   }
 
   if @stretch.size >= @settings.stretch_um {
     @normal = @stretch.sum() / @stretch.size
+    spots = @spots.last_items(@stretch.size)
+    @full.push(Stretch {
+      start_um: @spots.size - spots.size,
+      length_um: spots.size,
+      evenness: model_evenness(spots),
+      offset: @offset(spots),
+    })
+
     @stretch.clear()
+  }
+}
+
+fn away_from_zero(part: Int, whole: Int) -> Int { part.sign() * part.abs().ceil_div(whole) }
+
+fn Model.offset(self, spots: [Spot]) -> Int {
+  nominal = Int(@settings.nominal_thickness)
+  away_from_zero(10_000 * spots.sum(spot => spot.thickness - nominal), nominal * spots.size)
+}
+
+// Each spot's distance from the mean is multiplied by the number of spots, to keep it whole.
+fn model_evenness(spots: [Spot]) -> Int {
+  total = spots.sum(spot => spot.thickness)
+  if total == 0 { return 10_000 }
+
+  var spread = Integer.from_int(0)
+  for spot in spots {
+    spread = spread.add(Integer.from_int(10_000 * (spot.thickness * spots.size - total)).pow(2))
+  }
+
+  whole = Integer.from_int(total).pow(2).mul_int(spots.size)
+  square = spread.div_rounded(whole, :up)?.to_int() else panic("too uneven")
+  if square == 0 { 0 } else { (square - 1).isqrt() + 1 }
+}
+
+fn Model.figures(self) -> LotFigures? {
+  if @full.is_empty() { return none }
+
+  weighted = @full.sum(each => each.evenness * each.length_um)
+  LotFigures {
+    evenness: away_from_zero(weighted, @full.sum(each => each.length_um)),
+    offset: @offset(@spots),
+    least_even: @full.sorted_by(each => (-each.evenness, each.start_um))[0],
+    furthest_off: @full.sorted_by(each => (-each.offset.abs(), each.start_um))[0],
   }
 }
 
@@ -183,6 +228,7 @@ fn Model.expect_summary(self, summary: Summary) {
   expect summary.cuts == @settings.grades.map(grade => model_cuts(grade, thick + thin))
   expect summary.rollers.map(report => (report.thick_repeats, report.thin_repeats))
     == @settings.rollers.map(roller => (model_repeats(roller, thick), model_repeats(roller, thin)))
+  expect summary.figures == @figures()
 }
 
 // A call has to return just the faults that are newly over, and the thick one first.

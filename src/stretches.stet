@@ -1,0 +1,93 @@
+// Sums up how even a lot is, a stretch at a time.
+
+import ./normal { Length }
+import ./sums { Hundredths, Sums, evenness_bound }
+
+// A full stretch. Its percents are in hundredths, and are rounded away from zero.
+pub data Stretch {
+  start_um: Length,
+  length_um: Length,
+  // Its standard deviation as a percent of its own mean (CV%), or 100% if it has no yarn at all.
+  evenness: Hundredths,
+  // How far its mean is over the nominal, or under it if this is negative.
+  offset: Hundredths,
+}
+
+// Its percents are in hundredths, and are rounded away from zero.
+pub data LotFigures {
+  // The mean of the full stretches' figures, weighted by length.
+  evenness: Hundredths,
+  // How far the mean of all the yarn is over the nominal, or under it if this is negative.
+  offset: Hundredths,
+  // The stretch with the highest evenness figure, or the earliest of several.
+  least_even: Stretch,
+  // The stretch whose offset is furthest from zero, or the earliest of several.
+  furthest_off: Stretch,
+}
+
+pub type Stretches {
+  pub readonly nominal: u32,
+  // All the full stretches together, and the yarn since the last one.
+  pub readonly full: Sums = Sums.empty(),
+  pub readonly open: Sums = Sums.empty(),
+  // The sum of each full stretch's evenness times its length.
+  weighted_evenness: i128 = 0,
+  least_even: Stretch? = none,
+  furthest_off: Stretch? = none,
+}
+  claim @nominal > 0 and @length_um() <= Int.max_value()
+  claim 0 <= @weighted_evenness <= @full.length_um * evenness_bound
+  claim (@least_even is none) == (@full.length_um == 0)
+  claim (@furthest_off is none) == (@full.length_um == 0)
+  claim if @furthest_off is some(stretch) { stretch.offset >= -10_000 }
+
+pub spec fn Stretches.length_um(self) -> Int { @full.length_um + @open.length_um }
+
+pub fn Stretches.new(nominal: u32) -> Stretches {
+  proved require nominal > 0
+
+  Stretches { nominal }
+}
+
+// Takes in a piece of yarn of one thickness.
+pub fn Stretches.add(edit self, thickness: u32, length_um: Length) {
+  proved require @length_um() + length_um <= Int.max_value()
+
+  @open = @open.plus(Sums.of(thickness, length_um))
+}
+
+// Counts the yarn since the last full stretch as another.
+pub fn Stretches.end(edit self) {
+  proved require @open.length_um > 0
+
+  stretch = Stretch {
+    start_um: @full.length_um,
+    length_um: @open.length_um,
+    evenness: @open.evenness(),
+    offset: @open.offset(@nominal),
+  }
+
+  least_even = @least_even else stretch
+  furthest_off = @furthest_off else stretch
+  @least_even = if stretch.evenness > least_even.evenness { stretch } else { least_even }
+  @furthest_off = if stretch.offset.abs() > furthest_off.offset.abs() {
+    stretch
+  } else {
+    furthest_off
+  }
+
+  @weighted_evenness += i128(stretch.evenness) * stretch.length_um
+  (@full, @open) = (@full.plus(@open), Sums.empty())
+}
+
+// Returns none until a stretch is full.
+pub fn Stretches.figures(self) -> LotFigures? {
+  least_even = try @least_even
+  furthest_off = try @furthest_off
+  LotFigures {
+    evenness: Int(@weighted_evenness.div_round(@full.length_um, :up) else never),
+    offset: @full.plus(@open).offset(@nominal),
+    least_even,
+    furthest_off,
+  }
+}

@@ -1,0 +1,164 @@
+// Runs whole lots with the sample caller's settings, and checks their figures and decisions.
+
+import yarn { Grade, Limit, Lot, LotFigures, Settings, Stretch, Summary, Table }
+import ./spinning { back, front_bottom, front_top, meter, mm }
+
+const km = 1000 * meter
+
+const fine = Grade {
+  limits: [
+    Limit { kind: :thick, percent: 150, length_um: 0 },
+    Limit { kind: :thick, percent: 100, length_um: 10 * mm },
+    Limit { kind: :thick, percent: 45, length_um: 80 * mm },
+    Limit { kind: :thin, percent: 30, length_um: 80 * mm },
+  ],
+}
+
+const coarse = Grade {
+  limits: [
+    Limit { kind: :thick, percent: 250, length_um: 20 * mm },
+    Limit { kind: :thin, percent: 45, length_um: 320 * mm },
+  ],
+}
+
+fn new_lot(grades: [Grade] = [fine, coarse]) -> Lot {
+  Lot.new(Settings {
+    nominal_thickness: 1000,
+    stretch_um: 20 * meter,
+    join_um: 4 * mm,
+    table: Table {
+      thick_percents: [45, 100, 150, 250, 400],
+      thin_percents: [30, 45, 75],
+      lengths_um: [0, 10 * mm, 20 * mm, 40 * mm, 80 * mm, 320 * mm],
+    },
+    grades,
+    rollers: [front_bottom, front_top, back],
+  })
+}
+
+// Carries the lot on to `end_um`, with a reading every 2 mm, whose thickness goes by its total.
+fn run_to(edit lot: Lot, end_um: Int, thickness_at: fn(Int) -> u32) {
+  for traveled_um in lot.summary().length_um + 2 * mm..=end_um by 2 * mm {
+    _ = lot.push(traveled_um, thickness_at(traveled_um))
+  }
+}
+
+fn finished(edit lot: Lot) -> Summary {
+  _ = lot.finish()
+  lot.summary()
+}
+
+fn spun(length_um: Int, thickness_at: fn(Int) -> u32) -> Summary {
+  var lot = new_lot()
+  run_to(edit lot, length_um, thickness_at)
+  finished(edit lot)
+}
+
+fn from_readings(readings: [(Int, u32)]) -> Summary {
+  var lot = new_lot()
+  for (traveled_um, thickness) in readings { _ = lot.push(traveled_um, thickness) }
+  finished(edit lot)
+}
+
+fn figures_of(summary: Summary) -> LotFigures { summary.figures else panic("no stretch is full") }
+
+fn evenness_and_offset(summary: Summary) -> (Int, Int) {
+  (figures_of(summary).evenness, figures_of(summary).offset)
+}
+
+fn stretch_at(start_um: Int, evenness: Int, offset: Int) -> Stretch {
+  Stretch { start_um, length_um: 20 * meter, evenness, offset }
+}
+
+test "a kilometer of perfect yarn" {
+  summary = spun(km, _ => 1000)
+  expect evenness_and_offset(summary) == (0, 0)
+}
+
+test "a lot that's a reading short of a stretch" {
+  summary = spun(20 * meter - 2 * mm, _ => 1000)
+  expect summary.figures is none
+}
+
+fn by_turns(traveled_um: Int, swing: u32) -> u32 {
+  if traveled_um % (4 * mm) == 0 { 1000 + swing } else { 1000 - swing }
+}
+
+test "yarn that's just even enough, or just too uneven, with or without a stop" {
+  (swing, evenness) = each((120, 1200), (121, 1210))
+  var lot = new_lot()
+  run_to(edit lot, 500 * meter, at => by_turns(at, u32(swing)))
+  for _ in 0..each(0, 10_000) { _ = lot.push(500 * meter, 5000) }
+  run_to(edit lot, km, at => by_turns(at, u32(swing)))
+
+  summary = finished(edit lot)
+  expect evenness_and_offset(summary) == (evenness, 0)
+}
+
+test "a lot that's 20% thin all through" {
+  summary = spun(km, _ => 800)
+  first = stretch_at(0, 0, -2000)
+  expect summary.fault_count == 0
+  expect summary.figures
+    == LotFigures { evenness: 0, offset: -2000, least_even: first, furthest_off: first }
+}
+
+fn heavy_from_100_m(end_um: Int, thickness: u32) -> Summary {
+  spun(km, at => if 100 * meter < at <= end_um { thickness } else { 1000 })
+}
+
+test "one stretch that's just off count" {
+  summary = heavy_from_100_m(120 * meter, 1101)
+  expect figures_of(summary).offset == 21
+  expect figures_of(summary).furthest_off == stretch_at(100 * meter, 0, 1010)
+}
+
+test "two stretches that are just off count" {
+  summary = heavy_from_100_m(140 * meter, 1101)
+  expect figures_of(summary).furthest_off == stretch_at(100 * meter, 0, 1010)
+}
+
+fn with_three_slubs(traveled_um: Int) -> u32 {
+  is_slub = [110, 310, 510].any(start => start * meter < traveled_um <= start * meter + 4 * mm)
+  if is_slub { 2600 } else { 1000 }
+}
+
+test "three slubs in 1,500 m" {
+  summary = spun(1500 * meter, with_three_slubs)
+  expect figures_of(summary).evenness == 10
+  expect figures_of(summary).least_even == stretch_at(100 * meter, 227, 4)
+}
+
+test "a worn roller whose marks aren't cut" {
+  summary = spun(km, at => if at % 94_200 < 4 * mm { 1500 } else { 1000 })
+  expect summary.cuts == [0, 0] and evenness_and_offset(summary) == (988, 213)
+}
+
+test "just two readings" {
+  summary = from_readings([(15 * meter, 1000), (20 * meter, 2000)])
+  expect evenness_and_offset(summary) == (3465, 2500)
+}
+
+test "just the least and the largest thickness" {
+  summary = from_readings([(10 * meter, 0), (20 * meter, 0xffff_ffff)])
+  expect evenness_and_offset(summary) == (10_000, 21_474_826_475)
+}
+
+test "a kilometer with no yarn" {
+  summary = from_readings([(km, 0)])
+  expect evenness_and_offset(summary) == (10_000, -10_000)
+}
+
+test "the yarn after the last full stretch counts in the offset, but not in the evenness" {
+  summary = from_readings([(20 * meter, 1000), (25 * meter, 0), (30 * meter, 500)])
+  first = stretch_at(0, 0, 0)
+  expect summary.figures
+    == LotFigures { evenness: 0, offset: -2500, least_even: first, furthest_off: first }
+}
+
+test "the earlier of two stretches wins if they only differ before rounding, or in sign" {
+  summary =
+    from_readings([(1, 999), (20 * meter, 1000), (20 * meter + 2, 1001), (40 * meter, 1000)])
+  expect figures_of(summary).least_even == stretch_at(0, 1, -1)
+  expect figures_of(summary).furthest_off == stretch_at(0, 1, -1)
+}
