@@ -7,6 +7,7 @@ pub module
 must only panic explicitly
 
 import ./src/classes { are_rising }
+import ./src/demands
 import ./src/faults { Gatherer, Piece }
 import ./src/grades
 import ./src/normal { Normal }
@@ -22,6 +23,8 @@ pub type Table = classes.Table
 pub type Class = classes.Class
 pub type Limit = grades.Limit
 pub type Grade = grades.Grade
+pub type Demands = demands.Demands
+pub type OffCount = demands.OffCount
 pub type ClassCount = tally.ClassCount
 pub type Roller = spacing.Roller
 pub type Verdict = rollers.Verdict
@@ -55,6 +58,7 @@ internal spec fn Settings.is_usable(self) -> Bool {
         }
       }
     })
+    and (every grade in @grades { grade.demands.are_usable() })
     and every roller in @rollers { 0 <= roller.tolerance_um < roller.circumference_um / 2 }
 }
 
@@ -80,6 +84,8 @@ pub type BadSettings =
   | bad_limit(Int)
   // The roller at this position needs a tolerance of 0 or more, and under half its circumference.
   | bad_roller(Int)
+  // The grade at this position is the first with a negative demand, and nothing else is wrong.
+  | negative_demand(Int)
 
 // A reading's length traveled was less than an earlier one's.
 pub data WentBackward { furthest_um: Int }
@@ -158,6 +164,10 @@ export fn Lot.new(settings: Settings) -> Lot fails BadSettings {
 
   if settings.rollers.find_where(roller => not roller.is_valid()) is some(at) {
     fail :bad_roller(at)
+  }
+
+  if settings.grades.find_where(grade => grade.demands.has_negative()) is some(at) {
+    fail :negative_demand(at)
   }
 
   Lot {

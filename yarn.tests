@@ -171,3 +171,29 @@ test "a roller that could never be matched is refused, and named" {
   settings.rollers.push(Roller { circumference_um, tolerance_um })
   expect Lot.new(settings) fails :bad_roller(2)
 }
+
+test "a negative demand is refused, and the first grade that has one is named" {
+  demands = each(
+    Demands { min_length_um: -1 },
+    Demands { max_evenness: -1 },
+    Demands { max_offset: -1 },
+    Demands { max_cuts_per_100_km: -1 },
+    Demands { off_count: OffCount { limit_percent: -1, max_share: 0 } },
+    Demands { off_count: OffCount { limit_percent: 0, max_share: -1 } },
+  )
+
+  var settings = sample_settings()
+  settings.grades[1].demands = demands
+  expect Lot.new(settings) fails :negative_demand(1)
+  settings.grades[0].demands = demands
+  expect Lot.new(settings) fails :negative_demand(0)
+}
+
+test "any other reason for refusing settings comes before a negative demand" {
+  var settings = sample_settings()
+  settings.grades[0].demands.max_offset = -1
+  settings.rollers[1].tolerance_um = -1
+  expect Lot.new(settings) fails :bad_roller(1)
+  settings.grades[1].limits.push(limit_of(:thick, 44, 0))
+  expect Lot.new(settings) fails :bad_limit(1)
+}

@@ -1,12 +1,17 @@
 // Decides which faults a quality grade needs to have cut out.
 
+import ./demands { Demands }
 import ./faults { Fault, Kind }
 
 // Rejects a fault of this kind that's at least this large and at least this long.
 pub data Limit { kind: Kind, percent: Int, length_um: Int }
 
-// A grade has no ceilings, only these floors, so a worse fault can't pass where a milder one fails.
-pub data Grade { limits: List<Limit> }
+pub data Grade {
+  // These are floors, with no ceilings, so a worse fault can't pass where a milder one fails.
+  limits: List<Limit>,
+  // What it asks of the lot as a whole.
+  demands: Demands = Demands {},
+}
 
 // Returns whether this grade needs the fault to be cut out.
 export fn Grade.rejects(self, fault: Fault) -> Bool {
