@@ -25,6 +25,8 @@ pub type Limit = grades.Limit
 pub type Grade = grades.Grade
 pub type Demands = demands.Demands
 pub type OffCount = demands.OffCount
+pub type GradeFigures = demands.GradeFigures
+pub type GradeReport = demands.GradeReport
 pub type ClassCount = tally.ClassCount
 pub type Roller = spacing.Roller
 pub type Verdict = rollers.Verdict
@@ -105,6 +107,8 @@ pub data Summary {
   rollers: List<RollerReport>,
   // How even the lot is. There are no figures until a stretch is full.
   figures: LotFigures?,
+  // How the lot stands with each grade, in the order of the settings.
+  grades: List<GradeReport>,
 }
 
 // One lot of yarn, as it runs through one sensor.
@@ -125,6 +129,9 @@ pub type Lot {
   claim @thick.is_before(@length_um) and @thin.is_before(@length_um)
   // The figures cover all the yarn, in the stretches that the normal uses.
   claim @stretches.length_um() == @length_um and @stretches.open.length_um == @normal.covered_um
+  claim @stretches.limit_percents == off_count_limits(@tally.grades)
+  // Each fault has a reading of its own among those of its kind, so the cuts per 100 km fit.
+  claim @tally.total + Int(@thick.open is not none) + Int(@thin.open is not none) <= 2 * @length_um
   // The rollers are judged on every fault that has been returned.
   claim @rollers.fault_count() == @tally.total
   claim every pub method { @rollers.count() == (old @rollers).count() }
@@ -176,9 +183,13 @@ export fn Lot.new(settings: Settings) -> Lot fails BadSettings {
     thick: Gatherer.new(:thick, settings.table.threshold(:thick), settings.join_um),
     thin: Gatherer.new(:thin, settings.table.threshold(:thin), settings.join_um),
     tally: Tally.new(settings.table.classes(), settings.grades),
-    stretches: Stretches.new(settings.nominal_thickness),
+    stretches: Stretches.new(settings.nominal_thickness, off_count_limits(settings.grades)),
     rollers: Rollers.new(settings.rollers, settings.join_um),
   }
+}
+
+fn off_count_limits(grades: [Grade]) -> List<Int?> {
+  grades.map(grade => grade.demands.off_count?.limit_percent)
 }
 
 fn check_table(table: Table) fails BadSettings {
@@ -269,6 +280,17 @@ export fn Lot.summary(self) -> Summary {
     cuts: @tally.cuts,
     rollers: @rollers.reports(),
     figures: @stretches.figures(),
+    grades: List.filled_by(@tally.grades.size, at => GradeReport { figures: @grade_figures(at) }),
+  }
+}
+
+fn Lot.grade_figures(self, at: Size) -> GradeFigures? {
+  proved require at < @tally.grades.size
+
+  if @stretches.full.length_um == 0 { return none }
+  GradeFigures {
+    cuts_per_100_km: @tally.cuts_per_100_km(at, @length_um),
+    off_count_share: @stretches.off_count_share(at),
   }
 }
 

@@ -43,3 +43,16 @@ pub fn Demands.has_negative(self) -> Bool {
     @off_count?.max_share,
   ].any(demand => demand is some(value) and value < 0)
 }
+
+pub data GradeFigures {
+  // Of the whole lot, rounded up.
+  cuts_per_100_km: Int,
+  // The length of the off-count stretches as a percent of all the full ones', in hundredths and
+  // rounded up. There's only a share if the grade has an off-count limit.
+  off_count_share: Hundredths?,
+}
+
+pub data GradeReport {
+  // There are no figures until a stretch is full.
+  figures: GradeFigures?,
+}

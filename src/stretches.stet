@@ -1,7 +1,7 @@
 // Sums up how even a lot is, a stretch at a time.
 
 import ./normal { Length }
-import ./sums { Hundredths, Sums, evenness_bound }
+import ./sums { Hundredths, Sums, evenness_bound, is_ratio }
 
 // A full stretch. Its percents are in hundredths, and are rounded away from zero.
 pub data Stretch {
@@ -34,19 +34,24 @@ pub type Stretches {
   weighted_evenness: i128 = 0,
   least_even: Stretch? = none,
   furthest_off: Stretch? = none,
+  // Each grade's off-count limit if it has one, and the length of the full stretches beyond it.
+  pub readonly limit_percents: List<Int?>,
+  pub readonly off_count_um: List<Length>,
 }
   claim @nominal > 0 and @length_um() <= Int.max_value()
   claim 0 <= @weighted_evenness <= @full.length_um * evenness_bound
   claim (@least_even is none) == (@full.length_um == 0)
   claim (@furthest_off is none) == (@full.length_um == 0)
   claim if @furthest_off is some(stretch) { stretch.offset >= -10_000 }
+  claim @off_count_um.size == @limit_percents.size
+  claim every length_um in @off_count_um { length_um <= @full.length_um }
 
 pub spec fn Stretches.length_um(self) -> Int { @full.length_um + @open.length_um }
 
-pub fn Stretches.new(nominal: u32) -> Stretches {
+pub fn Stretches.new(nominal: u32, limit_percents: [Int?]) -> Stretches {
   proved require nominal > 0
 
-  Stretches { nominal }
+  Stretches { nominal, limit_percents, off_count_um: List.filled(limit_percents.size, 0) }
 }
 
 // Takes in a piece of yarn of one thickness.
@@ -76,6 +81,12 @@ pub fn Stretches.end(edit self) {
     furthest_off
   }
 
+  for at, limit in @limit_percents {
+    if limit is some(percent) and stretch.offset.abs() > 100 * i128(percent) {
+      @off_count_um[at] += stretch.length_um
+    }
+  }
+
   @weighted_evenness += i128(stretch.evenness) * stretch.length_um
   (@full, @open) = (@full.plus(@open), Sums.empty())
 }
@@ -90,4 +101,15 @@ pub fn Stretches.figures(self) -> LotFigures? {
     least_even,
     furthest_off,
   }
+}
+
+// Returns none if the grade at this position has no off-count limit.
+pub fn Stretches.off_count_share(self, at: Size) -> Hundredths? {
+  proved require at < @limit_percents.size and @full.length_um > 0
+
+  claim (result is none) == (@limit_percents[at] is none)
+  claim if result is some(share) { is_ratio(share, 10_000 * @off_count_um[at], @full.length_um) }
+
+  if @limit_percents[at] is none { return none }
+  Int((10_000 * i128(@off_count_um[at])).div_round(@full.length_um, :up) else never)
 }

@@ -3,6 +3,10 @@
 import ./classes { Class }
 import ./faults { Fault }
 import ./grades { Grade }
+import ./normal { Length }
+import ./sums { is_ratio }
+
+const um_per_100_km = 100_000_000_000
 
 pub data ClassCount { class: Class, count: Int }
 
@@ -17,6 +21,7 @@ pub type Tally {
   claim @by_class.values().sum() == @total
   claim every _, count in @by_class { count >= 0 }
   claim @cuts.size == @grades.size
+  claim every cuts in @cuts { 0 <= cuts <= @total }
 
 // The classes are given in advance so that they're listed in order, even if they stay empty.
 pub fn Tally.new(classes: [Class], grades: [Grade]) -> Tally {
@@ -56,4 +61,13 @@ pub fn Tally.class_counts(self) -> List<ClassCount> {
   claim every row in result { row.count == @count_of(row.class) }
 
   @by_class.map((class, count) => ClassCount { class, count })
+}
+
+// Returns the cuts of the grade at this position, for each 100 km of a lot of this length.
+pub fn Tally.cuts_per_100_km(self, at: Size, length_um: Length) -> Int {
+  proved require at < @cuts.size and length_um > 0 and @total <= 2 * length_um
+
+  claim is_ratio(result, @cuts[at] * 100 * 1000 * 1_000_000, length_um)
+
+  Int((i128(@cuts[at]) * um_per_100_km).div_round(length_um, :up) else never)
 }

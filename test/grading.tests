@@ -1,6 +1,8 @@
 // Runs whole lots with the sample caller's settings, and checks their figures and decisions.
 
-import yarn { Grade, Limit, Lot, LotFigures, Settings, Stretch, Summary, Table }
+import yarn {
+  Demands, Grade, GradeFigures, Limit, Lot, LotFigures, OffCount, Settings, Stretch, Summary, Table,
+}
 import ./spinning { back, front_bottom, front_top, meter, mm }
 
 const km = 1000 * meter
@@ -12,6 +14,14 @@ const fine = Grade {
     Limit { kind: :thick, percent: 45, length_um: 80 * mm },
     Limit { kind: :thin, percent: 30, length_um: 80 * mm },
   ],
+  demands: Demands {
+    min_length_um: km,
+    max_evenness: 1200,
+    max_offset: 300,
+    max_cuts_per_100_km: 200,
+    off_count: OffCount { limit_percent: 10, max_share: 200 },
+    no_pattern: true,
+  },
 }
 
 const coarse = Grade {
@@ -19,6 +29,7 @@ const coarse = Grade {
     Limit { kind: :thick, percent: 250, length_um: 20 * mm },
     Limit { kind: :thin, percent: 45, length_um: 320 * mm },
   ],
+  demands: Demands { min_length_um: 100 * meter, max_evenness: 2000, max_cuts_per_100_km: 200 },
 }
 
 fn new_lot(grades: [Grade] = [fine, coarse]) -> Lot {
@@ -66,6 +77,10 @@ fn evenness_and_offset(summary: Summary) -> (Int, Int) {
   (figures_of(summary).evenness, figures_of(summary).offset)
 }
 
+fn for_fine(summary: Summary) -> GradeFigures {
+  summary.grades[0].figures else panic("no stretch is full")
+}
+
 fn stretch_at(start_um: Int, evenness: Int, offset: Int) -> Stretch {
   Stretch { start_um, length_um: 20 * meter, evenness, offset }
 }
@@ -77,7 +92,7 @@ test "a kilometer of perfect yarn" {
 
 test "a lot that's a reading short of a stretch" {
   summary = spun(20 * meter - 2 * mm, _ => 1000)
-  expect summary.figures is none
+  expect summary.figures is none and summary.grades.all(report => report.figures is none)
 }
 
 fn by_turns(traveled_um: Int, swing: u32) -> u32 {
@@ -101,6 +116,9 @@ test "a lot that's 20% thin all through" {
   expect summary.fault_count == 0
   expect summary.figures
     == LotFigures { evenness: 0, offset: -2000, least_even: first, furthest_off: first }
+
+  expect for_fine(summary).off_count_share == 10_000
+  expect summary.grades[1].figures == GradeFigures { cuts_per_100_km: 0, off_count_share: none }
 }
 
 fn heavy_from_100_m(end_um: Int, thickness: u32) -> Summary {
@@ -109,13 +127,19 @@ fn heavy_from_100_m(end_um: Int, thickness: u32) -> Summary {
 
 test "one stretch that's just off count" {
   summary = heavy_from_100_m(120 * meter, 1101)
-  expect figures_of(summary).offset == 21
+  expect figures_of(summary).offset == 21 and for_fine(summary).off_count_share == 200
   expect figures_of(summary).furthest_off == stretch_at(100 * meter, 0, 1010)
 }
 
 test "two stretches that are just off count" {
   summary = heavy_from_100_m(140 * meter, 1101)
+  expect for_fine(summary).off_count_share == 400
   expect figures_of(summary).furthest_off == stretch_at(100 * meter, 0, 1010)
+}
+
+test "two stretches that are just on count" {
+  summary = heavy_from_100_m(140 * meter, 1100)
+  expect for_fine(summary).off_count_share == 0
 }
 
 fn with_three_slubs(traveled_um: Int) -> u32 {
@@ -125,8 +149,13 @@ fn with_three_slubs(traveled_um: Int) -> u32 {
 
 test "three slubs in 1,500 m" {
   summary = spun(1500 * meter, with_three_slubs)
-  expect figures_of(summary).evenness == 10
+  expect figures_of(summary).evenness == 10 and for_fine(summary).cuts_per_100_km == 200
   expect figures_of(summary).least_even == stretch_at(100 * meter, 227, 4)
+}
+
+test "three slubs in a reading less than 1,500 m" {
+  summary = spun(1500 * meter - 2 * mm, with_three_slubs)
+  expect for_fine(summary).cuts_per_100_km == 201
 }
 
 test "a worn roller whose marks aren't cut" {
@@ -147,6 +176,7 @@ test "just the least and the largest thickness" {
 test "a kilometer with no yarn" {
   summary = from_readings([(km, 0)])
   expect evenness_and_offset(summary) == (10_000, -10_000)
+  expect summary.grades.all(report => report.figures?.cuts_per_100_km == 100)
 }
 
 test "the yarn after the last full stretch counts in the offset, but not in the evenness" {

@@ -3,8 +3,8 @@
 
 import big { Integer }
 import yarn {
-  Class, ClassCount, Fault, Finding, Grade, Kind, Limit, Lot, LotFigures, Roller, Settings, Stretch,
-  Summary, Table, WentBackward,
+  Class, ClassCount, Demands, Fault, Finding, Grade, GradeFigures, Kind, Limit, Lot, LotFigures,
+  OffCount, Roller, Settings, Stretch, Summary, Table, WentBackward,
 }
 
 // A reading is this far past the furthest one so far, and this many tenths of the nominal thick.
@@ -22,7 +22,18 @@ type Slack = Int where 0 <= it <= 6
 type Rises = List<Slack> where 1 <= it.size <= 3
 data DrawnLimit { kind: Kind, percent: Slack, length: Slack }
 type DrawnLimits = List<DrawnLimit> where it.size <= 3
-type DrawnGrades = List<DrawnLimits> where it.size <= 3
+
+data DrawnGrade {
+  limits: DrawnLimits,
+  length: Slack?,
+  evenness: Slack?,
+  offset: Slack?,
+  cuts: Slack?,
+  off_count: (Slack, Slack)?,
+  no_pattern: Bool,
+}
+
+type DrawnGrades = List<DrawnGrade> where it.size <= 3
 data DrawnRoller { size: Slack, tolerance: Slack }
 type DrawnRollers = List<DrawnRoller> where it.size <= 3
 
@@ -60,9 +71,26 @@ fn Mill.settings(self) -> Settings {
     stretch_um: 1 + @stretch * @stretch,
     join_um: @join_um,
     table,
-    grades: @grades.map(limits => Grade { limits: limits.map(each => each.limit(table)) }),
+    grades: @grades.map(each => each.grade(table)),
     rollers: @rollers.map(each => each.roller()),
   }
+}
+
+// The lots are so short that a cut in every 50 micrometers is a usual rate.
+fn DrawnGrade.grade(self, table: Table) -> Grade {
+  demands = Demands {
+    min_length_um: @length.map(slack => 10 * slack),
+    max_evenness: @evenness.map(slack => 1250 * slack),
+    max_offset: @offset.map(slack => 2000 * slack),
+    max_cuts_per_100_km: @cuts.map(slack => 2_000_000_000 * slack),
+    off_count: @off_count.map(((limit, share)) => OffCount {
+      limit_percent: 20 * limit,
+      max_share: 2500 * share,
+    }),
+    no_pattern: @no_pattern,
+  }
+
+  Grade { limits: @limits.map(each => each.limit(table)), demands }
 }
 
 fn DrawnLimit.limit(self, table: Table) -> Limit {
@@ -211,6 +239,18 @@ fn model_cuts(grade: Grade, findings: [Finding]) -> Int {
   }))
 }
 
+fn Model.grade_figures(self, grade: Grade, findings: [Finding]) -> GradeFigures? {
+  if @full.is_empty() { return none }
+
+  GradeFigures {
+    cuts_per_100_km: (model_cuts(grade, findings) * 100_000 * 1_000_000).ceil_div(@spots.size),
+    off_count_share: grade.demands.off_count.map(demand => {
+      off = @full.filter(each => each.offset.abs() > 100 * demand.limit_percent)
+      away_from_zero(10_000 * off.sum(each => each.length_um), @full.sum(each => each.length_um))
+    }),
+  }
+}
+
 fn model_repeats(roller: Roller, findings: [Finding]) -> Int {
   findings.count(later => findings.any(earlier => {
     off_um = (later.fault.start_um - earlier.fault.start_um - roller.circumference_um).abs()
@@ -229,6 +269,8 @@ fn Model.expect_summary(self, summary: Summary) {
   expect summary.rollers.map(report => (report.thick_repeats, report.thin_repeats))
     == @settings.rollers.map(roller => (model_repeats(roller, thick), model_repeats(roller, thin)))
   expect summary.figures == @figures()
+  expect summary.grades.map(report => report.figures)
+    == @settings.grades.map(grade => @grade_figures(grade, thick + thin))
 }
 
 // A call has to return just the faults that are newly over, and the thick one first.
