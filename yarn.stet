@@ -7,7 +7,7 @@ pub module
 must only panic explicitly
 
 import ./src/classes { are_rising }
-import ./src/demands
+import ./src/demands { Showing }
 import ./src/faults { Gatherer, Piece }
 import ./src/grades
 import ./src/normal { Normal }
@@ -25,6 +25,8 @@ pub type Limit = grades.Limit
 pub type Grade = grades.Grade
 pub type Demands = demands.Demands
 pub type OffCount = demands.OffCount
+pub type Demand = demands.Demand
+pub type Decision = demands.Decision
 pub type GradeFigures = demands.GradeFigures
 pub type GradeReport = demands.GradeReport
 pub type ClassCount = tally.ClassCount
@@ -109,6 +111,8 @@ pub data Summary {
   figures: LotFigures?,
   // How the lot stands with each grade, in the order of the settings.
   grades: List<GradeReport>,
+  // The position of the first grade that the lot passes, if there is one.
+  first_passed: Int?,
 }
 
 // One lot of yarn, as it runs through one sensor.
@@ -272,16 +276,47 @@ export fn Lot.summary(self) -> Summary {
     not result.classes[..at].any(each => each.class == row.class)
   }
 
+  // **Each decision is the one that the figures shown call for.**
+  claim result.decides(@tally.grades)
+
+  figures = @stretches.figures()
+  reports = @rollers.reports()
+  decided = List.filled_by(@tally.grades.size, at => {
+    grade = @grade_figures(at)
+    showing = Showing { length_um: @length_um, lot: figures, grade, rollers: reports }
+    GradeReport { figures: grade, decision: showing.decide(@tally.grades[at].demands) }
+  })
+
   Summary {
     length_um: @length_um,
     normal_thickness: @normal.thickness(),
     fault_count: @tally.total,
     classes: @tally.class_counts(),
     cuts: @tally.cuts,
-    rollers: @rollers.reports(),
-    figures: @stretches.figures(),
-    grades: List.filled_by(@tally.grades.size, at => GradeReport { figures: @grade_figures(at) }),
+    rollers: reports,
+    figures,
+    first_passed: decided.find_where(report => report.decision is :passed),
+    grades: decided,
   }
+}
+
+internal spec fn Summary.decides(self, settings_grades: [Grade]) -> Bool {
+  @grades.size == settings_grades.size
+    and (every at, report in @grades {
+      Showing {
+        length_um: @length_um,
+        lot: @figures,
+        grade: report.figures,
+        rollers: @rollers,
+      }.calls_for(settings_grades[at].demands, report.decision)
+    })
+    and if @first_passed is some(first) {
+      0 <= first < @grades.size
+        and @grades[first].decision is :passed
+        and every report in @grades[..first] { report.decision is not :passed }
+    } else {
+      every report in @grades { report.decision is not :passed }
+    }
 }
 
 fn Lot.grade_figures(self, at: Size) -> GradeFigures? {

@@ -1,5 +1,8 @@
 // Decides whether a lot meets what a grade demands of it as a whole.
 
+import ./normal { Length }
+import ./rollers { RollerReport }
+import ./stretches { LotFigures }
 import ./sums { Hundredths }
 
 pub data OffCount {
@@ -52,7 +55,87 @@ pub data GradeFigures {
   off_count_share: Hundredths?,
 }
 
+// A demand that a lot can miss.
+pub type Demand = evenness | offset | cuts | off_count | no_pattern
+
+pub type Decision =
+  // The lot has no full stretch, or is under the grade's shortest.
+  | too_short
+  // It meets every demand.
+  | passed
+  // It misses these demands, which are in the order that they're declared in.
+  | failed(List<Demand>)
+
 pub data GradeReport {
   // There are no figures until a stretch is full.
   figures: GradeFigures?,
+  decision: Decision,
 }
+
+// All that a summary shows of a lot that one grade is decided by.
+pub data Showing {
+  length_um: Length,
+  lot: LotFigures?,
+  grade: GradeFigures?,
+  rollers: [RollerReport],
+}
+
+pub spec fn Showing.is_long_enough(self, demands: Demands) -> Bool {
+  @lot is not none
+    and @grade is not none
+    and if demands.min_length_um is some(least) { @length_um >= least }
+}
+
+pub spec fn Showing.meets(self, demands: Demands, demand: Demand) -> Bool {
+  lot = @lot else return false
+  grade = @grade else return false
+  match demand {
+    :evenness => if demands.max_evenness is some(most) { lot.evenness <= most }
+    :offset => if demands.max_offset is some(most) { -most <= lot.offset <= most }
+    :cuts => if demands.max_cuts_per_100_km is some(most) { grade.cuts_per_100_km <= most }
+    :off_count => if demands.off_count is some(asked) {
+      grade.off_count_share is some(share) and share <= asked.max_share
+    }
+    :no_pattern => if demands.no_pattern {
+      every report in @rollers { report.verdict is :no_pattern }
+    }
+  }
+}
+
+pub spec fn Showing.calls_for(self, demands: Demands, decision: Decision) -> Bool {
+  match decision {
+    :too_short => not @is_long_enough(demands)
+    :passed => @is_long_enough(demands) and every demand: Demand { @meets(demands, demand) }
+    :failed(missed) => @is_long_enough(demands)
+      and not missed.is_empty()
+      and every demand: Demand { missed.has(demand) == not @meets(demands, demand) }
+  }
+}
+
+pub fn Showing.decide(self, demands: Demands) -> Decision {
+  proved require if @grade is some(grade) {
+    (grade.off_count_share is none) == (demands.off_count is none)
+  }
+
+  claim @calls_for(demands, result)
+
+  lot = @lot else return :too_short
+  grade = @grade else return :too_short
+  if demands.min_length_um is some(least) and @length_um < least { return :too_short }
+
+  var missed = List<Demand>()
+  if is_over(lot.evenness, demands.max_evenness) { missed.push(:evenness) }
+  if is_over(i128(lot.offset).abs(), demands.max_offset) { missed.push(:offset) }
+  if is_over(grade.cuts_per_100_km, demands.max_cuts_per_100_km) { missed.push(:cuts) }
+  if grade.off_count_share is some(share) and is_over(share, demands.off_count?.max_share) {
+    missed.push(:off_count)
+  }
+
+  if demands.no_pattern and @rollers.any(report => report.verdict is not :no_pattern) {
+    missed.push(:no_pattern)
+  }
+
+  if missed.is_empty() { :passed } else { :failed(missed) }
+}
+
+fn is_over(figure: i128, demand: Int?) -> Bool { demand is some(most) and figure > most }

@@ -1,7 +1,8 @@
 // Runs whole lots with the sample caller's settings, and checks their figures and decisions.
 
 import yarn {
-  Demands, Grade, GradeFigures, Limit, Lot, LotFigures, OffCount, Settings, Stretch, Summary, Table,
+  Decision, Demands, Grade, GradeFigures, Limit, Lot, LotFigures, OffCount, Settings, Stretch,
+  Summary, Table,
 }
 import ./spinning { back, front_bottom, front_top, meter, mm }
 
@@ -81,6 +82,8 @@ fn for_fine(summary: Summary) -> GradeFigures {
   summary.grades[0].figures else panic("no stretch is full")
 }
 
+fn decisions(summary: Summary) -> List<Decision> { summary.grades.map(report => report.decision) }
+
 fn stretch_at(start_um: Int, evenness: Int, offset: Int) -> Stretch {
   Stretch { start_um, length_um: 20 * meter, evenness, offset }
 }
@@ -88,11 +91,26 @@ fn stretch_at(start_um: Int, evenness: Int, offset: Int) -> Stretch {
 test "a kilometer of perfect yarn" {
   summary = spun(km, _ => 1000)
   expect evenness_and_offset(summary) == (0, 0)
+  expect decisions(summary) == [:passed, :passed] and summary.first_passed == 0
+}
+
+test "a lot that's a reading short of a kilometer" {
+  summary = spun(km - 2 * mm, _ => 1000)
+  expect decisions(summary) == [:too_short, :passed] and summary.first_passed == 1
 }
 
 test "a lot that's a reading short of a stretch" {
   summary = spun(20 * meter - 2 * mm, _ => 1000)
   expect summary.figures is none and summary.grades.all(report => report.figures is none)
+  expect decisions(summary) == [:too_short, :too_short] and summary.first_passed is none
+}
+
+test "a grade with no demands passes a lot as soon as a stretch is full" {
+  var lot = new_lot([Grade { limits: [] }])
+  run_to(edit lot, 20 * meter - 2 * mm, _ => 1000)
+  expect decisions(finished(edit lot)) == [:too_short]
+  run_to(edit lot, 20 * meter, _ => 1000)
+  expect decisions(finished(edit lot)) == [:passed]
 }
 
 fn by_turns(traveled_um: Int, swing: u32) -> u32 {
@@ -100,7 +118,8 @@ fn by_turns(traveled_um: Int, swing: u32) -> u32 {
 }
 
 test "yarn that's just even enough, or just too uneven, with or without a stop" {
-  (swing, evenness) = each((120, 1200), (121, 1210))
+  (swing, evenness, decision) =
+    each((120, 1200, Decision.passed), (121, 1210, Decision.failed([:evenness])))
   var lot = new_lot()
   run_to(edit lot, 500 * meter, at => by_turns(at, u32(swing)))
   for _ in 0..each(0, 10_000) { _ = lot.push(500 * meter, 5000) }
@@ -108,6 +127,7 @@ test "yarn that's just even enough, or just too uneven, with or without a stop" 
 
   summary = finished(edit lot)
   expect evenness_and_offset(summary) == (evenness, 0)
+  expect decisions(summary) == [decision, :passed]
 }
 
 test "a lot that's 20% thin all through" {
@@ -119,6 +139,8 @@ test "a lot that's 20% thin all through" {
 
   expect for_fine(summary).off_count_share == 10_000
   expect summary.grades[1].figures == GradeFigures { cuts_per_100_km: 0, off_count_share: none }
+  expect decisions(summary) == [:failed([:offset, :off_count]), :passed]
+    and summary.first_passed == 1
 }
 
 fn heavy_from_100_m(end_um: Int, thickness: u32) -> Summary {
@@ -129,17 +151,20 @@ test "one stretch that's just off count" {
   summary = heavy_from_100_m(120 * meter, 1101)
   expect figures_of(summary).offset == 21 and for_fine(summary).off_count_share == 200
   expect figures_of(summary).furthest_off == stretch_at(100 * meter, 0, 1010)
+  expect decisions(summary) == [:passed, :passed] and summary.first_passed == 0
 }
 
 test "two stretches that are just off count" {
   summary = heavy_from_100_m(140 * meter, 1101)
   expect for_fine(summary).off_count_share == 400
   expect figures_of(summary).furthest_off == stretch_at(100 * meter, 0, 1010)
+  expect decisions(summary) == [:failed([:off_count]), :passed] and summary.first_passed == 1
 }
 
 test "two stretches that are just on count" {
   summary = heavy_from_100_m(140 * meter, 1100)
   expect for_fine(summary).off_count_share == 0
+  expect decisions(summary) == [:passed, :passed] and summary.first_passed == 0
 }
 
 fn with_three_slubs(traveled_um: Int) -> u32 {
@@ -151,32 +176,75 @@ test "three slubs in 1,500 m" {
   summary = spun(1500 * meter, with_three_slubs)
   expect figures_of(summary).evenness == 10 and for_fine(summary).cuts_per_100_km == 200
   expect figures_of(summary).least_even == stretch_at(100 * meter, 227, 4)
+  expect decisions(summary) == [:passed, :passed] and summary.first_passed == 0
 }
 
 test "three slubs in a reading less than 1,500 m" {
   summary = spun(1500 * meter - 2 * mm, with_three_slubs)
   expect for_fine(summary).cuts_per_100_km == 201
+  expect decisions(summary) == [:failed([:cuts]), :passed] and summary.first_passed == 1
+}
+
+test "a grade that demands no cuts at all" {
+  strict = Grade { ..fine, demands: Demands { ..fine.demands, max_cuts_per_100_km: 0 } }
+  var perfect = new_lot([strict]), slubbed = new_lot([strict])
+  run_to(edit perfect, km, _ => 1000)
+  run_to(edit slubbed, 1500 * meter, with_three_slubs)
+  expect decisions(finished(edit perfect)) == [:passed]
+  expect decisions(finished(edit slubbed)) == [:failed([:cuts])]
+}
+
+test "a summary in mid-lot doesn't count a fault that's still open" {
+  var lot = new_lot()
+  _ = lot.push(km, 1000)
+  _ = lot.push(km + 4 * mm, 2600)
+  expect for_fine(lot.summary()).cuts_per_100_km == 0
+  expect for_fine(finished(edit lot)).cuts_per_100_km == 100
 }
 
 test "a worn roller whose marks aren't cut" {
   summary = spun(km, at => if at % 94_200 < 4 * mm { 1500 } else { 1000 })
   expect summary.cuts == [0, 0] and evenness_and_offset(summary) == (988, 213)
+  expect decisions(summary) == [:failed([:no_pattern]), :passed] and summary.first_passed == 1
 }
 
 test "just two readings" {
   summary = from_readings([(15 * meter, 1000), (20 * meter, 2000)])
   expect evenness_and_offset(summary) == (3465, 2500)
+  expect decisions(summary) == [:too_short, :too_short] and summary.first_passed is none
 }
 
 test "just the least and the largest thickness" {
   summary = from_readings([(10 * meter, 0), (20 * meter, 0xffff_ffff)])
   expect evenness_and_offset(summary) == (10_000, 21_474_826_475)
+  expect decisions(summary) == [:too_short, :too_short] and summary.first_passed is none
 }
 
 test "a kilometer with no yarn" {
   summary = from_readings([(km, 0)])
   expect evenness_and_offset(summary) == (10_000, -10_000)
   expect summary.grades.all(report => report.figures?.cuts_per_100_km == 100)
+  expect decisions(summary) == [:failed([:evenness, :offset, :off_count]), :failed([:evenness])]
+  expect summary.first_passed is none
+}
+
+test "the longest and thickest lot meets the largest demands" {
+  most = Int.max_value()
+  demands = Demands {
+    min_length_um: most,
+    max_evenness: most,
+    max_offset: most,
+    max_cuts_per_100_km: most,
+    off_count: OffCount { limit_percent: most, max_share: 0 },
+  }
+
+  var lot = new_lot([Grade { ..fine, demands }])
+  _ = lot.push(1, 0)
+  _ = lot.push(most, 0xffff_ffff)
+  summary = finished(edit lot)
+  expect evenness_and_offset(summary) == (1, 42_949_662_950)
+  expect for_fine(summary) == GradeFigures { cuts_per_100_km: 1, off_count_share: 0 }
+  expect decisions(summary) == [:passed]
 }
 
 test "the yarn after the last full stretch counts in the offset, but not in the evenness" {

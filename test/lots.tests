@@ -3,8 +3,8 @@
 
 import big { Integer }
 import yarn {
-  Class, ClassCount, Demands, Fault, Finding, Grade, GradeFigures, Kind, Limit, Lot, LotFigures,
-  OffCount, Roller, Settings, Stretch, Summary, Table, WentBackward,
+  Class, ClassCount, Decision, Demand, Demands, Fault, Finding, Grade, GradeFigures, Kind, Limit,
+  Lot, LotFigures, OffCount, Roller, Settings, Stretch, Summary, Table, WentBackward,
 }
 
 // A reading is this far past the furthest one so far, and this many tenths of the nominal thick.
@@ -251,6 +251,23 @@ fn Model.grade_figures(self, grade: Grade, findings: [Finding]) -> GradeFigures?
   }
 }
 
+// The model has no verdicts on rollers, so this goes by the summary, whose figures it has checked.
+fn model_decision(demands: Demands, summary: Summary, at: Size) -> Decision {
+  lot = summary.figures else return :too_short
+  if summary.length_um < (demands.min_length_um else 0) { return :too_short }
+
+  grade = summary.grades[at].figures else panic("no figures")
+  missed = Demand.all.filter(demand => match demand {
+    :evenness => lot.evenness > (demands.max_evenness else Int.max_value())
+    :offset => lot.offset.abs() > (demands.max_offset else Int.max_value())
+    :cuts => grade.cuts_per_100_km > (demands.max_cuts_per_100_km else Int.max_value())
+    :off_count => (grade.off_count_share else 0) > (demands.off_count?.max_share else 10_000)
+    :no_pattern => demands.no_pattern and summary.rollers.any(each => each.verdict != :no_pattern)
+  })
+
+  if missed.is_empty() { :passed } else { :failed(missed) }
+}
+
 fn model_repeats(roller: Roller, findings: [Finding]) -> Int {
   findings.count(later => findings.any(earlier => {
     off_um = (later.fault.start_um - earlier.fault.start_um - roller.circumference_um).abs()
@@ -271,6 +288,13 @@ fn Model.expect_summary(self, summary: Summary) {
   expect summary.figures == @figures()
   expect summary.grades.map(report => report.figures)
     == @settings.grades.map(grade => @grade_figures(grade, thick + thin))
+
+  decisions = List.filled_by(@settings.grades.size, at => {
+    model_decision(@settings.grades[at].demands, summary, at)
+  })
+
+  expect summary.grades.map(report => report.decision) == decisions
+  expect summary.first_passed == decisions.find(:passed)
 }
 
 // A call has to return just the faults that are newly over, and the thick one first.
@@ -355,6 +379,45 @@ test "yarn that was cut is still cut when any of the settings is tightened" (
     cuts = after.map(finding => finding.fault).filter(fault => tight.grades[at].rejects(fault))
     for finding in before.filter(each => grade.rejects(each.fault)) {
       expect cuts.any(cut => contains(cut, finding.fault))
+    }
+  }
+}
+
+fn lower_of(first: Int?, second: Int?) -> Int? { [first, second].filter_map(each => each).min() }
+
+// Returns a grade that asks all that either does.
+fn both_grades(first: Grade, second: Grade) -> Grade {
+  (a, b) = (first.demands, second.demands)
+  demands = Demands {
+    min_length_um: [a.min_length_um, b.min_length_um].filter_map(each => each).max(),
+    max_evenness: lower_of(a.max_evenness, b.max_evenness),
+    max_offset: lower_of(a.max_offset, b.max_offset),
+    max_cuts_per_100_km: lower_of(a.max_cuts_per_100_km, b.max_cuts_per_100_km),
+    off_count: (a.off_count else b.off_count).map(each => OffCount {
+      limit_percent: min(each.limit_percent, b.off_count?.limit_percent else each.limit_percent),
+      max_share: min(each.max_share, b.off_count?.max_share else each.max_share),
+    }),
+    no_pattern: a.no_pattern or b.no_pattern,
+  }
+
+  Grade { limits: first.limits + second.limits, demands }
+}
+
+test "a lot that was too short or missed a demand is no better off when its grade is tightened" (
+  mill: Mill,
+  legs: Legs,
+  extra: DrawnGrade,
+) {
+  loose = mill.settings()
+  grades = loose.grades.map(grade => both_grades(grade, extra.grade(loose.table)))
+  (_, before) = inspect(loose, legs)
+  (_, after) = inspect(Settings { ..loose, grades }, legs)
+  for at, report in after.grades {
+    match before.grades[at].decision {
+      :too_short => expect report.decision is :too_short
+      :failed(missed) => expect report.decision is :too_short
+        or (report.decision is :failed(still) and missed.all(demand => still.has(demand)))
+      :passed => {}
     }
   }
 }
