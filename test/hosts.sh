@@ -10,7 +10,7 @@ cc $flags hosts/c/inspect.c dist/c/libyarn.a -pthread -lm -o dist/inspect
 cc $flags hosts/c/spin.c -lm -o dist/spin
 
 fail() { echo "FAILED: $1" >&2; exit 1; }
-has() { grep -qx "$1" dist/report.txt || fail "the report has no line '$1'"; }
+has() { grep -qx -e "$1" dist/report.txt || fail "the report has no line '$1'"; }
 
 # A short lot that was worked out by hand. It stops, rolls back, and ends inside a fault.
 dist/inspect_checked < test/short_lot/readings.txt > dist/report.txt 2> dist/errors.txt
@@ -54,6 +54,54 @@ echo "1000 1000" | dist/inspect_checked > /dev/full 2> dist/errors.txt || status
 # The largest length and thickness are measured like any others.
 echo "9223372036854775807 4294967295" | dist/inspect_checked > dist/report.txt
 has "Cuts for coarse cloth: 1"
+has "Offset from the nominal: 429496629.50%"
+
+# Inspects the readings on standard input, and keeps what the report says from the evenness on.
+grade() { dist/inspect_checked > dist/report.txt; sed -i -n '/^Evenness/,$p' dist/report.txt; }
+
+# A lot with four long faults, worked out by hand.
+printf '%s\n' "10000000 0" "15000000 4000" "20000000 0" "980000000 1000" "1000000000 3000" | grade
+diff - dist/report.txt <<'END'
+Evenness (CV): 3.47%
+Offset from the nominal: 4.00%
+Least even stretch: 20.000 m from 0.000 m, with evenness 173.21% and offset 0.00%
+Stretch furthest from the nominal: 20.000 m from 980.000 m, with evenness 0.00% and offset 200.00%
+Cuts per 100 km for fine cloth: 400
+Yarn more than 10% off count for fine cloth: 2.00%
+The lot fails for fine cloth:
+- It's more than 3.00% from the nominal.
+- It needs over 200 cuts per 100 km.
+Cuts per 100 km for coarse cloth: 300
+The lot fails for coarse cloth:
+- It needs over 200 cuts per 100 km.
+First grade that it passes: none
+END
+
+# A kilometer with no yarn.
+echo "1000000000 0" | grade
+has "- Its evenness figure is over 12.00%."
+has "- Over 2.00% of it is off count."
+has "- Its evenness figure is over 20.00%."
+
+# Good yarn passes, and a slight offset keeps its sign.
+printf '%s\n' "500000000 1000" "1000000000 999" | grade
+has "Offset from the nominal: -0.05%"
+has "The lot passes for fine cloth."
+has "First grade that it passes: fine"
+
+# Marks that aren't cut still fail fine.
+seq 2000 2000 1000000000 | awk '{ print $1, ($1 % 94200 < 4000 ? 1500 : 1000) }' | grade
+has "Evenness (CV): 9.88%"
+[ "$(grep '^- ' dist/report.txt)" = "- A roller shows a pattern." ] || fail "a pattern alone"
+has "First grade that it passes: coarse"
+
+# A negative demand is refused, and its grade is named.
+sed 's/SOME(2000)/SOME(-1)/' hosts/c/inspect.c > dist/refused.c
+cc $flags dist/refused.c dist/c/libyarn.a -pthread -lm -o dist/refused
+status=0
+dist/refused < /dev/null 2> dist/report.txt || status=$?
+[ $status = 2 ] || fail "a negative demand was accepted"
+has "The settings were refused: the coarse grade has a negative demand."
 
 # One worn roller is named.
 dist/spin 500 94.2 | dist/inspect_checked > dist/report.txt

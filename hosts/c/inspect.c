@@ -8,7 +8,9 @@
 
 #define COUNT(array) (sizeof(array) / sizeof *(array))
 #define LIST(array) {.data = (array), .size = COUNT(array)}
+#define SOME(...) {.is_some = true, .value = __VA_ARGS__}
 #define MM INT64_C(1000)
+#define METER (1000 * MM)
 
 static int64_t thick_percents[] = {45, 100, 150, 250, 400};
 static int64_t thin_percents[] = {30, 45, 75};
@@ -24,7 +26,28 @@ static yarn_Limit coarse[] = {
   {.kind = yarn_Kind_thick, .percent = 250, .length_um = 20 * MM},
   {.kind = yarn_Kind_thin, .percent = 45, .length_um = 320 * MM},
 };
-static yarn_Grade grades[] = {{.limits = LIST(fine)}, {.limits = LIST(coarse)}};
+// Evenness, offsets and shares are in hundredths of a percent. A demand that's left out is unset.
+static yarn_Grade grades[] = {
+  {
+    .limits = LIST(fine),
+    .demands = {
+      .min_length_um = SOME(1000 * METER),
+      .max_evenness = SOME(1200),
+      .max_offset = SOME(300),
+      .max_cuts_per_100_km = SOME(200),
+      .off_count = SOME({.limit_percent = 10, .max_share = 200}),
+      .no_pattern = true,
+    },
+  },
+  {
+    .limits = LIST(coarse),
+    .demands = {
+      .min_length_um = SOME(100 * METER),
+      .max_evenness = SOME(2000),
+      .max_cuts_per_100_km = SOME(200),
+    },
+  },
+};
 static const char *grade_names[] = {"fine", "coarse"};
 
 static yarn_Roller rollers[] = {
@@ -82,6 +105,71 @@ static void report_roller(const char *name, yarn_Verdict verdict) {
   }
 }
 
+// A figure has at most 14 digits, so a double prints it exactly.
+static double percent(int64_t hundredths) { return hundredths / 100.0; }
+
+static void report_stretch(const char *title, yarn_Stretch stretch) {
+  printf("%s: %.3f m from %.3f m, with evenness %.2f%% and offset %.2f%%\n", title,
+         stretch.length_um / 1e6, stretch.start_um / 1e6, percent(stretch.evenness),
+         percent(stretch.offset));
+}
+
+static void report_figures(yarn_LotFiguresOrNone figures) {
+  if (!figures.is_some) {
+    puts("No stretch is full, so there are no figures for evenness.");
+    return;
+  }
+  printf("Evenness (CV): %.2f%%\n", percent(figures.value.evenness));
+  printf("Offset from the nominal: %.2f%%\n", percent(figures.value.offset));
+  report_stretch("Least even stretch", figures.value.least_even);
+  report_stretch("Stretch furthest from the nominal", figures.value.furthest_off);
+}
+
+static void report_miss(yarn_Demand missed, const yarn_Demands *demands) {
+  switch (missed) {
+    case yarn_Demand_evenness:
+      printf("- Its evenness figure is over %.2f%%.\n", percent(demands->max_evenness.value));
+      break;
+    case yarn_Demand_offset:
+      printf("- It's more than %.2f%% from the nominal.\n", percent(demands->max_offset.value));
+      break;
+    case yarn_Demand_cuts:
+      printf("- It needs over %" PRId64 " cuts per 100 km.\n", demands->max_cuts_per_100_km.value);
+      break;
+    case yarn_Demand_off_count:
+      printf("- Over %.2f%% of it is off count.\n", percent(demands->off_count.value.max_share));
+      break;
+    case yarn_Demand_no_pattern:
+      puts("- A roller shows a pattern.");
+      break;
+  }
+}
+
+static void report_grade(const char *name, const yarn_Demands *demands, yarn_GradeReport report) {
+  if (report.figures.is_some) {
+    yarn_GradeFigures figures = report.figures.value;
+    printf("Cuts per 100 km for %s cloth: %" PRId64 "\n", name, figures.cuts_per_100_km);
+    if (figures.off_count_share.is_some) {
+      printf("Yarn more than %" PRId64 "%% off count for %s cloth: %.2f%%\n",
+             demands->off_count.value.limit_percent, name, percent(figures.off_count_share.value));
+    }
+  }
+  switch (report.decision.kind) {
+    case yarn_Decision_too_short:
+      printf("The lot is too short to judge for %s cloth.\n", name);
+      break;
+    case yarn_Decision_passed:
+      printf("The lot passes for %s cloth.\n", name);
+      break;
+    case yarn_Decision_failed:
+      printf("The lot fails for %s cloth:\n", name);
+      for (size_t i = 0; i < report.decision.failed.size; i++) {
+        report_miss(report.decision.failed.data[i], demands);
+      }
+      break;
+  }
+}
+
 static void report_lot(const yarn_Lot *lot) {
   yarn_Summary summary = yarn_Lot_summary(lot);
   printf("\nLength: %.3f m, faults: %" PRId64 "\n", summary.length_um / 1e6, summary.fault_count);
@@ -92,6 +180,14 @@ static void report_lot(const yarn_Lot *lot) {
   for (size_t i = 0; i < summary.rollers.size; i++) {
     report_roller(roller_names[i], summary.rollers.data[i].verdict);
   }
+
+  putchar('\n');
+  report_figures(summary.figures);
+  for (size_t i = 0; i < summary.grades.size; i++) {
+    report_grade(grade_names[i], &grades[i].demands, summary.grades.data[i]);
+  }
+  yarn_IntOrNone first = summary.first_passed;
+  printf("First grade that it passes: %s\n", first.is_some ? grade_names[first.value] : "none");
   yarn_drop_Summary(&summary);
 }
 
@@ -143,6 +239,15 @@ static bool read_sensor(yarn_Lot *lot) {
   return !ferror(stdin);
 }
 
+static void report_refusal(yarn_BadSettings reason) {
+  if (reason.kind == yarn_BadSettings_negative_demand) {
+    fprintf(stderr, "The settings were refused: the %s grade has a negative demand.\n",
+            grade_names[reason.negative_demand]);
+  } else {
+    fprintf(stderr, "The settings were refused: see yarn_BadSettings, case %d.\n", reason.kind);
+  }
+}
+
 int main(void) {
   yarn_Settings settings = {
     .nominal_thickness = 1000,
@@ -158,7 +263,7 @@ int main(void) {
   };
   yarn_LotOrBadSettings made = yarn_Lot_new(&settings);
   if (made.kind == yarn_LotOrBadSettings_failed) {
-    fprintf(stderr, "The settings were refused: see yarn_BadSettings, case %d.\n", made.failed.kind);
+    report_refusal(made.failed);
     return 2;
   }
 

@@ -17,3 +17,8 @@ Cuts for coarse cloth: 1
 The front bottom roller shows no pattern.
 The front top roller shows no pattern.
 The back bottom roller shows no pattern.
+
+No stretch is full, so there are no figures for evenness.
+The lot is too short to judge for fine cloth.
+The lot is too short to judge for coarse cloth.
+First grade that it passes: none
