@@ -135,13 +135,17 @@ pub type Lot {
   claim @stretches.length_um() == @length_um and @stretches.open.length_um == @normal.covered_um
   claim @stretches.limit_percents == off_count_limits(@tally.grades)
   // Each fault has a reading of its own among those of its kind, so the cuts per 100 km fit.
-  claim @tally.total + Int(@thick.open is not none) + Int(@thin.open is not none) <= 2 * @length_um
+  claim @faults_begun() <= 2 * @length_um
   // The rollers are judged on every fault that has been returned.
   claim @rollers.fault_count() == @tally.total
   claim every pub method { @rollers.count() == (old @rollers).count() }
   claim every pub method {
     @thick.join_um == old @thick.join_um and @thin.join_um == old @thin.join_um
   }
+
+spec fn Lot.faults_begun(self) -> Int {
+  @tally.total + Int(@thick.open is not none) + Int(@thin.open is not none)
+}
 
 // Begins a lot. It keeps its own copy of the settings.
 export fn Lot.new(settings: Settings) -> Lot fails BadSettings {
@@ -359,6 +363,7 @@ spec fn Lot.has_graded(self, before: Lot, findings: [Finding]) -> Bool {
 fn Lot.record(edit self, thick: Fault?, thin: Fault?) -> List<Finding> {
   proved require if thick is some(fault) { fault.peak_percent >= @table.threshold(fault.kind) }
   proved require if thin is some(fault) { fault.peak_percent >= @table.threshold(fault.kind) }
+  proved require @faults_begun() + Int(thick is not none) + Int(thin is not none) <= 2 * @length_um
 
   var findings = List<Finding>()
   if thick is some(fault) { findings.push(@record_one(fault)) }
@@ -368,6 +373,7 @@ fn Lot.record(edit self, thick: Fault?, thin: Fault?) -> List<Finding> {
 
 fn Lot.record_one(edit self, fault: Fault) -> Finding {
   proved require fault.peak_percent >= @table.threshold(fault.kind)
+  proved require @faults_begun() < 2 * @length_um
 
   class = @table.class_of(fault)
   @tally.add(fault, class)

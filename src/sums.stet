@@ -85,7 +85,10 @@ pub fn Sums.evenness(self) -> Hundredths {
   // The figure's square is `scale * (length * squares / volume^2 - 1)`. That's too wide for an
   // i128, so it's divided by the volume twice.
   scale = 10_000 * 10_000
-  once = @squares.mul_div(i128(@length_um) * scale, @volume, :ceiling) else never
+  scaled_um = i128(@length_um) * scale
+  whole = u32(@squares / @volume)
+  fraction = scaled_um.mul_div(@squares % @volume, @volume, :ceiling) else never
+  once = scaled_um * whole + fraction
   twice = once.div_round(@volume, :ceiling) else never
   evenness = root_up(twice - scale)
   proof rounding_twice_is_exact(self, once, twice, evenness)
