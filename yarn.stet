@@ -14,6 +14,7 @@ import ./src/normal { Normal }
 import ./src/rollers { Rollers, are_reports_on }
 import ./src/spacing
 import ./src/stretches { Stretches }
+import ./src/sums { Sums, is_ratio }
 import ./src/tally { Tally }
 
 pub type Length = normal.Length
@@ -125,7 +126,7 @@ pub type Lot {
   internal readonly thin: Gatherer,
   internal readonly tally: Tally,
   internal readonly stretches: Stretches,
-  rollers: Rollers,
+  internal readonly rollers: Rollers,
 }
   claim @table.is_valid()
   claim @thick.kind is :thick and @thick.threshold_percent == @table.thick_percents[0]
@@ -168,6 +169,12 @@ export fn Lot.new(settings: Settings) -> Lot fails BadSettings {
   claim if succeeds {
     every cuts in result.tally.cuts { cuts == 0 }
   }
+
+  claim if succeeds {
+    identical(result.rollers, Rollers.new(settings.rollers, settings.join_um))
+  }
+
+  claim if succeeds { result.stretches.nominal == settings.nominal_thickness }
 
   if settings.nominal_thickness == 0 { fail :nominal_is_zero }
   if settings.stretch_um <= 0 { fail :stretch_not_positive }
@@ -242,6 +249,24 @@ export fn Lot.push(edit self, traveled_um: Int, thickness: u32) -> List<Finding>
     @normal.has_followed(old @normal, thickness, traveled_um - old @length_um)
   }
 
+  claim if traveled_um > old @length_um {
+    identical(
+      @rollers,
+      (old @rollers).after(@thick.closed(old @thick)).after(@thin.closed(old @thin)),
+    )
+  }
+
+  // **The figures take the thickness as read,** in the stretches that the normal uses.
+  claim if traveled_um > old @length_um {
+    before = old @stretches
+    yarn = before.open.plus(Sums.of(thickness, traveled_um - old @length_um))
+    if yarn.length_um < @normal.stretch_um {
+      @stretches.has_only_opened(before, yarn)
+    } else {
+      @stretches.has_counted(before, yarn, before.measure(yarn))
+    }
+  }
+
   if traveled_um < @length_um { fail WentBackward { furthest_um: @length_um } }
   if traveled_um == @length_um { return [] }
 
@@ -261,6 +286,8 @@ export fn Lot.finish(edit self) -> List<Finding> {
   claim @thick.open is none and @thin.open is none
   claim @length_um == old @length_um and @normal == old @normal
   claim @accounts_for(old self, result)
+  claim @stretches == old @stretches
+  claim identical(@rollers, (old @rollers).after(old @thick.open).after(old @thin.open))
 
   thick = @thick.close()
   thin = @thin.close()
@@ -282,6 +309,8 @@ export fn Lot.summary(self) -> Summary {
 
   // **Each decision is the one that the figures shown call for.**
   claim result.decides(@tally.grades)
+  claim result.figures == @stretches.figures() and result.rollers == @rollers.reports()
+  claim every at, report in result.grades { @has_figures(at, report.figures) }
 
   figures = @stretches.figures()
   reports = @rollers.reports()
@@ -323,8 +352,22 @@ internal spec fn Summary.decides(self, settings_grades: [Grade]) -> Bool {
     }
 }
 
+internal spec fn Lot.has_figures(self, at: Int, shown: GradeFigures?) -> Bool {
+  full_um = @stretches.full.length_um
+  figures = shown else return full_um == 0
+  full_um > 0
+    and 0 <= at < @tally.grades.size
+    and is_ratio(figures.cuts_per_100_km, @tally.cuts[at] * 100 * 1000 * 1_000_000, @length_um)
+    and (figures.off_count_share is none) == (@tally.grades[at].demands.off_count is none)
+    and if figures.off_count_share is some(share) {
+      is_ratio(share, 10_000 * @stretches.off_count_um[at], full_um)
+    }
+}
+
 fn Lot.grade_figures(self, at: Size) -> GradeFigures? {
   proved require at < @tally.grades.size
+
+  claim @has_figures(at, result)
 
   if @stretches.full.length_um == 0 { return none }
   GradeFigures {
@@ -340,6 +383,7 @@ spec fn Lot.accounts_for(self, before: Lot, findings: [Finding]) -> Bool {
     and @thin.has_kept(before.thin, finished.filter(fault => fault.kind is :thin))
     and @has_counted(before, findings)
     and @has_graded(before, findings)
+    and @has_cut(before, @thick.closed(before.thick), @thin.closed(before.thin))
 }
 
 // The counts have grown since `before` by exactly these findings, each in the class it belongs to.
@@ -360,10 +404,22 @@ spec fn Lot.has_graded(self, before: Lot, findings: [Finding]) -> Bool {
   }
 }
 
+// The same, in terms of the faults that have closed.
+spec fn Lot.has_cut(self, before: Lot, thick: Fault?, thin: Fault?) -> Bool {
+  every at, grade in @tally.grades {
+    @tally.cuts[at]
+      == before.tally.cuts[at]
+        + Int(thick is some(first) and grade.rejects(first))
+        + Int(thin is some(second) and grade.rejects(second))
+  }
+}
+
 fn Lot.record(edit self, thick: Fault?, thin: Fault?) -> List<Finding> {
   proved require if thick is some(fault) { fault.peak_percent >= @table.threshold(fault.kind) }
   proved require if thin is some(fault) { fault.peak_percent >= @table.threshold(fault.kind) }
   proved require @faults_begun() + Int(thick is not none) + Int(thin is not none) <= 2 * @length_um
+
+  claim identical(@rollers, (old @rollers).after(thick).after(thin))
 
   var findings = List<Finding>()
   if thick is some(fault) { findings.push(@record_one(fault)) }

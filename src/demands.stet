@@ -34,6 +34,21 @@ pub spec fn Demands.are_usable(self) -> Bool {
     and if @off_count is some(demand) { demand.limit_percent >= 0 and demand.max_share >= 0 }
 }
 
+// Each of the other's demands is kept or made harder here, and there may be new ones.
+pub spec fn Demands.tightens(self, other: Demands) -> Bool {
+  (if other.min_length_um is some(loose) { @min_length_um is some(tight) and tight >= loose })
+    and is_no_higher(@max_evenness, other.max_evenness)
+    and is_no_higher(@max_offset, other.max_offset)
+    and is_no_higher(@max_cuts_per_100_km, other.max_cuts_per_100_km)
+    and is_no_higher(@off_count?.limit_percent, other.off_count?.limit_percent)
+    and is_no_higher(@off_count?.max_share, other.off_count?.max_share)
+    and (@no_pattern or not other.no_pattern)
+}
+
+spec fn is_no_higher(demand: Int?, other: Int?) -> Bool {
+  if other is some(loose) { demand is some(tight) and tight <= loose }
+}
+
 pub fn Demands.has_negative(self) -> Bool {
   claim result == not @are_usable()
 

@@ -81,6 +81,11 @@ pub spec fn Gatherer.has_kept(self, before: Gatherer, finished: [Fault]) -> Bool
     and later.peak_percent >= earlier.peak_percent
 }
 
+// Returns the fault that has been finished since `before`, if one has.
+pub spec fn Gatherer.closed(self, before: Gatherer) -> Fault? {
+  if @open is none { before.open } else { none }
+}
+
 // Takes in the next piece of yarn, and returns the open fault if the piece shows that it's over.
 pub fn Gatherer.step(edit self, piece: Piece) -> Fault? {
   proved require @is_before(piece.start_um)

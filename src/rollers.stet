@@ -47,6 +47,13 @@ pub fn Rollers.add(edit self, fault: Fault) {
   if fault.kind is :thick { @thick.add(fault) } else { @thin.add(fault) }
 }
 
+// Returns what `add` would make of them. It's only here so that claims can say that.
+pub fn Rollers.after(self, closed: Fault?) -> Rollers {
+  var next = self
+  if closed is some(fault) { next.add(fault) }
+  next
+}
+
 // A caller looks a cause up in its own list of rollers, so it has to be another one of those.
 pub spec fn are_reports_on(reports: [RollerReport], roller_count: Int) -> Bool {
   reports.size == roller_count and every at, report in reports {

@@ -31,9 +31,9 @@ pub type Stretches {
   pub readonly full: Sums = Sums.empty(),
   pub readonly open: Sums = Sums.empty(),
   // The sum of each full stretch's evenness times its length.
-  weighted_evenness: i128 = 0,
-  least_even: Stretch? = none,
-  furthest_off: Stretch? = none,
+  pub readonly weighted_evenness: i128 = 0,
+  pub readonly least_even: Stretch? = none,
+  pub readonly furthest_off: Stretch? = none,
   // Each grade's off-count limit if it has one, and the length of the full stretches beyond it.
   pub readonly limit_percents: List<Int?>,
   pub readonly off_count_um: List<Length>,
@@ -54,6 +54,59 @@ pub fn Stretches.new(nominal: u32, limit_percents: [Int?]) -> Stretches {
   Stretches { nominal, limit_percents, off_count_um: List.filled(limit_percents.size, 0) }
 }
 
+// Returns the figures of this yarn, as the next full stretch.
+pub fn Stretches.measure(self, yarn: Sums) -> Stretch {
+  proved require yarn.length_um > 0
+
+  Stretch {
+    start_um: @full.length_um,
+    length_um: yarn.length_um,
+    evenness: yarn.evenness(),
+    offset: yarn.offset(@nominal),
+  }
+}
+
+pub spec fn Stretch.is_off_count(self, limit_percent: Int?) -> Bool {
+  limit_percent is some(percent) and not (-100 * percent <= @offset <= 100 * percent)
+}
+
+// Nothing has changed but the yarn since the last full stretch, which now has these sums.
+pub spec fn Stretches.has_only_opened(self, before: Stretches, yarn: Sums) -> Bool {
+  @open == yarn
+    and @nominal == before.nominal
+    and @full == before.full
+    and @weighted_evenness == before.weighted_evenness
+    and @least_even == before.least_even
+    and @furthest_off == before.furthest_off
+    and @limit_percents == before.limit_percents
+    and @off_count_um == before.off_count_um
+}
+
+// The stretch, which has these sums, has been counted once in each total.
+pub spec fn Stretches.has_counted(self, before: Stretches, yarn: Sums, stretch: Stretch) -> Bool {
+  @nominal == before.nominal
+    and @full.is_sum_of(before.full, yarn)
+    and @open == Sums.empty()
+    and @weighted_evenness == before.weighted_evenness + stretch.evenness * stretch.length_um
+    and @least_even
+      == (if before.least_even is some(worst) and worst.evenness >= stretch.evenness {
+        worst
+      } else {
+        stretch
+      })
+    and @furthest_off
+      == (if before.furthest_off is some(worst) and worst.offset.abs() >= stretch.offset.abs() {
+        worst
+      } else {
+        stretch
+      })
+    and @limit_percents == before.limit_percents
+    and every at, limit in @limit_percents {
+      @off_count_um[at]
+        == before.off_count_um[at] + if stretch.is_off_count(limit) { stretch.length_um } else { 0 }
+    }
+}
+
 // Takes in a piece of yarn of one thickness.
 pub fn Stretches.add(edit self, thickness: u32, length_um: Length) {
   proved require @length_um() + length_um <= Int.max_value()
@@ -65,13 +118,9 @@ pub fn Stretches.add(edit self, thickness: u32, length_um: Length) {
 pub fn Stretches.end(edit self) {
   proved require @open.length_um > 0
 
-  stretch = Stretch {
-    start_um: @full.length_um,
-    length_um: @open.length_um,
-    evenness: @open.evenness(),
-    offset: @open.offset(@nominal),
-  }
+  claim @has_counted(old self, old @open, (old self).measure(old @open))
 
+  stretch = @measure(@open)
   least_even = @least_even else stretch
   furthest_off = @furthest_off else stretch
   @least_even = if stretch.evenness > least_even.evenness { stretch } else { least_even }

@@ -28,6 +28,12 @@ pub fn Sums.of(thickness: u32, length_um: Length) -> Sums {
   Sums { length_um, volume, squares: volume * thickness }
 }
 
+pub spec fn Sums.is_sum_of(self, first: Sums, second: Sums) -> Bool {
+  @length_um == first.length_um + second.length_um
+    and @volume == first.volume + second.volume
+    and @squares == first.squares + second.squares
+}
+
 pub fn Sums.plus(self, other: Sums) -> Sums {
   proved require @length_um + other.length_um <= Int.max_value()
 
