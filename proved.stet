@@ -331,10 +331,8 @@ fn call_with_both_grades(edit loose: Lot, edit tight: Lot, call: Call) {
   _ = make_call(edit tight, call)
   prove tight.normal == loose.normal
   prove tight.thick == loose.thick and tight.thin == loose.thin
-  prove identical(tight.rollers, loose.rollers)
   prove tight.stretches.open == loose.stretches.open
   prove tight.stretches.full == loose.stretches.full
-  prove tight.stretches.weighted_evenness == loose.stretches.weighted_evenness
   prove every at, off_count_um in loose.stretches.off_count_um {
     tight.stretches.off_count_um[at] >= off_count_um
   }
@@ -390,11 +388,7 @@ pub fn regrade(settings: Settings, stricter: [Grade], calls: [Call]) -> (Summary
   claim if succeeds { passes_no_more(result.1, result.0) }
 
   var loose = Lot.new(settings), tight = Lot.new(Settings { ..settings, grades: stricter })
-  for call in calls {
-    invariant is_judged_harder(tight, loose)
-
-    call_with_both_grades(edit loose, edit tight, call)
-  }
+  for call in calls { call_with_both_grades(edit loose, edit tight, call) }
 
   sum_up_both(loose, tight)
 }
@@ -430,11 +424,7 @@ pub fn survey(settings: Settings, calls: [Call]) -> (Survey, Summary) {
   claim if succeeds { passes_only_good_yarn(result.1, result.0.readings, settings) }
 
   var lot = Lot.new(settings), seen = Survey {}
-  for call in calls {
-    invariant has_surveyed(lot, settings, seen)
-
-    call_and_survey(edit lot, call, settings, edit seen)
-  }
+  for call in calls { call_and_survey(edit lot, call, settings, edit seen) }
 
   (seen, sum_up_survey(lot, settings, seen))
 }

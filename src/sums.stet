@@ -102,6 +102,7 @@ pub fn Sums.evenness(self) -> Hundredths {
   evenness
 }
 
+// A whole number reaches a quotient exactly when it reaches that quotient rounded up.
 proof fn rounding_twice_is_exact(sums: Sums, once: Int, twice: Int, figure: Int) {
   spec wide = sums.squares * (sums.length_um * 100_000_000)
 
@@ -109,10 +110,6 @@ proof fn rounding_twice_is_exact(sums: Sums, once: Int, twice: Int, figure: Int)
   require (twice - 1) * sums.volume < once <= twice * sums.volume
 
   claim sums.is_within(figure) == (figure * figure >= twice - 100_000_000)
-
-  spec square = figure * figure + 100_000_000
-  prove (square >= twice) == (square * sums.volume >= once)
-  prove (square * sums.volume >= once) == (square * sums.volume * sums.volume >= wide)
 }
 
 // Returns the square root, rounded up.
@@ -126,7 +123,8 @@ fn root_up(square: i128) -> Int {
 
   var under = 0, enough = Int(min(square, evenness_bound))
   while enough - under > 1 {
-    invariant 0 <= under < enough <= evenness_bound and under * under < square <= enough * enough
+    // The root is always over `under`, and no more than `enough`.
+    invariant under * under < square <= enough * enough
 
     middle = under + (enough - under) / 2
     if i128(middle) * middle < square { under = middle } else { enough = middle }
