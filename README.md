@@ -1,23 +1,23 @@
 # Yarn Fault Finder
-A library for C that finds thick and thin places in running yarn. Your program keeps the sensor connection and pushes each reading. The library returns faults as they finish, each with its class in the mill's table. Its summary of the lot has the class counts, the cuts that each quality grade would require, and the rollers that repeating faults point to.
+A library for C that finds thick and thin places in running yarn. Your program keeps the sensor connection and pushes each reading. The library returns faults as they finish, each with its class in the mill's table. Its summary of the lot has the class counts, the cuts that each quality grade would require, and the rollers that repeating faults point to. It also says how even the lot is, which grades it passes, and why it fails the others.
 
 ## Try it
     stet release yarn.stet --lib c -o out
     cc -O2 -iquote out hosts/c/inspect.c out/libyarn.a -pthread -lm -o out/inspect
     cc -O2 hosts/c/spin.c -lm -o out/spin
-    out/spin 2000 94.2 | out/inspect | tail -n 20
+    out/spin 2000 94.2 | out/inspect | tail -n 32
 
-`spin` makes up 2,000 m of yarn from a frame whose 94.2 mm roller is worn, and `inspect` names that roller. Start your own program from [hosts/c/inspect.c](hosts/c/inspect.c). test/hosts.sh builds and tests it.
+`spin` makes up 2,000 m of yarn from a frame whose 94.2 mm roller is worn, and `inspect` names that roller, and passes the lot for coarse cloth but not for fine. Start your own program from [hosts/c/inspect.c](hosts/c/inspect.c). test/hosts.sh builds and tests it.
 
 ## Calling it
-out/yarn.h describes every type. Lengths are in micrometers, and a thickness is in the sensor's own unit, in which 0 means no yarn.
+out/yarn.h describes every type. Lengths are in micrometers, and a thickness is in the sensor's own unit, in which 0 means no yarn. Evenness, offsets and shares are in **hundredths of a percent,** so 1200 is 12.00%. A demand or a figure is only there if its `is_some` is true.
 
 | Call | What it does |
 |-|-|
 | `yarn_Lot_new(&settings)` | Begins a lot, or says which setting is wrong. |
 | `yarn_Lot_push(&lot, traveled_um, thickness)` | Takes a reading, and returns the faults that it finishes. `traveled_um` is the **total since the lot began**. A total that goes backward is refused and changes nothing, so you can carry on. |
 | `yarn_Lot_finish(&lot)` | Returns the faults that were still open. Call it before the last summary. |
-| `yarn_Lot_summary(&lot)` | Sums up the faults that have been returned so far. |
+| `yarn_Lot_summary(&lot)` | Sums up the readings so far and the faults that have been returned, and decides each grade on those. |
 | `yarn_Grade_rejects(&grade, &fault)` | Says whether a grade would cut a fault. |
 
 Free each result with `yarn_drop_FindingList`, `yarn_drop_Summary` or `yarn_drop_Lot`. Use a lot from one thread at a time. Its memory doesn't grow with the length of the yarn.
@@ -26,7 +26,7 @@ Free each result with `yarn_drop_FindingList`, `yarn_drop_Summary` or `yarn_drop
 - **The normal** starts at the nominal thickness, and is then the mean of the last full stretch, such as 20 m. Faults count in it, as at most a quarter off, so a very long one shifts the sizes in the next stretch.
 - **A fault** is yarn that's over or under the normal by at least the table's first percent. Places of one kind are one fault if no more than `join_um` lies between them. Its size is its peak.
 - **Its class** is its kind, its size band and its length band. A value on an edge is in the higher band.
-- **A grade** is a list of limits. It cuts a fault that reaches both the percent and the length of any limit of that kind.
+- **A grade** has a list of limits. It cuts a fault that reaches both the percent and the length of any limit of that kind.
 - **A roller** shows a pattern when faults of one kind come one circumference apart far more often than chance explains. If the yarn is drafted after a roller, give its circumference times the draft.
 - **It's only blamed if the faults keep their place** on its turn, up to 16 turns later, and go all the way round any listed roller that's over twice as long. Otherwise it shows `no_pattern`, or one that `also_fits` the roller that's the cause.
 - **It's then called `worn`,** unless the pattern `also_fits` another roller or repeats at a `shorter_spacing`. In those cases, mend the other cause and run again, since it can hide wear in this roller. Faults that lean to one side of the turn are never put down to anything shorter.
@@ -61,6 +61,32 @@ The third is that **a roller whose faults keep their place is worn until they're
 - An unlisted part of a half, a third or a quarter of a roller's size gets it called worn until the faults are shown to go round. That's brief unless they're faint or ragged. If a roller that's called worn looks sound, run a longer lot.
 - If a roller leaves a patch and an unlisted part leaves marks too, the verdict can be either, and the spacing that's named may not be the part's.
 
+## How it grades a lot
+The figures use the thicknesses as read, each weighted by the length that it stands for, and the same stretches as the normal. Each percent is the exact value, rounded away from zero. There are no figures until a stretch is full.
+- **An offset** is how far a mean thickness is over the nominal, as a percent of it, and is negative if it's under. The lot's covers all its yarn.
+- **A stretch's evenness** (CV%) is its population standard deviation as a percent of its own mean, or 100% if it has no yarn at all. The lot's is the mean of its full stretches' figures, weighted by length, so slow drift hardly affects it.
+- **The two worst stretches** are the least even, and the one whose offset is furthest from zero. The earliest wins a tie.
+- **A grade's cuts per 100 km** are for the whole lot, and are rounded up.
+- **Its off-count share** is how much of the full stretches' length has an offset of more than its off-count limit, either way. That limit is a whole percent. Off-count yarn isn't a fault or a cut.
+
+A grade may set any of these demands. One that's left unset asks nothing, zero is a real demand, and a negative one is refused.
+
+| Demand | What it sets |
+|-|-|
+| `min_length_um` | The shortest lot that the grade will judge |
+| `max_evenness` | The highest evenness figure |
+| `max_offset` | The largest offset of the lot, either way |
+| `max_cuts_per_100_km` | The most cuts per 100 km |
+| `off_count` | The off-count limit, with the largest share |
+| `no_pattern` | That every roller has to show no pattern, since repeating faults stripe the cloth even when none is cut |
+
+A lot is `too_short` for a grade if it has no full stretch, or is under the grade's shortest. Otherwise it has `passed` if it meets every demand, and a figure that equals its demand meets it. If not, it has `failed`, and each missed demand is listed. `first_passed` is the first grade in the settings that it passes, so list the finest first.
+
+- **A drifting sensor reads as off-count yarn.** Faults are measured from the normal, which follows drift, but offsets are measured from the nominal. So check the sensor before you downgrade a lot for its offset or its off-count share.
+- Compare evenness figures only between lots that were read equally often. A reading stands for all the yarn since the last, so fewer readings can hide unevenness.
+- A lower first percent in the table or a longer `join_um` can merge cuts, and so let a lot pass. Tightening a grade itself never does.
+- `no_pattern` goes by the verdicts on the listed rollers, so it has the limits that are given above.
+
 ## What's proved
 These hold for any settings that are accepted, and any sequence of calls. The laws about whole lots are in [proved.stet](proved.stet).
 - Settings are accepted exactly when none of the reasons in `yarn_BadSettings` applies.
@@ -68,10 +94,13 @@ These hold for any settings that are accepted, and any sequence of calls. The la
 - Each grade's cuts are the number of returned faults that it rejects.
 - Lowering a grade's limits, or adding one, never lets a rejected fault pass. A fault that's larger or longer than a rejected one is rejected too.
 - Yarn that a grade cut is still cut if you also lower the table's first percents or raise `join_um`. That compares two finished lots with the same readings, nominal and stretch. Two cuts may merge into one.
-- A reading that's taken while the yarn is stopped, or that goes backward, returns no faults and changes nothing at all. The lot's length is the furthest total that was pushed.
+- A reading that's taken while the yarn is stopped, or that goes backward, returns no faults and changes nothing at all, so no figure or decision either. The lot's length is the furthest total that was pushed.
 - The normal starts at the nominal, and only changes as a stretch ends. It becomes the stretch's mean, in which a reading counts as at most a quarter off, so it never moves by more than a quarter. A deviation reaches a percent exactly when the thickness is that far from the normal.
 - A reading whose deviation reaches the table's first percent is part of a fault, which is returned once, by `finish` at the latest. A fault begins and ends with such readings, and its size is their largest deviation. It ends just when more than `join_um` has passed without one, or at `finish`. Two faults of one kind never overlap.
 - The summary has a report for each roller, and `also_fits` always gives the position of another one.
+- There are figures exactly when the lot is at least one stretch long. Each is exact for any readings, and the two stretches are the worst, as defined above.
+- A lot passes a grade exactly when it's long enough and meets every demand, by the figures and verdicts in that summary. If it's long enough and fails, just the demands that it missed are listed. The grade that's named is the first that passes. Rounding never lets a lot pass whose offset or cuts are over the demand.
+- Tightening a grade's limits or demands, or adding one, never makes a lot pass that didn't. That compares two lots with the same calls, whose settings only differ in their grades.
 - No index is out of range and no sum overflows, apart from counts of faults and turns, which are checked at run time.
 
 For the rollers, the proofs stop at the statistics. Given what those found, a roller is never called worn or given a shorter spacing unless faults keep their place on its turn. A pattern that leans to one side is never given a shorter spacing, or put down to a roller of under two thirds the size, though the other kind of fault may be. It's called worn unless faults also keep their place on a roller that's within both their tolerances and 0.6% of each. **Finding a pattern, and whether it keeps its place or leans, is only tested.** So are rules 6 to 8 of NOTES.md as a whole.
@@ -82,5 +111,6 @@ For the rollers, the proofs stop at the statistics. Given what those found, a ro
 - That the verdicts don't depend on the order of the rollers, how soon late wear is named, and that a pattern stays once it's found.
 - That the summary gives each roller its own verdict, and that two worn front rollers are named though readings are missed.
 - Each roller's count of repeats, the order of one call's faults, and that the summary lists every class in order. These are compared with a plain model after every call, on drawn settings.
-- Which reason is given when settings are refused, and that memory doesn't grow with the lot.
+- The order of the missed demands, and that none is listed twice. The plain model checks those, and every figure and decision, too.
+- Which reason and which grade are given when settings are refused, and that memory doesn't grow with the lot.
 - The C caller, on lots of up to 100 km, on damaged lines and on a full disk.
