@@ -85,6 +85,7 @@ spec fn Sums.is_within(self, figure: Int) -> Bool {
 pub fn Sums.evenness(self) -> Hundredths {
   claim @has_evenness(result)
   claim 0 <= result <= evenness_bound
+  claim never panics
 
   if @volume == 0 { return 10_000 }
 
