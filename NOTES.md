@@ -1,7 +1,8 @@
 # Notes
 
 ## Open questions
-None.
+1. **Should rule 10 give way for the demand on splices?** Counted as the ticket asks, a tighter limit can mean fewer splices. Slubs at 110 and 111.6 m are two with a reach of 1 m, but a grade that also rejects a milder one at 110.8 m has one, and so could pass a lot that the looser grade fails. Rule 10 has been kept. The splices and their figure are as asked, but the demand goes by a second figure, the judged splices per 100 km, in which that burst is still two. So a lot with such bursts can fail though its splices are within the demand. If the answer is yes, the second figure can go.
+2. **Should there be a longest splice?** There's none, so a kilometer with the same slub in every meter is one splice with a reach of 1 m, and passes the sample's fine grade now that it has no demand on cuts.
 
 ## Rules that must always hold
 1. Each fault belongs to exactly one class, and the class counts add up to the total.
@@ -15,6 +16,8 @@ None.
 9. A lot passes a grade exactly when it's long enough and meets every demand, by the figures shown.
 10. Tightening a grade's limits or demands, or adding one, never makes a lot pass that didn't.
 11. Readings taken while the yarn is stopped change no figure and no decision.
+12. A grade never has more splices than cuts, and has none only if it has no cuts.
+13. The splice reach changes no fault, class, cut or roller verdict, and no decision of a grade that has no demand on splices.
 
 README.md gives the limits of rules 6 to 8, which the owner has accepted.
 
@@ -28,10 +31,14 @@ README.md gives the limits of rules 6 to 8, which the owner has accepted.
 - A fault is one cut, however long it is. So a lower first percent or a longer `join_um` can merge two cuts into one.
 - A grade's limit is refused if it's under the table's first percent for its kind, since it could never be applied.
 - Readings may follow `finish`. They carry on the same lot and the same stretch, and begin new faults.
-- The yarn after the last full stretch counts in the lot's length, offset and cuts per 100 km, but not in its evenness, its two worst stretches or an off-count share.
+- The yarn after the last full stretch counts in the lot's length, offset, and cuts and splices per 100 km, but not in its evenness, its two worst stretches or an off-count share.
 - An off-count limit and its largest share are one demand, and are set together. If either is negative, so is the demand.
-- A negative demand is only given as the reason for refusing settings if nothing else is wrong with them.
-- Missed demands are listed in the order evenness, offset, cuts, off count, pattern. A lot that's too short for a grade has none listed, though it has the grade's figures once a stretch is full.
+- A negative reach is only given as the reason for refusing settings if nothing else is wrong with them. A negative demand comes just before it, and names the first grade that has one, on splices or anything else.
+- The yarn between two faults runs from the end of one to the start of the other. There's none if they touch or overlap, so they share a splice even with a reach of 0.
+- Sharing a splice carries on from fault to fault, however long the burst gets. A fault that the grade doesn't reject joins nothing, and neither `finish` nor a stretch's end parts a splice.
+- A grade's splices can go down in mid-lot, when a long fault is returned that joins those of the other kind inside it.
+- Judged splices take a grade's rejected faults in the order that they end. One is counted if it begins more than the reach past the end of the last that was counted, unless the fault just before it is within reach and as bad. The end of a counted fault moves on over each next one that's within reach and as bad as the one before. "As bad" means of the same kind, and no smaller or shorter.
+- Missed demands are listed in the order evenness, offset, cuts, off count, pattern, splices. A lot that's too short for a grade has none listed, though it has the grade's figures once a stretch is full.
 - Any verdict but `no_pattern` misses the demand for no pattern. If no rollers are listed, that demand is always met.
 - Spacings are measured between the starts of faults. They may be off by the roller's tolerance, plus the length of the later fault's first reading, up to half a turn in all.
 - A pattern needs odds of a billion to one over chance, and its faults have to be seen to keep their place. With a clean mark on every turn, that's about 22 turns of a front roller, or 17 of the back one. Once it's found, it stays for the rest of the lot.
