@@ -13,6 +13,7 @@ import ./src/grades
 import ./src/normal { Normal }
 import ./src/rollers { Rollers, are_reports_on }
 import ./src/spacing
+import ./src/splices { Splices }
 import ./src/stretches { Stretches }
 import ./src/sums { Sums, is_ratio }
 import ./src/tally { Tally }
@@ -47,6 +48,8 @@ pub data Settings {
   table: Table,
   grades: List<Grade>,
   rollers: List<Roller>,
+  // Two faults that a grade rejects share a splice if no more than this lies between them.
+  splice_reach_um: Int = 0,
 }
 
 // None of the reasons in `BadSettings` applies.
@@ -54,6 +57,7 @@ internal spec fn Settings.is_usable(self) -> Bool {
   @nominal_thickness > 0
     and @stretch_um > 0
     and @join_um >= 0
+    and @splice_reach_um >= 0
     and is_usable_table(@table)
     and (every grade in @grades {
       every limit in grade.limits {
@@ -89,8 +93,10 @@ pub type BadSettings =
   | bad_limit(Int)
   // The roller at this position needs a tolerance of 0 or more, and under half its circumference.
   | bad_roller(Int)
-  // The grade at this position is the first with a negative demand, and nothing else is wrong.
+  // The grade at this position is the first with a negative demand, and none of the above applies.
   | negative_demand(Int)
+  // The splice reach is negative, and nothing else is wrong.
+  | reach_is_negative
 
 // A reading's length traveled was less than an earlier one's.
 pub data WentBackward { furthest_um: Int }
@@ -106,6 +112,8 @@ pub data Summary {
   classes: List<ClassCount>,
   // How many cuts each grade would require, in the order of the settings.
   cuts: List<Int>,
+  // How many splices those cuts come to, in the same order.
+  splices: List<Int>,
   // What the faults say about each roller, in the order of the settings.
   rollers: List<RollerReport>,
   // How even the lot is. There are no figures until a stretch is full.
@@ -125,6 +133,8 @@ pub type Lot {
   internal readonly thick: Gatherer,
   internal readonly thin: Gatherer,
   internal readonly tally: Tally,
+  // These are in the order of the grades.
+  internal readonly splices: List<Splices>,
   internal readonly stretches: Stretches,
   internal readonly rollers: Rollers,
 }
@@ -192,12 +202,15 @@ export fn Lot.new(settings: Settings) -> Lot fails BadSettings {
     fail :negative_demand(at)
   }
 
+  if settings.splice_reach_um < 0 { fail :reach_is_negative }
+
   Lot {
     table: settings.table,
     normal: Normal.new(settings.nominal_thickness, settings.stretch_um),
     thick: Gatherer.new(:thick, settings.table.threshold(:thick), settings.join_um),
     thin: Gatherer.new(:thin, settings.table.threshold(:thin), settings.join_um),
     tally: Tally.new(settings.table.classes(), settings.grades),
+    splices: List.filled(settings.grades.size, Splices.new(settings.splice_reach_um)),
     stretches: Stretches.new(settings.nominal_thickness, off_count_limits(settings.grades)),
     rollers: Rollers.new(settings.rollers, settings.join_um),
   }
@@ -326,6 +339,7 @@ export fn Lot.summary(self) -> Summary {
     fault_count: @tally.total,
     classes: @tally.class_counts(),
     cuts: @tally.cuts,
+    splices: @splices.map(each => each.count),
     rollers: reports,
     figures,
     first_passed: decided.find_where(report => report.decision is :passed),
@@ -424,7 +438,20 @@ fn Lot.record(edit self, thick: Fault?, thin: Fault?) -> List<Finding> {
   var findings = List<Finding>()
   if thick is some(fault) { findings.push(@record_one(fault)) }
   if thin is some(fault) { findings.push(@record_one(fault)) }
+  if not findings.is_empty() { @splice(thick, thin) }
   findings
+}
+
+// A fault that's still open ends later than any that's finished. So they're only out of order if
+// one call finishes two.
+fn Lot.splice(edit self, thick: Fault?, thin: Fault?) {
+  is_thin_first = thick is some(one) and thin is some(other) and other.ends_before(one)
+  (first, second) = if is_thin_first { (thin, thick) } else { (thick, thin) }
+  open = @thick.open else @thin.open
+  for at, grade in @tally.grades {
+    if first is some(fault) and grade.rejects(fault) { @splices[at].add(fault, second else open) }
+    if second is some(fault) and grade.rejects(fault) { @splices[at].add(fault, open) }
+  }
 }
 
 fn Lot.record_one(edit self, fault: Fault) -> Finding {

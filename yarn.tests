@@ -197,3 +197,14 @@ test "any other reason for refusing settings comes before a negative demand" {
   settings.grades[1].limits.push(limit_of(:thick, 44, 0))
   expect Lot.new(settings) fails :bad_limit(1)
 }
+
+test "a negative reach is refused, but only if nothing else is wrong" {
+  var settings = Settings { ..sample_settings(), splice_reach_um: -1 }
+  expect Lot.new(settings) fails :reach_is_negative
+  settings.grades[1].demands.max_offset = -1
+  expect Lot.new(settings) fails :negative_demand(1)
+  settings.nominal_thickness = 0
+  expect Lot.new(settings) fails :nominal_is_zero
+}
+
+test "the reach is zero unless it's set" { expect sample_settings().splice_reach_um == 0 }

@@ -18,6 +18,10 @@ pub data Fault {
 
 pub spec fn Fault.end_um(self) -> Int { @start_um + @length_um }
 
+pub fn Fault.ends_before(self, other: Fault) -> Bool {
+  @start_um - other.start_um < other.length_um - @length_um
+}
+
 // The piece of yarn that passed between two readings, and how far the second was from the normal.
 pub data Piece { start_um: Length, end_um: Length, deviation: Int }
   where start_um < end_um and deviation >= -100

@@ -33,7 +33,7 @@ const coarse = Grade {
   demands: Demands { min_length_um: 100 * meter, max_evenness: 2000, max_cuts_per_100_km: 200 },
 }
 
-fn new_lot(grades: [Grade] = [fine, coarse]) -> Lot {
+fn new_lot(grades: [Grade] = [fine, coarse], splice_reach_um: Int = meter) -> Lot {
   Lot.new(Settings {
     nominal_thickness: 1000,
     stretch_um: 20 * meter,
@@ -45,6 +45,7 @@ fn new_lot(grades: [Grade] = [fine, coarse]) -> Lot {
     },
     grades,
     rollers: [front_bottom, front_top, back],
+    splice_reach_um,
   })
 }
 
@@ -259,4 +260,85 @@ test "the earlier of two stretches wins if they only differ before rounding, or 
     from_readings([(1, 999), (20 * meter, 1000), (20 * meter + 2, 1001), (40 * meter, 1000)])
   expect figures_of(summary).least_even == stretch_at(0, 1, -1)
   expect figures_of(summary).furthest_off == stretch_at(0, 1, -1)
+}
+
+data Place { start_um: Int, length_um: Int = 4 * mm, thickness: u32 = 2600 }
+
+fn slubs(starts_mm: [Int]) -> List<Place> { starts_mm.map(start => Place { start_um: start * mm }) }
+
+// The yarn is 1000 thick, apart from these places. Where two overlap, the first is what's read.
+fn with_places(
+  places: [Place],
+  length_um: Int = km,
+  grades: [Grade] = [fine, coarse],
+  reach_um: Int = meter,
+) -> Summary {
+  var lot = new_lot(grades, reach_um)
+  run_to(edit lot, length_um, at => thickness_among(places, at))
+  finished(edit lot)
+}
+
+fn thickness_among(places: [Place], traveled_um: Int) -> u32 {
+  places.first_where(place => 0 < traveled_um - place.start_um <= place.length_um)?.thickness
+    else 1000
+}
+
+test "a burst of three slubs is one splice" {
+  summary = with_places(slubs([110_000, 110_300, 110_600]))
+  expect summary.cuts == [3, 0] and summary.splices == [1, 0]
+}
+
+test "two slubs share a splice if no more than the reach lies between them, in any stretch" {
+  (first, second, splices) =
+    each((110_000, 111_004, 1), (110_000, 111_006, 2), (119_900, 120_100, 1))
+  expect with_places(slubs([first, second])).splices == [splices, 0]
+}
+
+test "a slub and a thin place share a splice, and with no reach only if they touch" {
+  (thin_mm, reach_um, splices) = each((110_500, meter, 1), (110_500, 0, 2), (110_004, 0, 1))
+  thin = Place { start_um: thin_mm * mm, length_um: 100 * mm, thickness: 600 }
+  summary = with_places(slubs([110_000]) + [thin], reach_um: reach_um)
+  expect summary.cuts == [2, 0] and summary.splices == [splices, 0]
+}
+
+test "the reach is measured from the end of a long fault" {
+  thin = Place { start_um: 102 * meter, length_um: 5 * meter, thickness: 500 }
+  summary = with_places(slubs([107_500]) + [thin])
+  expect summary.cuts == [2, 1] and summary.splices == [1, 1]
+}
+
+test "a splice carries on from slub to slub, but not through one that isn't rejected" {
+  (thickness, splices) = each((2600, 1), (2000, 2))
+  middle = Place { start_um: 110_800 * mm, thickness: u32(thickness) }
+  expect with_places(slubs([110_000, 111_600]) + [middle]).splices == [splices, 0]
+}
+
+test "a long fault joins the splices inside it once it's returned, if it's rejected" {
+  thin = Place { start_um: 102 * meter, length_um: 5 * meter, thickness: 600 }
+  places = slubs([99_000, 101_500, 103_000, 104_500, 106_000]) + [thin]
+  var lot = new_lot([fine, Grade { limits: fine.limits.filter(limit => limit.kind is :thick) }])
+  run_to(edit lot, 107 * meter, at => thickness_among(places, at))
+  expect lot.summary().cuts == [5, 5] and lot.summary().splices == [5, 5]
+  run_to(edit lot, 108 * meter, _ => 1000)
+  expect lot.summary().cuts == [6, 5] and lot.summary().splices == [2, 5]
+}
+
+test "finishing doesn't part a splice" {
+  var lot = new_lot()
+  _ = lot.push(4 * mm, 2600)
+  expect lot.summary().splices == [0, 0] and finished(edit lot).splices == [1, 0]
+  _ = lot.push(8 * mm, 2600)
+  summary = finished(edit lot)
+  expect summary.cuts == [2, 0] and summary.splices == [1, 0]
+}
+
+test "the longest reach joins the two ends of the longest lot" {
+  most = Int.max_value()
+  (reach_um, splices) = each((most, 1), (most - 2, 1), (most - 3, 2))
+  var lot = new_lot([fine], reach_um)
+  for (traveled_um, thickness) in [(1, 2600), (most - 1, 1000), (most, 2600)] {
+    _ = lot.push(traveled_um, u32(thickness))
+  }
+
+  expect finished(edit lot).splices == [splices]
 }

@@ -53,6 +53,7 @@ data Mill {
   lengths: Rises,
   grades: DrawnGrades,
   rollers: DrawnRollers,
+  reach: Slack,
 }
 
 fn bands(rises: [Slack], unit: Int) -> List<Int> {
@@ -73,6 +74,7 @@ fn Mill.settings(self) -> Settings {
     table,
     grades: @grades.map(each => each.grade(table)),
     rollers: @rollers.map(each => each.roller()),
+    splice_reach_um: @reach * @reach / 2,
   }
 }
 
@@ -231,12 +233,34 @@ fn Model.class_counts(self, kind: Kind) -> List<ClassCount> {
   })
 }
 
-fn model_cuts(grade: Grade, findings: [Finding]) -> Int {
-  findings.count(found => grade.limits.any(limit => {
-    limit.kind == found.fault.kind
-      and limit.percent <= found.fault.peak_percent
-      and limit.length_um <= found.fault.length_um
+fn model_rejected(grade: Grade, findings: [Finding]) -> List<Fault> {
+  findings.map(found => found.fault).filter(fault => grade.limits.any(limit => {
+    limit.kind == fault.kind
+      and limit.percent <= fault.peak_percent
+      and limit.length_um <= fault.length_um
   }))
+}
+
+fn model_cuts(grade: Grade, findings: [Finding]) -> Int { model_rejected(grade, findings).size }
+
+fn Model.are_near(self, a: Fault, b: Fault) -> Bool {
+  between_um = max(a.start_um, b.start_um) - min(a.start_um + a.length_um, b.start_um + b.length_um)
+  between_um <= @settings.splice_reach_um
+}
+
+// Each fault begins with a splice of its own, and any two that are near are then made to share.
+fn Model.splices(self, rejected: [Fault]) -> Int {
+  var splice_of = List.filled_by(rejected.size, at => at)
+  for i, a in rejected {
+    for j, b in rejected {
+      (kept, dropped) = (splice_of[i], splice_of[j])
+      if kept != dropped and @are_near(a, b) {
+        splice_of = splice_of.map(splice => if splice == dropped { kept } else { splice })
+      }
+    }
+  }
+
+  Set.of(splice_of).size
 }
 
 fn Model.grade_figures(self, grade: Grade, findings: [Finding]) -> GradeFigures? {
@@ -283,6 +307,8 @@ fn Model.expect_summary(self, summary: Summary) {
   expect summary.normal_thickness == (@normal + 500) / 1000
   expect summary.classes == @class_counts(:thick) + @class_counts(:thin)
   expect summary.cuts == @settings.grades.map(grade => model_cuts(grade, thick + thin))
+  expect summary.splices
+    == @settings.grades.map(grade => @splices(model_rejected(grade, thick + thin)))
   expect summary.rollers.map(report => (report.thick_repeats, report.thin_repeats))
     == @settings.rollers.map(roller => (model_repeats(roller, thick), model_repeats(roller, thin)))
   expect summary.figures == @figures()
