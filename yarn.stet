@@ -16,7 +16,7 @@ import ./src/spacing
 import ./src/splices { Splices }
 import ./src/stretches { Stretches }
 import ./src/sums { Sums, is_ratio }
-import ./src/tally { Tally }
+import ./src/tally { Tally, per_100_km }
 
 pub type Length = normal.Length
 pub type Kind = faults.Kind
@@ -385,8 +385,9 @@ fn Lot.grade_figures(self, at: Size) -> GradeFigures? {
 
   if @stretches.full.length_um == 0 { return none }
   GradeFigures {
-    cuts_per_100_km: @tally.cuts_per_100_km(at, @length_um),
+    cuts_per_100_km: per_100_km(@tally.cuts[at], @length_um),
     off_count_share: @stretches.off_count_share(at),
+    splices_per_100_km: per_100_km(@splices[at].count, @length_um),
   }
 }
 

@@ -68,6 +68,8 @@ pub data GradeFigures {
   // The length of the off-count stretches as a percent of all the full ones', in hundredths and
   // rounded up. There's only a share if the grade has an off-count limit.
   off_count_share: Hundredths?,
+  // Of the whole lot, rounded up.
+  splices_per_100_km: Int,
 }
 
 // A demand that a lot can miss.

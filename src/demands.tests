@@ -14,7 +14,12 @@ const strictest = Demands {
 fn strictest_decision(figure: Int, verdicts: [Verdict]) -> Decision {
   stretch = Stretch { start_um: 0, length_um: 1, evenness: figure, offset: figure }
   lot = LotFigures { evenness: figure, offset: figure, least_even: stretch, furthest_off: stretch }
-  grade = GradeFigures { cuts_per_100_km: figure, off_count_share: figure }
+  grade = GradeFigures {
+    cuts_per_100_km: figure,
+    off_count_share: figure,
+    splices_per_100_km: figure,
+  }
+
   rollers = verdicts.map(verdict => RollerReport { verdict, thick_repeats: 0, thin_repeats: 0 })
   Showing { length_um: 1, lot, grade, rollers }.decide(strictest)
 }

@@ -63,11 +63,11 @@ pub fn Tally.class_counts(self) -> List<ClassCount> {
   @by_class.map((class, count) => ClassCount { class, count })
 }
 
-// Returns the cuts of the grade at this position, for each 100 km of a lot of this length.
-pub fn Tally.cuts_per_100_km(self, at: Size, length_um: Length) -> Int {
-  proved require at < @cuts.size and length_um > 0 and @total <= 2 * length_um
+// Returns a count of cuts or splices, for each 100 km of a lot of this length.
+pub fn per_100_km(count: Int, length_um: Length) -> Int {
+  proved require length_um > 0 and 0 <= count <= 2 * length_um
 
-  claim is_ratio(result, @cuts[at] * 100 * 1000 * 1_000_000, length_um)
+  claim is_ratio(result, count * 100 * 1000 * 1_000_000, length_um)
 
-  Int((i128(@cuts[at]) * um_per_100_km).div_round(length_um, :up) else never)
+  Int((i128(count) * um_per_100_km).div_round(length_um, :up) else never)
 }

@@ -139,7 +139,8 @@ test "a lot that's 20% thin all through" {
     == LotFigures { evenness: 0, offset: -2000, least_even: first, furthest_off: first }
 
   expect for_fine(summary).off_count_share == 10_000
-  expect summary.grades[1].figures == GradeFigures { cuts_per_100_km: 0, off_count_share: none }
+  expect summary.grades[1].figures
+    == GradeFigures { cuts_per_100_km: 0, off_count_share: none, splices_per_100_km: 0 }
   expect decisions(summary) == [:failed([:offset, :off_count]), :passed]
     and summary.first_passed == 1
 }
@@ -244,7 +245,8 @@ test "the longest and thickest lot meets the largest demands" {
   _ = lot.push(most, 0xffff_ffff)
   summary = finished(edit lot)
   expect evenness_and_offset(summary) == (1, 42_949_662_950)
-  expect for_fine(summary) == GradeFigures { cuts_per_100_km: 1, off_count_share: 0 }
+  expect for_fine(summary)
+    == GradeFigures { cuts_per_100_km: 1, off_count_share: 0, splices_per_100_km: 1 }
   expect decisions(summary) == [:passed]
 }
 
@@ -286,6 +288,19 @@ fn thickness_among(places: [Place], traveled_um: Int) -> u32 {
 test "a burst of three slubs is one splice" {
   summary = with_places(slubs([110_000, 110_300, 110_600]))
   expect summary.cuts == [3, 0] and summary.splices == [1, 0]
+  expect for_fine(summary).cuts_per_100_km == 300 and for_fine(summary).splices_per_100_km == 100
+}
+
+test "splices per 100 km are rounded up" {
+  (length_um, figure) = each((1500 * meter, 200), (1500 * meter - 2 * mm, 201))
+  summary = spun(length_um, with_three_slubs)
+  expect summary.splices == [3, 0] and for_fine(summary).splices_per_100_km == figure
+}
+
+test "a lot that's short of a stretch has splices, but no figure for them" {
+  summary = with_places(slubs([10_000]), 20 * meter - 2 * mm)
+  expect summary.splices == [1, 0] and summary.grades.all(report => report.figures is none)
+  expect decisions(summary) == [:too_short, :too_short]
 }
 
 test "two slubs share a splice if no more than the reach lies between them, in any stretch" {

@@ -263,11 +263,15 @@ fn Model.splices(self, rejected: [Fault]) -> Int {
   Set.of(splice_of).size
 }
 
+fn Model.per_100_km(self, count: Int) -> Int { (count * 100_000 * 1_000_000).ceil_div(@spots.size) }
+
 fn Model.grade_figures(self, grade: Grade, findings: [Finding]) -> GradeFigures? {
   if @full.is_empty() { return none }
 
+  rejected = model_rejected(grade, findings)
   GradeFigures {
-    cuts_per_100_km: (model_cuts(grade, findings) * 100_000 * 1_000_000).ceil_div(@spots.size),
+    cuts_per_100_km: @per_100_km(rejected.size),
+    splices_per_100_km: @per_100_km(@splices(rejected)),
     off_count_share: grade.demands.off_count.map(demand => {
       off = @full.filter(each => each.offset.abs() > 100 * demand.limit_percent)
       away_from_zero(10_000 * off.sum(each => each.length_um), @full.sum(each => each.length_um))
