@@ -388,6 +388,7 @@ fn Lot.grade_figures(self, at: Size) -> GradeFigures? {
     cuts_per_100_km: per_100_km(@tally.cuts[at], @length_um),
     off_count_share: @stretches.off_count_share(at),
     splices_per_100_km: per_100_km(@splices[at].count, @length_um),
+    judged_splices_per_100_km: per_100_km(@splices[at].judged, @length_um),
   }
 }
 

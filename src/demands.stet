@@ -70,6 +70,9 @@ pub data GradeFigures {
   off_count_share: Hundredths?,
   // Of the whole lot, rounded up.
   splices_per_100_km: Int,
+  // What a demand on splices goes by. It's more than the figure above if a burst is only held
+  // together by faults that a looser grade could let pass, so that tightening never lowers it.
+  judged_splices_per_100_km: Int,
 }
 
 // A demand that a lot can miss.

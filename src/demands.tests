@@ -18,6 +18,7 @@ fn strictest_decision(figure: Int, verdicts: [Verdict]) -> Decision {
     cuts_per_100_km: figure,
     off_count_share: figure,
     splices_per_100_km: figure,
+    judged_splices_per_100_km: figure,
   }
 
   rollers = verdicts.map(verdict => RollerReport { verdict, thick_repeats: 0, thin_repeats: 0 })

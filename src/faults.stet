@@ -22,6 +22,11 @@ pub fn Fault.ends_before(self, other: Fault) -> Bool {
   @start_um - other.start_um < other.length_um - @length_um
 }
 
+// Any grade that rejects the other fault rejects this one too.
+pub fn Fault.is_as_bad_as(self, other: Fault) -> Bool {
+  @kind == other.kind and @peak_percent >= other.peak_percent and @length_um >= other.length_um
+}
+
 // The piece of yarn that passed between two readings, and how far the second was from the normal.
 pub data Piece { start_um: Length, end_um: Length, deviation: Int }
   where start_um < end_um and deviation >= -100

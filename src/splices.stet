@@ -11,6 +11,12 @@ pub type Splices {
   // How many splices are out of reach of the fault that was open when the last was added. It may
   // yet be rejected, and then it joins all the others, however many they've become.
   before_open: Int = 0,
+  // Rejecting one more fault can join two splices, so a tighter grade may have a lower `count`.
+  // This count never falls that way, since a fault only joins others here if any grade that
+  // rejects them would have to reject it too.
+  pub readonly judged: Int = 0,
+  // The fault that the next to be judged a splice has to be out of reach of.
+  pub readonly anchor: Fault? = none,
 }
 
 pub fn Splices.new(reach_um: Length) -> Splices { Splices { reach_um } }
@@ -21,7 +27,23 @@ pub fn Splices.add(edit self, fault: Fault, open: Fault?) {
   before = @count_before(fault)
   if open is some(other) { @before_open = min(before, @count_before(other)) }
   @count = before + 1
+  @judge(fault)
   @last = fault
+}
+
+fn Splices.judge(edit self, fault: Fault) {
+  if @last is some(last) and gap_between(last, fault) <= @reach_um {
+    if @anchor == last and fault.is_as_bad_as(last) {
+      @anchor = fault
+      return
+    }
+
+    if last.is_as_bad_as(fault) { return }
+  }
+
+  if @anchor is some(anchor) and gap_between(anchor, fault) <= @reach_um { return }
+  @judged += 1
+  @anchor = fault
 }
 
 // Returns how many splices end more than the reach before this fault, which is still to be added.

@@ -139,8 +139,13 @@ test "a lot that's 20% thin all through" {
     == LotFigures { evenness: 0, offset: -2000, least_even: first, furthest_off: first }
 
   expect for_fine(summary).off_count_share == 10_000
-  expect summary.grades[1].figures
-    == GradeFigures { cuts_per_100_km: 0, off_count_share: none, splices_per_100_km: 0 }
+  expect summary.grades[1].figures == GradeFigures {
+    cuts_per_100_km: 0,
+    off_count_share: none,
+    splices_per_100_km: 0,
+    judged_splices_per_100_km: 0,
+  }
+
   expect decisions(summary) == [:failed([:offset, :off_count]), :passed]
     and summary.first_passed == 1
 }
@@ -245,8 +250,13 @@ test "the longest and thickest lot meets the largest demands" {
   _ = lot.push(most, 0xffff_ffff)
   summary = finished(edit lot)
   expect evenness_and_offset(summary) == (1, 42_949_662_950)
-  expect for_fine(summary)
-    == GradeFigures { cuts_per_100_km: 1, off_count_share: 0, splices_per_100_km: 1 }
+  expect for_fine(summary) == GradeFigures {
+    cuts_per_100_km: 1,
+    off_count_share: 0,
+    splices_per_100_km: 1,
+    judged_splices_per_100_km: 1,
+  }
+
   expect decisions(summary) == [:passed]
 }
 

@@ -263,6 +263,28 @@ fn Model.splices(self, rejected: [Fault]) -> Int {
   Set.of(splice_of).size
 }
 
+// Says whether `other` is near `fault`, and would be rejected by any grade that rejects it.
+fn Model.goes_with(self, fault: Fault, other: Fault) -> Bool {
+  limit = Limit { kind: fault.kind, percent: fault.peak_percent, length_um: fault.length_um }
+  @are_near(fault, other) and Grade { limits: [limit] }.rejects(other)
+}
+
+// Each fault is widened both ways over those that go with it. This is the most that are then apart.
+fn Model.judged_splices(self, rejected: [Fault]) -> Int {
+  faults = rejected.sorted_by(fault => fault.start_um + fault.length_um)
+  var apart = List<Fault>()
+  for at in 0..faults.size {
+    var first = at, last = at
+    while first > 0 and @goes_with(faults[first], faults[first - 1]) { first -= 1 }
+    while last + 1 < faults.size and @goes_with(faults[last], faults[last + 1]) { last += 1 }
+    length_um = faults[last].start_um + faults[last].length_um - faults[first].start_um
+    widened = Fault { ..faults[first], length_um }
+    if not apart.any(other => @are_near(other, widened)) { apart.push(widened) }
+  }
+
+  apart.size
+}
+
 fn Model.per_100_km(self, count: Int) -> Int { (count * 100_000 * 1_000_000).ceil_div(@spots.size) }
 
 fn Model.grade_figures(self, grade: Grade, findings: [Finding]) -> GradeFigures? {
@@ -272,6 +294,7 @@ fn Model.grade_figures(self, grade: Grade, findings: [Finding]) -> GradeFigures?
   GradeFigures {
     cuts_per_100_km: @per_100_km(rejected.size),
     splices_per_100_km: @per_100_km(@splices(rejected)),
+    judged_splices_per_100_km: @per_100_km(@judged_splices(rejected)),
     off_count_share: grade.demands.off_count.map(demand => {
       off = @full.filter(each => each.offset.abs() > 100 * demand.limit_percent)
       away_from_zero(10_000 * off.sum(each => each.length_um), @full.sum(each => each.length_um))
