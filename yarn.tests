@@ -178,6 +178,7 @@ test "a negative demand is refused, and the first grade that has one is named" {
     Demands { max_evenness: -1 },
     Demands { max_offset: -1 },
     Demands { max_cuts_per_100_km: -1 },
+    Demands { max_splices_per_100_km: -1 },
     Demands { off_count: OffCount { limit_percent: -1, max_share: 0 } },
     Demands { off_count: OffCount { limit_percent: 0, max_share: -1 } },
   )
@@ -189,7 +190,7 @@ test "a negative demand is refused, and the first grade that has one is named" {
   expect Lot.new(settings) fails :negative_demand(0)
 }
 
-test "any other reason for refusing settings comes before a negative demand" {
+test "a bad limit or roller comes before a negative demand, as the reason for refusing settings" {
   var settings = sample_settings()
   settings.grades[0].demands.max_offset = -1
   settings.rollers[1].tolerance_um = -1

@@ -24,6 +24,8 @@ pub data Demands {
   off_count: OffCount? = none,
   // Whether every roller has to show no pattern.
   no_pattern: Bool = false,
+  // This goes by `judged_splices_per_100_km`.
+  max_splices_per_100_km: Int? = none,
 }
 
 pub spec fn Demands.are_usable(self) -> Bool {
@@ -31,6 +33,7 @@ pub spec fn Demands.are_usable(self) -> Bool {
     and (if @max_evenness is some(most) { most >= 0 })
     and (if @max_offset is some(most) { most >= 0 })
     and (if @max_cuts_per_100_km is some(most) { most >= 0 })
+    and (if @max_splices_per_100_km is some(most) { most >= 0 })
     and if @off_count is some(demand) { demand.limit_percent >= 0 and demand.max_share >= 0 }
 }
 
@@ -40,6 +43,7 @@ pub spec fn Demands.tightens(self, other: Demands) -> Bool {
     and is_no_higher(@max_evenness, other.max_evenness)
     and is_no_higher(@max_offset, other.max_offset)
     and is_no_higher(@max_cuts_per_100_km, other.max_cuts_per_100_km)
+    and is_no_higher(@max_splices_per_100_km, other.max_splices_per_100_km)
     and is_no_higher(@off_count?.limit_percent, other.off_count?.limit_percent)
     and is_no_higher(@off_count?.max_share, other.off_count?.max_share)
     and (@no_pattern or not other.no_pattern)
@@ -59,6 +63,7 @@ pub fn Demands.has_negative(self) -> Bool {
     @max_cuts_per_100_km,
     @off_count?.limit_percent,
     @off_count?.max_share,
+    @max_splices_per_100_km,
   ].any(demand => demand is some(value) and value < 0)
 }
 
@@ -76,7 +81,7 @@ pub data GradeFigures {
 }
 
 // A demand that a lot can miss.
-pub type Demand = evenness | offset | cuts | off_count | no_pattern
+pub type Demand = evenness | offset | cuts | off_count | no_pattern | splices
 
 pub type Decision =
   // The lot has no full stretch, or is under the grade's shortest.
@@ -119,6 +124,9 @@ pub spec fn Showing.meets(self, demands: Demands, demand: Demand) -> Bool {
     :no_pattern => if demands.no_pattern {
       every report in @rollers { report.verdict is :no_pattern }
     }
+    :splices => if demands.max_splices_per_100_km is some(most) {
+      grade.judged_splices_per_100_km <= most
+    }
   }
 }
 
@@ -153,6 +161,10 @@ pub fn Showing.decide(self, demands: Demands) -> Decision {
 
   if demands.no_pattern and @rollers.any(report => report.verdict is not :no_pattern) {
     missed.push(:no_pattern)
+  }
+
+  if is_over(grade.judged_splices_per_100_km, demands.max_splices_per_100_km) {
+    missed.push(:splices)
   }
 
   if missed.is_empty() { :passed } else { :failed(missed) }

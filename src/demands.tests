@@ -8,6 +8,7 @@ const strictest = Demands {
   max_cuts_per_100_km: 0,
   off_count: OffCount { limit_percent: 0, max_share: 0 },
   no_pattern: true,
+  max_splices_per_100_km: 0,
 }
 
 // Decides on a lot whose figures are all the same.
@@ -30,5 +31,5 @@ test strictest_decision {
   0, [:no_pattern, :no_pattern]          => :passed
   0, [:no_pattern, :shorter_spacing(50)] => :failed([:no_pattern])
   0, [:also_fits(1), :also_fits(0)]      => :failed([:no_pattern])
-  1, [:worn]                             => :failed([:evenness, :offset, :cuts, :off_count, :no_pattern])
+  1, [:worn]                             => :failed([:evenness, :offset, :cuts, :off_count, :no_pattern, :splices])
 }

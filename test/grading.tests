@@ -19,9 +19,9 @@ const fine = Grade {
     min_length_um: km,
     max_evenness: 1200,
     max_offset: 300,
-    max_cuts_per_100_km: 200,
     off_count: OffCount { limit_percent: 10, max_share: 200 },
     no_pattern: true,
+    max_splices_per_100_km: 200,
   },
 }
 
@@ -30,7 +30,11 @@ const coarse = Grade {
     Limit { kind: :thick, percent: 250, length_um: 20 * mm },
     Limit { kind: :thin, percent: 45, length_um: 320 * mm },
   ],
-  demands: Demands { min_length_um: 100 * meter, max_evenness: 2000, max_cuts_per_100_km: 200 },
+  demands: Demands { min_length_um: 100 * meter, max_evenness: 2000, max_splices_per_100_km: 200 },
+}
+
+fn fine_with(max_cuts_per_100_km: Int?, max_splices_per_100_km: Int?) -> Grade {
+  Grade { ..fine, demands: Demands { ..fine.demands, max_cuts_per_100_km, max_splices_per_100_km } }
 }
 
 fn new_lot(grades: [Grade] = [fine, coarse], splice_reach_um: Int = meter) -> Lot {
@@ -61,8 +65,8 @@ fn finished(edit lot: Lot) -> Summary {
   lot.summary()
 }
 
-fn spun(length_um: Int, thickness_at: fn(Int) -> u32) -> Summary {
-  var lot = new_lot()
+fn spun(length_um: Int, thickness_at: fn(Int) -> u32, grades: [Grade] = [fine, coarse]) -> Summary {
+  var lot = new_lot(grades)
   run_to(edit lot, length_um, thickness_at)
   finished(edit lot)
 }
@@ -180,14 +184,14 @@ fn with_three_slubs(traveled_um: Int) -> u32 {
 }
 
 test "three slubs in 1,500 m" {
-  summary = spun(1500 * meter, with_three_slubs)
+  summary = spun(1500 * meter, with_three_slubs, [fine_with(200, none), coarse])
   expect figures_of(summary).evenness == 10 and for_fine(summary).cuts_per_100_km == 200
   expect figures_of(summary).least_even == stretch_at(100 * meter, 227, 4)
   expect decisions(summary) == [:passed, :passed] and summary.first_passed == 0
 }
 
 test "three slubs in a reading less than 1,500 m" {
-  summary = spun(1500 * meter - 2 * mm, with_three_slubs)
+  summary = spun(1500 * meter - 2 * mm, with_three_slubs, [fine_with(200, none), coarse])
   expect for_fine(summary).cuts_per_100_km == 201
   expect decisions(summary) == [:failed([:cuts]), :passed] and summary.first_passed == 1
 }
@@ -242,6 +246,7 @@ test "the longest and thickest lot meets the largest demands" {
     max_evenness: most,
     max_offset: most,
     max_cuts_per_100_km: most,
+    max_splices_per_100_km: most,
     off_count: OffCount { limit_percent: most, max_share: 0 },
   }
 
@@ -299,12 +304,23 @@ test "a burst of three slubs is one splice" {
   summary = with_places(slubs([110_000, 110_300, 110_600]))
   expect summary.cuts == [3, 0] and summary.splices == [1, 0]
   expect for_fine(summary).cuts_per_100_km == 300 and for_fine(summary).splices_per_100_km == 100
+  expect decisions(summary) == [:passed, :passed] and summary.first_passed == 0
+}
+
+test "a grade may demand both cuts and splices, and splices are listed last" {
+  grades = [fine_with(200, 200), fine_with(200, 0)]
+  summary = with_places(slubs([110_000, 110_300, 110_600]), grades: grades)
+  expect decisions(summary) == [:failed([:cuts]), :failed([:cuts, :splices])]
 }
 
 test "splices per 100 km are rounded up" {
-  (length_um, figure) = each((1500 * meter, 200), (1500 * meter - 2 * mm, 201))
+  (length_um, figure, decision) = each(
+    (1500 * meter, 200, Decision.passed),
+    (1500 * meter - 2 * mm, 201, Decision.failed([:splices])),
+  )
   summary = spun(length_um, with_three_slubs)
   expect summary.splices == [3, 0] and for_fine(summary).splices_per_100_km == figure
+  expect decisions(summary) == [decision, :passed]
 }
 
 test "a lot that's short of a stretch has splices, but no figure for them" {
@@ -336,6 +352,27 @@ test "a splice carries on from slub to slub, but not through one that isn't reje
   (thickness, splices) = each((2600, 1), (2000, 2))
   middle = Place { start_um: 110_800 * mm, thickness: u32(thickness) }
   expect with_places(slubs([110_000, 111_600]) + [middle]).splices == [splices, 0]
+}
+
+test "a tighter limit that joins two splices doesn't make the lot pass" {
+  loose = fine_with(none, 100)
+  tight = Grade {
+    ..loose,
+    limits: loose.limits + [Limit { kind: :thick, percent: 100, length_um: 0 }],
+  }
+
+  mild = Place { start_um: 110_800 * mm, thickness: 2000 }
+  summary = with_places(slubs([110_000, 111_600]) + [mild], grades: [loose, tight])
+  expect summary.cuts == [2, 3] and summary.splices == [2, 1]
+  expect summary.grades.map(report => report.figures?.splices_per_100_km) == [200, 100]
+  expect summary.grades.all(report => report.figures?.judged_splices_per_100_km == 200)
+  expect decisions(summary) == [:failed([:splices]), :failed([:splices])]
+}
+
+test "a burst that no looser grade could part is judged as one splice, however long it is" {
+  summary = with_places(slubs(List.filled_by(10, at => 110_000 + 800 * at)))
+  expect summary.cuts == [10, 0] and for_fine(summary).judged_splices_per_100_km == 100
+  expect decisions(summary) == [:passed, :passed]
 }
 
 test "a long fault joins the splices inside it once it's returned, if it's rejected" {

@@ -31,6 +31,7 @@ data DrawnGrade {
   cuts: Slack?,
   off_count: (Slack, Slack)?,
   no_pattern: Bool,
+  splices: Slack?,
 }
 
 type DrawnGrades = List<DrawnGrade> where it.size <= 3
@@ -90,6 +91,7 @@ fn DrawnGrade.grade(self, table: Table) -> Grade {
       max_share: 2500 * share,
     }),
     no_pattern: @no_pattern,
+    max_splices_per_100_km: @splices.map(slack => 1_000_000_000 * slack),
   }
 
   Grade { limits: @limits.map(each => each.limit(table)), demands }
@@ -314,6 +316,8 @@ fn model_decision(demands: Demands, summary: Summary, at: Size) -> Decision {
     :cuts => grade.cuts_per_100_km > (demands.max_cuts_per_100_km else Int.max_value())
     :off_count => (grade.off_count_share else 0) > (demands.off_count?.max_share else 10_000)
     :no_pattern => demands.no_pattern and summary.rollers.any(each => each.verdict != :no_pattern)
+    :splices =>
+      grade.judged_splices_per_100_km > (demands.max_splices_per_100_km else Int.max_value())
   })
 
   if missed.is_empty() { :passed } else { :failed(missed) }
@@ -409,6 +413,29 @@ test "a lot comes out the same without the readings from its stops, or those tha
   expect inspect(mill.settings(), legs) == inspect(mill.settings(), moving)
 }
 
+test "the reach changes nothing but splices, and the decisions of grades that demand them" (
+  mill: Mill,
+  legs: Legs,
+  reach: Slack,
+) {
+  settings = mill.settings()
+  (findings, summary) = inspect(settings, legs)
+  (other_findings, other) = inspect(Settings { ..settings, splice_reach_um: reach }, legs)
+  expect other_findings == findings
+  expect Summary {
+    ..other,
+    splices: summary.splices,
+    grades: summary.grades,
+    first_passed: summary.first_passed,
+  } == summary
+
+  for at, grade in settings.grades {
+    if grade.demands.max_splices_per_100_km is none {
+      expect other.grades[at].decision == summary.grades[at].decision
+    }
+  }
+}
+
 // Lower thresholds and a longer joining distance change the faults themselves, and may merge them.
 test "yarn that was cut is still cut when any of the settings is tightened" (
   mill: Mill,
@@ -451,6 +478,7 @@ fn both_grades(first: Grade, second: Grade) -> Grade {
       max_share: min(each.max_share, b.off_count?.max_share else each.max_share),
     }),
     no_pattern: a.no_pattern or b.no_pattern,
+    max_splices_per_100_km: lower_of(a.max_splices_per_100_km, b.max_splices_per_100_km),
   }
 
   Grade { limits: first.limits + second.limits, demands }
@@ -471,6 +499,10 @@ test "a lot that was too short or missed a demand is no better off when its grad
       :failed(missed) => expect report.decision is :too_short
         or (report.decision is :failed(still) and missed.all(demand => still.has(demand)))
       :passed => {}
+    }
+
+    if report.figures is some(more) and before.grades[at].figures is some(less) {
+      expect more.judged_splices_per_100_km >= less.judged_splices_per_100_km
     }
   }
 }

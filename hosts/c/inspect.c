@@ -142,6 +142,10 @@ static void report_miss(yarn_Demand missed, const yarn_Demands *demands) {
     case yarn_Demand_no_pattern:
       puts("- A roller shows a pattern.");
       break;
+    case yarn_Demand_splices:
+      printf("- It's judged to need over %" PRId64 " splices per 100 km.\n",
+             demands->max_splices_per_100_km.value);
+      break;
   }
 }
 
