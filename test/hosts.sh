@@ -60,22 +60,49 @@ has "Offset from the nominal: 429496629.50%"
 grade() { dist/inspect_checked > dist/report.txt; sed -i -n '/^Evenness/,$p' dist/report.txt; }
 
 # A lot with four long faults, worked out by hand.
-printf '%s\n' "10000000 0" "15000000 4000" "20000000 0" "980000000 1000" "1000000000 3000" | grade
+printf '%s\n' "10000000 0" "15000000 4000" "20000000 0" "980000000 1000" "1000000000 3000" \
+  > dist/four_faults.txt
+grade < dist/four_faults.txt
 diff - dist/report.txt <<'END'
 Evenness (CV): 3.47%
 Offset from the nominal: 4.00%
 Least even stretch: 20.000 m from 0.000 m, with evenness 173.21% and offset 0.00%
 Stretch furthest from the nominal: 20.000 m from 980.000 m, with evenness 0.00% and offset 200.00%
 Cuts per 100 km for fine cloth: 400
+Splices per 100 km for fine cloth: 200
+That's judged as 300, since milder or unlike faults hold a burst together.
 Yarn more than 10% off count for fine cloth: 2.00%
 The lot fails for fine cloth:
 - It's more than 3.00% from the nominal.
-- It needs over 200 cuts per 100 km.
+- It's judged to need over 200 splices per 100 km.
 Cuts per 100 km for coarse cloth: 300
-The lot fails for coarse cloth:
-- It needs over 200 cuts per 100 km.
-First grade that it passes: none
+Splices per 100 km for coarse cloth: 100
+That's judged as 200, since milder or unlike faults hold a burst together.
+The lot passes for coarse cloth.
+First grade that it passes: coarse
 END
+
+# Builds the caller with its settings changed by this sed command.
+vary() {
+  sed "$1" hosts/c/inspect.c > dist/varied.c
+  cc $flags dist/varied.c dist/c/libyarn.a -pthread -lm -o dist/varied
+}
+
+# It fails both grades if they demand cuts instead.
+vary 's/max_splices_per_100_km = /max_cuts_per_100_km = /'
+dist/varied < dist/four_faults.txt > dist/report.txt
+[ "$(grep -cx -e '- It needs over 200 cuts per 100 km.' dist/report.txt)" = 2 ] || fail "cuts"
+has "First grade that it passes: none"
+
+# A burst of three slubs is one splice, and passes.
+printf '%s\n' "110000000 1000" "110004000 2600" "110300000 1000" "110304000 2600" \
+  "110600000 1000" "110604000 2600" "1000000000 1000" | dist/inspect_checked > dist/report.txt
+has "Cuts for fine cloth: 3"
+has "Splices for fine cloth: 1"
+has "Splices for coarse cloth: 0"
+has "Splices per 100 km for fine cloth: 100"
+has "First grade that it passes: fine"
+if grep -q judged dist/report.txt; then fail "a short burst was judged as more than one splice"; fi
 
 # A kilometer with no yarn.
 echo "1000000000 0" | grade
@@ -96,10 +123,9 @@ has "Evenness (CV): 9.88%"
 has "First grade that it passes: coarse"
 
 # A negative demand is refused, and its grade is named.
-sed 's/SOME(2000)/SOME(-1)/' hosts/c/inspect.c > dist/refused.c
-cc $flags dist/refused.c dist/c/libyarn.a -pthread -lm -o dist/refused
+vary 's/SOME(2000)/SOME(-1)/'
 status=0
-dist/refused < /dev/null 2> dist/report.txt || status=$?
+dist/varied < /dev/null 2> dist/report.txt || status=$?
 [ $status = 2 ] || fail "a negative demand was accepted"
 has "The settings were refused: the coarse grade has a negative demand."
 
@@ -121,5 +147,8 @@ dist/spin 100000 | dist/inspect > dist/report.txt
 has "Length: 100000.000 m, faults: $(grep -c ' m: ' dist/report.txt)"
 has "Cuts for fine cloth: $(grep -c 'cut for fine' dist/report.txt)"
 has "Cuts for coarse cloth: $(grep -c 'cut for coarse' dist/report.txt)"
+splices=$(awk '/cut for fine/ { n += !n || $1 - end > 1.0005; end = $1 + $7 / 1000 } END { print n }' \
+  dist/report.txt)
+has "Splices for fine cloth: $splices"
 in_classes=$(awk '/^thi/ { for (i = 3; i <= NF; i++) sum += $i } END { print sum }' dist/report.txt)
 has "Length: 100000.000 m, faults: $in_classes"

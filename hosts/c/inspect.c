@@ -34,9 +34,9 @@ static yarn_Grade grades[] = {
       .min_length_um = SOME(1000 * METER),
       .max_evenness = SOME(1200),
       .max_offset = SOME(300),
-      .max_cuts_per_100_km = SOME(200),
       .off_count = SOME({.limit_percent = 10, .max_share = 200}),
       .no_pattern = true,
+      .max_splices_per_100_km = SOME(200),
     },
   },
   {
@@ -44,7 +44,7 @@ static yarn_Grade grades[] = {
     .demands = {
       .min_length_um = SOME(100 * METER),
       .max_evenness = SOME(2000),
-      .max_cuts_per_100_km = SOME(200),
+      .max_splices_per_100_km = SOME(200),
     },
   },
 };
@@ -153,6 +153,11 @@ static void report_grade(const char *name, const yarn_Demands *demands, yarn_Gra
   if (report.figures.is_some) {
     yarn_GradeFigures figures = report.figures.value;
     printf("Cuts per 100 km for %s cloth: %" PRId64 "\n", name, figures.cuts_per_100_km);
+    printf("Splices per 100 km for %s cloth: %" PRId64 "\n", name, figures.splices_per_100_km);
+    if (figures.judged_splices_per_100_km != figures.splices_per_100_km) {
+      printf("That's judged as %" PRId64 ", since milder or unlike faults hold a burst together.\n",
+             figures.judged_splices_per_100_km);
+    }
     if (figures.off_count_share.is_some) {
       printf("Yarn more than %" PRId64 "%% off count for %s cloth: %.2f%%\n",
              demands->off_count.value.limit_percent, name, percent(figures.off_count_share.value));
@@ -180,6 +185,7 @@ static void report_lot(const yarn_Lot *lot) {
   report_classes(summary.classes);
   for (size_t i = 0; i < summary.cuts.size; i++) {
     printf("Cuts for %s cloth: %" PRId64 "\n", grade_names[i], summary.cuts.data[i]);
+    printf("Splices for %s cloth: %" PRId64 "\n", grade_names[i], summary.splices.data[i]);
   }
   for (size_t i = 0; i < summary.rollers.size; i++) {
     report_roller(roller_names[i], summary.rollers.data[i].verdict);
@@ -264,6 +270,7 @@ int main(void) {
     },
     .grades = LIST(grades),
     .rollers = LIST(rollers),
+    .splice_reach_um = 1 * METER,
   };
   yarn_LotOrBadSettings made = yarn_Lot_new(&settings);
   if (made.kind == yarn_LotOrBadSettings_failed) {

@@ -13,7 +13,9 @@ thin     30%      0      0      0      0      1      0
 thin     45%      0      0      0      0      0      0
 thin     75%      0      0      0      0      0      0
 Cuts for fine cloth: 2
+Splices for fine cloth: 1
 Cuts for coarse cloth: 1
+Splices for coarse cloth: 1
 The front bottom roller shows no pattern.
 The front top roller shows no pattern.
 The back bottom roller shows no pattern.
