@@ -1,7 +1,9 @@
 // Laws about whole lots. Each is a function that makes the real calls, in any number and order.
 // This file is only here for its proofs, and isn't part of the library.
 
+import ./src/demands { Decision, Demands, Showing }
 import ./src/faults { Gatherer, Piece }
+import ./src/splices { tightening_lowers_no_judged_count }
 import ./src/sums { Sums, is_ratio }
 import ./yarn { Class, Fault, Finding, Grade, Kind, Length, Lot, Settings, Stretch, Summary }
 
@@ -317,6 +319,9 @@ spec fn is_judged_harder(tight: Lot, loose: Lot) -> Bool {
     and tight.stretches.open == loose.stretches.open
     and tight.stretches.weighted_evenness == loose.stretches.weighted_evenness
     and (every at, cuts in loose.tally.cuts { tight.tally.cuts[at] >= cuts })
+    and (every at, grade in loose.tally.grades {
+      tight.splices[at].is_judged_harder(loose.splices[at], grade)
+    })
     and every at, off_count_um in loose.stretches.off_count_um {
       tight.stretches.off_count_um[at] >= off_count_um
     }
@@ -345,6 +350,19 @@ fn call_with_both_grades(edit loose: Lot, edit tight: Lot, call: Call) {
   }
 
   prove every at, cuts in loose.tally.cuts { tight.tally.cuts[at] >= cuts }
+  prove every at, grade in loose.tally.grades {
+    tight.splices[at].is_judged_harder(loose.splices[at], grade)
+  } by {
+    tightening_lowers_no_judged_count(
+      (old loose).splices[at],
+      (old tight).splices[at],
+      grade,
+      tight.tally.grades[at],
+      loose.thick.closed((old loose).thick),
+      loose.thin.closed((old loose).thin),
+      loose.thick.open else loose.thin.open,
+    )
+  }
 }
 
 fn sum_up_both(loose: Lot, tight: Lot) -> (Summary, Summary) {
@@ -363,12 +381,64 @@ fn sum_up_both(loose: Lot, tight: Lot) -> (Summary, Summary) {
   }
 
   prove every at, report in after.grades {
+    if report.figures is some(more) {
+      before.grades[at].figures is some(less)
+        and less.judged_splices_per_100_km <= more.judged_splices_per_100_km
+    }
+  }
+
+  prove every at, report in after.grades {
     if before.grades[at].figures?.off_count_share is some(less) {
       report.figures?.off_count_share is some(more) and less <= more
     }
   }
 
+  prove every at, report in after.grades {
+    if report.decision is :passed { before.grades[at].decision is :passed }
+  } by {
+    passing_is_no_easier(
+      showing_of(before, at),
+      showing_of(after, at),
+      loose.tally.grades[at].demands,
+      tight.tally.grades[at].demands,
+      before.grades[at].decision,
+    )
+  }
+
   (before, after)
+}
+
+spec fn showing_of(summary: Summary, at: Int) -> Showing {
+  Showing {
+    length_um: summary.length_um,
+    lot: summary.figures,
+    grade: summary.grades.get(at)?.figures,
+    rollers: summary.rollers,
+  }
+}
+
+proof fn passing_is_no_easier(
+  before: Showing,
+  after: Showing,
+  loose: Demands,
+  tight: Demands,
+  decision: Decision,
+) {
+  require tight.tightens(loose) and before.length_um == after.length_um
+  require before.rollers == after.rollers
+  require before.lot?.evenness == after.lot?.evenness and before.lot?.offset == after.lot?.offset
+  require if after.grade is some(more) {
+    before.grade is some(less)
+      and less.cuts_per_100_km <= more.cuts_per_100_km
+      and less.judged_splices_per_100_km <= more.judged_splices_per_100_km
+      and if loose.off_count is not none {
+        less.off_count_share is some(low) and more.off_count_share is some(high) and low <= high
+      }
+  }
+
+  require before.calls_for(loose, decision) and after.calls_for(tight, :passed)
+
+  claim decision is :passed
 }
 
 spec fn passes_no_more(tight: Summary, loose: Summary) -> Bool {
@@ -497,6 +567,7 @@ spec fn shows_lot(summary: Summary, seen: Survey, settings: Settings) -> Bool {
 spec fn shows_grades(summary: Summary, full: [Full], settings: Settings) -> Bool {
   summary.grades.size == settings.grades.size
     and summary.cuts.size == settings.grades.size
+    and summary.splices.size == settings.grades.size
     and every at, report in summary.grades {
       limit_percent = settings.grades[at].demands.off_count?.limit_percent
       (report.figures is none) == (summary.figures is none)
@@ -506,6 +577,11 @@ spec fn shows_grades(summary: Summary, full: [Full], settings: Settings) -> Bool
             summary.cuts[at] * 100 * 1000 * 1_000_000,
             summary.length_um,
           )
+            and is_ratio(
+              figures.splices_per_100_km,
+              summary.splices[at] * 100 * 1000 * 1_000_000,
+              summary.length_um,
+            )
             and (figures.off_count_share is none) == (limit_percent is none)
             and if figures.off_count_share is some(share) {
               is_ratio(share, 10_000 * off_count_of(full, limit_percent), length_of(full))
@@ -514,15 +590,19 @@ spec fn shows_grades(summary: Summary, full: [Full], settings: Settings) -> Bool
     }
 }
 
-// This goes by the readings and the count of cuts, and not by any figure.
+// This goes by the readings and the counts of cuts and splices, and not by any figure.
 spec fn passes_only_good_yarn(summary: Summary, readings: [Reading], settings: Settings) -> Bool {
   nominal_volume = settings.nominal_thickness * summary.length_um
   off_volume = (volume_of(readings) - nominal_volume).abs()
   summary.grades.size == settings.grades.size
     and summary.cuts.size == settings.grades.size
+    and summary.splices.size == settings.grades.size
     and every at, grade in settings.grades {
       if summary.grades[at].decision is :passed {
         (if grade.demands.max_offset is some(most) { 10_000 * off_volume <= most * nominal_volume })
+          and (if grade.demands.max_splices_per_100_km is some(most) {
+            summary.splices[at] * 100 * 1000 * 1_000_000 <= most * summary.length_um
+          })
           and if grade.demands.max_cuts_per_100_km is some(most) {
             summary.cuts[at] * 100 * 1000 * 1_000_000 <= most * summary.length_um
           }
@@ -598,5 +678,13 @@ fn sum_up_survey(lot: Lot, settings: Settings, seen: Survey) -> Summary {
   claim result.decides(settings.grades)
   claim passes_only_good_yarn(result, seen.readings, settings)
 
-  lot.summary()
+  summary = lot.summary()
+  prove every at, report in summary.grades {
+    if report.decision is :passed
+        and settings.grades[at].demands.max_splices_per_100_km is some(most) {
+      summary.splices[at] * 100 * 1000 * 1_000_000 <= most * summary.length_um
+    }
+  }
+
+  summary
 }

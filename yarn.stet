@@ -13,7 +13,7 @@ import ./src/grades
 import ./src/normal { Normal }
 import ./src/rollers { Rollers, are_reports_on }
 import ./src/spacing
-import ./src/splices { Splices }
+import ./src/splices { Splices, end_apart }
 import ./src/stretches { Stretches }
 import ./src/sums { Sums, is_ratio }
 import ./src/tally { Tally, per_100_km }
@@ -147,6 +147,20 @@ pub type Lot {
   claim @stretches.limit_percents == off_count_limits(@tally.grades)
   // Each fault has a reading of its own among those of its kind, so the cuts per 100 km fit.
   claim @faults_begun() <= 2 * @length_um
+  // Each splice has a cut of its own, and each cut has a splice.
+  claim @splices.size == @tally.cuts.size
+  claim every at, each in @splices {
+    each.judged <= @tally.cuts[at] and (each.last is none) == (@tally.cuts[at] == 0)
+  }
+  // An open fault ends after any that's finished, since both kinds wait for the same `join_um`.
+  claim @thick.join_um == @thin.join_um >= 0
+  claim is_usable_table(@table) and end_apart(@thick.open, @thin.open)
+  claim @thick.is_recent(@length_um) and @thin.is_recent(@length_um)
+  claim every each in @splices {
+    each.is_before(@thick.open)
+      and each.is_before(@thin.open)
+      and if each.last is some(last) { last.end_um() <= @length_um }
+  }
   // The rollers are judged on every fault that has been returned.
   claim @rollers.fault_count() == @tally.total
   claim every pub method { @rollers.count() == (old @rollers).count() }
@@ -182,6 +196,10 @@ export fn Lot.new(settings: Settings) -> Lot fails BadSettings {
 
   claim if succeeds {
     identical(result.rollers, Rollers.new(settings.rollers, settings.join_um))
+  }
+
+  claim if succeeds {
+    every each in result.splices { each == Splices.new(settings.splice_reach_um) }
   }
 
   claim if succeeds { result.stretches.nominal == settings.nominal_thickness }
@@ -311,6 +329,8 @@ export fn Lot.finish(edit self) -> List<Finding> {
 export fn Lot.summary(self) -> Summary {
   claim result.length_um == @length_um and result.fault_count == @tally.total
   claim result.cuts == @tally.cuts and result.normal_thickness == @normal.thickness()
+  claim result.splices.size == @splices.size
+  claim every at, each in @splices { result.splices[at] == each.count }
   claim are_reports_on(result.rollers, @rollers.count())
 
   // **The counts add up.**
@@ -318,6 +338,11 @@ export fn Lot.summary(self) -> Summary {
   claim every row in result.classes { row.count == @tally.count_of(row.class) }
   claim every at, row in result.classes {
     not result.classes[..at].any(each => each.class == row.class)
+  }
+
+  // **A grade has no more splices than cuts,** and has none only if it has no cuts.
+  claim every at, cuts in result.cuts {
+    0 <= result.splices[at] <= cuts and (result.splices[at] == 0) == (cuts == 0)
   }
 
   // **Each decision is the one that the figures shown call for.**
@@ -372,6 +397,16 @@ internal spec fn Lot.has_figures(self, at: Int, shown: GradeFigures?) -> Bool {
   full_um > 0
     and 0 <= at < @tally.grades.size
     and is_ratio(figures.cuts_per_100_km, @tally.cuts[at] * 100 * 1000 * 1_000_000, @length_um)
+    and is_ratio(
+      figures.splices_per_100_km,
+      @splices[at].count * 100 * 1000 * 1_000_000,
+      @length_um,
+    )
+    and is_ratio(
+      figures.judged_splices_per_100_km,
+      @splices[at].judged * 100 * 1000 * 1_000_000,
+      @length_um,
+    )
     and (figures.off_count_share is none) == (@tally.grades[at].demands.off_count is none)
     and if figures.off_count_share is some(share) {
       is_ratio(share, 10_000 * @stretches.off_count_um[at], full_um)
@@ -400,6 +435,7 @@ spec fn Lot.accounts_for(self, before: Lot, findings: [Finding]) -> Bool {
     and @has_counted(before, findings)
     and @has_graded(before, findings)
     and @has_cut(before, @thick.closed(before.thick), @thin.closed(before.thin))
+    and @has_spliced(before, @thick.closed(before.thick), @thin.closed(before.thin))
 }
 
 // The counts have grown since `before` by exactly these findings, each in the class it belongs to.
@@ -430,38 +466,52 @@ spec fn Lot.has_cut(self, before: Lot, thick: Fault?, thin: Fault?) -> Bool {
   }
 }
 
+spec fn Lot.has_spliced(self, before: Lot, thick: Fault?, thin: Fault?) -> Bool {
+  every at, grade in @tally.grades {
+    @splices[at] == before.splices[at].after(grade, thick, thin, @thick.open else @thin.open)
+  }
+}
+
 fn Lot.record(edit self, thick: Fault?, thin: Fault?) -> List<Finding> {
   proved require if thick is some(fault) { fault.peak_percent >= @table.threshold(fault.kind) }
   proved require if thin is some(fault) { fault.peak_percent >= @table.threshold(fault.kind) }
   proved require @faults_begun() + Int(thick is not none) + Int(thin is not none) <= 2 * @length_um
+  proved require end_apart(thick, thin)
+  proved require @is_next(thick) and @is_next(thin)
 
   claim identical(@rollers, (old @rollers).after(thick).after(thin))
+  claim @has_spliced(old self, thick, thin)
 
   var findings = List<Finding>()
-  if thick is some(fault) { findings.push(@record_one(fault)) }
-  if thin is some(fault) { findings.push(@record_one(fault)) }
-  if not findings.is_empty() { @splice(thick, thin) }
+  if thick is none and thin is none { return findings }
+
+  open = @thick.open else @thin.open
+  for at, grade in @tally.grades { @splices[at] = @splices[at].after(grade, thick, thin, open) }
+  if thick is some(fault) {
+    findings.push(record_one(edit @tally, edit @rollers, @table, fault))
+  }
+
+  if thin is some(fault) {
+    findings.push(record_one(edit @tally, edit @rollers, @table, fault))
+  }
+
   findings
 }
 
-// A fault that's still open ends later than any that's finished. So they're only out of order if
-// one call finishes two.
-fn Lot.splice(edit self, thick: Fault?, thin: Fault?) {
-  is_thin_first = thick is some(one) and thin is some(other) and other.ends_before(one)
-  (first, second) = if is_thin_first { (thin, thick) } else { (thick, thin) }
-  open = @thick.open else @thin.open
-  for at, grade in @tally.grades {
-    if first is some(fault) and grade.rejects(fault) { @splices[at].add(fault, second else open) }
-    if second is some(fault) and grade.rejects(fault) { @splices[at].add(fault, open) }
-  }
+// The fault ends after those that have been returned, and before any that's still open.
+spec fn Lot.is_next(self, closed: Fault?) -> Bool {
+  fault = closed else return true
+  fault.end_um() <= @length_um
+    and (every each in @splices { each.is_before(fault) })
+    and (if @thick.open is some(open) { fault.end_um() < open.end_um() })
+    and if @thin.open is some(open) { fault.end_um() < open.end_um() }
 }
 
-fn Lot.record_one(edit self, fault: Fault) -> Finding {
-  proved require fault.peak_percent >= @table.threshold(fault.kind)
-  proved require @faults_begun() < 2 * @length_um
+fn record_one(edit counts: Tally, edit watched: Rollers, table: Table, fault: Fault) -> Finding {
+  proved require table.is_valid() and fault.peak_percent >= table.threshold(fault.kind)
 
-  class = @table.class_of(fault)
-  @tally.add(fault, class)
-  @rollers.add(fault)
+  class = table.class_of(fault)
+  counts.add(fault, class)
+  watched.add(fault)
   Finding { fault, class }
 }

@@ -41,7 +41,7 @@ pub type Gatherer {
   pub readonly open: Fault? = none,
 }
   claim if @open is some(fault) {
-    fault.kind == @kind and fault.peak_percent >= @threshold_percent
+    fault.kind == @kind and fault.peak_percent >= @threshold_percent and fault.length_um > 0
   }
 
 pub fn Gatherer.new(kind: Kind, threshold_percent: Int, join_um: Int) -> Gatherer {
@@ -50,6 +50,10 @@ pub fn Gatherer.new(kind: Kind, threshold_percent: Int, join_um: Int) -> Gathere
 
 pub spec fn Gatherer.is_before(self, position_um: Int) -> Bool {
   if @open is some(fault) { fault.end_um() <= position_um }
+}
+
+pub spec fn Gatherer.is_recent(self, position_um: Int) -> Bool {
+  if @open is some(fault) { position_um - fault.end_um() <= @join_um }
 }
 
 // If this piece of yarn reaches the threshold, it begins a fault or adds just itself to the open

@@ -19,7 +19,7 @@ fn laid_out(burst: [Drawn]) -> List<Fault> {
 
 fn spliced(faults: [Fault], reach_um: Length) -> Splices {
   var splices = Splices.new(reach_um)
-  for fault in faults { splices.add(fault, none) }
+  for fault in faults { splices = splices.plus(fault, none) }
   splices
 }
 
