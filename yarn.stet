@@ -347,6 +347,16 @@ export fn Lot.summary(self) -> Summary {
 
   // **Each decision is the one that the figures shown call for.**
   claim result.decides(@tally.grades)
+  claim every at, report in result.grades {
+    report.decision
+      == Showing {
+        length_um: @length_um,
+        lot: result.figures,
+        grade: report.figures,
+        rollers: result.rollers,
+      }.decide(@tally.grades[at].demands)
+  }
+
   claim result.figures == @stretches.figures() and result.rollers == @rollers.reports()
   claim every at, report in result.grades { @has_figures(at, report.figures) }
 
@@ -436,6 +446,14 @@ spec fn Lot.accounts_for(self, before: Lot, findings: [Finding]) -> Bool {
     and @has_graded(before, findings)
     and @has_cut(before, @thick.closed(before.thick), @thin.closed(before.thin))
     and @has_spliced(before, @thick.closed(before.thick), @thin.closed(before.thin))
+    and findings
+      == @finding_of(@thick.closed(before.thick)) + @finding_of(@thin.closed(before.thin))
+}
+
+spec fn Lot.finding_of(self, closed: Fault?) -> [Finding] {
+  fault = closed else return []
+  if fault.peak_percent < @table.threshold(fault.kind) { return [] }
+  [Finding { fault, class: @table.class_of(fault) }]
 }
 
 // The counts have grown since `before` by exactly these findings, each in the class it belongs to.
@@ -481,6 +499,7 @@ fn Lot.record(edit self, thick: Fault?, thin: Fault?) -> List<Finding> {
 
   claim identical(@rollers, (old @rollers).after(thick).after(thin))
   claim @has_spliced(old self, thick, thin)
+  claim result == @finding_of(thick) + @finding_of(thin)
 
   var findings = List<Finding>()
   if thick is none and thin is none { return findings }
