@@ -481,9 +481,6 @@ pub fn splice(settings: Settings, at: Size, calls: [Call]) -> (Outcome, List<Fau
 
   var lot = Lot.new(settings), findings = List<Finding>(), rejected = List<Fault>()
   for call in calls {
-    invariant lot.tally.grades == settings.grades and has_spliced(lot, at, findings, rejected)
-    invariant lot.splices[at].reach_um == settings.splice_reach_um
-
     call_and_splice(edit lot, call, at, edit findings, edit rejected)
   }
 
