@@ -309,6 +309,9 @@ export fn Lot.push(edit self, traveled_um: Int, thickness: u32) -> List<Finding>
   @length_um = traveled_um
   thick = @thick.step(piece)
   thin = @thin.step(piece)
+
+  // Most readings finish nothing, and are faster for not making the call.
+  if thick is none and thin is none { return [] }
   @record(thick, thin)
 }
 
@@ -501,11 +504,10 @@ fn Lot.record(edit self, thick: Fault?, thin: Fault?) -> List<Finding> {
   claim @has_spliced(old self, thick, thin)
   claim result == @finding_of(thick) + @finding_of(thin)
 
-  var findings = List<Finding>()
-  if thick is none and thin is none { return findings }
-
   open = @thick.open else @thin.open
   for at, grade in @tally.grades { @splices[at] = @splices[at].after(grade, thick, thin, open) }
+
+  var findings = List<Finding>()
   if thick is some(fault) {
     findings.push(record_one(edit @tally, edit @rollers, @table, fault))
   }
