@@ -1,7 +1,7 @@
 # Notes
 
 ## Open questions
-1. **Should rule 10 give way for the demand on splices?** Counted as the ticket asks, a tighter limit can mean fewer splices. Slubs at 110 and 111.6 m are two with a reach of 1 m, but a grade that also rejects a milder one at 110.8 m has one, and so could pass a lot that the looser grade fails. Rule 10 has been kept. The splices and their figure are as asked, but the demand goes by a second figure, the judged splices per 100 km, in which that burst is still two. So a lot with such bursts can fail though its splices are within the demand. If the answer is yes, the second figure can go.
+1. **Should rule 10 give way for the demand on splices?** Counted as the ticket asks, a tighter limit can mean fewer splices. Slubs at 110 and 111.6 m are two with a reach of 1 m, but a grade that also rejects a milder one at 110.8 m has one, and so could pass a lot that the looser grade fails. Rule 10 has been kept. The splices and their figure are as asked, but the demand goes by a second figure, the judged splices per 100 km, in which that burst is still two. So a lot with such bursts can fail though its splices are within the demand, and now and then though every looser grade's are too, since telling those apart would take memory that grows with the lot. If the answer is yes, the second figure can go.
 2. **Should there be a longest splice?** There's none, so a kilometer with the same slub in every meter is one splice with a reach of 1 m, and passes the sample's fine grade now that it has no demand on cuts.
 
 ## Rules that must always hold

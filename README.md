@@ -1,11 +1,11 @@
 # Yarn Fault Finder
-A library for C that finds thick and thin places in running yarn. Your program keeps the sensor connection and pushes each reading. The library returns faults as they finish, each with its class in the mill's table. Its summary of the lot has the class counts, the cuts that each quality grade would require, and the rollers that repeating faults point to. It also says how even the lot is, which grades it passes, and why it fails the others.
+A library for C that finds thick and thin places in running yarn. Your program keeps the sensor connection and pushes each reading. The library returns faults as they finish, each with its class in the mill's table. Its summary of the lot has the class counts, the cuts and splices that each quality grade would require, and the rollers that repeating faults point to. It also says how even the lot is, which grades it passes, and why it fails the others.
 
 ## Try it
     stet release yarn.stet --lib c -o out
     cc -O2 -iquote out hosts/c/inspect.c out/libyarn.a -pthread -lm -o out/inspect
     cc -O2 hosts/c/spin.c -lm -o out/spin
-    out/spin 2000 94.2 | out/inspect | tail -n 32
+    out/spin 2000 94.2 | out/inspect | tail -n 36
 
 `spin` makes up 2,000 m of yarn from a frame whose 94.2 mm roller is worn, and `inspect` names that roller, and passes the lot for coarse cloth but not for fine. Start your own program from [hosts/c/inspect.c](hosts/c/inspect.c). test/hosts.sh builds and tests it.
 
@@ -27,6 +27,7 @@ Free each result with `yarn_drop_FindingList`, `yarn_drop_Summary` or `yarn_drop
 - **A fault** is yarn that's over or under the normal by at least the table's first percent. Places of one kind are one fault if no more than `join_um` lies between them. Its size is its peak.
 - **Its class** is its kind, its size band and its length band. A value on an edge is in the higher band.
 - **A grade** has a list of limits. It cuts a fault that reaches both the percent and the length of any limit of that kind.
+- **A splice** takes out a burst. Two faults that a grade rejects share one if no more than `splice_reach_um` lies between them, whatever their kinds, and that carries on from fault to fault. The reach is zero unless it's set, and then only faults that touch or overlap share.
 - **A roller** shows a pattern when faults of one kind come one circumference apart far more often than chance explains. If the yarn is drafted after a roller, give its circumference times the draft.
 - **It's only blamed if the faults keep their place** on its turn, up to 16 turns later, and go all the way round any listed roller that's over twice as long. Otherwise it shows `no_pattern`, or one that `also_fits` the roller that's the cause.
 - **It's then called `worn`,** unless the pattern `also_fits` another roller or repeats at a `shorter_spacing`. In those cases, mend the other cause and run again, since it can hide wear in this roller. Faults that lean to one side of the turn are never put down to anything shorter.
@@ -66,7 +67,7 @@ The figures use the thicknesses as read, each weighted by the length that it sta
 - **An offset** is how far a mean thickness is over the nominal, as a percent of it, and is negative if it's under. The lot's covers all its yarn.
 - **A stretch's evenness** (CV%) is its population standard deviation as a percent of its own mean, or 100% if it has no yarn at all. The lot's is the mean of its full stretches' figures, weighted by length, so slow drift hardly affects it.
 - **The two worst stretches** are the least even, and the one whose offset is furthest from zero. The earliest wins a tie.
-- **A grade's cuts per 100 km** are for the whole lot, and are rounded up.
+- **A grade's cuts and splices per 100 km** are for the whole lot, and are rounded up. So are its **judged splices**, which are [explained below](#judged-splices).
 - **Its off-count share** is how much of the full stretches' length has an offset of more than its off-count limit, either way. That limit is a whole percent. Off-count yarn isn't a fault or a cut.
 
 A grade may set any of these demands. One that's left unset asks nothing, zero is a real demand, and a negative one is refused.
@@ -79,6 +80,7 @@ A grade may set any of these demands. One that's left unset asks nothing, zero i
 | `max_cuts_per_100_km` | The most cuts per 100 km |
 | `off_count` | The off-count limit, with the largest share |
 | `no_pattern` | That every roller has to show no pattern, since repeating faults stripe the cloth even when none is cut |
+| `max_splices_per_100_km` | The most splices per 100 km, going by the judged figure |
 
 A lot is `too_short` for a grade if it has no full stretch, or is under the grade's shortest. Otherwise it has `passed` if it meets every demand, and a figure that equals its demand meets it. If not, it has `failed`, and each missed demand is listed. `first_passed` is the first grade in the settings that it passes, so list the finest first.
 
@@ -86,20 +88,30 @@ A lot is `too_short` for a grade if it has no full stretch, or is under the grad
 - Compare evenness figures only between lots that were read equally often. A reading stands for all the yarn since the last, so fewer readings can hide unevenness.
 - A lower first percent in the table or a longer `join_um` can merge cuts, and so let a lot pass. Tightening a grade itself never does.
 - `no_pattern` goes by the verdicts on the listed rollers, so it has the limits that are given above.
+- A splice can be any length, so a kilometer with the same slub in every meter is one splice with a reach of 1 m. Demand cuts as well to fail such yarn.
+
+### Judged splices
+Slubs at 110 and 111.6 m are two splices with a reach of 1 m. For a tighter grade that also rejects a milder slub at 110.8 m, they're one. Tightening a grade mustn't make a lot pass, so the demand goes by `judged_splices_per_100_km`, in which that burst is two for both grades. There, a fault only holds others together if any grade that rejects them would have to reject it too. NOTES.md has the exact rule.
+
+A burst is judged as one splice if all its faults are within reach of each other. So is a longer one of one kind whose faults are alike, or only get worse and then milder. So the two figures are usually the same, and the sample caller only prints the judged one if it's higher.
+
+It errs toward failing, since knowing just what each looser grade would need takes memory that grows with the lot. So a lot with bursts that hang on milder or unlike faults can fail, though no one looser grade would have too many splices.
 
 ## What's proved
 These hold for any settings that are accepted, and any sequence of calls. The laws about whole lots are in [proved.stet](proved.stet).
 - Settings are accepted exactly when none of the reasons in `yarn_BadSettings` applies.
 - Each fault that's returned belongs to exactly one class and is counted once, in that class. The summary's class counts add up to its total.
 - Each grade's cuts are the number of returned faults that it rejects.
+- Each grade's splices are exactly those that the returned faults need, even when a long fault is returned after others that lie inside it. It never has more splices than cuts, and has none only if it has no cuts.
+- The reach changes no fault, class count, cut or roller verdict, and no decision of a grade that has no demand on splices. That compares two lots with the same calls.
 - Lowering a grade's limits, or adding one, never lets a rejected fault pass. A fault that's larger or longer than a rejected one is rejected too.
 - Yarn that a grade cut is still cut if you also lower the table's first percents or raise `join_um`. That compares two finished lots with the same readings, nominal and stretch. Two cuts may merge into one.
 - A reading that's taken while the yarn is stopped, or that goes backward, returns no faults and changes nothing at all, so no figure or decision either. The lot's length is the furthest total that was pushed.
 - The normal starts at the nominal, and only changes as a stretch ends. It becomes the stretch's mean, in which a reading counts as at most a quarter off, so it never moves by more than a quarter. A deviation reaches a percent exactly when the thickness is that far from the normal.
 - A reading whose deviation reaches the table's first percent is part of a fault, which is returned once, by `finish` at the latest. A fault begins and ends with such readings, and its size is their largest deviation. It ends just when more than `join_um` has passed without one, or at `finish`. Two faults of one kind never overlap.
 - The summary has a report for each roller, and `also_fits` always gives the position of another one.
-- There are figures exactly when the lot is at least one stretch long. Each is exact for any readings, and the two stretches are the worst, as defined above.
-- A lot passes a grade exactly when it's long enough and meets every demand, by the figures and verdicts in that summary. If it's long enough and fails, just the demands that it missed are listed. The grade that's named is the first that passes. Rounding never lets a lot pass whose offset or cuts are over the demand.
+- There are figures exactly when the lot is at least one stretch long. Each is exact for any readings, and the two stretches are the worst, as defined above. The judged splices are an exception: they're only proved to lie between the splices and the cuts, and not to let a tightened grade pass.
+- A lot passes a grade exactly when it's long enough and meets every demand, by the figures and verdicts in that summary. If it's long enough and fails, just the demands that it missed are listed. The grade that's named is the first that passes. Rounding never lets a lot pass whose offset, cuts or splices are over the demand.
 - Tightening a grade's limits or demands, or adding one, never makes a lot pass that didn't. That compares two lots with the same calls, whose settings only differ in their grades.
 - No index is out of range and no sum overflows, apart from counts of faults and turns, which are checked at run time.
 
@@ -110,7 +122,8 @@ For the rollers, the proofs stop at the statistics. Given what those found, a ro
 - Most of those tests have the sample's settings. Others draw front rollers of 70 to 182 mm, drafts of 10 to 45, tolerances of up to 1.5%, first percents of 25 to 60, a `join_um` of up to 12 mm and readings of 0.5 to 3 mm.
 - That the verdicts don't depend on the order of the rollers, how soon late wear is named, and that a pattern stays once it's found.
 - That the summary gives each roller its own verdict, and that two worn front rollers are named though readings are missed.
-- Each roller's count of repeats, the order of one call's faults, and that the summary lists every class in order. These are compared with a plain model after every call, on drawn settings.
+- Each roller's count of repeats, the exact number of judged splices, and that the summary lists every class in order. These are compared with a plain model after every call, on drawn settings.
+- Which bursts are judged as one splice, and so that a lot isn't failed for splices without cause.
 - The order of the missed demands, and that none is listed twice. The plain model checks those, and every figure and decision, too.
 - Which reason and which grade are given when settings are refused, and that memory doesn't grow with the lot.
 - The C caller, on lots of up to 100 km, on damaged lines and on a full disk.
