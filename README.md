@@ -93,29 +93,47 @@ A lot is `too_short` for a grade if it has no full stretch, or is under the grad
 ### Judged splices
 Slubs at 110 and 111.6 m are two splices with a reach of 1 m. For a tighter grade that also rejects a milder slub at 110.8 m, they're one. Tightening a grade mustn't make a lot pass, so the demand goes by `judged_splices_per_100_km`, in which that burst is two for both grades. There, a fault only holds others together if any grade that rejects them would have to reject it too. NOTES.md has the exact rule.
 
-A burst is judged as one splice if all its faults are within reach of each other. So is a longer one of one kind whose faults are alike, or only get worse and then milder. So the two figures are usually the same, and the sample caller only prints the judged one if it's higher.
+A burst is judged as one splice if all its faults are within reach of each other. So is a longer one of one kind whose faults have just the same size and length, or only get worse and then milder. Other long bursts can be judged as several, even if their sizes only differ by one percent. The sample caller only prints the judged figure if it's higher.
 
 It errs toward failing, since knowing just what each looser grade would need takes memory that grows with the lot. So a lot with bursts that hang on milder or unlike faults can fail, though no one looser grade would have too many splices.
 
 ## What's proved
 These hold for any settings that are accepted, and any sequence of calls. The laws about whole lots are in [proved.stet](proved.stet).
-- Settings are accepted exactly when none of the reasons in `yarn_BadSettings` applies.
+
+**Readings and faults**
+- A reading that's taken while the yarn is stopped, or that goes backward, returns no faults and changes nothing at all. The lot's length is the furthest total that was pushed.
+- The normal starts at the nominal, and only changes as a stretch ends. It becomes the stretch's mean, in which a reading counts as at most a quarter off, so it never moves by more than a quarter at a time.
+- A reading that's at least the table's first percent from the normal is part of a fault. That fault is returned once, by `finish` at the latest.
+- A fault begins and ends with such readings, and its size is their largest deviation. It's over just when more than `join_um` has passed without one, or at `finish`. Two faults of one kind never overlap.
 - Each fault that's returned belongs to exactly one class and is counted once, in that class. The summary's class counts add up to its total.
-- Each grade's cuts are the number of returned faults that it rejects.
-- Each grade's splices are exactly those that the returned faults need, even when a long fault is returned after others that lie inside it. It never has more splices than cuts, and has none only if it has no cuts.
-- The reach changes no fault, class count, cut or roller verdict, and no decision of a grade that has no demand on splices. That compares two lots with the same calls.
-- Lowering a grade's limits, or adding one, never lets a rejected fault pass. A fault that's larger or longer than a rejected one is rejected too.
-- Yarn that a grade cut is still cut if you also lower the table's first percents or raise `join_um`. That compares two finished lots with the same readings, nominal and stretch. Two cuts may merge into one.
-- A reading that's taken while the yarn is stopped, or that goes backward, returns no faults and changes nothing at all, so no figure or decision either. The lot's length is the furthest total that was pushed.
-- The normal starts at the nominal, and only changes as a stretch ends. It becomes the stretch's mean, in which a reading counts as at most a quarter off, so it never moves by more than a quarter. A deviation reaches a percent exactly when the thickness is that far from the normal.
-- A reading whose deviation reaches the table's first percent is part of a fault, which is returned once, by `finish` at the latest. A fault begins and ends with such readings, and its size is their largest deviation. It ends just when more than `join_um` has passed without one, or at `finish`. Two faults of one kind never overlap.
-- The summary has a report for each roller, and `also_fits` always gives the position of another one.
-- There are figures exactly when the lot is at least one stretch long. Each is exact for any readings, and the two stretches are the worst, as defined above. The judged splices are an exception: they're only proved to lie between the splices and the cuts, and not to let a tightened grade pass.
-- A lot passes a grade exactly when it's long enough and meets every demand, by the figures and verdicts in that summary. If it's long enough and fails, just the demands that it missed are listed. The grade that's named is the first that passes. Rounding never lets a lot pass whose offset, cuts or splices are over the demand.
-- Tightening a grade's limits or demands, or adding one, never makes a lot pass that didn't. That compares two lots with the same calls, whose settings only differ in their grades.
+
+**Cuts and splices**
+- Each grade's cuts are the number of returned faults that it rejects. A fault that's at least as large and as long as a rejected one of its kind is rejected too.
+- Each grade's splices are exactly those that its cuts need, even when a long fault is returned after others that lie inside it. It never has more splices than cuts, and has none only if it has no cuts.
+- Changing the reach changes no fault, class count, cut or roller verdict, and no decision of a grade that has no demand on splices.
+
+**Figures and decisions**
+- There are figures exactly when the lot is at least one stretch long. Apart from the judged splices, each figure and the two worst stretches are just as defined above, for any readings.
+- A lot passes a grade exactly when it's long enough and meets every demand, going by that summary. If it's long enough and fails, just the demands that it missed are listed. The grade that's named is the first that passes.
+- A lot never passes if its offset, cuts or splices are over the demand, even by less than the rounding.
+- **Two demands go by answers that are partly only tested.** The one for no pattern goes by the rollers' verdicts, which are covered below. The one on splices goes by the judged splices, which are proved to lie between the splices and the cuts, but not to be as low as they should be. So it isn't proved that a lot with few enough splices meets that demand, and [sometimes it doesn't](#judged-splices).
+
+**Tightening,** with the same readings
+- Lowering a grade's limits, or giving it another limit, never lets a rejected fault pass.
+- Yarn that a grade cut is still cut by the end of the lot if you also lower the table's first percents or raise `join_um`. Two cuts may merge into one.
+- Tightening a grade's limits or demands, or giving it more of either, never makes a lot pass that didn't, so long as the other settings stay the same.
+
+**Settings and safety**
+- Settings are accepted exactly when none of the reasons in `yarn_BadSettings` applies. That takes the C values to be valid: a limit whose `kind` is neither thick nor thin aborts your program.
 - No index is out of range and no sum overflows, apart from counts of faults and turns, which are checked at run time.
 
-For the rollers, the proofs stop at the statistics. Given what those found, a roller is never called worn or given a shorter spacing unless faults keep their place on its turn. A pattern that leans to one side is never given a shorter spacing, or put down to a roller of under two thirds the size, though the other kind of fault may be. It's called worn unless faults also keep their place on a roller that's within both their tolerances and 0.6% of each. **Finding a pattern, and whether it keeps its place or leans, is only tested.** So are rules 6 to 8 of NOTES.md as a whole.
+**Rollers**
+
+**It isn't proved that a worn roller is named, or that a sound one isn't** (rules 6 to 8 of NOTES.md). Statistics decide whether there's a pattern, and whether its faults keep their place on the turn or lean to one side of it, and those are only tested. [REVIEWS.md](REVIEWS.md) lists the mistakes that reviews have found. What's proved is the step from those findings to a verdict:
+- The summary has a report for each roller, and `also_fits` always gives the position of another one.
+- A roller is only called worn or given a shorter spacing if faults were found to keep their place on its turn.
+- A roller whose pattern leans to one side is called worn, unless faults also keep their place on another that's too close in size to tell from it. That's within both their tolerances and about 0.6% of each.
+- Such a roller is never given a shorter spacing. Nor is that pattern put down to a roller of under two thirds its size, though faults of the other kind may be.
 
 ## What's only tested
 - The verdicts on rollers, on made-up yarn, including drawn patches, eccentric rollers and unlisted parts, with slip, skipped marks and random faults. They're statistical, and nothing here has been tried on a real sensor.
