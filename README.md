@@ -129,11 +129,13 @@ These hold for any settings that are accepted, and any sequence of calls. The la
 
 **Rollers**
 
-**It isn't proved that a worn roller is named, or that a sound one isn't** (rules 6 to 8 of NOTES.md). Statistics decide whether there's a pattern, and whether its faults keep their place on the turn or lean to one side of it, and those are only tested. [REVIEWS.md](REVIEWS.md) lists the mistakes that reviews have found. What's proved is the step from those findings to a verdict:
+**It isn't proved that a worn roller is named, or that a sound one isn't** (rules 6 to 8 of NOTES.md). Statistics find whether there's a pattern, and whether its faults keep their place on the turn or lean to one side of it. Those findings are only tested, and can be wrong or missing. The last two also wait until the faults are shown to go round every listed roller that's over twice as long. So listing a long roller can leave a plainly worn one at `no_pattern`, and let the lot pass. [REVIEWS.md](REVIEWS.md) lists the mistakes that reviews have found.
+
+What's proved is the step from those findings to a verdict:
 - The summary has a report for each roller, and `also_fits` always gives the position of another one.
-- A roller is only called worn or given a shorter spacing if faults were found to keep their place on its turn.
-- A roller whose pattern leans to one side is called worn, unless faults also keep their place on another that's too close in size to tell from it. That's within both their tolerances and about 0.6% of each.
-- Such a roller is never given a shorter spacing. Nor is that pattern put down to a roller of under two thirds its size, though faults of the other kind may be.
+- A roller is only called worn or given a shorter spacing if faults were found to keep their place on its turn, or on a shorter spacing that goes all the way round it.
+- Once a roller's pattern is found to lean to one side, it's never given a shorter spacing. It's called worn, unless faults also keep their place on another roller of nearly its size, and then it may get `also_fits`. Sizes are that near if they differ by no more than the two tolerances plus about 0.6% of each size.
+- That pattern is never put down to a roller of under two thirds the size, though faults of the other kind may be.
 
 ## What's only tested
 - The verdicts on rollers, on made-up yarn, including drawn patches, eccentric rollers and unlisted parts, with slip, skipped marks and random faults. They're statistical, and nothing here has been tried on a real sensor.
