@@ -104,6 +104,27 @@ has "Splices per 100 km for fine cloth: 100"
 has "First grade that it passes: fine"
 if grep -q judged dist/report.txt; then fail "a short burst was judged as more than one splice"; fi
 
+# Prints a kilometer with so many slubs of this length and thickness, from a start and a step in mm.
+slubs() {
+  awk -v count=$1 -v mm=$2 -v thickness=$3 -v start=$4 -v step=$5 'BEGIN {
+    for (i = 0; i < count; i++) {
+      at = (start + i * step) * 1000
+      printf "%.0f 1000\n%.0f %d\n", at, at + mm * 1000, thickness
+    }
+    print "1000000000 1000"
+  }'
+}
+
+misses() { grep '^- ' dist/report.txt || true; }
+too_many_cuts="- It needs over 1000 cuts per 100 km."
+
+# A slub in every meter is one splice, but too many cuts.
+slubs 1000 4 2600 0 1000 | dist/inspect_checked > dist/report.txt
+has "Cuts for fine cloth: 1000"
+has "Splices for fine cloth: 1"
+[ "$(misses)" = "$too_many_cuts" ] || fail "a slub in every meter"
+has "First grade that it passes: coarse"
+
 # A kilometer with no yarn.
 echo "1000000000 0" | grade
 has "- Its evenness figure is over 12.00%."
