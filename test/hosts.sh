@@ -125,6 +125,24 @@ has "Splices for fine cloth: 1"
 [ "$(misses)" = "$too_many_cuts" ] || fail "a slub in every meter"
 has "First grade that it passes: coarse"
 
+# However few splices they need, each grade takes ten cuts in a kilometer, and no more.
+for step in 50 333 1000; do
+  for count in 10 11 40; do
+    for slub in "4 2600 fine" "20 3600 coarse"; do
+      set -- $slub
+      slubs $count $1 $2 110000 $step | dist/inspect > dist/report.txt
+      has "Cuts per 100 km for $3 cloth: ${count}00"
+      has "Splices per 100 km for $3 cloth: 100"
+      case "$count $3" in
+        10*) expected="" ;;
+        *fine) expected=$too_many_cuts ;;
+        *) expected=$(printf '%s\n' "$too_many_cuts" "$too_many_cuts") ;;
+      esac
+      [ "$(misses)" = "$expected" ] || fail "$count slubs for $3, $step mm apart"
+    done
+  done
+done
+
 # A kilometer with no yarn.
 echo "1000000000 0" | grade
 has "- Its evenness figure is over 12.00%."
