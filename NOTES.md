@@ -1,8 +1,7 @@
 # Notes
 
 ## Open questions
-1. **Should rule 10 give way for the demand on splices?** Counted as the ticket asks, a tighter limit can mean fewer splices. Slubs at 110 and 111.6 m are two with a reach of 1 m, but a grade that also rejects a milder one at 110.8 m has one, and so could pass a lot that the looser grade fails. Rule 10 has been kept. The splices and their figure are as asked, but the demand goes by a second figure, the judged splices per 100 km, in which that burst is still two. So a lot with such bursts can fail though its splices are within the demand, and now and then though every looser grade's are too, since telling those apart would take memory that grows with the lot. If the answer is yes, the second figure can go.
-2. **Should there be a longest splice?** There's none, so a kilometer with the same slub in every meter is one splice with a reach of 1 m, and passes the sample's fine grade now that it has no demand on cuts.
+None.
 
 ## Rules that must always hold
 1. Each fault belongs to exactly one class, and the class counts add up to the total.
@@ -37,6 +36,7 @@ README.md gives the limits of rules 6 to 8, which the owner has accepted.
 - The yarn between two faults runs from the end of one to the start of the other. There's none if they touch or overlap, so they share a splice even with a reach of 0.
 - Sharing a splice carries on from fault to fault, however long the burst gets. A fault that the grade doesn't reject joins nothing, and neither `finish` nor a stretch's end parts a splice.
 - A grade's splices can go down in mid-lot, when a long fault is returned that joins those of the other kind inside it.
+- The demand on splices goes by the judged figure so that rule 10 holds, though a lot can then fail with few enough splices. The owner has settled that, and that there's no longest splice.
 - Judged splices take a grade's rejected faults in the order that they end. One is counted if it begins more than the reach past the end of the last that was counted, unless the fault just before it is within reach and as bad. The end of a counted fault moves on over each next one that's within reach and as bad as the one before. "As bad" means of the same kind, and no smaller or shorter.
 - Missed demands are listed in the order evenness, offset, cuts, off count, pattern, splices. A lot that's too short for a grade has none listed, though it has the grade's figures once a stretch is full.
 - Any verdict but `no_pattern` misses the demand for no pattern. If no rollers are listed, that demand is always met.

@@ -88,7 +88,7 @@ A lot is `too_short` for a grade if it has no full stretch, or is under the grad
 - Compare evenness figures only between lots that were read equally often. A reading stands for all the yarn since the last, so fewer readings can hide unevenness.
 - A lower first percent in the table or a longer `join_um` can merge cuts, and so let a lot pass. Tightening a grade itself never does.
 - `no_pattern` goes by the verdicts on the listed rollers, so it has the limits that are given above.
-- A splice can be any length, so a kilometer with the same slub in every meter is one splice with a reach of 1 m. Demand cuts as well to fail such yarn.
+- A splice can be any length, so a kilometer with the same slub in every meter is one splice with a reach of 1 m. Demand cuts as well to fail such yarn, as the sample's grades do with up to 1,000 per 100 km.
 
 ### Judged splices
 Slubs at 110 and 111.6 m are two splices with a reach of 1 m. For a tighter grade that also rejects a milder slub at 110.8 m, they're one. Tightening a grade mustn't make a lot pass, so the demand goes by `judged_splices_per_100_km`, in which that burst is two for both grades. There, a fault only holds others together if any grade that rejects them would have to reject it too. NOTES.md has the exact rule.

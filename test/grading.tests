@@ -19,6 +19,7 @@ const fine = Grade {
     min_length_um: km,
     max_evenness: 1200,
     max_offset: 300,
+    max_cuts_per_100_km: 1000,
     off_count: OffCount { limit_percent: 10, max_share: 200 },
     no_pattern: true,
     max_splices_per_100_km: 200,
@@ -30,7 +31,12 @@ const coarse = Grade {
     Limit { kind: :thick, percent: 250, length_um: 20 * mm },
     Limit { kind: :thin, percent: 45, length_um: 320 * mm },
   ],
-  demands: Demands { min_length_um: 100 * meter, max_evenness: 2000, max_splices_per_100_km: 200 },
+  demands: Demands {
+    min_length_um: 100 * meter,
+    max_evenness: 2000,
+    max_cuts_per_100_km: 1000,
+    max_splices_per_100_km: 200,
+  },
 }
 
 fn fine_with(max_cuts_per_100_km: Int?, max_splices_per_100_km: Int?) -> Grade {

@@ -89,7 +89,7 @@ vary() {
 }
 
 # It fails both grades if they demand cuts instead.
-vary 's/max_splices_per_100_km = /max_cuts_per_100_km = /'
+vary '/max_cuts_per_100_km = /d; s/max_splices_per_100_km = /max_cuts_per_100_km = /'
 dist/varied < dist/four_faults.txt > dist/report.txt
 [ "$(grep -cx -e '- It needs over 200 cuts per 100 km.' dist/report.txt)" = 2 ] || fail "cuts"
 has "First grade that it passes: none"

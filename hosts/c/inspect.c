@@ -34,6 +34,7 @@ static yarn_Grade grades[] = {
       .min_length_um = SOME(1000 * METER),
       .max_evenness = SOME(1200),
       .max_offset = SOME(300),
+      .max_cuts_per_100_km = SOME(1000),
       .off_count = SOME({.limit_percent = 10, .max_share = 200}),
       .no_pattern = true,
       .max_splices_per_100_km = SOME(200),
@@ -44,6 +45,7 @@ static yarn_Grade grades[] = {
     .demands = {
       .min_length_um = SOME(100 * METER),
       .max_evenness = SOME(2000),
+      .max_cuts_per_100_km = SOME(1000),
       .max_splices_per_100_km = SOME(200),
     },
   },
