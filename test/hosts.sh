@@ -46,6 +46,21 @@ accepted_bytes() {
 [ "$(accepted_bytes '5@0')" = "9 32 " ] || fail "the bytes between two numbers"
 [ "$(accepted_bytes '5 5@7 7')" = "10 " ] || fail "the bytes between two readings"
 
+# Inspects the readings on standard input, and expects no summary because this line goes too far back.
+stops_at() {
+  status=0
+  dist/inspect_checked > dist/report.txt 2> dist/errors.txt || status=$?
+  [ $status = 1 ] && ! grep -qv ' m: ' dist/report.txt || fail "line $1 went back, and was let by"
+  [ "$(tail -n 1 dist/errors.txt)" = "Line $1 goes back more than 1 m, so the lot can't be judged." ] \
+    || fail "the message for line $1"
+}
+
+# One wild total after 200 m would hide the slubs in the other 800.
+awk 'BEGIN { for (x = 2000; x <= 1e9; x += 2000) {
+  printf "%.0f %d\n", x, (x > 201e6 && (x - 2000) % 3e6 < 4000 ? 2600 : 1000)
+  if (x == 200e6) print "9000000000 1000" } }' > dist/wild.txt
+stops_at 100002 < dist/wild.txt
+
 # A report that can't be written is a failure.
 status=0
 echo "1000 1000" | dist/inspect_checked > /dev/full 2> dist/errors.txt || status=$?
