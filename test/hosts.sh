@@ -61,6 +61,30 @@ awk 'BEGIN { for (x = 2000; x <= 1e9; x += 2000) {
   if (x == 200e6) print "9000000000 1000" } }' > dist/wild.txt
 stops_at 100002 < dist/wild.txt
 
+# The limit is 1 m behind the furthest total, which is zero at first.
+totals() { printf '%s 1000\n' "$@"; }
+totals 5000000 4000000 6000000 | dist/inspect_checked > dist/report.txt 2> dist/errors.txt
+has "Length: 6.000 m, faults: 0"
+[ "$(cat dist/errors.txt)" = "Line 2 goes backward, and was skipped." ] || fail "going back 1 m"
+totals 5000000 3999999 6000000 | stops_at 2
+totals 5000000 4400000 3800000 | stops_at 3
+[ "$(head -n 1 dist/errors.txt)" = "Line 2 goes backward, and was skipped." ] || fail "two steps back"
+totals -1000001 | stops_at 1
+totals 9223372036854775807 -9223372036854775808 | stops_at 2
+
+# However the totals wander, a lot is judged just if none was more than 1 m behind an earlier one.
+for seed in $(seq 100); do
+  awk -v s=$seed 'BEGIN { for (i = 0; i < 12; i++) {
+    s = s * 16807 % 2147483647; x += (s % 9 - 3) * 250000; print x, 1000 } }' > dist/wandering.txt
+  line=$(awk '$1 < most - 1e6 { print NR; exit } $1 > most { most = $1 }' dist/wandering.txt)
+  if [ -n "$line" ]; then
+    stops_at "$line" < dist/wandering.txt
+  else
+    dist/inspect < dist/wandering.txt > dist/report.txt 2> dist/errors.txt || fail "seed $seed"
+    has "First grade that it passes: none"
+  fi
+done
+
 # A report that can't be written is a failure.
 status=0
 echo "1000 1000" | dist/inspect_checked > /dev/full 2> dist/errors.txt || status=$?
