@@ -17,11 +17,13 @@ None.
 11. Readings taken while the yarn is stopped change no figure and no decision.
 12. A grade never has more splices than cuts, and has none only if it has no cuts.
 13. The splice reach changes no fault, class, cut or roller verdict, and no decision of a grade that has no demand on splices.
+14. The sample caller never judges a lot in which a total went back more than 1 m.
 
 README.md gives the limits of rules 6 to 8, which the owner has accepted.
 
 ## Other rules
 - A reading that repeats the total length was taken while the yarn was stopped.
+- The furthest total is zero at first, so the sample caller also stops at a first total of under -1 m. The faults that it has printed before it stops stay printed.
 - A reading stands for all the yarn since the one before it. If readings are missed, the next one's thickness is taken for the whole gap.
 - Sizes are whole percents, rounded toward zero.
 - A stretch ends with the first reading that completes it. In its mean, a reading counts as at most a quarter over or under the normal, and never as less than one sensor unit.

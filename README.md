@@ -15,10 +15,12 @@ out/yarn.h describes every type. Lengths are in micrometers, and a thickness is 
 | Call | What it does |
 |-|-|
 | `yarn_Lot_new(&settings)` | Begins a lot, or says which setting is wrong. |
-| `yarn_Lot_push(&lot, traveled_um, thickness)` | Takes a reading, and returns the faults that it finishes. `traveled_um` is the **total since the lot began**. A total that goes backward is refused and changes nothing, so you can carry on. |
+| `yarn_Lot_push(&lot, traveled_um, thickness)` | Takes a reading, and returns the faults that it finishes. `traveled_um` is the **total since the lot began**. A total that goes backward is refused and changes nothing. |
 | `yarn_Lot_finish(&lot)` | Returns the faults that were still open. Call it before the last summary. |
 | `yarn_Lot_summary(&lot)` | Sums up the readings so far and the faults that have been returned, and decides each grade on those. |
 | `yarn_Grade_rejects(&grade, &fault)` | Says whether a grade would cut a fault. |
+
+**It's only safe to carry on after a small step back,** as when the yarn rolls back at a stop. After a large one, an earlier total may have been wild, or the counter reset. Every reading is then refused until the total catches up, so that yarn's faults are never seen, and nothing in the summary shows it. The refusal gives `furthest_um`. If a total is more than 1 m behind that, the sample caller stops with status 1 and no summary, and yours should too. **A wild total with no lower one after it is taken for missed readings,** so its thickness stands for all the yarn up to it.
 
 Free each result with `yarn_drop_FindingList`, `yarn_drop_Summary` or `yarn_drop_Lot`. Use a lot from one thread at a time. Its memory doesn't grow with the length of the yarn.
 
@@ -146,4 +148,4 @@ What's proved is the step from those findings to a verdict:
 - Which bursts are judged as one splice, and so that a lot isn't failed for splices without cause.
 - The order of the missed demands, and that none is listed twice. The plain model checks those, and every figure and decision, too.
 - Which reason and which grade are given when settings are refused, and that memory doesn't grow with the lot.
-- The C caller, on lots of up to 100 km, on damaged lines and on a full disk.
+- The C caller, on lots of up to 100 km, on damaged lines, on totals that go back and on a full disk.

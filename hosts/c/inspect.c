@@ -232,7 +232,7 @@ static bool parse_reading(const char *line, int64_t *traveled_um, uint32_t *thic
   return errno == 0 && is_parted && *end == '\0' && value == *thickness;
 }
 
-// Pushes every reading, and returns false if they couldn't all be read.
+// Pushes every reading, and returns false if they couldn't all be read, or can't be trusted.
 static bool read_sensor(yarn_Lot *lot) {
   char line[100];
   for (long long number = 1; read_line(line, sizeof line); number++) {
@@ -244,8 +244,15 @@ static bool read_sensor(yarn_Lot *lot) {
     }
 
     yarn_FindingListOrWentBackward pushed = yarn_Lot_push(lot, traveled_um, thickness);
-    if (pushed.kind == yarn_FindingListOrWentBackward_ok) report_faults(&pushed.ok);
-    else fprintf(stderr, "Line %lld goes backward, and was skipped.\n", number);
+    if (pushed.kind == yarn_FindingListOrWentBackward_ok) {
+      report_faults(&pushed.ok);
+    } else if (traveled_um >= pushed.failed.furthest_um - METER) {
+      fprintf(stderr, "Line %lld goes backward, and was skipped.\n", number);
+    } else {
+      // The furthest total may be the wrong one, and then all the yarn up to it would go unseen.
+      fprintf(stderr, "Line %lld goes back more than 1 m, so the lot can't be judged.\n", number);
+      return false;
+    }
   }
   if (ferror(stdin)) perror("Can't read the readings");
   return !ferror(stdin);
