@@ -1,10 +1,11 @@
 // Runs whole lots with the sample caller's settings, and checks their figures and decisions.
 
+import math { tau }
 import yarn {
-  Decision, Demands, Grade, GradeFigures, Limit, Lot, LotFigures, OffCount, Settings, Stretch,
-  Summary, Table,
+  Decision, Demands, Grade, GradeFigures, Limit, Lot, LotFigures, OffCount, Roller, Settings,
+  Stretch, Summary, Table, Verdict,
 }
-import ./spinning { back, front_bottom, front_top, meter, mm }
+import ./spinning { back, blame, front_bottom, front_top, meter, mm, roving }
 
 const km = 1000 * meter
 
@@ -43,7 +44,11 @@ fn fine_with(max_cuts_per_100_km: Int?, max_splices_per_100_km: Int?) -> Grade {
   Grade { ..fine, demands: Demands { ..fine.demands, max_cuts_per_100_km, max_splices_per_100_km } }
 }
 
-fn new_lot(grades: [Grade] = [fine, coarse], splice_reach_um: Int = meter) -> Lot {
+fn new_lot(
+  grades: [Grade] = [fine, coarse],
+  splice_reach_um: Int = meter,
+  rollers: [Roller] = [front_bottom, front_top, back],
+) -> Lot {
   Lot.new(Settings {
     nominal_thickness: 1000,
     stretch_um: 20 * meter,
@@ -54,7 +59,7 @@ fn new_lot(grades: [Grade] = [fine, coarse], splice_reach_um: Int = meter) -> Lo
       lengths_um: [0, 10 * mm, 20 * mm, 40 * mm, 80 * mm, 320 * mm],
     },
     grades,
-    rollers: [front_bottom, front_top, back],
+    rollers,
     splice_reach_um,
   })
 }
@@ -409,4 +414,69 @@ test "the longest reach joins the two ends of the longest lot" {
   }
 
   expect finished(edit lot).splices == [splices]
+}
+
+// The reviews draw their readings with this, and not with `random`.
+fn next_draw(draw: Int) -> Int { draw * 16_807 % 2_147_483_647 }
+
+fn verdicts(summary: Summary) -> List<Verdict> { summary.rollers.map(report => report.verdict) }
+
+fn expect_only_worn(summary: Summary, worn: Int) {
+  var expected = List.filled(summary.rollers.size, Verdict.no_pattern)
+  expected[worn] = :worn
+  expect blame(verdicts(summary)) == expected
+}
+
+// A roller marks so many turns in a row, and then misses `least_missed` or up to 49 more.
+fn with_runs(roller: Roller, run: Int, least_missed: Int) -> Summary {
+  var lot = new_lot(), draw = 1, from = 0
+  run_to(edit lot, 5 * km, at => {
+    turn = at / roller.circumference_um
+    if turn >= from + run {
+      draw = next_draw(draw)
+      from = turn + least_missed + draw % 50
+    }
+
+    if turn >= from and at % roller.circumference_um < 4 * mm { 1600 } else { 1000 }
+  })
+
+  finished(edit lot)
+}
+
+test "a front roller that marks in runs is worn, and fails the lot" {
+  set_time_limit(120s)
+
+  worn = each(0, 1)
+  (run, least_missed) = each((12, 25), (12, 10), (8, 25), (16, 25))
+  summary = with_runs([front_bottom, front_top][worn], run, least_missed)
+  if (worn, run, least_missed) == (1, 12, 25) { expect summary.fault_count == 10_452 }
+  expect_only_worn(summary, worn)
+  expect decisions(summary) == [:failed([:no_pattern]), :passed]
+}
+
+test "a front roller that slips within its tolerance is worn, though a 20 m one is listed" {
+  (tolerance_um, swing_um) = each((mm, 900.0), (2 * mm, 1200.0), (2 * mm, 1500.0), (2 * mm, 1800.0))
+  fronts = [front_bottom, front_top].map(roller => Roller { ..roller, tolerance_um })
+  var lot = new_lot(rollers: fronts + [back, roving]), mark_um = 0.0
+  run_to(edit lot, km, at => {
+    if F64(at) > mark_um + 4000.0 {
+      mark_um += 84_800.0 + swing_um * (0.8 + tau * F64(at) / 1e7).sin()
+    }
+
+    if F64(at) > mark_um { 1500 } else { 1000 }
+  })
+
+  summary = finished(edit lot)
+  expect_only_worn(summary, 0)
+  expect decisions(summary) == [:failed([:no_pattern]), :passed]
+}
+
+test "twelve marks that are a front turn apart on every back turn are the back roller's wear" {
+  var lot = new_lot(rollers: [front_bottom, front_top, back, roving].first_items(each(3, 4)))
+  run_to(edit lot, km, at => {
+    place_um = (at - 1) % back.circumference_um
+    if place_um < 12 * 94_200 and place_um % 94_200 < 4 * mm { 1600 } else { 1000 }
+  })
+
+  expect_only_worn(finished(edit lot), 2)
 }
