@@ -1,0 +1,147 @@
+// Checks whose wear it is when marks keep their place on a front roller, and longer ones are
+// listed.
+
+import math { tau }
+import random
+import yarn { Roller, Verdict }
+import ./spinning {
+  Frame, Mark, back, blame, front_bottom, front_top, meter, mm, roving, scattered, turning,
+}
+
+type Front = Int where 0 <= it <= 1
+const fronts = [front_bottom, front_top]
+
+// How long each turn really is. The slip swings by a percent of the tolerance, over so many turns.
+type SwingPercent = Int where 0 <= it <= 100
+type SwingTurns = Int where 20 <= it <= 400
+data Slip { percent: SwingPercent, turns: SwingTurns, phase: u8 }
+
+fn Slip.turn_um(self, roller: Roller, turn: Int) -> Int {
+  share = (tau * (F64(turn) / F64(@turns) + F64(@phase) / 256.0)).sin()
+  off_um = share * F64(roller.tolerance_um * @percent / 100)
+  roller.circumference_um + (off_um.to_int() else panic("it's within the tolerance"))
+}
+
+const no_slip = Slip { percent: 0, turns: 20, phase: 0 }
+
+// Returns the marks of so many runs. After each, `least_missed` turns or up to 49 more are missed.
+fn in_runs(
+  roller: Roller,
+  runs: Int,
+  run: Int,
+  least_missed: Int,
+  slip: Slip,
+  seed: u32,
+) -> List<Mark> {
+  var rng = random.new(seed), marks = List<Mark>(), start_um = 0, turn = 0
+  for _ in 0..runs {
+    for in_run in 0..run + least_missed + rng.below(50) {
+      turn += 1
+      start_um += slip.turn_um(roller, turn)
+      if in_run < run { marks.push(Mark { start_um, length_um: 4 * mm }) }
+    }
+  }
+
+  marks
+}
+
+fn only_worn(count: Size, worn: Int) -> List<Verdict> {
+  List.filled_by(count, at => if at == worn { Verdict.worn } else { :no_pattern })
+}
+
+type Run = Int where 8 <= it <= 60
+type Missed = Int where 0 <= it <= 150
+type LongerMm = Int where 200 <= it <= 4000
+
+test "a roller whose marks come in runs is worn, whatever longer one is listed" (
+  worn: Front,
+  run: Run,
+  least_missed: Missed,
+  longer_mm: LongerMm,
+  slip: Slip,
+  seed: u32,
+) {
+  set_time_limit(120s)
+
+  longer = Roller { circumference_um: longer_mm * mm, tolerance_um: longer_mm * 10 }
+  marks = in_runs(fronts[worn], 800 / run + 20, run, least_missed, slip, seed)
+  expect Frame { rollers: [fronts[worn], longer] }.marked(marks)[0] is :worn
+}
+
+test "runs are one roller's wear and no other's, though they're far apart or among random faults" {
+  set_time_limit(120s)
+
+  (run, least_missed, random_faults) =
+    each((8, 300, 0), (12, 1500, 0), (12, 25, 1000), (56, 150, 0))
+  marks = in_runs(front_top, 80, run, least_missed, no_slip, 1)
+  random_marks = scattered(random_faults, 500 * meter, 1)
+  expect blame(Frame {}.marked(marks + random_marks)) == only_worn(3, 1)
+}
+
+type ToleranceMm = Int where 1 <= it <= 2
+type LongestM = Int where 5 <= it <= 30
+
+test "a roller that marks every turn is worn, however it slips and whatever is listed" (
+  worn: Front,
+  tolerance_mm: ToleranceMm,
+  longest_m: LongestM,
+  slip: Slip,
+) {
+  set_time_limit(120s)
+
+  roller = Roller { ..fronts[worn], tolerance_um: tolerance_mm * mm }
+  longest = Roller { circumference_um: longest_m * meter, tolerance_um: longest_m * 10 * mm }
+  marks = in_runs(roller, 1, 1000, 0, slip, 0)
+  expect blame(Frame { rollers: [roller, longest] }.marked(marks)) == only_worn(2, 0)
+}
+
+type Percent = Int where 20 <= it <= 100
+
+// Returns a patch whose ends are the most front turns apart that fit in half of the longer one's.
+// It has a percent of the marks between those, and shows on a percent of the turns.
+fn patch_on(
+  longer: Roller,
+  front: Roller,
+  turns: Int,
+  percents: (Percent, Percent),
+  slip: Slip,
+  seed: u32,
+) -> List<Mark> {
+  last = (longer.circumference_um / 2 - 1) / front.circumference_um
+  var rng = random.new(seed), marks = List<Mark>(), start_um = 0
+  steps = List
+    .filled_by(last + 1, step => step)
+    .filter(step => { step == 0 or step == last or rng.below(100) < percents.0 })
+
+  for turn in 0..turns {
+    start_um += slip.turn_um(longer, turn)
+    if rng.below(100) >= percents.1 { continue }
+    for step in steps {
+      marks.push(Mark { start_um: start_um + step * front.circumference_um, length_um: 4 * mm })
+    }
+  }
+
+  marks
+}
+
+test "a front roller isn't blamed for a patch on a longer one that slips, and comes and goes" (
+  front: Front,
+  is_roving: Bool,
+  percents: (Percent, Percent),
+  slip: Slip,
+  seed: u32,
+) {
+  set_time_limit(120s)
+
+  (longer, turns) = if is_roving { (roving, 15) } else { (back, 150) }
+  marks = patch_on(longer, fronts[front], turns, percents, slip, seed)
+  verdicts =
+    Frame { rollers: [fronts[front], longer] }.marked(marks + scattered(100, 300 * meter, seed))
+  expect verdicts[0] is :no_pattern
+}
+
+test "a hundred marks that are a front turn apart on a 20 m roller are its wear" {
+  offsets_um = List.filled_by(100, step => step * front_top.circumference_um)
+  marks = turning(30, roving.circumference_um, offsets_um, 4 * mm)
+  expect blame(Frame { rollers: [front_top, back, roving] }.marked(marks)) == only_worn(3, 2)
+}
