@@ -31,7 +31,7 @@ Free each result with `yarn_drop_FindingList`, `yarn_drop_Summary` or `yarn_drop
 - **A grade** has a list of limits. It cuts a fault that reaches both the percent and the length of any limit of that kind.
 - **A splice** takes out a burst. Two faults that a grade rejects share one if no more than `splice_reach_um` lies between them, whatever their kinds, and that carries on from fault to fault. The reach is zero unless it's set, and then only faults that touch or overlap share.
 - **A roller** shows a pattern when faults of one kind come one circumference apart far more often than chance explains. If the yarn is drafted after a roller, give its circumference times the draft.
-- **It's only blamed if the faults keep their place** on its turn, up to 16 turns later, and go all the way round any listed roller that's over twice as long. Otherwise it shows `no_pattern`, or one that `also_fits` the roller that's the cause.
+- **It's only blamed if the faults keep their place** on its turn, up to 16 turns later, and go all the way round any listed roller that's over twice as long. They may come in runs, or slip within its tolerance. Otherwise it shows `no_pattern`, or one that `also_fits` the roller that's the cause.
 - **It's then called `worn`,** unless the pattern `also_fits` another roller or repeats at a `shorter_spacing`. In those cases, mend the other cause and run again, since it can hide wear in this roller. Faults that lean to one side of the turn are never put down to anything shorter.
 - **A shorter spacing** has to go on all the way round the turn, though it may skip many steps. Faults that keep to under half of each turn are wear, however they're spaced there.
 
@@ -40,6 +40,7 @@ The first rule is that **faults that keep their place on a roller's turn are tha
 - A part that isn't listed is taken for a roller that it's that close to. If faults keep their place on two listed rollers that are within both their tolerances and 0.6% of each, each `also_fits` the other, and neither is called worn.
 - An unlisted part can be taken for a roller that goes into it a whole number of times, if it has marks that roller's circumference apart. With just two marks, the part has to be at most three of the roller's turns long, and a ratio such as 3 to 2 will do. With five nicks, it happens to about one part in 25, and it often happens to an eccentric part of three times the roller's size. List the part to settle it.
 - Rarely, a few marks that span nearly half of a listed roller's turn get a sound one blamed too, if their sizes are in a simple ratio such as 2 to 1.
+- If a front roller marks in runs that come about one back turn apart, give or take a fifth, they keep their place on the back roller for a while, and it can be called worn too.
 - Two marks on a front roller that are about `join_um` apart can join and part as they creep past the readings. If that happens to repeat once in each turn of the back roller, it's called worn too. The same goes for two worn front rollers whose marks meet once in each of its turns.
 
 The second is that **a roller isn't named until its own faults stand out.** A short lot or a faint pattern gives `no_pattern`. So do under about a tenth of the faults of a kind, however long the lot, such as one mark on each back turn among four random faults a meter. So do five or more evenly spaced marks that are under 20 mm apart all the way round. Where there are two troubles, one can hide the other, so mend what's named and run again:
@@ -47,6 +48,8 @@ The second is that **a roller isn't named until its own faults stand out.** A sh
 - A patch on the back roller shows beside a worn front one if it has about a seventh of the faults, though in about one other mill in ten it takes more. Otherwise the back roller `also_fits` the front one, or shows no pattern.
 - A back roller that's so eccentric that the front one's faults only reach the table in half of its turn is named alone.
 - Two eccentric parts often hide each other. The sample's two front rollers are both named. But of other mills whose front rollers differ by 10 to 40%, both are named in about a quarter, and neither in another quarter.
+
+**A roller waits until its marks are shown to go round each longer one.** If they're on every turn, that takes about two thirds of the longer roller's turn. Runs take longer, the shorter and further apart they are, and random faults between them can then hide them. Runs that always come a whole number of the longer roller's turns apart, within its tolerance and 0.6%, can't be told from a patch on it, and may leave both unnamed. So may a slip of 3% or more that swings about once in the longer roller's turn.
 
 **Wear that begins late in a lot takes longer to stand out** from the random faults before it, and the lot may end first. Among two random faults a meter, with the sample's settings:
 
@@ -131,7 +134,7 @@ These hold for any settings that are accepted, and any sequence of calls. The la
 
 **Rollers**
 
-**It isn't proved that a worn roller is named, or that a sound one isn't** (rules 6 to 8 of NOTES.md). Statistics find whether there's a pattern, and whether its faults keep their place on the turn or lean to one side of it. Those findings are only tested, and can be wrong or missing. The last two also wait until the faults are shown to go round every listed roller that's over twice as long. So listing a long roller can leave a plainly worn one at `no_pattern`, and let the lot pass. [REVIEWS.md](REVIEWS.md) lists the mistakes that reviews have found.
+**It isn't proved that a worn roller is named, or that a sound one isn't** (rules 6 to 8 of NOTES.md). Statistics find whether there's a pattern, and whether its faults keep their place on the turn or lean to one side of it. Those findings are only tested, and can be wrong or missing. The last two also wait until the faults are shown to go round every listed roller that's over twice as long. So listing a long roller can [delay the naming](#where-the-faults-cant-settle-it) of a worn one. [REVIEWS.md](REVIEWS.md) lists the mistakes that reviews have found.
 
 What's proved is the step from those findings to a verdict:
 - The summary has a report for each roller, and `also_fits` always gives the position of another one.
@@ -140,7 +143,7 @@ What's proved is the step from those findings to a verdict:
 - That pattern is never put down to a roller of under two thirds the size, though faults of the other kind may be.
 
 ## What's only tested
-- The verdicts on rollers, on made-up yarn, including drawn patches, eccentric rollers and unlisted parts, with slip, skipped marks and random faults. They're statistical, and nothing here has been tried on a real sensor.
+- The verdicts on rollers, on made-up yarn, including drawn patches, eccentric rollers and unlisted parts, with slip, skipped marks, runs of marks and random faults. They're statistical, and nothing here has been tried on a real sensor.
 - Most of those tests have the sample's settings. Others draw front rollers of 70 to 182 mm, drafts of 10 to 45, tolerances of up to 1.5%, first percents of 25 to 60, a `join_um` of up to 12 mm and readings of 0.5 to 3 mm.
 - That the verdicts don't depend on the order of the rollers, how soon late wear is named, and that a pattern stays once it's found.
 - That the summary gives each roller its own verdict, and that two worn front rollers are named though readings are missed.

@@ -8,6 +8,7 @@
 import ./arrows { Arrow }
 import ./faults { Fault }
 import ./normal { Length }
+import ./sides { Marks, Sides }
 
 // The lags that are judged. With more, a part of another size could seem to come back into place.
 const near_lags = 16
@@ -24,11 +25,17 @@ const drift_step = 0.0025
 // naming of late wear, by a number of turns that doesn't grow with the lot. README.md gives it.
 const remembered_turns = 2048
 
-// This only bounds the work for each turn. A yet longer roller is taken to be this many turns long.
+// This only bounds the work for each turn. For a yet longer roller, only its sides are followed.
 const most_lags = 128
+
+// If a longer roller has no more turns than this in its own, they say too little about its sides.
+const coarse_span = 8
 
 data Turn {
   number: Length,
+  // Its faults began between these two places.
+  from_um: Length = 0,
+  to_um: Length = 0,
   faults: F64 = 0.0,
   arrows: [Arrow; all_harmonics] = [Arrow {}; all_harmonics],
 }
@@ -51,6 +58,9 @@ data Agreement {
   in_step: F64 = 0.0,
 }
 
+// A longer roller, with the lag that's nearest to its turn unless that's over `most_lags`.
+data Longer { sides: Sides, span: Size? }
+
 // Follows where the faults of one kind fall on one turn. What's shown stays so for the lot.
 pub type Placing {
   turn_um: Int,
@@ -66,23 +76,27 @@ pub type Placing {
   has_kept: Bool = false,
   has_leaned: Bool = false,
   may_lean: Bool = false,
-  // For each longer roller that the faults aren't yet shown to go round, the lag nearest its turn.
-  unrounded: List<Size>,
+  // The drift with which the faults were last seen to keep their place.
+  drift: F64 = 0.0,
+  // The longer rollers that the faults aren't yet shown to go round.
+  unrounded: List<Longer>,
 }
   claim @turn_um > 0 and @lags.size >= near_lags
   claim if @has_leaned { @has_kept and @may_lean }
 
-// `longer_um` has the circumferences of the rollers that could fit a turn in under half of theirs.
-pub fn Placing.new(turn_um: Length, tolerance_um: Length, longer_um: [Length]) -> Placing {
+// `longer` has the rollers that could fit a turn in under half of theirs.
+pub fn Placing.new(turn_um: Length, tolerance_um: Length, longer: [Sides]) -> Placing {
   proved require turn_um > 0
 
-  unrounded: List<Size> =
-    longer_um.map(each => (F64(each) / F64(turn_um)).round().to_int_clamped(0, most_lags))
+  unrounded = longer.map(sides => Longer {
+    sides,
+    span: (sides.turn_um / F64(turn_um)).round().to_int(0, most_lags),
+  })
 
   Placing {
     turn_um,
     slip: F64(tolerance_um) / F64(turn_um),
-    lags: List.filled(max(near_lags, unrounded.max() else 0), Lag {}),
+    lags: List.filled(max(near_lags, unrounded.filter_map(each => each.span).max() else 0), Lag {}),
     unrounded,
   }
 }
@@ -104,7 +118,7 @@ pub fn Placing.add(edit self, fault: Fault) {
   number = fault.start_um / @turn_um
   if number != @open.number {
     @close_turn()
-    @open = Turn { number }
+    @open = Turn { number, from_um: fault.start_um }
   }
 
   place = Arrow.at(F64(fault.start_um % @turn_um) / F64(@turn_um))
@@ -115,6 +129,7 @@ pub fn Placing.add(edit self, fault: Fault) {
   }
 
   @open.faults += 1.0
+  @open.to_um = fault.start_um.saturating_add(fault.resolution_um)
 }
 
 fn Placing.close_turn(edit self) {
@@ -126,6 +141,7 @@ fn Placing.close_turn(edit self) {
     if edit @lags.get(@open.number - earlier.number - 1) is some(lag) { lag.add(earlier, @open) }
   }
 
+  if not @unrounded.is_empty() { @weigh_sides() }
   @recent.push_back(@open)
   @turns += 1
   if @turns < @next_look { return }
@@ -140,6 +156,27 @@ fn Placing.close_turn(edit self) {
 
   // Each look takes time, and is another chance of a false alarm.
   @next_look = @turns + @turns / 8
+}
+
+// Tells each longer roller how well the open turn's faults agree with those just before them.
+fn Placing.weigh_sides(edit self) {
+  var lags = [Lag {}; near_lags]
+  for earlier in @recent {
+    if edit lags.get(@open.number - earlier.number - 1) is some(lag) { lag.add(earlier, @open) }
+  }
+
+  if lags.all(lag => lag.fault_pairs == 0.0) { return }
+
+  mean = weighted_mean(agreements(lags, @drift, all_harmonics))
+  marks = Marks {
+    from_um: @open.from_um,
+    to_um: @open.to_um,
+    earlier: mean.fault_pairs / @open.faults,
+    in_place: mean.in_place / @open.faults,
+  }
+
+  for edit each in @unrounded { each.sides.weigh(marks) }
+  if @has_kept { @unrounded.retain(each => not each.sides.are_all_marked()) }
 }
 
 fn Placing.look(edit self, harmonics: Harmonics) {
@@ -162,8 +199,9 @@ fn Placing.look(edit self, harmonics: Harmonics) {
   if not by_lag[1].exceeds(least, errors: 4.0) { return }
 
   @has_kept = true
+  @drift = drift
   if harmonics == 1 { @has_leaned = true }
-  @unrounded.retain(span => not goes_round(by_lag.first_items(span)))
+  @unrounded.retain(each => not each.is_gone_round(by_lag, @turns))
 }
 
 // Returns the drift that the faults follow best. If they follow one that's beyond the tolerance
@@ -180,14 +218,21 @@ fn Placing.best_drift(self, harmonics: Harmonics) -> F64? {
   if best.abs() < beyond { best * drift_step } else { none }
 }
 
-// Says whether faults go on all the way round a longer roller, given the lags up to its turn.
+// Says whether faults go on all the way round a longer roller. The lags up to its turn show that
+// sooner than its sides do. But they miss marks that come in runs or that slip, and can be misled
+// by a patch that does, so the sides have to bear them out.
 //
 // A patch of under half its turn agrees best at a whole one, where each mark has a partner. At a
 // lag of a quarter to three quarters of it, at most half of them can. And to agree at every lag up
 // to half a turn takes over √span marks, of which only the two ends agree at the last. Beating
 // either bound is enough: two eccentric rollers beat the first, and one beside a patch the second.
-fn goes_round(by_lag: [Agreement]) -> Bool {
+fn Longer.is_gone_round(self, all_lags: [Agreement], turns: Size) -> Bool {
+  by_lag = all_lags.first_items(@span else return false)
   span = by_lag.size
+
+  // The odds that it takes grow with the turns, as the chances of a false alarm do.
+  if span > coarse_span and not @sides.has_odds((F64(turns) / 5.0).powi(2)) { return false }
+
   best = by_lag.map(each => each.in_step).max() else return false
   middle = by_lag[(3 * span - 1) / 10..7 * span / 10]
   middle.any(each => each.in_step > 0.6 * best + 3.0 * each.error)

@@ -10,6 +10,7 @@ import ./normal { Length }
 import ./patches { PatchOdds }
 import ./placing { Placing }
 import ./rounds { Round, Steps }
+import ./sides { Sides }
 import ./starts { count_near }
 
 pub data Roller {
@@ -66,9 +67,9 @@ fn Watch.new(roller: Roller, join_um: Int, listed: [Roller]) -> Watch {
 
   claim result.is_valid()
 
-  longer_um = listed
-    .filter_map(other => Length.of(other.circumference_um))
-    .filter(other_um => other_um / 2 > roller.circumference_um)
+  longer = listed
+    .filter(other => other.circumference_um / 2 > roller.circumference_um)
+    .map(other => Sides.new(other.circumference_um, other.tolerance_um))
 
   var fractions = List<Fraction>()
   for parts in 2..=finest_fraction {
@@ -85,11 +86,11 @@ fn Watch.new(roller: Roller, join_um: Int, listed: [Roller]) -> Watch {
     fractions.push(Fraction {
       evidence: Evidence { roller: fraction },
       round: round_of(roller, parts),
-      placing: Placing.new(fraction.circumference_um, fraction.tolerance_um, longer_um),
+      placing: Placing.new(fraction.circumference_um, fraction.tolerance_um, longer),
     })
   }
 
-  placing = Placing.new(roller.circumference_um, roller.tolerance_um, longer_um)
+  placing = Placing.new(roller.circumference_um, roller.tolerance_um, longer)
   Watch { turn: Evidence { roller }, patch: PatchOdds.new(), placing, fractions }
 }
 

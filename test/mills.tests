@@ -244,10 +244,10 @@ test "two front rollers that both leave marks are both worn in nine mills of ten
   expect both_named >= 90
 }
 
-test "where the back roller is only ten turns of a front one, one of two can be hidden" {
+test "both front rollers are worn, though the back one is only ten turns of one of them" {
   rollers =
     [82_000, 91_020, 820_000].map(size => Roller { circumference_um: size, tolerance_um: 0 })
-  expect both_marking(Frame { rollers, join_um: 0, reading_um: mm / 2 }, 0) == only_worn([0])
+  expect both_marking(Frame { rollers, join_um: 0, reading_um: mm / 2 }, 0) == only_worn([0, 1])
 }
 
 // Marks that are exactly on the steps got it a shorter spacing, and those that are near got it
