@@ -480,3 +480,25 @@ test "twelve marks that are a front turn apart on every back turn are the back r
 
   expect_only_worn(finished(edit lot), 2)
 }
+
+test "an eccentric roller of a quarter the back one's size never gets that one called worn" {
+  set_time_limit(120s)
+
+  middle = Roller { circumference_um: 636 * mm, tolerance_um: 8 * mm }
+  var lot = new_lot(rollers: [front_bottom, front_top, back, middle]), draw = 10
+  for end_um in 100 * meter..=20 * km by 100 * meter {
+    run_to(edit lot, end_um, at => {
+      var thickness = 1000.0 + 120.0 * (tau * F64(at) / 636_000.0).sin()
+      for _ in 0..6 {
+        draw = next_draw(draw)
+        thickness += 170.0 * (F64(draw) / 2_147_483_647.0 - 0.5)
+      }
+
+      u32(thickness.to_int(0, 2000) else panic("the noise is bounded"))
+    })
+
+    expect_only_worn(lot.summary(), 3)
+  }
+
+  expect_only_worn(finished(edit lot), 3)
+}
