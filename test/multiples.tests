@@ -1,0 +1,62 @@
+// Checks whose wear it is when one listed roller goes into another a few times.
+
+import random
+import yarn { Roller, Verdict }
+import ./spinning { Frame, Mark, back, blame, meter, mm, scattered, turning }
+
+type Parts = Int where 2 <= it <= 4
+type ToleranceMm = Int where 2 <= it <= 12
+
+fn part_of_back(parts: Parts, tolerance_mm: ToleranceMm = 8) -> Roller {
+  Roller { circumference_um: back.circumference_um / parts, tolerance_um: tolerance_mm * mm }
+}
+
+type SpreadPercent = Int where 2 <= it <= 15
+type TurnsPercent = Int where 10 <= it <= 100
+
+// An eccentric roller's faults are ragged, and are few if it only just reaches the table.
+test "a sound roller is never called worn for the ragged faults of one that goes into it" (
+  parts: Parts,
+  tolerance_mm: ToleranceMm,
+  spread: SpreadPercent,
+  percent: TurnsPercent,
+  seed: u32,
+) {
+  set_time_limit(120s)
+
+  worn = part_of_back(parts, tolerance_mm)
+  frame = Frame { rollers: [worn, back] }
+  var lot = frame.new_lot(), rng = random.new(seed)
+  for turn in 1..=2000 {
+    if rng.below(100) >= percent { continue }
+
+    off_um = rng.normal() * F64(worn.circumference_um * spread / 100)
+    start_um = turn * worn.circumference_um + (off_um.to_int() else panic("it's finite"))
+    frame.run_marks(edit lot, [Mark { start_um, length_um: 4 * mm }])
+    expect lot.summary().rollers[1].verdict is not :worn
+  }
+}
+
+type Place = Int where 0 <= it <= 1240
+type Places = List<Place> where 1 <= it.size <= 4
+
+test "a roller's own marks are its wear, though a sound one goes into it" (
+  parts: Parts,
+  places_mm: Places,
+  seed: u32,
+) {
+  marks = turning(200, back.circumference_um, places_mm.map(place => place * mm), 4 * mm)
+  frame = Frame { rollers: [part_of_back(parts), back] }
+  expect blame(frame.marked(marks + scattered(150, 500 * meter, seed))) == [:no_pattern, :worn]
+}
+
+test "two marks that fall just short of half a turn are wear, though a roller is half the size" {
+  marks = turning(40, back.circumference_um, [0, each(1200, 1240, 1254) * mm], 4 * mm)
+  expect blame(Frame { rollers: [part_of_back(2), back] }.marked(marks)) == [:no_pattern, :worn]
+}
+
+test "one mark on each turn is named among random ones, though a sound roller goes into it" {
+  marks = turning(500, back.circumference_um, [0], 4 * mm) + scattered(2544, 1272 * meter, 1)
+  frame = Frame { rollers: [part_of_back(each(2..=4)), back] }
+  expect blame(frame.marked(marks)) == [:no_pattern, :worn]
+}
