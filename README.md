@@ -33,11 +33,12 @@ Free each result with `yarn_drop_FindingList`, `yarn_drop_Summary` or `yarn_drop
 - **A roller** shows a pattern when faults of one kind come one circumference apart far more often than chance explains. If the yarn is drafted after a roller, give its circumference times the draft.
 - **It's only blamed if the faults keep their place** on its turn, up to 16 turns later, and go all the way round any listed roller that's over twice as long. They may come in runs, or slip within its tolerance. Otherwise it shows `no_pattern`, or one that `also_fits` the roller that's the cause.
 - **It's then called `worn`,** unless the pattern `also_fits` another roller or repeats at a `shorter_spacing`. In those cases, mend the other cause and run again, since it can hide wear in this roller. Faults that lean to one side of the turn are never put down to anything shorter.
+- **If a listed roller goes into it two to four times,** the faults have to keep their place in a way that that one's couldn't. Among random faults, that takes somewhat longer.
 - **A shorter spacing** has to go on all the way round the turn, though it may skip many steps. Faults that keep to under half of each turn are wear, however they're spaced there.
 
 ### Where the faults can't settle it
 The first rule is that **faults that keep their place on a roller's turn are that roller's,** within its tolerance and about 0.6% more. For the sample's rollers, that's under 2%. So:
-- A part that isn't listed is taken for a roller that it's that close to. If faults keep their place on two listed rollers that are within both their tolerances and 0.6% of each, each `also_fits` the other, and neither is called worn.
+- A part that isn't listed is taken for a roller that it's that close to. If faults keep their place on two listed rollers that are within both their tolerances and 0.6% of each, each `also_fits` the other, and neither is called worn. But until both show the pattern, which can take hundreds of meters if it's ragged, the one that shows it first is called worn.
 - An unlisted part can be taken for a roller that goes into it a whole number of times, if it has marks that roller's circumference apart. With just two marks, the part has to be at most three of the roller's turns long, and a ratio such as 3 to 2 will do. With five nicks, it happens to about one part in 25, and it often happens to an eccentric part of three times the roller's size. List the part to settle it.
 - Rarely, a few marks that span nearly half of a listed roller's turn get a sound one blamed too, if their sizes are in a simple ratio such as 2 to 1.
 - If a front roller marks in runs that come about one back turn apart, give or take a fifth, they keep their place on the back roller for a while, and it can be called worn too.
@@ -65,6 +66,7 @@ The third is that **a roller whose faults keep their place is worn until they're
 - Worn spots that balance one another round the turn can get `shorter_spacing`.
 - So can a patch that's just two ends nearly half a turn apart, since a part that slips looks the same. That's within two readings, or an eighth of the tolerance if that's more. If the ends are ragged or are among many random faults, it's within half the tolerance plus a reading, which is 14.5 mm for the sample's back roller.
 - An unlisted part of a half, a third or a quarter of a roller's size gets it called worn until the faults are shown to go round. That's brief unless they're faint or ragged. If a roller that's called worn looks sound, run a longer lot.
+- A listed roller's ragged faults can give a longer one a shorter spacing of just its size, until they show its own pattern.
 - If a roller leaves a patch and an unlisted part leaves marks too, the verdict can be either, and the spacing that's named may not be the part's.
 
 ## How it grades a lot

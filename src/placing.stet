@@ -15,8 +15,12 @@ const near_lags = 16
 
 // The arrows of marks on opposite sides cancel out, so there's an arrow for each half, third and
 // quarter of the turn too. Together they also pick out a clean mark from random faults sooner.
-const all_harmonics = 4
-type Harmonics = Int where 1 <= it <= all_harmonics
+pub const all_harmonics = 4
+
+// Which of them count, beginning with the one for the whole turn. That one always does.
+type Harmonics = [Bool; all_harmonics]
+const first_harmonic: Harmonics = [true, false, false, false]
+const every_harmonic: Harmonics = [true; all_harmonics]
 
 // Slip makes the place drift. Drifts are tried in steps of this share of a turn, on each turn.
 const drift_step = 0.0025
@@ -66,6 +70,8 @@ pub type Placing {
   turn_um: Int,
   // The tolerance, as a share of the turn.
   slip: F64,
+  // The harmonics that no shorter listed roller could account for.
+  own: Harmonics = every_harmonic,
   open: Turn = Turn { number: 0 },
   // The turns with faults that are recent enough to be compared.
   recent: Deque<Turn> = Deque(),
@@ -110,6 +116,15 @@ pub fn Placing.is_lopsided(self) -> Bool { @has_leaned and @unrounded.is_empty()
 // Whether they'd be lopsided if the second lag were left out.
 pub fn Placing.may_be_lopsided(self) -> Bool { @may_lean and @unrounded.is_empty() }
 
+// Sets whether the harmonics count that a part would give if it went into the turn this many times.
+pub fn Placing.set_own(edit self, parts: Int, is_own: Bool) {
+  proved require parts >= 2
+
+  for at, edit counts in @own {
+    if (at + 1) % parts == 0 { counts = is_own }
+  }
+}
+
 // Takes in a fault, which has to begin after the earlier ones.
 pub fn Placing.add(edit self, fault: Fault) {
   // A reading of half a turn doesn't say where on it the fault was.
@@ -147,8 +162,8 @@ fn Placing.close_turn(edit self) {
   if @turns < @next_look { return }
 
   // Ragged faults show best in the first harmonic alone, and clean marks in all of them.
-  @look(1)
-  @look(all_harmonics)
+  @look(first_harmonic)
+  if @own != first_harmonic { @look(@own) }
   if @turns >= remembered_turns {
     @turns /= 2
     for edit lag in @lags { lag.halve() }
@@ -167,7 +182,7 @@ fn Placing.weigh_sides(edit self) {
 
   if lags.all(lag => lag.fault_pairs == 0.0) { return }
 
-  mean = weighted_mean(agreements(lags, @drift, all_harmonics))
+  mean = weighted_mean(agreements(lags, @drift, every_harmonic))
   marks = Marks {
     from_um: @open.from_um,
     to_um: @open.to_um,
@@ -195,12 +210,12 @@ fn Placing.look(edit self, harmonics: Harmonics) {
   agreeing = by_lag[..near_lags].count(each => each.exceeds(least, errors: 2.0))
   if agreeing < near_lags * 3 / 8 { return }
 
-  if harmonics == 1 { @may_lean = true }
+  if harmonics == first_harmonic { @may_lean = true }
   if not by_lag[1].exceeds(least, errors: 4.0) { return }
 
   @has_kept = true
   @drift = drift
-  if harmonics == 1 { @has_leaned = true }
+  if harmonics == first_harmonic { @has_leaned = true }
   @unrounded.retain(each => not each.is_gone_round(by_lag, @turns))
 }
 
@@ -270,19 +285,24 @@ fn agreements(lags: [Lag], drift: F64, harmonics: Harmonics) -> List<Agreement> 
 
 fn Lag.agreement(self, drifted: Arrow, harmonics: Harmonics) -> Agreement {
   var in_place = 0.0, in_step = 0.0, variance = 0.0, expected = drifted
-  for at in 0..harmonics {
-    in_place += @shifts[at].seen_from(expected).x
-    in_step += @shifts[at].length_squared().sqrt()
-    variance += @variances[at]
+  for at, counts in harmonics {
+    if counts {
+      in_place += @shifts[at].seen_from(expected).x
+      in_step += @shifts[at].length_squared().sqrt()
+      variance += @variances[at]
+    }
+
     expected = expected.turned_by(drifted)
   }
+
+  count = F64(harmonics.count(counts => counts))
 
   // The error is at least one pair, or two or three that land in place by chance would convince.
   Agreement {
     fault_pairs: @fault_pairs,
-    in_place: in_place / F64(harmonics),
-    error: (variance.sqrt() / F64(harmonics)).hypot(1.0),
-    in_step: in_step / F64(harmonics),
+    in_place: in_place / count,
+    error: (variance.sqrt() / count).hypot(1.0),
+    in_step: in_step / count,
   }
 }
 

@@ -212,10 +212,7 @@ fn could_cause(cause: Watch, effect: Watch) -> Bool {
   if not cause.keeps_place() or (turns > 1 and effect.placing.is_lopsided()) { return false }
   if falls_on_steps(cause, effect) or outnumbers_fractions(cause, effect) { return true }
 
-  // Faults still keep their place on each turn if they drift by up to 1/160 beyond its tolerance.
-  drift_um = (effect_um + turns * cause_um) / 160
-  slack_um = drift_um + effect.turn.roller.tolerance_um + turns * cause.turn.roller.tolerance_um
-  turns >= 1 and -slack_um <= effect_um - turns * cause_um <= slack_um
+  cause.turn.roller.fits_into(effect.turn.roller) is not none
 }
 
 // The ratios of one roller's size to another's, from a half to triple, at which its marks fall on

@@ -8,7 +8,7 @@
 import ./faults { Fault }
 import ./normal { Length }
 import ./patches { PatchOdds }
-import ./placing { Placing }
+import ./placing { Placing, all_harmonics }
 import ./rounds { Round, Steps }
 import ./sides { Sides }
 import ./starts { count_near }
@@ -23,6 +23,20 @@ pub data Roller {
 
 // With a tolerance of half a turn, every spacing would match, and wear could never be seen.
 pub fn Roller.is_valid(self) -> Bool { 0 <= @tolerance_um < @circumference_um / 2 }
+
+// Returns how many of its turns make one of the other's, if that's a whole number as near as their
+// faults can tell.
+pub fn Roller.fits_into(self, other: Roller) -> i128? {
+  proved require @is_valid() and other.is_valid()
+
+  other_um = i128(other.circumference_um)
+  turns = (other_um + @circumference_um / 2) / @circumference_um
+  turns_um = turns * @circumference_um
+
+  // Faults still keep their place on each turn if they drift by up to 1/160 beyond its tolerance.
+  slack_um = (other_um + turns_um) / 160 + other.tolerance_um + turns * @tolerance_um
+  if turns >= 1 and -slack_um <= other_um - turns_um <= slack_um { turns } else { none }
+}
 
 // A start is only known to within one reading, so that's allowed on top of the tolerance.
 fn Roller.reach_um(self, fault: Fault) -> Length {
@@ -63,7 +77,7 @@ const finest_fraction = 100
 const shortest_spacing_um = 20_000
 
 fn Watch.new(roller: Roller, join_um: Int, listed: [Roller]) -> Watch {
-  proved require roller.is_valid()
+  proved require roller.is_valid() and listed.all(other => other.is_valid())
 
   claim result.is_valid()
 
@@ -90,7 +104,13 @@ fn Watch.new(roller: Roller, join_um: Int, listed: [Roller]) -> Watch {
     })
   }
 
-  placing = Placing.new(roller.circumference_um, roller.tolerance_um, longer)
+  // The faults of a roller that goes into this one keep their places here too, and can show that
+  // before they show it on their own turn. So this one needs evidence that they couldn't give.
+  var placing = Placing.new(roller.circumference_um, roller.tolerance_um, longer)
+  for parts in 2..=all_harmonics {
+    if listed.any(other => other.fits_into(roller) == parts) { placing.set_own(parts, false) }
+  }
+
   Watch { turn: Evidence { roller }, patch: PatchOdds.new(), placing, fractions }
 }
 
@@ -125,6 +145,16 @@ fn Watch.weigh_patch(edit self, fault: Fault, starts: [Length]) {
   roller = @turn.roller
   @patch.weigh(fault.start_um, starts, roller.circumference_um, roller.reach_um(fault))
   @turn.is_convincing = @patch.is_convincing() and @placing.is_lopsided()
+}
+
+// The two ends of a patch that's nearly half a turn long give the same harmonics as a roller of
+// half the size. But that one's faults would repeat at half a turn too, at least half as often.
+// The margin is wide, since the counts can still be small.
+fn Watch.rule_out_half(edit self) {
+  half = @fractions.first() else return
+  if @turn.is_convincing and half.evidence.repeats < @turn.repeats / 4 - 8 {
+    @placing.set_own(2, true)
+  }
 }
 
 // Returns the fractions at which faults repeat all the way round the turn.
@@ -180,6 +210,7 @@ pub fn Spacings.add(edit self, fault: Fault) {
   var longest_um = 0
   for edit watch in @watches {
     _ = watch.turn.weigh(fault, @starts)
+    watch.rule_out_half()
     watch.placing.add(fault)
     watch.weigh_patch(fault, @starts)
     for edit fraction in watch.fractions {
