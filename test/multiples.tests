@@ -60,3 +60,14 @@ test "one mark on each turn is named among random ones, though a sound roller go
   frame = Frame { rollers: [part_of_back(each(2..=4)), back] }
   expect blame(frame.marked(marks)) == [:no_pattern, :worn]
 }
+
+// With no tolerance, random faults on the grid of the readings repeat often enough to convince.
+fn with_half_listed(worn_um: Int, offsets_um: [Int], seed: u32) -> List<Verdict> {
+  rollers = [worn_um, worn_um / 2].map(size => Roller { circumference_um: size, tolerance_um: 0 })
+  marks = turning(1500, worn_um, offsets_um, 4 * mm) + scattered(6000, 1500 * worn_um, seed)
+  blame(Frame { rollers }.marked(marks))
+}
+
+test "a sound roller isn't called worn for the marks of one that's just twice its size" {
+  expect with_half_listed(108 * mm, [0], 1) == [:worn, :no_pattern]
+}
