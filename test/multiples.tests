@@ -71,3 +71,33 @@ fn with_half_listed(worn_um: Int, offsets_um: [Int], seed: u32) -> List<Verdict>
 test "a sound roller isn't called worn for the marks of one that's just twice its size" {
   expect with_half_listed(108 * mm, [0], 1) == [:worn, :no_pattern]
 }
+
+type WornMm = Int where 100 <= it <= 200
+type Hundredths = Int where 0 <= it <= 40
+type FewPlaces = List<Hundredths> where 1 <= it.size <= 3
+
+test "no patch on a roller gets a sound one of half its size blamed, among many random faults" (
+  worn_mm: WornMm,
+  places: FewPlaces,
+  seed: u32,
+) {
+  set_time_limit(120s)
+
+  offsets_um = places.map(place => place * worn_mm * mm / 100)
+  expect with_half_listed(worn_mm * mm, offsets_um, seed)[1] is :no_pattern
+}
+
+// There's one mark, since two that join and part on alternate turns are a limit in README.md.
+test "a roller's own mark is its wear, though a sound one is just twice its size" (
+  worn_mm: WornMm,
+  place: Hundredths,
+) {
+  rollers = [1, 2].map(times => Roller { circumference_um: times * worn_mm * mm, tolerance_um: mm })
+  marks = turning(100, worn_mm * mm, [place * worn_mm * mm / 100], 4 * mm)
+  expect blame(Frame { rollers }.marked(marks)) == [:worn, :no_pattern]
+}
+
+test "a mark that falls on both sides of where the turns end is wear beside one of twice the size" {
+  rollers = [101, 202].map(size => Roller { circumference_um: size * mm, tolerance_um: mm })
+  expect Frame { rollers }.marked(turning(100, 101 * mm, [0], 4 * mm)) == [:worn, :also_fits(0)]
+}
