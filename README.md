@@ -31,7 +31,7 @@ Free each result with `yarn_drop_FindingList`, `yarn_drop_Summary` or `yarn_drop
 - **A grade** has a list of limits. It cuts a fault that reaches both the percent and the length of any limit of that kind.
 - **A splice** takes out a burst. Two faults that a grade rejects share one if no more than `splice_reach_um` lies between them, whatever their kinds, and that carries on from fault to fault. The reach is zero unless it's set, and then only faults that touch or overlap share.
 - **A roller** shows a pattern when faults of one kind come one circumference apart far more often than chance explains. If the yarn is drafted after a roller, give its circumference times the draft.
-- **It's only blamed if the faults keep their place** on its turn, up to 16 turns later, and go all the way round any listed roller that's over twice as long. They may come in runs, or slip within its tolerance. Otherwise it shows `no_pattern`, or one that `also_fits` the roller that's the cause.
+- **It's only blamed if the faults keep their place** on its turn, up to 16 turns later, and go all the way round any listed roller that's twice as long or more. They may come in runs, or slip within its tolerance. Otherwise it shows `no_pattern`, or one that `also_fits` the roller that's the cause.
 - **It's then called `worn`,** unless the pattern `also_fits` another roller or repeats at a `shorter_spacing`. In those cases, mend the other cause and run again, since it can hide wear in this roller. Faults that lean to one side of the turn are never put down to anything shorter.
 - **If a listed roller goes into it two to four times,** the faults have to keep their place in a way that that one's couldn't. Among random faults, that takes somewhat longer.
 - **A shorter spacing** has to go on all the way round the turn, though it may skip many steps. Faults that keep to under half of each turn are wear, however they're spaced there.
@@ -136,7 +136,7 @@ These hold for any settings that are accepted, and any sequence of calls. The la
 
 **Rollers**
 
-**It isn't proved that a worn roller is named, or that a sound one isn't** (rules 6 to 8 of NOTES.md). Statistics find whether there's a pattern, and whether its faults keep their place on the turn or lean to one side of it. Those findings are only tested, and can be wrong or missing. The last two also wait until the faults are shown to go round every listed roller that's over twice as long. So listing a long roller can [delay the naming](#where-the-faults-cant-settle-it) of a worn one. [REVIEWS.md](REVIEWS.md) lists the mistakes that reviews have found.
+**It isn't proved that a worn roller is named, or that a sound one isn't** (rules 6 to 8 of NOTES.md). Statistics find whether there's a pattern, and whether its faults keep their place on the turn or lean to one side of it. Those findings are only tested, and can be wrong or missing. The last two also wait until the faults are shown to go round every listed roller that's twice as long or more. So listing a long roller can [delay the naming](#where-the-faults-cant-settle-it) of a worn one. [REVIEWS.md](REVIEWS.md) lists the mistakes that reviews have found.
 
 What's proved is the step from those findings to a verdict:
 - The summary has a report for each roller, and `also_fits` always gives the position of another one.

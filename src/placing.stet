@@ -90,7 +90,7 @@ pub type Placing {
   claim @turn_um > 0 and @lags.size >= near_lags
   claim if @has_leaned { @has_kept and @may_lean }
 
-// `longer` has the rollers that could fit a turn in under half of theirs.
+// `longer` has the rollers that are about twice as long, or more.
 pub fn Placing.new(turn_um: Length, tolerance_um: Length, longer: [Sides]) -> Placing {
   proved require turn_um > 0
 
@@ -244,6 +244,10 @@ fn Placing.best_drift(self, harmonics: Harmonics) -> F64? {
 fn Longer.is_gone_round(self, all_lags: [Agreement], turns: Size) -> Bool {
   by_lag = all_lags.first_items(@span else return false)
   span = by_lag.size
+
+  // Clean marks at a turn's end can leave every second turn empty. Their repeats settle it, since
+  // those of a roller of twice the size only get any from a great many random faults.
+  if by_lag is [_, second] and second.in_place > second.fault_pairs / 2.0 { return true }
 
   // The odds that it takes grow with the turns, as the chances of a false alarm do.
   if span > coarse_span and not @sides.has_odds((F64(turns) / 5.0).powi(2)) { return false }

@@ -38,6 +38,12 @@ pub fn Roller.fits_into(self, other: Roller) -> i128? {
   if turns >= 1 and -slack_um <= other_um - turns_um <= slack_um { turns } else { none }
 }
 
+fn Roller.is_at_most_half_of(self, other: Roller) -> Bool {
+  proved require @is_valid() and other.is_valid()
+
+  other.circumference_um / 2 > @circumference_um or @fits_into(other) == 2
+}
+
 // A start is only known to within one reading, so that's allowed on top of the tolerance.
 fn Roller.reach_um(self, fault: Fault) -> Length {
   proved require @is_valid()
@@ -82,7 +88,7 @@ fn Watch.new(roller: Roller, join_um: Int, listed: [Roller]) -> Watch {
   claim result.is_valid()
 
   longer = listed
-    .filter(other => other.circumference_um / 2 > roller.circumference_um)
+    .filter(other => roller.is_at_most_half_of(other))
     .map(other => Sides.new(other.circumference_um, other.tolerance_um))
 
   var fractions = List<Fraction>()
