@@ -502,3 +502,25 @@ test "an eccentric roller of a quarter the back one's size never gets that one c
 
   expect_only_worn(finished(edit lot), 3)
 }
+
+test "random faults give no roller a pattern with three or four readings to its turn" {
+  reading_um = each(21_200, 23_550, 28_270, 31_400)
+  var lot = new_lot(), draw = 1
+  for traveled_um in reading_um..=5 * km by reading_um {
+    draw = next_draw(draw)
+    _ = lot.push(traveled_um, if draw % 20 == 0 { 1500 } else { 1000 })
+  }
+
+  summary = finished(edit lot)
+  expect verdicts(summary) == [:no_pattern, :no_pattern, :no_pattern]
+  expect summary.first_passed == 0
+}
+
+test "a worn front roller is named with a reading every 10 mm" {
+  var lot = new_lot()
+  for traveled_um in 10 * mm..=km by 10 * mm {
+    _ = lot.push(traveled_um, if traveled_um % 94_200 < 10 * mm { 1600 } else { 1000 })
+  }
+
+  expect_only_worn(finished(edit lot), 1)
+}
