@@ -10,7 +10,7 @@ None.
 4. No thick or thin place is lost: each is part of a fault, and each fault is returned and counted once.
 5. A grade's cuts are exactly the faults that it rejects.
 6. A worn roller is named, whether it leaves one clean mark on each turn, several, or a ragged patch, and though some of its marks are another roller's circumference apart. If its marks fall all the way round a sound, longer roller, that holds though they come in runs or slip within its tolerance. Two front rollers that are both worn are both named.
-7. A sound roller isn't called worn for random faults or for another part's, whether they're clean marks or ragged ones. Nor does it get a shorter spacing for faults that don't keep their place on its turn.
+7. A sound roller isn't called worn for random faults, however far apart the readings are, or for another part's, whether they're clean marks or ragged ones. Nor does it get a shorter spacing for faults that don't keep their place on its turn.
 8. Repeating faults that keep to under half of a roller's turn are its wear. They never get the shorter-spacing verdict, and aren't put down to a shorter roller.
 9. A lot passes a grade exactly when it's long enough and meets every demand, by the figures shown.
 10. Tightening a grade's limits or demands, or adding one, never makes a lot pass that didn't.
@@ -43,6 +43,7 @@ README.md gives the limits of rules 6 to 8, which the owner has accepted.
 - Missed demands are listed in the order evenness, offset, cuts, off count, pattern, splices. A lot that's too short for a grade has none listed, though it has the grade's figures once a stretch is full.
 - Any verdict but `no_pattern` misses the demand for no pattern. If no rollers are listed, that demand is always met.
 - Spacings are measured between the starts of faults. They may be off by the roller's tolerance, plus the length of the later fault's first reading, up to half a turn in all.
+- A fault says nothing for a roller's pattern if its first reading is over a fifth of the turn, or if those of the last few dozen faults were on average. It still counts among the roller's repeats.
 - A pattern needs odds of a billion to one over chance, and its faults have to be seen to keep their place. With a clean mark on every turn, that's about 22 turns of a front roller, or 17 of the back one. Once it's found, it stays for the rest of the lot.
 - Marks go round a longer roller once no half of its turn can hold them, even a half that slips by that roller's tolerance and 0.6% more. So do 20 clean runs in a row, if each comes over two of its turns after the last, and late enough for such slip to add up to an eighth of a turn.
 - A patch that's too dense for those odds is a pattern if its faults lean to one side of the turn, and have others one turn back far more often than on the far side of the turn.

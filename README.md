@@ -50,6 +50,8 @@ The second is that **a roller isn't named until its own faults stand out.** A sh
 - A back roller that's so eccentric that the front one's faults only reach the table in half of its turn is named alone.
 - Two eccentric parts often hide each other. The sample's two front rollers are both named. But of other mills whose front rollers differ by 10 to 40%, both are named in about a quarter, and neither in another quarter.
 
+**A roller with under five readings to its turn shows no pattern,** however worn it is, since even random faults would seem to keep their places on it. So the sample's rollers need a reading at least every 16.96 mm. Even with finer readings, marks that fall between readings can go unnamed, or be put down to the wrong roller. Nothing warns of either, and the lot can then meet the demand for no pattern.
+
 **A roller waits until its marks are shown to go round each longer one.** If they're on every turn, that takes about two thirds of the longer roller's turn. Runs take longer, the shorter and further apart they are, and random faults between them can then hide them. Runs that always come a whole number of the longer roller's turns apart, within its tolerance and 0.6%, can't be told from a patch on it, and may leave both unnamed. So may a slip of 3% or more that swings about once in the longer roller's turn.
 
 **Wear that begins late in a lot takes longer to stand out** from the random faults before it, and the lot may end first. Among two random faults a meter, with the sample's settings:
@@ -146,7 +148,7 @@ What's proved is the step from those findings to a verdict:
 
 ## What's only tested
 - The verdicts on rollers, on made-up yarn, including drawn patches, eccentric rollers and unlisted parts, with slip, skipped marks, runs of marks and random faults. They're statistical, and nothing here has been tried on a real sensor.
-- Most of those tests have the sample's settings. Others draw front rollers of 70 to 182 mm, drafts of 10 to 45, tolerances of up to 1.5%, first percents of 25 to 60, a `join_um` of up to 12 mm and readings of 0.5 to 3 mm.
+- Most of those tests have the sample's settings. Others draw front rollers of 70 to 182 mm, drafts of 10 to 45, tolerances of up to 1.5%, first percents of 25 to 60, a `join_um` of up to 12 mm and readings of 0.5 to 3 mm. Random faults are also drawn with from half a reading to ten readings to a turn.
 - That the verdicts don't depend on the order of the rollers, how soon late wear is named, and that a pattern stays once it's found.
 - That the summary gives each roller its own verdict, and that two worn front rollers are named though readings are missed.
 - Each roller's count of repeats, the exact number of judged splices, and that the summary lists every class in order. These are compared with a plain model after every call, on drawn settings.

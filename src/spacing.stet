@@ -71,7 +71,14 @@ pub data Evidence {
 
 // Faults that repeat at a half, a third or any such fraction of a turn also repeat at a whole one,
 // though some other part makes them. So those spacings are watched too, as if they were rollers.
-pub data Watch { turn: Evidence, patch: PatchOdds, placing: Placing, fractions: List<Fraction> }
+pub data Watch {
+  turn: Evidence,
+  patch: PatchOdds,
+  placing: Placing,
+  fractions: List<Fraction>,
+  // A running mean of the faults' first readings, in which none counts as over half a turn.
+  usual_reading_um: F64 = 0.0,
+}
 
 // A watch's fractions are in order, from a half down.
 pub data Fraction { evidence: Evidence, round: Round, placing: Placing }
@@ -81,6 +88,10 @@ const finest_fraction = 100
 
 // No turning part makes less yarn than this, and the pieces of one ragged fault can look regular.
 const shortest_spacing_um = 20_000
+
+// Faults begin where readings do. So with no more readings to a turn than there are harmonics, even
+// random faults keep their places on it.
+const least_readings = all_harmonics + 1
 
 fn Watch.new(roller: Roller, join_um: Int, listed: [Roller]) -> Watch {
   proved require roller.is_valid() and listed.all(other => other.is_valid())
@@ -137,6 +148,25 @@ pub fn Watch.keeps_place(self) -> Bool {
   if not @turn.is_convincing { return false }
 
   @placing.is_kept() or @all_round().any(fraction => fraction.placing.is_lopsided())
+}
+
+// Takes in a fault, and weighs it for the whole turn if the readings are fine enough for that.
+fn Watch.weigh_turn(edit self, fault: Fault, starts: [Length]) {
+  proved require @is_valid()
+
+  claim @is_valid()
+
+  is_repeat = @turn.count(fault, starts)
+
+  // A short reading among long ones is no better, since it's on the same few places of the turn.
+  (turn_um, reading_um) = (F64(@turn.roller.circumference_um), F64(fault.resolution_um))
+  @usual_reading_um += (min(reading_um, turn_um / 2.0) - @usual_reading_um) / 32.0
+  if max(reading_um, @usual_reading_um) * F64(least_readings) > turn_um { return }
+
+  @turn.weigh(fault, is_repeat, starts)
+  @rule_out_half()
+  @placing.add(fault)
+  @weigh_patch(fault, starts)
 }
 
 // A patch whose repeats show nothing is still a pattern, if the faults lean to one side of the
@@ -215,12 +245,10 @@ pub fn Spacings.add(edit self, fault: Fault) {
   @fault_count += 1
   var longest_um = 0
   for edit watch in @watches {
-    _ = watch.turn.weigh(fault, @starts)
-    watch.rule_out_half()
-    watch.placing.add(fault)
-    watch.weigh_patch(fault, @starts)
+    watch.weigh_turn(fault, @starts)
     for edit fraction in watch.fractions {
-      is_repeat = fraction.evidence.weigh(fault, @starts)
+      is_repeat = fraction.evidence.count(fault, @starts)
+      fraction.evidence.weigh(fault, is_repeat, @starts)
       fraction.round.weigh(fault, is_repeat, @starts)
       if fraction.round.is_shown() { fraction.placing.add(fault) }
     }
@@ -236,20 +264,28 @@ pub fn Spacings.add(edit self, fault: Fault) {
 }
 
 // Returns whether the fault came one turn after another.
-fn Evidence.weigh(edit self, fault: Fault, starts: [Length]) -> Bool {
+fn Evidence.count(edit self, fault: Fault, starts: [Length]) -> Bool {
   proved require @roller.is_valid()
 
   claim @roller == old @roller
 
+  turn_ago_um = fault.start_um - @roller.circumference_um
+  is_repeat = count_near(starts, turn_ago_um, @roller.reach_um(fault)) > 0
+  if is_repeat { @repeats += 1 }
+  is_repeat
+}
+
+fn Evidence.weigh(edit self, fault: Fault, is_repeat: Bool, starts: [Length]) {
+  proved require @roller.is_valid()
+
+  claim @roller == old @roller
+
+  if @is_convincing { return }
+
   half_turn_um = @roller.circumference_um / 2
   reach_um = @roller.reach_um(fault)
-  turn_ago_um = fault.start_um - @roller.circumference_um
-  is_repeat = count_near(starts, turn_ago_um, reach_um) > 0
-  if is_repeat { @repeats += 1 }
-  if @is_convincing { return is_repeat }
-
-  nearby = count_near(starts, turn_ago_um, half_turn_um)
-  if nearby == 0 { return is_repeat }
+  nearby = count_near(starts, fault.start_um - @roller.circumference_um, half_turn_um)
+  if nearby == 0 { return }
 
   // Where faults are so dense that one is bound to be in reach, a repeat shows nothing.
   chance = min(1.0, F64(nearby) * F64(2 * reach_um + 1) / F64(2 * half_turn_um + 1))
@@ -258,5 +294,4 @@ fn Evidence.weigh(edit self, fault: Fault, starts: [Length]) -> Bool {
   // The odds never fall under even, so sound yarn earlier in the lot can't excuse later wear.
   @odds = max(1.0, @odds * (1.0 - repeating_share + repeating_share * surprise))
   if @odds >= convincing_odds { @is_convincing = true }
-  is_repeat
 }

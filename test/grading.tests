@@ -513,7 +513,10 @@ test "random faults give no roller a pattern with three or four readings to its 
 
   summary = finished(edit lot)
   expect verdicts(summary) == [:no_pattern, :no_pattern, :no_pattern]
-  expect summary.first_passed == 0
+
+  // With the longer readings, three thick ones in a row are long enough to be cut.
+  expect decisions(summary)[0]
+    == if reading_um < 28 * mm { Decision.passed } else { :failed([:splices]) }
 }
 
 test "a worn front roller is named with a reading every 10 mm" {
