@@ -45,7 +45,7 @@ The first rule is that **faults that keep their place on a roller's turn are tha
 - Two marks on a front roller that are about `join_um` apart can join and part as they creep past the readings. If that happens to repeat once in each turn of the back roller, it's called worn too. The same goes for two worn front rollers whose marks meet once in each of its turns.
 
 The second is that **a roller isn't named until its own faults stand out.** A short lot or a faint pattern gives `no_pattern`. So do under about a tenth of the faults of a kind, however long the lot, such as one mark on each back turn among four random faults a meter. So do five or more evenly spaced marks that are under 20 mm apart all the way round. Where there are two troubles, one can hide the other, so mend what's named and run again:
-- A front roller can be hidden by the other one if it leaves under about half as many marks, or swings under about half as far. With other rollers than the sample's, it can be hidden though it marks about as many: in about one mill in 50, and most often if one is about a quarter, a third or two thirds larger, or the draft is 15 or less. At just a quarter larger, either may get a shorter spacing instead. In about one mill in 250, neither is named.
+- A front roller can be hidden by the other one if it leaves under about half as many marks, or swings under about half as far. With other rollers than the sample's, it can be hidden though it marks about as many: in about one mill in 70, and most often if one is about a quarter, a third or two thirds larger. At just a quarter larger, either may get a shorter spacing instead. In about one mill in 400, neither is named.
 - A patch on the back roller shows beside a worn front one if it has about a seventh of the faults, though in about one other mill in ten it takes more. Otherwise the back roller `also_fits` the front one, or shows no pattern.
 - A back roller that's so eccentric that the front one's faults only reach the table in half of its turn is named alone.
 - Two eccentric parts often hide each other. The sample's two front rollers are both named. But of other mills whose front rollers differ by 10 to 40%, both are named in about a quarter, and neither in another quarter.
@@ -138,7 +138,7 @@ These hold for any settings that are accepted, and any sequence of calls. The la
 
 **Rollers**
 
-**It isn't proved that a worn roller is named, or that a sound one isn't** (rules 6 to 8 of NOTES.md). Statistics find whether there's a pattern, and whether its faults keep their place on the turn or lean to one side of it. Those findings are only tested, and can be wrong or missing. The last two also wait until the faults are shown to go round every listed roller that's twice as long or more. So listing a long roller can [delay the naming](#where-the-faults-cant-settle-it) of a worn one. [REVIEWS.md](REVIEWS.md) lists the mistakes that reviews have found.
+**It isn't proved that a worn roller is named, or that a sound one isn't** (rules 6 to 8 of NOTES.md). Statistics find whether there's a pattern, and whether its faults keep their place on the turn or lean to one side of it. Those findings are only tested, and can be wrong or missing. The last two also wait until the faults are shown to go round every listed roller that's twice as long or more. So listing a long roller can [delay the naming](#where-the-faults-cant-settle-it) of a worn one. [REVIEWS.md](REVIEWS.md) has what reviews have tried.
 
 What's proved is the step from those findings to a verdict:
 - The summary has a report for each roller, and `also_fits` always gives the position of another one.

@@ -1,4 +1,5 @@
 # Reviews
+Each review describes the code as it was then. Bugs 1 to 4 have since been mended, and their inputs are in test/grading.tests. Of the points for the owner, the sample caller now stops at the wild total in 1, and fails the 1,000 slubs in 4. The rest stay as they are.
 
 ## 2027-01-09, after splices were added
 Two bugs were found. In each, a sound roller is called worn, which rule 7 of NOTES.md rules out, and README.md doesn't give the case among that rule's limits. None was found in the faults, classes, cuts, splices, figures or decisions.
