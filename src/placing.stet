@@ -37,9 +37,6 @@ const coarse_span = 8
 
 data Turn {
   number: Length,
-  // Its faults began between these two places.
-  from_um: Length = 0,
-  to_um: Length = 0,
   faults: F64 = 0.0,
   arrows: [Arrow; all_harmonics] = [Arrow {}; all_harmonics],
 }
@@ -133,7 +130,7 @@ pub fn Placing.add(edit self, fault: Fault) {
   number = fault.start_um / @turn_um
   if number != @open.number {
     @close_turn()
-    @open = Turn { number, from_um: fault.start_um }
+    @open = Turn { number }
   }
 
   place = Arrow.at(F64(fault.start_um % @turn_um) / F64(@turn_um))
@@ -144,7 +141,6 @@ pub fn Placing.add(edit self, fault: Fault) {
   }
 
   @open.faults += 1.0
-  @open.to_um = fault.start_um.saturating_add(fault.resolution_um)
 }
 
 fn Placing.close_turn(edit self) {
@@ -184,8 +180,8 @@ fn Placing.weigh_sides(edit self) {
 
   mean = weighted_mean(agreements(lags, @drift, every_harmonic))
   marks = Marks {
-    from_um: @open.from_um,
-    to_um: @open.to_um,
+    middle_um: (F64(@open.number) + 0.5) * F64(@turn_um),
+    turn_um: F64(@turn_um),
     earlier: mean.fault_pairs / @open.faults,
     in_place: mean.in_place / @open.faults,
   }
@@ -245,9 +241,13 @@ fn Longer.is_gone_round(self, all_lags: [Agreement], turns: Size) -> Bool {
   by_lag = all_lags.first_items(@span else return false)
   span = by_lag.size
 
-  // Clean marks at a turn's end can leave every second turn empty. Their repeats settle it, since
-  // those of a roller of twice the size only get any from a great many random faults.
-  if by_lag is [_, second] and second.in_place > second.fault_pairs / 2.0 { return true }
+  // With just two lags, the first has to be in place. But clean marks at a turn's end can leave
+  // every second turn empty, and are let by. If they're the longer roller's, they won't have
+  // repeats here.
+  if by_lag is [first, second] {
+    are_clean = second.in_place > second.fault_pairs / 2.0
+    return are_clean or first.exceeds(second.in_place / 2.0, errors: 2.0)
+  }
 
   // The odds that it takes grow with the turns, as the chances of a false alarm do.
   if span > coarse_span and not @sides.has_odds((F64(turns) / 5.0).powi(2)) { return false }

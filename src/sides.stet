@@ -4,8 +4,6 @@
 // the roller can slip. So each half has odds against it, which a mark outside it raises. A random
 // fault is as likely to lower them. It doesn't matter how the marks come and go.
 
-import ./normal { Length }
-
 // Odds this high against every half are enough. They can go higher, so that the next few random
 // faults don't undo them.
 const convincing_odds = 1e6
@@ -16,7 +14,7 @@ const most_odds = 1e9
 const stake = 2.5
 
 // The halves are centered at this many even steps round the turn.
-const steps = 64
+const steps = 128
 
 // While marks stay away, slip could take a patch anywhere. But if they stay away long enough for it
 // to move by this share of a turn, this many times in a row, they aren't taken for one.
@@ -25,9 +23,8 @@ const most_losses = 20
 
 // The faults of one of the shorter turns.
 pub data Marks {
-  // They began between these two places.
-  from_um: Length,
-  to_um: Length,
+  middle_um: F64,
+  turn_um: F64,
   // How many faults each of the turns just before had, on average, and how many of those were in
   // the same place as one of these.
   earlier: F64,
@@ -68,15 +65,17 @@ pub fn Sides.has_odds(self, least: F64) -> Bool { @odds.all(odds => odds >= leas
 // Takes in the marks of a turn that's after the earlier ones. They're weighed together, since the
 // pieces of one ragged fault would all fall in place by the same chance.
 pub fn Sides.weigh(edit self, marks: Marks) {
-  (from, to) = (F64(marks.from_um) / @turn_um, F64(marks.to_um) / @turn_um)
-  middle = (from + to) / 2.0
+  middle = marks.middle_um / @turn_um
   @allow_slip(middle - @last_marks)
   @last_marks = middle
   if marks.may_be_run() { @count_losses(marks, middle) }
 
   // Agreeing with just one or two earlier faults counts for less, since chance often does that.
   factor = 1.0 + stake * marks.in_place / (marks.earlier + 0.5)
-  reach = 0.25 + (to - middle) + 2.0 / F64(steps)
+
+  // The whole of their turn has to be outside a half. Going by just where they are would pick out
+  // the random faults on one side of it. The last term allows for rounding to the steps.
+  reach = 0.25 + marks.turn_um / @turn_um / 2.0 + 2.0 / F64(steps)
   place = middle - middle.floor()
   for step, edit odds in @odds {
     apart = (place - F64(step) / F64(steps)).abs()

@@ -78,6 +78,12 @@ test "runs are one roller's wear and no other's, though they're far apart or amo
   expect blame(Frame {}.marked(marks + random_marks)) == only_worn(3, 1)
 }
 
+test "short runs are wear though they're so far apart that slip could nearly account for them" {
+  longer = Roller { circumference_um: 1955 * mm, tolerance_um: 19_550 }
+  marks = in_runs(front_bottom, 120, 8, 149, Slip { percent: 1, turns: 199, phase: 0 }, 2)
+  expect Frame { rollers: [front_bottom, longer] }.marked(marks)[0] is :worn
+}
+
 type ToleranceMm = Int where 1 <= it <= 2
 type LongestM = Int where 5 <= it <= 30
 

@@ -70,6 +70,7 @@ fn with_half_listed(worn_um: Int, offsets_um: [Int], seed: u32) -> List<Verdict>
 
 test "a sound roller isn't called worn for the marks of one that's just twice its size" {
   expect with_half_listed(108 * mm, [0], 1) == [:worn, :no_pattern]
+  expect with_half_listed(100 * mm, [0], 9) == [:worn, :no_pattern]
 }
 
 type WornMm = Int where 100 <= it <= 200
