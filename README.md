@@ -52,7 +52,7 @@ The second is that **a roller isn't named until its own faults stand out.** A sh
 
 **A roller with under five readings to its turn shows no pattern,** however worn it is, since even random faults would seem to keep their places on it. So the sample's rollers need a reading at least every 16.96 mm. Even with finer readings, marks that fall between readings can go unnamed, or be put down to the wrong roller. Nothing warns of either, and the lot can then meet the demand for no pattern.
 
-**A roller waits until its marks are shown to go round each longer one.** If they're on every turn, that takes about two thirds of the longer roller's turn. Runs take longer, the shorter and further apart they are, and random faults between them can then hide them. Runs that always come a whole number of the longer roller's turns apart, within its tolerance and 0.6%, can't be told from a patch on it, and may leave both unnamed. So may a slip of 3% or more that swings about once in the longer roller's turn.
+**A roller waits until its marks are shown to go round each longer one.** If they're on every turn, that takes a little over half of the longer roller's turn. Runs take longer, the shorter and further apart they are, and random faults between them can then hide them. Runs that always come a whole number of the longer roller's turns apart, within its tolerance and 0.6%, can't be told from a patch on it, and may leave both unnamed. A slip that swings by 3% or more, about as slowly as the longer roller turns, can also hide the worn one.
 
 **Wear that begins late in a lot takes longer to stand out** from the random faults before it, and the lot may end first. Among two random faults a meter, with the sample's settings:
 
