@@ -527,3 +527,81 @@ test "a worn front roller is named with a reading every 10 mm" {
 
   expect_only_worn(finished(edit lot), 1)
 }
+
+// How many readings in 10,000 are random faults.
+const few = 6
+const many = 80
+
+// A roller has so many places, a front top turn apart, and marks each on a percent of its turns.
+// To save time, one reading stands for all the even yarn between two thick ones.
+fn seldom_marked(
+  roller: Roller,
+  percent: Int,
+  random_faults: Int,
+  lot_um: Int,
+  places: Int = 1,
+  rollers: [Roller] = [front_bottom, front_top, back],
+) -> Summary {
+  var lot = new_lot(rollers: rollers), mark_draw = 1, random_draw = 12_345
+  var passed = 0, place_um = 0, thick_readings = 0
+  for traveled_um in 2 * mm..=lot_um by 2 * mm {
+    if traveled_um > place_um {
+      mark_draw = next_draw(mark_draw)
+      if mark_draw % 100 < percent { thick_readings = 2 }
+      passed += 1
+      place_um = passed / places * roller.circumference_um + passed % places * 94_200
+    }
+
+    random_draw = next_draw(random_draw)
+    if thick_readings > 0 or random_draw % 10_000 < random_faults {
+      _ = lot.push(traveled_um - 2 * mm, 1000)
+      _ = lot.push(traveled_um, 1600)
+    }
+
+    thick_readings = max(thick_readings - 1, 0)
+  }
+
+  _ = lot.push(lot_um, 1000)
+  finished(edit lot)
+}
+
+test "a front roller that marks 3 turns in 100 is worn, and fails the lot" {
+  set_time_limit(120s)
+
+  (worn, listed, lot_km, faults) =
+    each((1, 3, 20, 12_333), (1, 3, 100, 61_712), (1, 4, 20, 12_333), (0, 3, 20, 13_060))
+  rollers = [front_bottom, front_top, back, roving].first_items(listed)
+  summary = seldom_marked(rollers[worn], 3, few, lot_km * km, rollers: rollers)
+  expect summary.fault_count == faults
+  expect_only_worn(summary, worn)
+  expect decisions(summary) == [:failed([:no_pattern]), :passed]
+}
+
+test "a front roller that seldom marks is worn, in clean yarn or among random faults" {
+  set_time_limit(120s)
+
+  (percent, random_faults, lot_km, faults) =
+    each((1, 0, 50, 5312), (10, many, 20, 97_958), (5, few, 2, 1675))
+  summary = seldom_marked(front_top, percent, random_faults, lot_km * km)
+  expect summary.fault_count == faults
+  expect_only_worn(summary, 1)
+}
+
+test "twelve places on the back roller that seldom mark are its wear" {
+  set_time_limit(120s)
+
+  (percent, faults) = each((3, 22_071), (10, 38_603), (40, 108_923))
+  summary = seldom_marked(back, percent, few, 50 * km, places: 12)
+  expect summary.fault_count == faults
+  expect_only_worn(summary, 2)
+}
+
+test "50 km in which no roller marks have no pattern, and pass fine" {
+  set_time_limit(120s)
+
+  (random_faults, faults) = each((few, 15_035), (many, 195_483))
+  summary = seldom_marked(front_top, 0, random_faults, 50 * km)
+  expect summary.fault_count == faults
+  expect verdicts(summary) == [:no_pattern, :no_pattern, :no_pattern]
+  expect decisions(summary) == [:passed, :passed]
+}
