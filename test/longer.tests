@@ -101,6 +101,42 @@ test "a roller that marks every turn is worn, however it slips and whatever is l
   expect blame(Frame { rollers: [roller, longest] }.marked(marks)) == only_worn(2, 0)
 }
 
+type SeldomPercent = Int where 3 <= it <= 20
+type RandomPercent = Int where 0 <= it <= 150
+type LongerCm = Int where 20 <= it <= 3000
+
+// The lot goes on until the roller is named, which mostly takes a few kilometers.
+test "a roller that marks its turns at random is named in the end, whatever longer one is listed" (
+  worn: Front,
+  percent: SeldomPercent,
+  random_per_100_marks: RandomPercent,
+  longer_cm: LongerCm,
+  slip: Slip,
+  seed: u32,
+) {
+  set_time_limit(120s)
+
+  longer = Roller { circumference_um: longer_cm * 10 * mm, tolerance_um: longer_cm * 100 }
+  frame = Frame { rollers: [fronts[worn], longer] }
+  var lot = frame.new_lot(), rng = random.new(seed), start_um = 0, turn = 0
+  while start_um < 300_000 * meter and lot.summary().rollers[0].verdict is :no_pattern {
+    var marks = List<Mark>()
+    for _ in 0..1000 {
+      turn += 1
+      start_um += slip.turn_um(fronts[worn], turn)
+      if rng.below(100) < percent { marks.push(Mark { start_um, length_um: 4 * mm }) }
+      if rng.below(10_000) < percent * random_per_100_marks {
+        random_um = start_um + rng.below(fronts[worn].circumference_um)
+        marks.push(Mark { start_um: random_um, length_um: 4 * mm })
+      }
+    }
+
+    frame.run_marks(edit lot, marks)
+  }
+
+  expect lot.summary().rollers[0].verdict is :worn
+}
+
 type Percent = Int where 20 <= it <= 100
 
 // Returns a patch whose ends are the most front turns apart that fit in half of the longer one's.
