@@ -31,7 +31,7 @@ Free each result with `yarn_drop_FindingList`, `yarn_drop_Summary` or `yarn_drop
 - **A grade** has a list of limits. It cuts a fault that reaches both the percent and the length of any limit of that kind.
 - **A splice** takes out a burst. Two faults that a grade rejects share one if no more than `splice_reach_um` lies between them, whatever their kinds, and that carries on from fault to fault. The reach is zero unless it's set, and then only faults that touch or overlap share.
 - **A roller** shows a pattern when faults of one kind come one circumference apart far more often than chance explains. If the yarn is drafted after a roller, give its circumference times the draft.
-- **It's only blamed if the faults keep their place** on its turn, up to 16 turns later, and go all the way round any listed roller that's twice as long or more. They may come in runs, or slip within its tolerance. Otherwise it shows `no_pattern`, or one that `also_fits` the roller that's the cause.
+- **It's only blamed if the faults keep their place** on its turn, up to 16 turns later, and go all the way round any listed roller that's twice as long or more. They may come in runs or seldom, or slip within its tolerance. Otherwise it shows `no_pattern`, or one that `also_fits` the roller that's the cause.
 - **It's then called `worn`,** unless the pattern `also_fits` another roller or repeats at a `shorter_spacing`. In those cases, mend the other cause and run again, since it can hide wear in this roller. Faults that lean to one side of the turn are never put down to anything shorter.
 - **If a listed roller goes into it two to four times,** the faults have to keep their place in a way that that one's couldn't. Among random faults, that takes somewhat longer.
 - **A shorter spacing** has to go on all the way round the turn, though it may skip many steps. Faults that keep to under half of each turn are wear, however they're spaced there.
@@ -53,6 +53,22 @@ The second is that **a roller isn't named until its own faults stand out.** A sh
 **A roller with under five readings to its turn shows no pattern,** however worn it is, since even random faults would seem to keep their places on it. So the sample's rollers need a reading at least every 16.96 mm. Even with finer readings, marks that fall between readings can go unnamed, or be put down to the wrong roller. Nothing warns of either, and the lot can then meet the demand for no pattern.
 
 **A roller waits until its marks are shown to go round each longer one.** If they're on every turn, that takes a little over half of the longer roller's turn. Runs take longer, the shorter and further apart they are, and random faults between them can then hide them. Runs that always come a whole number of the longer roller's turns apart, within its tolerance and 0.6%, can't be told from a patch on it, and may leave both unnamed. A slip that swings by 3% or more, about as slowly as the longer roller turns, can also hide the worn one.
+
+**A front roller can mark as seldom as about 1 turn in 100, and still be named in 100 km.** Among random faults it has to mark more often. If it marks its turns at random, with the sample's settings:
+
+| Random faults | It marks | And is named in about |
+|-|-|-|
+| none | 2 turns in 100 | 5 km |
+| none | 1 in 100 | 30 km, and seldom over 50 |
+| none | 1 in 200 | 200 km |
+| one in 3 m | 3 in 100 | 3 km |
+| one in 3 m | 3 in 200 | 30 km |
+| one in 3 m | 1 in 100 | hundreds of kilometers, if ever |
+| four a meter | 1 in 10 | 3 km |
+| four a meter | 8 in 100 | 15 km |
+| four a meter | 7 in 100 | about 100 km, if ever |
+
+Where it may never be named, its own faults don't stand out, whatever is listed. Otherwise a sound, longer roller only delays it, and the more so the more seldom it marks. At 1 turn in 100, the back roller about doubles the length. It then takes some ten times longer again if the front roller's slip swings by its whole tolerance, or if a listed roller is only about ten times its size.
 
 **Wear that begins late in a lot takes longer to stand out** from the random faults before it, and the lot may end first. Among two random faults a meter, with the sample's settings:
 
@@ -147,7 +163,7 @@ What's proved is the step from those findings to a verdict:
 - That pattern is never put down to a roller of under two thirds the size, though faults of the other kind may be.
 
 ## What's only tested
-- The verdicts on rollers, on made-up yarn, including drawn patches, eccentric rollers and unlisted parts, with slip, skipped marks, runs of marks and random faults. They're statistical, and nothing here has been tried on a real sensor.
+- The verdicts on rollers, on made-up yarn, including drawn patches, eccentric rollers and unlisted parts, with slip, skipped marks, runs of marks, marks on as few as 1 turn in 100 and random faults. They're statistical, and nothing here has been tried on a real sensor.
 - Most of those tests have the sample's settings. Others draw front rollers of 70 to 182 mm, drafts of 10 to 45, tolerances of up to 1.5%, first percents of 25 to 60, a `join_um` of up to 12 mm and readings of 0.5 to 3 mm. Random faults are also drawn with from half a reading to ten readings to a turn.
 - That the verdicts don't depend on the order of the rollers, how soon late wear is named, and that a pattern stays once it's found.
 - That the summary gives each roller its own verdict, and that two worn front rollers are named though readings are missed.

@@ -20,3 +20,5 @@ pub fn Arrow.turned_by(self, other: Arrow) -> Arrow {
 pub fn Arrow.seen_from(self, other: Arrow) -> Arrow { @turned_by(Arrow { ..other, y: -other.y }) }
 
 pub fn Arrow.length_squared(self) -> F64 { @x * @x + @y * @y }
+
+pub fn Arrow.length(self) -> F64 { @length_squared().sqrt() }

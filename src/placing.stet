@@ -9,6 +9,7 @@ import ./arrows { Arrow }
 import ./faults { Fault }
 import ./normal { Length }
 import ./sides { Marks, Sides }
+import ./spread { Spread, far_lags }
 
 // The lags that are judged. With more, a part of another size could seem to come back into place.
 const near_lags = 16
@@ -29,7 +30,7 @@ const drift_step = 0.0025
 // naming of late wear, by a number of turns that doesn't grow with the lot. README.md gives it.
 const remembered_turns = 2048
 
-// This only bounds the work for each turn. For a yet longer roller, only its sides are followed.
+// This only bounds the work for each turn. A yet longer roller isn't judged by the lags.
 const most_lags = 128
 
 // If a longer roller has no more turns than this in its own, they say too little about its sides.
@@ -37,6 +38,8 @@ const coarse_span = 8
 
 data Turn {
   number: Length,
+  // Where its last fault began.
+  last_um: F64 = 0.0,
   faults: F64 = 0.0,
   arrows: [Arrow; all_harmonics] = [Arrow {}; all_harmonics],
 }
@@ -60,7 +63,7 @@ data Agreement {
 }
 
 // A longer roller, with the lag that's nearest to its turn unless that's over `most_lags`.
-data Longer { sides: Sides, span: Size? }
+data Longer { sides: Sides, spread: Spread, span: Size? }
 
 // Follows where the faults of one kind fall on one turn. What's shown stays so for the lot.
 pub type Placing {
@@ -93,6 +96,7 @@ pub fn Placing.new(turn_um: Length, tolerance_um: Length, longer: [Sides]) -> Pl
 
   unrounded = longer.map(sides => Longer {
     sides,
+    spread: Spread.new(sides.turn_um, sides.slip, F64(turn_um)),
     span: (sides.turn_um / F64(turn_um)).round().to_int(0, most_lags),
   })
 
@@ -141,10 +145,13 @@ pub fn Placing.add(edit self, fault: Fault) {
   }
 
   @open.faults += 1.0
+  @open.last_um = F64(fault.start_um)
 }
 
 fn Placing.close_turn(edit self) {
-  while @recent.first() is some(oldest) and @open.number - oldest.number > @lags.size {
+  is_waiting = @has_kept and not @unrounded.is_empty()
+  most_lag = if is_waiting { max(@lags.size, far_lags) } else { @lags.size }
+  while @recent.first() is some(oldest) and @open.number - oldest.number > most_lag {
     @recent.pop_front()
   }
 
@@ -153,6 +160,7 @@ fn Placing.close_turn(edit self) {
   }
 
   if not @unrounded.is_empty() { @weigh_sides() }
+  if is_waiting { @weigh_spread() }
   @recent.push_back(@open)
   @turns += 1
   if @turns < @next_look { return }
@@ -188,6 +196,25 @@ fn Placing.weigh_sides(edit self) {
 
   for edit each in @unrounded { each.sides.weigh(marks) }
   if @has_kept { @unrounded.retain(each => not each.sides.are_all_marked()) }
+}
+
+// Tells each longer roller how well the open turn's faults agree with each earlier turn's.
+fn Placing.weigh_spread(edit self) {
+  for edit each in @unrounded {
+    for earlier in @recent {
+      if earlier.faults == 0.0 or @open.last_um - earlier.last_um >= each.spread.reach_um {
+        continue
+      }
+
+      var lag = Lag {}
+      lag.add(earlier, @open)
+      drifted = Arrow.at(@drift * F64(@open.number - earlier.number))
+      in_place = lag.agreement(drifted, every_harmonic).in_place / lag.fault_pairs
+      each.spread.weigh(earlier.last_um, @open.last_um, in_place)
+    }
+  }
+
+  @unrounded.retain(each => not each.spread.is_even())
 }
 
 fn Placing.look(edit self, harmonics: Harmonics) {
@@ -292,7 +319,7 @@ fn Lag.agreement(self, drifted: Arrow, harmonics: Harmonics) -> Agreement {
   for at, counts in harmonics {
     if counts {
       in_place += @shifts[at].seen_from(expected).x
-      in_step += @shifts[at].length_squared().sqrt()
+      in_step += @shifts[at].length()
       variance += @variances[at]
     }
 

@@ -40,7 +40,7 @@ fn Marks.are_run(self) -> Bool { @in_place >= 0.45 and @in_place >= 0.8 * @earli
 pub type Sides {
   pub readonly turn_um: F64,
   // How far a patch can move on each turn, as a share of it.
-  slip: F64,
+  pub readonly slip: F64,
   odds: [F64; steps] = [1.0; steps],
   // How many steps a patch could have moved that the odds don't yet allow for.
   slipped: F64 = 0.0,
