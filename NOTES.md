@@ -1,10 +1,7 @@
 # Notes
 
 ## Open questions
-1. **Are these further limits of rules 6 and 7 acceptable?** README.md gives each of them, and none is new behavior.
-   - Runs that come about one turn of a longer roller apart can get that one called worn too.
-   - A worn roller can stay hidden by a longer one if its runs are short and far apart, or always a whole number of that one's turns apart, or if its slip swings slowly by 3% or more.
-   - Of two rollers of nearly one size, the sound one can be called worn until both show the pattern.
+None.
 
 ## Rules that must always hold
 1. Each fault belongs to exactly one class, and the class counts add up to the total.
@@ -22,7 +19,7 @@
 13. The splice reach changes no fault, class, cut or roller verdict, and no decision of a grade that has no demand on splices.
 14. The sample caller never judges a lot in which a total went back more than 1 m.
 
-README.md gives the limits of rules 6 to 8, which the owner has accepted apart from those in the open question.
+README.md gives the limits of rules 6 to 8, which the owner has accepted.
 
 ## Other rules
 - A reading that repeats the total length was taken while the yarn was stopped.

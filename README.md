@@ -41,6 +41,7 @@ The first rule is that **faults that keep their place on a roller's turn are tha
 - A part that isn't listed is taken for a roller that it's that close to. If faults keep their place on two listed rollers that are within both their tolerances and 0.6% of each, each `also_fits` the other, and neither is called worn. But until both show the pattern, which can take hundreds of meters if it's ragged, the one that shows it first is called worn.
 - An unlisted part can be taken for a roller that goes into it a whole number of times, if it has marks that roller's circumference apart. With just two marks, the part has to be at most three of the roller's turns long, and a ratio such as 3 to 2 will do. With five nicks, it happens to about one part in 25, and it often happens to an eccentric part of three times the roller's size. List the part to settle it.
 - Rarely, a few marks that span nearly half of a listed roller's turn get a sound one blamed too, if their sizes are in a simple ratio such as 2 to 1.
+- An eccentric listed roller of half the back one's size can, rarely, get that one called worn for a while.
 - If a front roller marks in runs that come about one back turn apart, give or take a fifth, they keep their place on the back roller for a while, and it can be called worn too.
 - Two marks on a front roller that are about `join_um` apart can join and part as they creep past the readings. If that happens to repeat once in each turn of the back roller, it's called worn too. The same goes for two worn front rollers whose marks meet once in each of its turns.
 
@@ -49,6 +50,8 @@ The second is that **a roller isn't named until its own faults stand out.** A sh
 - A patch on the back roller shows beside a worn front one if it has about a seventh of the faults, though in about one other mill in ten it takes more. Otherwise the back roller `also_fits` the front one, or shows no pattern.
 - A back roller that's so eccentric that the front one's faults only reach the table in half of its turn is named alone.
 - Two eccentric parts often hide each other. The sample's two front rollers are both named. But of other mills whose front rollers differ by 10 to 40%, both are named in about a quarter, and neither in another quarter.
+
+**Listing a half, a third or a quarter of a roller can hold it back.** Rarely, a patch on it then goes unnamed for hundreds of turns, if the patch's ends are nearly half a turn apart.
 
 **A roller with under five readings to its turn shows no pattern,** however worn it is, since even random faults would seem to keep their places on it. So the sample's rollers need a reading at least every 16.96 mm. Even with finer readings, marks that fall between readings can go unnamed, or be put down to the wrong roller. Nothing warns of either, and the lot can then meet the demand for no pattern.
 
