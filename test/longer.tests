@@ -145,7 +145,7 @@ fn patch_on(
   longer: Roller,
   front: Roller,
   turns: Int,
-  percents: (Percent, Percent),
+  percents: (Int, Int),
   slip: Slip,
   seed: u32,
 ) -> List<Mark> {
@@ -186,4 +186,10 @@ test "a hundred marks that are a front turn apart on a 20 m roller are its wear"
   offsets_um = List.filled_by(100, step => step * front_top.circumference_um)
   marks = turning(30, roving.circumference_um, offsets_um, 4 * mm)
   expect blame(Frame { rollers: [front_top, back, roving] }.marked(marks)) == only_worn(3, 2)
+}
+
+test "a front roller isn't blamed for a patch on the back one that shows on 2 turns in 100" {
+  front = each(0, 1)
+  marks = patch_on(back, fronts[front], 10_000, (100, 2), no_slip, 1)
+  expect blame(Frame {}.marked(marks)) == only_worn(3, 2)
 }
