@@ -5,7 +5,7 @@ import math { tau }
 import random
 import yarn { Roller, Verdict }
 import ./spinning {
-  Frame, Mark, back, blame, front_bottom, front_top, meter, mm, roving, scattered, turning,
+  Frame, Mark, back, blame, front_bottom, front_top, meter, mm, roving, scattered, some_of, turning,
 }
 
 type Front = Int where 0 <= it <= 1
@@ -192,4 +192,34 @@ test "a front roller isn't blamed for a patch on the back one that shows on 2 tu
   front = each(0, 1)
   marks = patch_on(back, fronts[front], 10_000, (100, 2), no_slip, 1)
   expect blame(Frame {}.marked(marks)) == only_worn(3, 2)
+}
+
+type HalfTurns = Int where 18 <= it <= 80
+type OffMm = Int where -3 <= it <= 3
+type RarePercent = Int where 1 <= it <= 20
+
+// The patch shows as a whole or mark by mark. The sizes are near a simple ratio, since its marks
+// then keep their place on the front roller from one showing to the next.
+test "a front roller isn't blamed for a patch on a longer one, however seldom its marks show" (
+  front: Front,
+  half_turns: HalfTurns,
+  off_mm: OffMm,
+  filled: Percent,
+  shown: RarePercent,
+  shows_whole: Bool,
+  random_per_100_marks: RandomPercent,
+  slip: Slip,
+  seed: u32,
+) {
+  set_time_limit(120s)
+
+  longer_um = fronts[front].circumference_um * half_turns / 2 + off_mm * mm
+  longer = Roller { circumference_um: longer_um, tolerance_um: longer_um / 100 }
+  turns = 1_000_000 / (shown * half_turns)
+  percents = (Int(filled), if shows_whole { Int(shown) } else { 100 })
+  patch = patch_on(longer, fronts[front], turns, percents, slip, seed)
+  marks = if shows_whole { patch } else { some_of(patch, shown, seed) }
+  random_marks = scattered(marks.size * random_per_100_marks / 100, turns * longer_um, seed)
+  verdicts = Frame { rollers: [fronts[front], longer] }.marked(marks + random_marks)
+  expect verdicts[0] is :no_pattern or blame(verdicts) == only_worn(2, 1)
 }
