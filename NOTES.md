@@ -1,7 +1,7 @@
 # Notes
 
 ## Open questions
-None.
+1. **Is it right to leave a front roller unnamed if it marks in far-apart runs and also slips unevenly?** A patch on a longer roller that seldom shows and slips unevenly gives the same yarn, and rule 7 says not to blame the front roller for that. So such runs are taken to be within the accepted limit on runs that are short and far apart, though they used to be named. So are runs that come at just even gaps.
 
 ## Rules that must always hold
 1. Each fault belongs to exactly one class, and the class counts add up to the total.
@@ -10,7 +10,7 @@ None.
 4. No thick or thin place is lost: each is part of a fault, and each fault is returned and counted once.
 5. A grade's cuts are exactly the faults that it rejects.
 6. A worn roller is named, whether it leaves one clean mark on each turn, several, or a ragged patch, and though some of its marks are another roller's circumference apart. If its marks fall all the way round a sound, longer roller, that holds though they come in runs or slip within its tolerance. Listing a sound, longer roller may delay the naming of one that marks its turns at random, but doesn't hide it for good. Two front rollers that are both worn are both named.
-7. A sound roller isn't called worn for random faults, however far apart the readings are, or for another part's, whether they're clean marks or ragged ones. Nor does it get a shorter spacing for faults that don't keep their place on its turn.
+7. A sound roller isn't called worn for random faults, however far apart the readings are, or for another part's, whether they're clean marks or ragged ones. Nor does it get a shorter spacing for faults that don't keep their place on its turn. A sound front roller isn't blamed for a patch on a longer one, however seldom the patch's marks show.
 8. Repeating faults that keep to under half of a roller's turn are its wear. They never get the shorter-spacing verdict, and aren't put down to a shorter roller.
 9. A lot passes a grade exactly when it's long enough and meets every demand, by the figures shown.
 10. Tightening a grade's limits or demands, or adding one, never makes a lot pass that didn't.
@@ -45,7 +45,7 @@ README.md gives the limits of rules 6 to 8, which the owner has accepted.
 - Spacings are measured between the starts of faults. They may be off by the roller's tolerance, plus the length of the later fault's first reading, up to half a turn in all.
 - A fault says nothing for a roller's pattern if its first reading is over a fifth of the turn, or if those of the last few dozen faults were on average. It still counts among the roller's repeats.
 - A pattern needs odds of a billion to one over chance, and its faults have to be seen to keep their place. With a clean mark on every turn, that's about 22 turns of a front roller, or 17 of the back one. Once it's found, it stays for the rest of the lot.
-- Marks go round a longer roller once no half of its turn can hold them, even a half that slips by that roller's tolerance and 0.6% more. So do 20 clean runs in a row, if each comes over two of its turns after the last, and late enough for such slip to add up to an eighth of a turn.
+- Marks go round a longer roller once no half of its turn can hold them, even a half that slips by that roller's tolerance and 0.6% more. So do 20 clean runs in a row, if each comes over two of its turns after the last, and late enough for such slip to add up to an eighth of a turn. But then no steady slip may keep them to a half of that turn, and either some steady slip has to keep them to a quarter of the shorter one, or the odds against every half have to be a thousand to one.
 - Marks that seldom come go round a longer roller once those that are a few of its turns apart lean too little to one side of it, or to two opposite ones, to be any patch. That's counted from when they're seen to keep their place, and is never forgotten.
 - A patch that's too dense for those odds is a pattern if its faults lean to one side of the turn, and have others one turn back far more often than on the far side of the turn.
 - If thick and thin places give a roller different verdicts, `worn` comes first, then `also_fits`, then `shorter_spacing`.

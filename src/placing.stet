@@ -189,7 +189,9 @@ fn Placing.weigh_sides(edit self) {
   mean = weighted_mean(agreements(lags, @drift, every_harmonic))
   marks = Marks {
     middle_um: (F64(@open.number) + 0.5) * F64(@turn_um),
+    last_um: @open.last_um,
     turn_um: F64(@turn_um),
+    slip: @slip,
     earlier: mean.fault_pairs / @open.faults,
     in_place: mean.in_place / @open.faults,
   }

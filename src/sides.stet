@@ -16,15 +16,28 @@ const stake = 2.5
 // The halves are centered at this many even steps round the turn.
 const steps = 128
 
-// While marks stay away, slip could take a patch anywhere. But if they stay away long enough for it
-// to move by this share of a turn, this many times in a row, they aren't taken for one.
+// Faults still keep their place on a turn if they drift by this much beyond its tolerance.
+const extra_slip = 1.0 / 160.0
+
+// While marks stay away, slip could take a patch anywhere. So if runs of them stay away long enough
+// for it to move by this share of a turn, this many times in a row, they're judged together.
 const lost_share = 0.125
-const most_losses = 20
+const judged_runs = 20
+
+// These odds against every half are enough for such runs.
+const odds_for_runs = 1e3
+
+// This only bounds the work. Runs that take more of the shorter turns than this aren't judged.
+const most_turns = 1e6
 
 // The faults of one of the shorter turns.
 pub data Marks {
   middle_um: F64,
+  // Where the last of them began.
+  last_um: F64,
   turn_um: F64,
+  // The shorter turn's tolerance, as a share of it.
+  slip: F64,
   // How many faults each of the turns just before had, on average, and how many of those were in
   // the same place as one of these.
   earlier: F64,
@@ -48,16 +61,17 @@ pub type Sides {
   last_marks: F64 = 0.0,
   last_maybe_run: F64 = 0.0,
   last_run: F64 = 0.0,
-  losses: Size = 0,
+  // Where the runs began that are yet to be judged.
+  runs_um: List<F64> = [],
+  runs_go_round: Bool = false,
 }
 
 pub fn Sides.new(turn_um: Int, tolerance_um: Int) -> Sides {
-  // Faults still keep their place on a turn if they drift by up to 1/160 beyond its tolerance.
-  Sides { turn_um: F64(turn_um), slip: F64(tolerance_um) / F64(turn_um) + 1.0 / 160.0 }
+  Sides { turn_um: F64(turn_um), slip: F64(tolerance_um) / F64(turn_um) + extra_slip }
 }
 
 // Says whether the latest marks are shown not to be a patch on this roller.
-pub fn Sides.are_all_marked(self) -> Bool { @losses >= most_losses or @has_odds(convincing_odds) }
+pub fn Sides.are_all_marked(self) -> Bool { @runs_go_round or @has_odds(convincing_odds) }
 
 // Says whether the odds against every half are at least these.
 pub fn Sides.has_odds(self, least: F64) -> Bool { @odds.all(odds => odds >= least) }
@@ -68,7 +82,7 @@ pub fn Sides.weigh(edit self, marks: Marks) {
   middle = marks.middle_um / @turn_um
   @allow_slip(middle - @last_marks)
   @last_marks = middle
-  if marks.may_be_run() { @count_losses(marks, middle) }
+  if marks.may_be_run() { @gather_runs(marks, middle) }
 
   // Agreeing with just one or two earlier faults counts for less, since chance often does that.
   factor = 1.0 + stake * marks.in_place / (marks.earlier + 0.5)
@@ -98,14 +112,49 @@ fn Sides.allow_slip(edit self, turns: F64) {
   }
 }
 
-// Counts the runs that come after a long gap. Even a faint one after a short gap undoes them all.
-fn Sides.count_losses(edit self, marks: Marks, at: F64) {
+// Gathers the runs that come after a long gap. Even a faint one after a short gap undoes them all.
+fn Sides.gather_runs(edit self, marks: Marks, at: F64) {
   // A patch may well skip a turn, and a gap of a quarter of one or less is taken to be in one run.
   long_gap = max(2.0, lost_share / @slip)
-  if 0.25 < at - @last_maybe_run <= long_gap { @losses = 0 }
+  if 0.25 < at - @last_maybe_run <= long_gap { @runs_um.clear() }
   @last_maybe_run = at
   if not marks.are_run() { return }
 
-  if at - @last_run > long_gap { @losses += 1 }
+  if at - @last_run > long_gap { @runs_um.push(marks.last_um) }
   @last_run = at
+  if @runs_um.size < judged_runs { return }
+
+  if @are_runs_all_round(marks) { @runs_go_round = true }
+  @runs_um.clear()
+}
+
+// A patch that seldom shows comes in such runs too. If it slips steadily, it keeps to half of this
+// turn. If it doesn't, it loses its place on the shorter one, and gives no odds against its half.
+fn Sides.are_runs_all_round(self, marks: Marks) -> Bool {
+  if marks.last_um - @runs_um[0] > most_turns * marks.turn_um { return false }
+  if can_keep_to(0.5, @runs_um, @turn_um, @slip) { return false }
+
+  @has_odds(odds_for_runs) or can_keep_to(0.25, @runs_um, marks.turn_um, marks.slip + extra_slip)
+}
+
+// Says whether some steady slip, of up to this much, keeps all the starts to a share of the turn.
+fn can_keep_to(share: F64, starts_um: [F64], turn_um: F64, slip: F64) -> Bool {
+  [first_um, .., last_um] = starts_um else return true
+  whole_um = last_um - first_um
+
+  // This is how many turns there would be from the first start to the last.
+  var turns = whole_um / (turn_um * (1.0 + slip))
+  while turns < whole_um / (turn_um * (1.0 - slip)) {
+    var low = 0.0, high = 0.0
+    for start_um in starts_um {
+      at = turns * (start_um - first_um) / whole_um
+      (low, high) = (min(low, at - at.round()), max(high, at - at.round()))
+      if high - low > share { break }
+    }
+
+    if high - low <= share { return true }
+    turns += 1.0 / 32.0
+  }
+
+  false
 }

@@ -78,6 +78,11 @@ test "runs are one roller's wear and no other's, though they're far apart or amo
   expect blame(Frame {}.marked(marks + random_marks)) == only_worn(3, 1)
 }
 
+test "runs that are far apart are wear though the roller slips steadily" {
+  slipping = Roller { ..front_top, circumference_um: 94_200 + each(-900, 370) }
+  expect blame(Frame {}.marked(in_runs(slipping, 80, 12, 1500, no_slip, 1))) == only_worn(3, 1)
+}
+
 test "short runs are wear though they're so far apart that slip could nearly account for them" {
   longer = Roller { circumference_um: 1955 * mm, tolerance_um: 19_550 }
   marks = in_runs(front_bottom, 120, 8, 149, Slip { percent: 1, turns: 199, phase: 0 }, 2)
@@ -190,7 +195,7 @@ test "a hundred marks that are a front turn apart on a 20 m roller are its wear"
 
 test "a front roller isn't blamed for a patch on the back one that shows on 2 turns in 100" {
   front = each(0, 1)
-  marks = patch_on(back, fronts[front], 10_000, (100, 2), no_slip, 1)
+  marks = patch_on(back, fronts[front], 40_000, (100, 2), no_slip, 1)
   expect blame(Frame {}.marked(marks)) == only_worn(3, 2)
 }
 
