@@ -228,3 +228,17 @@ test "a front roller isn't blamed for a patch on a longer one, however seldom it
   verdicts = Frame { rollers: [fronts[front], longer] }.marked(marks + random_marks)
   expect verdicts[0] is :no_pattern or blame(verdicts) == only_worn(2, 1)
 }
+
+test "a front roller isn't blamed for a patch that comes and goes on one of a few times its size" {
+  (half_turns, steps) = each<(Int, List<Int>)>((6, [0, 1]), (15, [0, 2, 3]), (16, [0, 1, 3]))
+  longer_um = front_top.circumference_um * half_turns / 2
+  longer = Roller { circumference_um: longer_um, tolerance_um: longer_um / 100 }
+  offsets_um = steps.map(step => step * front_top.circumference_um)
+  shown = some_of(turning(5000, longer_um, [0], 4 * mm), 20, 1)
+  marks = shown.flat_map(mark => offsets_um.map(offset_um => Mark {
+    ..mark,
+    start_um: mark.start_um + offset_um,
+  }))
+
+  expect blame(Frame { rollers: [front_top, longer] }.marked(marks)) == only_worn(2, 1)
+}
