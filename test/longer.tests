@@ -199,7 +199,7 @@ test "a front roller isn't blamed for a patch on the back one that shows on 2 tu
   expect blame(Frame {}.marked(marks)) == only_worn(3, 2)
 }
 
-type HalfTurns = Int where 18 <= it <= 80
+type HalfTurns = Int where 5 <= it <= 80
 type OffMm = Int where -3 <= it <= 3
 type RarePercent = Int where 1 <= it <= 20
 
