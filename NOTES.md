@@ -46,6 +46,7 @@ README.md gives the limits of rules 6 to 8, which the owner has accepted.
 - A fault says nothing for a roller's pattern if its first reading is over a fifth of the turn, or if those of the last few dozen faults were on average. It still counts among the roller's repeats.
 - A pattern needs odds of a billion to one over chance, and its faults have to be seen to keep their place. With a clean mark on every turn, that's about 22 turns of a front roller, or 17 of the back one. Once it's found, it stays for the rest of the lot.
 - Marks go round a longer roller once no half of its turn can hold them, even a half that slips by that roller's tolerance and 0.6% more. So do 20 clean runs in a row, if each comes over two of its turns after the last, and late enough for such slip to add up to an eighth of a turn. But then no steady slip may keep them to a half of that turn, and either some steady slip has to keep them to a quarter of the shorter one, or the odds against every half have to be a thousand to one.
+- If the longer roller has eight or fewer of the shorter turns in its own, marks can also go round it by agreeing at least four fifths as well between its turns as at whole ones.
 - Marks that seldom come go round a longer roller once those that are a few of its turns apart lean too little to one side of it, or to two opposite ones, to be any patch. That's counted from when they're seen to keep their place, and is never forgotten.
 - A patch that's too dense for those odds is a pattern if its faults lean to one side of the turn, and have others one turn back far more often than on the far side of the turn.
 - If thick and thin places give a roller different verdicts, `worn` comes first, then `also_fits`, then `shorter_spacing`.

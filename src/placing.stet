@@ -77,6 +77,9 @@ pub type Placing {
   recent: Deque<Turn> = Deque(),
   // These begin with a lag of one turn.
   lags: List<Lag>,
+  // The near lags again, but by how far apart the faults are, so that marks where turns end don't
+  // blur them. They're only kept if a longer roller has a coarse span.
+  gaps: List<Lag>,
   turns: Size = 0,
   next_look: Int = near_lags,
   has_kept: Bool = false,
@@ -100,10 +103,12 @@ pub fn Placing.new(turn_um: Length, tolerance_um: Length, longer: [Sides]) -> Pl
     span: (sides.turn_um / F64(turn_um)).round().to_int(0, most_lags),
   })
 
+  has_coarse = unrounded.any(each => each.span is some(span) and span <= coarse_span)
   Placing {
     turn_um,
     slip: F64(tolerance_um) / F64(turn_um),
     lags: List.filled(max(near_lags, unrounded.filter_map(each => each.span).max() else 0), Lag {}),
+    gaps: List.filled(if has_coarse { near_lags } else { 0 }, Lag {}),
     unrounded,
   }
 }
@@ -157,6 +162,10 @@ fn Placing.close_turn(edit self) {
 
   for earlier in @recent {
     if edit @lags.get(@open.number - earlier.number - 1) is some(lag) { lag.add(earlier, @open) }
+    if @gaps.is_empty() { continue }
+
+    turns_apart = (@open.last_um - earlier.last_um) / F64(@turn_um)
+    if turns_apart.round().to_int(1, @gaps.size) is some(gap) { @gaps[gap - 1].add(earlier, @open) }
   }
 
   if not @unrounded.is_empty() { @weigh_sides() }
@@ -171,6 +180,7 @@ fn Placing.close_turn(edit self) {
   if @turns >= remembered_turns {
     @turns /= 2
     for edit lag in @lags { lag.halve() }
+    for edit gap in @gaps { gap.halve() }
   }
 
   // Each look takes time, and is another chance of a false alarm.
@@ -241,7 +251,8 @@ fn Placing.look(edit self, harmonics: Harmonics) {
   @has_kept = true
   @drift = drift
   if harmonics == first_harmonic { @has_leaned = true }
-  @unrounded.retain(each => not each.is_gone_round(by_lag, @turns))
+  by_gap = agreements(@gaps, drift, harmonics)
+  @unrounded.retain(each => not each.is_gone_round(by_lag, by_gap, @turns, @turn_um))
 }
 
 // Returns the drift that the faults follow best. If they follow one that's beyond the tolerance
@@ -260,13 +271,19 @@ fn Placing.best_drift(self, harmonics: Harmonics) -> F64? {
 
 // Says whether faults go on all the way round a longer roller. The lags up to its turn show that
 // sooner than its sides do. But they miss marks that come in runs or that slip, and can be misled
-// by a patch that does, so the sides have to bear them out.
+// by a patch that does, so the sides have to bear them out, or else the gaps.
 //
 // A patch of under half its turn agrees best at a whole one, where each mark has a partner. At a
 // lag of a quarter to three quarters of it, at most half of them can. And to agree at every lag up
 // to half a turn takes over √span marks, of which only the two ends agree at the last. Beating
 // either bound is enough: two eccentric rollers beat the first, and one beside a patch the second.
-fn Longer.is_gone_round(self, all_lags: [Agreement], turns: Size) -> Bool {
+fn Longer.is_gone_round(
+  self,
+  all_lags: [Agreement],
+  by_gap: [Agreement],
+  turns: Size,
+  turn_um: Int,
+) -> Bool {
   by_lag = all_lags.first_items(@span else return false)
   span = by_lag.size
 
@@ -278,13 +295,40 @@ fn Longer.is_gone_round(self, all_lags: [Agreement], turns: Size) -> Bool {
     return are_clean or first.exceeds(second.in_place / 2.0, errors: 2.0)
   }
 
-  // The odds that it takes grow with the turns, as the chances of a false alarm do.
-  if span > coarse_span and not @sides.has_odds((F64(turns) / 5.0).powi(2)) { return false }
+  is_borne_out = if span > coarse_span {
+    // The odds that it takes grow with the turns, as the chances of a false alarm do.
+    @sides.has_odds((F64(turns) / 5.0).powi(2))
+  } else {
+    agrees_between_turns(by_gap, @sides.turn_um / F64(turn_um))
+  }
+
+  if not is_borne_out { return false }
 
   best = by_lag.map(each => each.in_step).max() else return false
   middle = by_lag[(3 * span - 1) / 10..7 * span / 10]
   middle.any(each => each.in_step > 0.6 * best + 3.0 * each.error)
     or by_lag[..span / 2 + 1].all(each => each.exceeds(best / F64(span).sqrt(), errors: 2.0))
+}
+
+// Says whether faults agree nearly as well between the turns of a roller that's `span` lags long as
+// they do at whole ones. However seldom a patch shows, its faults agree two thirds as well at most.
+fn agrees_between_turns(by_gap: [Agreement], span: F64) -> Bool {
+  // Runs agree less with each gap, so those past the last whole turn would count against them.
+  last = ((F64(by_gap.size) + 0.5) / span).floor() * span + 0.5
+  var whole = List<F64>(), between = List<F64>()
+  for at, each in by_gap {
+    // One showing of a patch is enough to agree at up to half a turn.
+    gap = F64(at + 1)
+    if gap <= span / 2.0 or gap > last { continue }
+
+    if (gap - (gap / span).round() * span).abs() < 0.5 {
+      whole.push(each.in_step)
+    } else {
+      between.push(each.in_place - each.error)
+    }
+  }
+
+  between.sum() / F64(between.size) > 0.8 * whole.sum() / F64(whole.size)
 }
 
 fn Lag.add(edit self, earlier: Turn, later: Turn) {

@@ -89,6 +89,13 @@ test "short runs are wear though they're so far apart that slip could nearly acc
   expect Frame { rollers: [front_bottom, longer] }.marked(marks)[0] is :worn
 }
 
+test "short runs are wear beside a roller of two and a half turns, or of just over four" {
+  longer_mm = each(212, 352)
+  longer = Roller { circumference_um: longer_mm * mm, tolerance_um: longer_mm * 10 }
+  marks = in_runs(front_bottom, 120, 8, 30, Slip { percent: 100, turns: 300, phase: 0 }, 0)
+  expect Frame { rollers: [front_bottom, longer] }.marked(marks)[0] is :worn
+}
+
 type ToleranceMm = Int where 1 <= it <= 2
 type LongestM = Int where 5 <= it <= 30
 
@@ -218,7 +225,9 @@ test "a front roller isn't blamed for a patch on a longer one, however seldom it
 ) {
   set_time_limit(120s)
 
-  longer_um = fronts[front].circumference_um * half_turns / 2 + off_mm * mm
+  // README.md gives three marks over just half of four front turns as a limit.
+  off_um = mm * if half_turns == 8 { min(off_mm, 0) } else { off_mm }
+  longer_um = fronts[front].circumference_um * half_turns / 2 + off_um
   longer = Roller { circumference_um: longer_um, tolerance_um: longer_um / 100 }
   turns = 1_000_000 / (shown * half_turns)
   percents = (Int(filled), if shows_whole { Int(shown) } else { 100 })
@@ -241,4 +250,14 @@ test "a front roller isn't blamed for a patch that comes and goes on one of a fe
   }))
 
   expect blame(Frame { rollers: [front_top, longer] }.marked(marks)) == only_worn(2, 1)
+}
+
+test "a patch that seldom shows isn't a front roller's, though its marks are where turns end" {
+  (front, turns_percent, marks_percent) = each((0, 1, 100), (1, 100, 1))
+  longer_um = 3 * fronts[front].circumference_um
+  longer = Roller { circumference_um: longer_um, tolerance_um: longer_um / 100 }
+  slip = Slip { percent: 1, turns: 131, phase: 0 }
+  patch = patch_on(longer, fronts[front], 166_666, (100, turns_percent), slip, 1)
+  verdicts = Frame { rollers: [fronts[front], longer] }.marked(some_of(patch, marks_percent, 1))
+  expect verdicts[0] is :no_pattern
 }

@@ -260,7 +260,7 @@ test "a sound roller isn't blamed for marks on another that fall on even steps o
 
 test "a sound roller isn't called worn for a patch on one that's two and a half times its size" {
   marks = turning(400, 240 * mm, [7200, 57_600, 100_800], 4 * mm)
-  expect front_pair(240, 96).marked(marks) == [:worn, :also_fits(0)]
+  expect front_pair(240, 96).marked(marks) == [:worn, :no_pattern]
 }
 
 test "no patch of three marks gets a shorter roller blamed, in any simple ratio up to triple" {
