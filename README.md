@@ -40,7 +40,7 @@ Free each result with `yarn_drop_FindingList`, `yarn_drop_Summary` or `yarn_drop
 The first rule is that **faults that keep their place on a roller's turn are that roller's,** within its tolerance and about 0.6% more. For the sample's rollers, that's under 2%. So:
 - A part that isn't listed is taken for a roller that it's that close to. If faults keep their place on two listed rollers that are within both their tolerances and 0.6% of each, each `also_fits` the other, and neither is called worn. But until both show the pattern, which can take hundreds of meters if it's ragged, the one that shows it first is called worn.
 - An unlisted part can be taken for a roller that goes into it a whole number of times, if it has marks that roller's circumference apart. With just two marks, the part has to be at most three of the roller's turns long, and a ratio such as 3 to 2 will do. With five nicks, it happens to about one part in 25, and it often happens to an eccentric part of three times the roller's size. List the part to settle it.
-- Rarely, a few marks that span nearly half of a listed roller's turn get a sound one blamed too, if their sizes are in a simple ratio such as 2 to 1. That's likeliest if the marks seldom show and the roller is three or four times the sound one's size, above all if they're within a reading of spanning just half of it.
+- Rarely, a few marks that span nearly half of a listed roller's turn get a sound one blamed too, if their sizes are in a simple ratio such as 2 to 1. That's likeliest with three marks that seldom show, and are within a reading of spanning just half of a roller of four times the sound one's size.
 - An eccentric listed roller of half the back one's size can, rarely, get that one called worn for a while.
 - If a front roller marks in runs that come about one back turn apart, give or take a fifth, they keep their place on the back roller for a while, and it can be called worn too.
 - Two marks on a front roller that are about `join_um` apart can join and part as they creep past the readings. If that happens to repeat once in each turn of the back roller, it's called worn too. The same goes for two worn front rollers whose marks meet once in each of its turns.
@@ -166,7 +166,7 @@ What's proved is the step from those findings to a verdict:
 - That pattern is never put down to a roller of under two thirds the size, though faults of the other kind may be.
 
 ## What's only tested
-- The verdicts on rollers, on made-up yarn, including drawn patches, eccentric rollers and unlisted parts, with slip, skipped marks, runs of marks, marks on as few as 1 turn in 100 and random faults. They're statistical, and nothing here has been tried on a real sensor.
+- The verdicts on rollers, on made-up yarn, including drawn patches, eccentric rollers and unlisted parts, with slip, skipped marks, runs of marks, marks and patches on as few as 1 turn in 100, and random faults. They're statistical, and nothing here has been tried on a real sensor.
 - Most of those tests have the sample's settings. Others draw front rollers of 70 to 182 mm, drafts of 10 to 45, tolerances of up to 1.5%, first percents of 25 to 60, a `join_um` of up to 12 mm and readings of 0.5 to 3 mm. Random faults are also drawn with from half a reading to ten readings to a turn.
 - That the verdicts don't depend on the order of the rollers, how soon late wear is named, and that a pattern stays once it's found.
 - That the summary gives each roller its own verdict, and that two worn front rollers are named though readings are missed.

@@ -131,6 +131,8 @@ fn Sides.gather_runs(edit self, marks: Marks, at: F64) {
 // A patch that seldom shows comes in such runs too. If it slips steadily, it keeps to half of this
 // turn. If it doesn't, it loses its place on the shorter one, and gives no odds against its half.
 fn Sides.are_runs_all_round(self, marks: Marks) -> Bool {
+  proved require not @runs_um.is_empty()
+
   if marks.last_um - @runs_um[0] > most_turns * marks.turn_um { return false }
   if can_keep_to(0.5, @runs_um, @turn_um, @slip) { return false }
 
