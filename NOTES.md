@@ -1,7 +1,7 @@
 # Notes
 
 ## Open questions
-1. **Is it right to leave a front roller unnamed if it marks in far-apart runs and also slips unevenly?** A patch on a longer roller that seldom shows and slips unevenly gives the same yarn, and rule 7 says not to blame the front roller for that. So such runs are taken to be within the accepted limit on runs that are short and far apart, though they used to be named. So are runs that come at just even gaps.
+1. **Is it right to leave a front roller unnamed if it marks in far-apart runs and also slips unevenly?** A patch on a longer roller that seldom shows and slips unevenly gives the same yarn, and rule 7 says not to blame the front roller for that. So such runs are taken to be within the accepted limit on runs that are short and far apart, though they used to be named. The same goes for far-apart runs whose gaps are all alike.
 
 ## Rules that must always hold
 1. Each fault belongs to exactly one class, and the class counts add up to the total.
@@ -19,7 +19,7 @@
 13. The splice reach changes no fault, class, cut or roller verdict, and no decision of a grade that has no demand on splices.
 14. The sample caller never judges a lot in which a total went back more than 1 m.
 
-README.md gives the limits of rules 6 to 8, which the owner has accepted.
+README.md gives the limits of rules 6 to 8, which the owner has accepted apart from the open question.
 
 ## Other rules
 - A reading that repeats the total length was taken while the yarn was stopped.
@@ -45,10 +45,10 @@ README.md gives the limits of rules 6 to 8, which the owner has accepted.
 - Spacings are measured between the starts of faults. They may be off by the roller's tolerance, plus the length of the later fault's first reading, up to half a turn in all.
 - A fault says nothing for a roller's pattern if its first reading is over a fifth of the turn, or if those of the last few dozen faults were on average. It still counts among the roller's repeats.
 - A pattern needs odds of a billion to one over chance, and its faults have to be seen to keep their place. With a clean mark on every turn, that's about 22 turns of a front roller, or 17 of the back one. Once it's found, it stays for the rest of the lot.
+- A patch that's too dense for those odds is a pattern if its faults lean to one side of the turn, and have others one turn back far more often than on the far side of the turn.
 - Marks go round a longer roller once no half of its turn can hold them, even a half that slips by that roller's tolerance and 0.6% more. So do 20 clean runs in a row, if each comes over two of its turns after the last, and late enough for such slip to add up to an eighth of a turn. But then no steady slip may keep them to a half of that turn, and either some steady slip has to keep them to a quarter of the shorter one, or the odds against every half have to be a thousand to one.
 - If the longer roller has eight or fewer of the shorter turns in its own, marks can also go round it by agreeing at least four fifths as well between its turns as at whole ones.
 - Marks that seldom come go round a longer roller once those that are a few of its turns apart lean too little to one side of it, or to two opposite ones, to be any patch. That's counted from when they're seen to keep their place, and is never forgotten.
-- A patch that's too dense for those odds is a pattern if its faults lean to one side of the turn, and have others one turn back far more often than on the far side of the turn.
 - If thick and thin places give a roller different verdicts, `worn` comes first, then `also_fits`, then `shorter_spacing`.
 - A roller `also_fits` another that's its size or goes into it a whole number of times. If its own faults don't lean to one side, it also fits a worn one of a half to three times its size whose marks fall on two to four even steps of its turn, or a worn one whose turn fits more faults than its own shorter spacing does.
 - Faults that are spread evenly round a turn in two, three or four places don't count as keeping their place on it if a listed roller goes into it that many times. Two opposite places count again if the faults seldom repeat at half a turn.

@@ -55,7 +55,7 @@ The second is that **a roller isn't named until its own faults stand out.** A sh
 
 **A roller with under five readings to its turn shows no pattern,** however worn it is, since even random faults would seem to keep their places on it. So the sample's rollers need a reading at least every 16.96 mm. Even with finer readings, marks that fall between readings can go unnamed, or be put down to the wrong roller. Nothing warns of either, and the lot can then meet the demand for no pattern.
 
-**A roller waits until its marks are shown to go round each longer one.** If they're on every turn, that takes a little over half of the longer roller's turn. Runs take longer, the shorter and further apart they are, and random faults between them can then hide them. Runs that always come a whole number of the longer roller's turns apart, within its tolerance and 0.6%, can't be told from a patch on it that seldom shows, and may leave both unnamed. Any gap of over about 30 back turns is that near a whole number. So such runs are only named if the front roller slips steadily enough for them to keep their place on it from run to run, and if the gaps vary. A slip that swings by 3% or more, about as slowly as the longer roller turns, can also hide the worn one.
+**A roller waits until its marks are shown to go round each longer one.** If they're on every turn, that takes a little over half of the longer roller's turn. Runs take longer, the shorter and further apart they are, and random faults between them can then hide them. Runs that always come a whole number of the longer roller's turns apart, within its tolerance and 0.6%, can't be told from a patch on it that seldom shows, and may leave both unnamed. Any gap of over about 30 back turns is that near a whole number. A front roller whose runs are so far apart is only named if the gaps vary, and it slips steadily enough for its marks to keep their place from run to run. A slip that swings by 3% or more, about as slowly as the longer roller turns, can also hide the worn one.
 
 **A front roller can mark as seldom as about 1 turn in 100, and still be named in 100 km.** Among random faults it has to mark more often. If it marks its turns at random, with the sample's settings:
 
