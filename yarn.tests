@@ -66,7 +66,7 @@ test "slow drift isn't a fault, and later faults are measured from the new norma
   expect lot.finish().map(found => (found.fault.kind, found.fault.peak_percent)) == [(:thin, 50)]
 }
 
-// The owner has decided that long faults stay in the normal.
+// A fault counts in the normal like any other yarn, though as at most a quarter off.
 test "a long thick place makes a slub in the next stretch measure smaller" {
   var lot = Lot.new(sample_settings())
   _ = lot.run(2000, meter)

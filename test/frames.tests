@@ -2,14 +2,12 @@
 // The settings are the sample caller's, and there's a reading every 2 mm.
 
 import yarn { Roller, Verdict }
-import ./spinning {
-  Frame, Mark, back, blame, front_bottom, front_top, meter, mm, scattered, some_of, swinging,
-  turning,
+import ./sample {
+  back, back_um, bottom_um, front_bottom, front_top, meter, mm, sample_rollers, top_um,
 }
+import ./spinning { Frame, Mark, blame, scattered, some_of, swinging, turning }
 
-const back_um = back.circumference_um
-
-fn marked(marks: [Mark], rollers: List<Roller> = [front_bottom, front_top, back]) -> List<Verdict> {
+fn marked(marks: [Mark], rollers: List<Roller> = sample_rollers) -> List<Verdict> {
   Frame { rollers }.marked(marks)
 }
 
@@ -47,7 +45,7 @@ test "a roller that leaves a ragged thin patch is worn" {
 }
 
 test "a front roller that leaves two marks is worn, and the others aren't" {
-  marks = turning(1000, front_top.circumference_um, [0, 24 * mm], 4 * mm)
+  marks = turning(1000, top_um, [0, 24 * mm], 4 * mm)
   expect marked(marks) == [:no_pattern, :worn, :no_pattern]
 }
 
@@ -153,8 +151,6 @@ test "a part that leaves two marks is named by its turn, and not by the gap betw
   expect marked(marks, [back]) == [:shorter_spacing(back_um / parts)]
 }
 
-const bottom_um = front_bottom.circumference_um
-const top_um = front_top.circumference_um
 const bottom_worn: List<Verdict> = [:worn, :no_pattern, :no_pattern]
 const top_worn: List<Verdict> = [:no_pattern, :worn, :no_pattern]
 const fronts_worn: List<Verdict> = [:worn, :worn, :no_pattern]

@@ -1,91 +1,15 @@
 // Runs whole lots with the sample caller's settings, and checks their figures and decisions.
 
-import math { tau }
 import yarn {
-  Decision, Demands, Grade, GradeFigures, Limit, Lot, LotFigures, OffCount, Roller, Settings,
-  Stretch, Summary, Table, Verdict,
+  Decision, Demands, Grade, GradeFigures, Limit, LotFigures, OffCount, Stretch, Summary,
 }
-import ./spinning { back, blame, front_bottom, front_top, meter, mm, roving }
-
-const km = 1000 * meter
-
-const fine = Grade {
-  limits: [
-    Limit { kind: :thick, percent: 150, length_um: 0 },
-    Limit { kind: :thick, percent: 100, length_um: 10 * mm },
-    Limit { kind: :thick, percent: 45, length_um: 80 * mm },
-    Limit { kind: :thin, percent: 30, length_um: 80 * mm },
-  ],
-  demands: Demands {
-    min_length_um: km,
-    max_evenness: 1200,
-    max_offset: 300,
-    max_cuts_per_100_km: 1000,
-    off_count: OffCount { limit_percent: 10, max_share: 200 },
-    no_pattern: true,
-    max_splices_per_100_km: 200,
-  },
-}
-
-const coarse = Grade {
-  limits: [
-    Limit { kind: :thick, percent: 250, length_um: 20 * mm },
-    Limit { kind: :thin, percent: 45, length_um: 320 * mm },
-  ],
-  demands: Demands {
-    min_length_um: 100 * meter,
-    max_evenness: 2000,
-    max_cuts_per_100_km: 1000,
-    max_splices_per_100_km: 200,
-  },
+import ./sample {
+  Place, coarse, decisions, fine, finished, from_readings, km, meter, mm, new_lot, run_to, slubs,
+  spun, thickness_among, with_places,
 }
 
 fn fine_with(max_cuts_per_100_km: Int?, max_splices_per_100_km: Int?) -> Grade {
   Grade { ..fine, demands: Demands { ..fine.demands, max_cuts_per_100_km, max_splices_per_100_km } }
-}
-
-fn new_lot(
-  grades: [Grade] = [fine, coarse],
-  splice_reach_um: Int = meter,
-  rollers: [Roller] = [front_bottom, front_top, back],
-) -> Lot {
-  Lot.new(Settings {
-    nominal_thickness: 1000,
-    stretch_um: 20 * meter,
-    join_um: 4 * mm,
-    table: Table {
-      thick_percents: [45, 100, 150, 250, 400],
-      thin_percents: [30, 45, 75],
-      lengths_um: [0, 10 * mm, 20 * mm, 40 * mm, 80 * mm, 320 * mm],
-    },
-    grades,
-    rollers,
-    splice_reach_um,
-  })
-}
-
-// Carries the lot on to `end_um`, with a reading every 2 mm, whose thickness goes by its total.
-fn run_to(edit lot: Lot, end_um: Int, thickness_at: fn(Int) -> u32) {
-  for traveled_um in lot.summary().length_um + 2 * mm..=end_um by 2 * mm {
-    _ = lot.push(traveled_um, thickness_at(traveled_um))
-  }
-}
-
-fn finished(edit lot: Lot) -> Summary {
-  _ = lot.finish()
-  lot.summary()
-}
-
-fn spun(length_um: Int, thickness_at: fn(Int) -> u32, grades: [Grade] = [fine, coarse]) -> Summary {
-  var lot = new_lot(grades)
-  run_to(edit lot, length_um, thickness_at)
-  finished(edit lot)
-}
-
-fn from_readings(readings: [(Int, u32)]) -> Summary {
-  var lot = new_lot()
-  for (traveled_um, thickness) in readings { _ = lot.push(traveled_um, thickness) }
-  finished(edit lot)
 }
 
 fn figures_of(summary: Summary) -> LotFigures { summary.figures else panic("no stretch is full") }
@@ -97,8 +21,6 @@ fn evenness_and_offset(summary: Summary) -> (Int, Int) {
 fn for_fine(summary: Summary) -> GradeFigures {
   summary.grades[0].figures else panic("no stretch is full")
 }
-
-fn decisions(summary: Summary) -> List<Decision> { summary.grades.map(report => report.decision) }
 
 fn stretch_at(start_um: Int, evenness: Int, offset: Int) -> Stretch {
   Stretch { start_um, length_um: 20 * meter, evenness, offset }
@@ -290,27 +212,6 @@ test "the earlier of two stretches wins if they only differ before rounding, or 
   expect figures_of(summary).furthest_off == stretch_at(0, 1, -1)
 }
 
-data Place { start_um: Int, length_um: Int = 4 * mm, thickness: u32 = 2600 }
-
-fn slubs(starts_mm: [Int]) -> List<Place> { starts_mm.map(start => Place { start_um: start * mm }) }
-
-// The yarn is 1000 thick, apart from these places. Where two overlap, the first is what's read.
-fn with_places(
-  places: [Place],
-  length_um: Int = km,
-  grades: [Grade] = [fine, coarse],
-  reach_um: Int = meter,
-) -> Summary {
-  var lot = new_lot(grades, reach_um)
-  run_to(edit lot, length_um, at => thickness_among(places, at))
-  finished(edit lot)
-}
-
-fn thickness_among(places: [Place], traveled_um: Int) -> u32 {
-  places.first_where(place => 0 < traveled_um - place.start_um <= place.length_um)?.thickness
-    else 1000
-}
-
 test "a burst of three slubs is one splice" {
   summary = with_places(slubs([110_000, 110_300, 110_600]))
   expect summary.cuts == [3, 0] and summary.splices == [1, 0]
@@ -414,194 +315,4 @@ test "the longest reach joins the two ends of the longest lot" {
   }
 
   expect finished(edit lot).splices == [splices]
-}
-
-// The reviews draw their readings with this, and not with `random`.
-fn next_draw(draw: Int) -> Int { draw * 16_807 % 2_147_483_647 }
-
-fn verdicts(summary: Summary) -> List<Verdict> { summary.rollers.map(report => report.verdict) }
-
-fn expect_only_worn(summary: Summary, worn: Int) {
-  var expected = List.filled(summary.rollers.size, Verdict.no_pattern)
-  expected[worn] = :worn
-  expect blame(verdicts(summary)) == expected
-}
-
-// A roller marks so many turns in a row, and then misses `least_missed` or up to 49 more.
-fn with_runs(roller: Roller, run: Int, least_missed: Int) -> Summary {
-  var lot = new_lot(), draw = 1, from = 0
-  run_to(edit lot, 5 * km, at => {
-    turn = at / roller.circumference_um
-    if turn >= from + run {
-      draw = next_draw(draw)
-      from = turn + least_missed + draw % 50
-    }
-
-    if turn >= from and at % roller.circumference_um < 4 * mm { 1600 } else { 1000 }
-  })
-
-  finished(edit lot)
-}
-
-test "a front roller that marks in runs is worn, and fails the lot" {
-  set_time_limit(120s)
-
-  worn = each(0, 1)
-  (run, least_missed) = each((12, 25), (12, 10), (8, 25), (16, 25))
-  summary = with_runs([front_bottom, front_top][worn], run, least_missed)
-  if (worn, run, least_missed) == (1, 12, 25) { expect summary.fault_count == 10_452 }
-  expect_only_worn(summary, worn)
-  expect decisions(summary) == [:failed([:no_pattern]), :passed]
-}
-
-test "a front roller that slips within its tolerance is worn, though a 20 m one is listed" {
-  (tolerance_um, swing_um) = each((mm, 900.0), (2 * mm, 1200.0), (2 * mm, 1500.0), (2 * mm, 1800.0))
-  fronts = [front_bottom, front_top].map(roller => Roller { ..roller, tolerance_um })
-  var lot = new_lot(rollers: fronts + [back, roving]), mark_um = 0.0
-  run_to(edit lot, km, at => {
-    if F64(at) > mark_um + 4000.0 {
-      mark_um += 84_800.0 + swing_um * (0.8 + tau * F64(at) / 1e7).sin()
-    }
-
-    if F64(at) > mark_um { 1500 } else { 1000 }
-  })
-
-  summary = finished(edit lot)
-  expect_only_worn(summary, 0)
-  expect decisions(summary) == [:failed([:no_pattern]), :passed]
-}
-
-test "twelve marks that are a front turn apart on every back turn are the back roller's wear" {
-  var lot = new_lot(rollers: [front_bottom, front_top, back, roving].first_items(each(3, 4)))
-  run_to(edit lot, km, at => {
-    place_um = (at - 1) % back.circumference_um
-    if place_um < 12 * 94_200 and place_um % 94_200 < 4 * mm { 1600 } else { 1000 }
-  })
-
-  expect_only_worn(finished(edit lot), 2)
-}
-
-test "an eccentric roller of a quarter the back one's size never gets that one called worn" {
-  set_time_limit(120s)
-
-  middle = Roller { circumference_um: 636 * mm, tolerance_um: 8 * mm }
-  var lot = new_lot(rollers: [front_bottom, front_top, back, middle]), draw = 10
-  for end_um in 100 * meter..=20 * km by 100 * meter {
-    run_to(edit lot, end_um, at => {
-      var thickness = 1000.0 + 120.0 * (tau * F64(at) / 636_000.0).sin()
-      for _ in 0..6 {
-        draw = next_draw(draw)
-        thickness += 170.0 * (F64(draw) / 2_147_483_647.0 - 0.5)
-      }
-
-      u32(thickness.to_int(0, 2000) else panic("the noise is bounded"))
-    })
-
-    expect_only_worn(lot.summary(), 3)
-  }
-
-  expect_only_worn(finished(edit lot), 3)
-}
-
-test "random faults give no roller a pattern with three or four readings to its turn" {
-  reading_um = each(21_200, 23_550, 28_270, 31_400)
-  var lot = new_lot(), draw = 1
-  for traveled_um in reading_um..=5 * km by reading_um {
-    draw = next_draw(draw)
-    _ = lot.push(traveled_um, if draw % 20 == 0 { 1500 } else { 1000 })
-  }
-
-  summary = finished(edit lot)
-  expect verdicts(summary) == [:no_pattern, :no_pattern, :no_pattern]
-
-  // With the longer readings, three thick ones in a row are long enough to be cut.
-  expect decisions(summary)[0]
-    == if reading_um < 28 * mm { Decision.passed } else { :failed([:splices]) }
-}
-
-test "a worn front roller is named with a reading every 10 mm" {
-  var lot = new_lot()
-  for traveled_um in 10 * mm..=km by 10 * mm {
-    _ = lot.push(traveled_um, if traveled_um % 94_200 < 10 * mm { 1600 } else { 1000 })
-  }
-
-  expect_only_worn(finished(edit lot), 1)
-}
-
-// How many readings in 10,000 are random faults.
-const few = 6
-const many = 80
-
-// A roller has so many places, a front top turn apart, and marks each on a percent of its turns.
-// To save time, one reading stands for all the even yarn between two thick ones.
-fn seldom_marked(
-  roller: Roller,
-  percent: Int,
-  random_faults: Int,
-  lot_um: Int,
-  places: Int = 1,
-  rollers: [Roller] = [front_bottom, front_top, back],
-) -> Summary {
-  var lot = new_lot(rollers: rollers), mark_draw = 1, random_draw = 12_345
-  var passed = 0, place_um = 0, thick_readings = 0
-  for traveled_um in 2 * mm..=lot_um by 2 * mm {
-    if traveled_um > place_um {
-      mark_draw = next_draw(mark_draw)
-      if mark_draw % 100 < percent { thick_readings = 2 }
-      passed += 1
-      place_um = passed / places * roller.circumference_um + passed % places * 94_200
-    }
-
-    random_draw = next_draw(random_draw)
-    if thick_readings > 0 or random_draw % 10_000 < random_faults {
-      _ = lot.push(traveled_um - 2 * mm, 1000)
-      _ = lot.push(traveled_um, 1600)
-    }
-
-    thick_readings = max(thick_readings - 1, 0)
-  }
-
-  _ = lot.push(lot_um, 1000)
-  finished(edit lot)
-}
-
-test "a front roller that marks 3 turns in 100 is worn, and fails the lot" {
-  set_time_limit(120s)
-
-  (worn, listed, lot_km, faults) =
-    each((1, 3, 20, 12_333), (1, 3, 100, 61_712), (1, 4, 20, 12_333), (0, 3, 20, 13_060))
-  rollers = [front_bottom, front_top, back, roving].first_items(listed)
-  summary = seldom_marked(rollers[worn], 3, few, lot_km * km, rollers: rollers)
-  expect summary.fault_count == faults
-  expect_only_worn(summary, worn)
-  expect decisions(summary) == [:failed([:no_pattern]), :passed]
-}
-
-test "a front roller that seldom marks is worn, in clean yarn or among random faults" {
-  set_time_limit(120s)
-
-  (percent, random_faults, lot_km, faults) =
-    each((1, 0, 50, 5312), (10, many, 20, 97_958), (5, few, 2, 1675))
-  summary = seldom_marked(front_top, percent, random_faults, lot_km * km)
-  expect summary.fault_count == faults
-  expect_only_worn(summary, 1)
-}
-
-test "twelve places on the back roller that seldom mark are its wear" {
-  set_time_limit(120s)
-
-  (percent, faults) = each((3, 22_071), (10, 38_603), (40, 108_923))
-  summary = seldom_marked(back, percent, few, 50 * km, places: 12)
-  expect summary.fault_count == faults
-  expect_only_worn(summary, 2)
-}
-
-test "50 km in which no roller marks have no pattern, and pass fine" {
-  set_time_limit(120s)
-
-  (random_faults, faults) = each((few, 15_035), (many, 195_483))
-  summary = seldom_marked(front_top, 0, random_faults, 50 * km)
-  expect summary.fault_count == faults
-  expect verdicts(summary) == [:no_pattern, :no_pattern, :no_pattern]
-  expect decisions(summary) == [:passed, :passed]
 }

@@ -1,13 +1,8 @@
 // Checks the verdicts as a long lot goes on: how soon late wear is named, and that it stays so.
 
 import yarn { Roller, Verdict }
-import ./spinning {
-  Frame, Mark, back, blame, front_top, meter, mm, scattered, some_of, turning, verdicts_of,
-}
-
-const km = 1000 * meter
-const back_um = back.circumference_um
-const top_um = front_top.circumference_um
+import ./sample { back_um, km, meter, mm, top_um }
+import ./spinning { Frame, Mark, blame, scattered, some_of, turning, verdicts_of }
 
 // Runs sound yarn and then so many turns of wear, with two random faults a meter throughout.
 fn late_wear(

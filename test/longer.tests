@@ -4,9 +4,8 @@
 import math { tau }
 import random
 import yarn { Roller, Verdict }
-import ./spinning {
-  Frame, Mark, back, blame, front_bottom, front_top, meter, mm, roving, scattered, some_of, turning,
-}
+import ./sample { back, front_bottom, front_top, meter, mm, roving, top_um }
+import ./spinning { Frame, Mark, blame, scattered, some_of, turning }
 
 type Front = Int where 0 <= it <= 1
 const fronts = [front_bottom, front_top]
@@ -195,7 +194,7 @@ test "a front roller isn't blamed for a patch on a longer one that slips, and co
 }
 
 test "a hundred marks that are a front turn apart on a 20 m roller are its wear" {
-  offsets_um = List.filled_by(100, step => step * front_top.circumference_um)
+  offsets_um = List.filled_by(100, step => step * top_um)
   marks = turning(30, roving.circumference_um, offsets_um, 4 * mm)
   expect blame(Frame { rollers: [front_top, back, roving] }.marked(marks)) == only_worn(3, 2)
 }
@@ -240,9 +239,9 @@ test "a front roller isn't blamed for a patch on a longer one, however seldom it
 
 test "a front roller isn't blamed for a patch that comes and goes on one of a few times its size" {
   (half_turns, steps) = each<(Int, List<Int>)>((6, [0, 1]), (15, [0, 2, 3]), (16, [0, 1, 3]))
-  longer_um = front_top.circumference_um * half_turns / 2
+  longer_um = top_um * half_turns / 2
   longer = Roller { circumference_um: longer_um, tolerance_um: longer_um / 100 }
-  offsets_um = steps.map(step => step * front_top.circumference_um)
+  offsets_um = steps.map(step => step * top_um)
   shown = some_of(turning(5000, longer_um, [0], 4 * mm), 20, 1)
   marks = shown.flat_map(mark => offsets_um.map(offset_um => Mark {
     ..mark,

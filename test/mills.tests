@@ -3,7 +3,8 @@
 
 import random
 import yarn { Kind, Roller, Verdict }
-import ./spinning { Frame, Mark, blame, meter, mm, scattered, some_of, swinging, turning }
+import ./sample { meter, mm }
+import ./spinning { Frame, Mark, blame, scattered, some_of, swinging, turning }
 
 type FrontMm = Int where 70 <= it <= 130
 type LargerPercent = Int where 10 <= it <= 40

@@ -2,13 +2,14 @@
 
 import random
 import yarn { Roller, Verdict }
-import ./spinning { Frame, Mark, back, blame, meter, mm, scattered, turning }
+import ./sample { back, back_um, meter, mm }
+import ./spinning { Frame, Mark, blame, scattered, turning }
 
 type Parts = Int where 2 <= it <= 4
 type ToleranceMm = Int where 2 <= it <= 12
 
 fn part_of_back(parts: Parts, tolerance_mm: ToleranceMm = 8) -> Roller {
-  Roller { circumference_um: back.circumference_um / parts, tolerance_um: tolerance_mm * mm }
+  Roller { circumference_um: back_um / parts, tolerance_um: tolerance_mm * mm }
 }
 
 type SpreadPercent = Int where 2 <= it <= 15
@@ -45,18 +46,18 @@ test "a roller's own marks are its wear, though a sound one goes into it" (
   places_mm: Places,
   seed: u32,
 ) {
-  marks = turning(200, back.circumference_um, places_mm.map(place => place * mm), 4 * mm)
+  marks = turning(200, back_um, places_mm.map(place => place * mm), 4 * mm)
   frame = Frame { rollers: [part_of_back(parts), back] }
   expect blame(frame.marked(marks + scattered(150, 500 * meter, seed))) == [:no_pattern, :worn]
 }
 
 test "two marks that fall just short of half a turn are wear, though a roller is half the size" {
-  marks = turning(40, back.circumference_um, [0, each(1200, 1240, 1254) * mm], 4 * mm)
+  marks = turning(40, back_um, [0, each(1200, 1240, 1254) * mm], 4 * mm)
   expect blame(Frame { rollers: [part_of_back(2), back] }.marked(marks)) == [:no_pattern, :worn]
 }
 
 test "one mark on each turn is named among random ones, though a sound roller goes into it" {
-  marks = turning(500, back.circumference_um, [0], 4 * mm) + scattered(2544, 1272 * meter, 1)
+  marks = turning(500, back_um, [0], 4 * mm) + scattered(2544, 1272 * meter, 1)
   frame = Frame { rollers: [part_of_back(each(2..=4)), back] }
   expect blame(frame.marked(marks)) == [:no_pattern, :worn]
 }

@@ -2,7 +2,8 @@
 
 import random
 import yarn { Roller, Verdict }
-import ./spinning { Frame, mm, verdicts_of }
+import ./sample { mm }
+import ./spinning { Frame, verdicts_of }
 
 type TurnMm = Int where 40 <= it <= 3000
 type HalfReadings = Int where 1 <= it <= 20

@@ -3,20 +3,11 @@
 import math { tau }
 import random
 import yarn { Kind, Lot, Roller, Settings, Table, Verdict }
-
-pub const mm = 1000
-pub const meter = 1000 * mm
-
-pub const front_bottom = Roller { circumference_um: 84_800, tolerance_um: mm }
-pub const front_top = Roller { circumference_um: 94_200, tolerance_um: mm }
-pub const back = Roller { circumference_um: 2544 * mm, tolerance_um: 25 * mm }
-
-// The back roller, drafted 8 times more.
-pub const roving = Roller { circumference_um: 20_352 * mm, tolerance_um: 200 * mm }
+import ./sample { meter, mm, sample_rollers }
 
 // A frame and its sensor. The defaults are the sample caller's.
 pub data Frame {
-  rollers: List<Roller> = [front_bottom, front_top, back],
+  rollers: List<Roller> = sample_rollers,
   join_um: Int = 4 * mm,
   thick_percent: Int = 45,
   thin_percent: Int = 30,
