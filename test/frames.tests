@@ -3,9 +3,10 @@
 
 import yarn { Roller, Verdict }
 import ./sample {
-  back, back_um, bottom_um, front_bottom, front_top, meter, mm, sample_rollers, top_um,
+  back, back_at, back_um, bottom_at, bottom_um, front_bottom, front_top, meter, mm, sample_rollers,
+  top_at, top_um,
 }
-import ./spinning { Frame, Mark, blame, scattered, some_of, swinging, turning }
+import ./spinning { Frame, Mark, blame, only_worn, scattered, some_of, swinging, turning }
 
 fn marked(marks: [Mark], rollers: List<Roller> = sample_rollers) -> List<Verdict> {
   Frame { rollers }.marked(marks)
@@ -21,41 +22,40 @@ fn noisy(
   Frame { reading_um: step_um }.noisy(lot_um, noise, seed, thickness_at)
 }
 
-fn only_back(verdict: Verdict) -> List<Verdict> { [:no_pattern, :no_pattern, verdict] }
-
 test "a roller that leaves two marks on each turn is worn" {
   apart_um = each(60 * mm, 636 * mm)
-  expect marked(turning(100, back_um, [0, apart_um], 6 * mm)) == only_back(:worn)
+  expect marked(turning(100, back_um, [0, apart_um], 6 * mm)) == only_worn([back_at])
 }
 
 test "a roller that leaves two marks among random ones is worn" {
   random_marks = scattered(1018, 200 * back_um, u32(each(0..5)))
-  expect marked(turning(200, back_um, [0, 60 * mm], 6 * mm) + random_marks) == only_back(:worn)
+  expect marked(turning(200, back_um, [0, 60 * mm], 6 * mm) + random_marks) == only_worn([back_at])
 }
 
 test "an eccentric roller is worn, however far the thickness swings" {
   swing = each(0.2, 0.4, 0.6)
-  expect noisy(1000 * meter, 0.1, 1, at => swinging(at, back_um, swing)) == only_back(:worn)
+  expect noisy(1000 * meter, 0.1, 1, at => swinging(at, back_um, swing)) == only_worn([back_at])
 }
 
 test "a roller that leaves a ragged thin patch is worn" {
   verdicts =
     noisy(1000 * meter, 0.05, 1, at => if at % back_um < 300 * mm { 700.0 } else { 1000.0 })
-  expect verdicts == only_back(:worn)
+  expect verdicts == only_worn([back_at])
 }
 
 test "a front roller that leaves two marks is worn, and the others aren't" {
   marks = turning(1000, top_um, [0, 24 * mm], 4 * mm)
-  expect marked(marks) == [:no_pattern, :worn, :no_pattern]
+  expect marked(marks) == only_worn([top_at])
 }
 
 test "marks that go on all the way round have a shorter spacing" {
-  expect marked(turning(400, 636 * mm, [0], 6 * mm)) == only_back(:shorter_spacing(636 * mm))
+  expect marked(turning(400, 636 * mm, [0], 6 * mm))
+    == [:no_pattern, :no_pattern, :shorter_spacing(636 * mm)]
 }
 
 test "a part that skips most of its turns has a shorter spacing" {
   marks = some_of(turning(18_181, 110 * mm, [0], 4 * mm), 30, u32(each(0..3)))
-  expect marked(marks) == only_back(:shorter_spacing(back_um / 23))
+  expect marked(marks) == [:no_pattern, :no_pattern, :shorter_spacing(back_um / 23)]
 }
 
 // How much longer than its circumference a turn of the back roller really is.
@@ -137,12 +137,12 @@ test "a part that skips nine turns in ten, or is among random marks, has a short
 test "an eccentric part has a shorter spacing" {
   parts = each(2..=5)
   verdicts = noisy(300 * meter, 0.1, 1, at => swinging(at, back_um / parts, 0.4))
-  expect verdicts == only_back(:shorter_spacing(back_um / parts))
+  expect verdicts == [:no_pattern, :no_pattern, :shorter_spacing(back_um / parts)]
 }
 
 test "a slightly eccentric part has a shorter spacing, even with fine readings" {
   verdicts = noisy(1000 * meter, 0.1, 1, at => swinging(at, back_um / 2, 0.2), step_um: mm / 2)
-  expect verdicts == only_back(:shorter_spacing(back_um / 2))
+  expect verdicts == [:no_pattern, :no_pattern, :shorter_spacing(back_um / 2)]
 }
 
 test "a part that leaves two marks is named by its turn, and not by the gap between them" {
@@ -151,18 +151,14 @@ test "a part that leaves two marks is named by its turn, and not by the gap betw
   expect marked(marks, [back]) == [:shorter_spacing(back_um / parts)]
 }
 
-const bottom_worn: List<Verdict> = [:worn, :no_pattern, :no_pattern]
-const top_worn: List<Verdict> = [:no_pattern, :worn, :no_pattern]
-const fronts_worn: List<Verdict> = [:worn, :worn, :no_pattern]
-
 test "an eccentric front top roller is worn, and no other is" {
   verdicts = noisy(1000 * meter, 0.1, u32(each(0..2)), at => swinging(at, top_um, 0.4))
-  expect blame(verdicts) == top_worn
+  expect blame(verdicts) == only_worn([top_at])
 }
 
 test "an eccentric front bottom roller is worn, and no other is" {
   verdicts = noisy(100 * meter, 0.1, u32(each(0..5)), at => swinging(at, bottom_um, 0.3))
-  expect blame(verdicts) == bottom_worn
+  expect blame(verdicts) == only_worn([bottom_at])
 }
 
 // README.md gives this limit.
@@ -173,17 +169,17 @@ test "five or more even marks on a front roller show no pattern" {
 }
 
 test "two marks on one front roller don't get the other called worn" {
-  expect blame(marked(turning(2000, top_um, [0, 12 * mm], 4 * mm))) == top_worn
+  expect blame(marked(turning(2000, top_um, [0, 12 * mm], 4 * mm))) == only_worn([top_at])
 }
 
 test "two marks on the back roller are its wear, though they're a front roller's turn apart" {
-  expect blame(marked(turning(100, back_um, [0, 84 * mm], 6 * mm))) == only_back(:worn)
+  expect blame(marked(turning(100, back_um, [0, 84 * mm], 6 * mm))) == only_worn([back_at])
 }
 
 test "five nicks on the back roller don't give a front one a shorter spacing" {
   marks = turning(200, back_um, [0, 48 * mm, 94 * mm, 200 * mm, 260 * mm], 6 * mm)
   random_marks = scattered(153, 200 * back_um, u32(each(0..5)))
-  expect blame(marked(marks + random_marks)) == only_back(:worn)
+  expect blame(marked(marks + random_marks)) == only_worn([back_at])
 }
 
 test "an eccentric part that isn't listed gets no roller called worn" {
@@ -198,18 +194,18 @@ fn both_swinging(place_um: Int, bottom_swing: F64, top_swing: F64) -> F64 {
 
 test "two eccentric front rollers are both worn" {
   verdicts = noisy(1000 * meter, 0.1, 1, at => both_swinging(at, 0.3, 0.3))
-  expect blame(verdicts) == fronts_worn
+  expect blame(verdicts) == only_worn([bottom_at, top_at])
 }
 
 test "a front roller that marks one turn in ten among random marks is worn, and no other is" {
   seed = u32(each(0..5))
   marks = some_of(turning(10_615, top_um, [0], 4 * mm), 10, seed)
-  expect blame(marked(marks + scattered(300, 1000 * meter, seed))) == top_worn
+  expect blame(marked(marks + scattered(300, 1000 * meter, seed))) == only_worn([top_at])
 }
 
-table Front | roller: Roller | worn: [Verdict] {
-  bottom    | front_bottom   | bottom_worn
-  top       | front_top      | top_worn
+table Front | roller: Roller | at: Int {
+  bottom    | front_bottom   | bottom_at
+  top       | front_top      | top_at
 }
 
 type FrontSlipUm = Int where -1000 <= it <= 1000
@@ -228,7 +224,8 @@ test "only the front roller that's eccentric is blamed" (
   noise: NoisePercent,
   seed: u32,
 ) {
-  expect blame(eccentric(front.roller.circumference_um + slip_um, swing, noise, seed)) == front.worn
+  expect blame(eccentric(front.roller.circumference_um + slip_um, swing, noise, seed))
+    == only_worn([front.at])
 }
 
 type FrontPlace = Int where 0 <= it <= 36
@@ -242,7 +239,7 @@ test "only the front roller that leaves the marks is blamed" (
 ) {
   turn_um = front.roller.circumference_um + slip_um
   marks = turning(600, turn_um, places_mm.map(place => place * mm), 4 * mm)
-  expect blame(marked(marks + scattered(17, 600 * turn_um, seed))) == front.worn
+  expect blame(marked(marks + scattered(17, 600 * turn_um, seed))) == only_worn([front.at])
 }
 
 // README.md gives 2% as how close a part can be to a roller, and still be told from it.
@@ -266,7 +263,7 @@ test "no roller is worn for an eccentric part of nearly its size" (
 test "the back roller isn't blamed for an eccentric part of nearly its size" {
   turn_um = each(2300, 2470, 2620, 2800) * mm
   verdicts = noisy(300 * meter, 0.1, 1, at => swinging(at, turn_um, 0.3))
-  expect verdicts == only_back(:no_pattern)
+  expect verdicts == only_worn([])
 }
 
 type LongerPartMm = Int where 300 <= it <= 4000 and is_unlisted(it)
@@ -286,7 +283,7 @@ type Nick = Int where 0 <= it <= 300
 
 test "only the back roller is blamed for its nicks" (nicks_mm: [Nick; 5], slip: SlipMm, seed: u32) {
   marks = turning(100, back_um + slip * mm, nicks_mm.map(nick => nick * mm), 6 * mm)
-  expect blame(marked(marks + scattered(76, 100 * back_um, seed))) == only_back(:worn)
+  expect blame(marked(marks + scattered(76, 100 * back_um, seed))) == only_worn([back_at])
 }
 
 type MostTurnsPercent = Int where 60 <= it <= 100
@@ -301,18 +298,18 @@ test "two front rollers that both leave marks are both worn" (
   // Each one's marks are misses for the other, so the fainter pattern takes a while to show.
   bottom_marks = some_of(turning(3000, bottom_um, [0], 4 * mm), bottom_percent, seed)
   top_marks = some_of(turning(2700, top_um, [0], 4 * mm), top_percent, ~seed)
-  expect blame(marked(bottom_marks + top_marks)) == fronts_worn
+  expect blame(marked(bottom_marks + top_marks)) == only_worn([bottom_at, top_at])
 }
 
 test "two eccentric front rollers are both worn, though one swings further" {
   (bottom_swing, top_swing) = each((0.2, 0.35), (0.35, 0.2))
   verdicts = noisy(300 * meter, 0.1, 1, at => both_swinging(at, bottom_swing, top_swing))
-  expect blame(verdicts) == fronts_worn
+  expect blame(verdicts) == only_worn([bottom_at, top_at])
 }
 
 test "wear that comes and goes in a long lot is named" {
   wear = turning(150, top_um, [1500 * meter], 4 * mm)
-  expect blame(marked(wear + scattered(6000, 3000 * meter, 1))) == top_worn
+  expect blame(marked(wear + scattered(6000, 3000 * meter, 1))) == only_worn([top_at])
 }
 
 // Returns the marks of a patch on the back roller that has one at each of these steps.
@@ -326,7 +323,7 @@ fn steps_in_half_turn(step_um: Int) -> List<Int> {
 
 test "marks on every front turn of under half the back one are the back roller's wear" {
   step_um = each(bottom_um, top_um) / each(1..=3)
-  expect blame(marked(ribbed(steps_in_half_turn(step_um), step_um))) == only_back(:worn)
+  expect blame(marked(ribbed(steps_in_half_turn(step_um), step_um))) == only_worn([back_at])
 }
 
 type FrontParts = Int where 1 <= it <= 3
@@ -343,11 +340,11 @@ test "marks that keep to under half the back roller's turn are its wear, on any 
   step_um = front.roller.circumference_um / parts
   steps = steps_in_half_turn(step_um).filter(step => is_skipped.get(step) != true)
   marks = ribbed(steps, step_um, back_um + slip * mm) + scattered(76, 100 * back_um, seed)
-  expect blame(marked(marks)) == only_back(if steps.is_empty() { :no_pattern } else { :worn })
+  expect blame(marked(marks)) == only_worn(if steps.is_empty() { [] } else { [back_at] })
 }
 
 test "the fewest marks that are every number of front turns apart are the back roller's wear" {
-  expect blame(marked(ribbed([0, 1, 2, 6, 10, 13], top_um))) == only_back(:worn)
+  expect blame(marked(ribbed([0, 1, 2, 6, 10, 13], top_um))) == only_worn([back_at])
 }
 
 test "a patch on any longer roller is its wear, whether or not the front one's turn divides it" {
@@ -365,7 +362,7 @@ test "a front roller isn't blamed for the back one's patch even in a short lot" 
 test "a patch so dense that each of its marks is bound to repeat is wear" {
   step_um = each(12 * mm, bottom_um / 4, bottom_um / 3)
   marks = ribbed(steps_in_half_turn(step_um), step_um) + scattered(76, 100 * back_um, 1)
-  expect blame(marked(marks)) == only_back(:worn)
+  expect blame(marked(marks)) == only_worn([back_at])
 }
 
 test "a part of twice a roller's size doesn't pass for a dense patch on it" {
@@ -374,7 +371,7 @@ test "a part of twice a roller's size doesn't pass for a dense patch on it" {
 
 test "random faults don't make a part of twice a roller's size pass for a patch on it" {
   marks = turning(200, 2 * back_um, List.filled_by(8, nick => nick * 33 * mm), 4 * mm)
-  expect marked(marks + scattered(7000, 1000 * meter, 1)) == only_back(:no_pattern)
+  expect marked(marks + scattered(7000, 1000 * meter, 1)) == only_worn([])
 }
 
 type Multiple = Int where 2 <= it <= 4
@@ -405,7 +402,7 @@ test "a worn front roller doesn't hide a patch on the back one" (
 
   front_marks = some_of(turning(3000, front.roller.circumference_um, [0], 4 * mm), 80, seed)
   patch = turning(100, back_um, List.filled_by(nicks, nick => nick * 33 * mm), 4 * mm)
-  expect marked(front_marks + patch) == front.worn[..2] + [:worn]
+  expect marked(front_marks + patch) == only_worn([front.at, back_at])
 }
 
 test "a patch that's too small to show beside a worn front roller also fits that one" {
@@ -418,7 +415,7 @@ test "the back roller isn't called worn where the marks of two shorter parts mer
   turn_um = each(191_900, 231_300, 293_400)
   marks =
     turning(3000, top_um, [0], 4 * mm) + turning(3000 * top_um / turn_um, turn_um, [0], 4 * mm)
-  expect blame(marked(marks)) == top_worn
+  expect blame(marked(marks)) == only_worn([top_at])
 }
 
 test "a patch on a roller that slips is measured against half of the turn that it really makes" {
@@ -438,7 +435,7 @@ test "a listed roller that explains one kind of fault comes before a shorter spa
 
 test "a few random marks that land in place don't bear out two marks on some other part" {
   marks = turning(400, 1598 * mm, [0, top_um], 4 * mm) + scattered(199, 400 * 1598 * mm, 500)
-  expect marked(marks) == only_back(:no_pattern)
+  expect marked(marks) == only_worn([])
 }
 
 test "two readings that are missed don't stop two worn front rollers from being named" {

@@ -1,8 +1,8 @@
 // Checks the verdicts as a long lot goes on: how soon late wear is named, and that it stays so.
 
 import yarn { Roller, Verdict }
-import ./sample { back_um, km, meter, mm, top_um }
-import ./spinning { Frame, Mark, blame, scattered, some_of, turning, verdicts_of }
+import ./sample { back_at, back_um, km, meter, mm, top_at, top_um }
+import ./spinning { Frame, Mark, blame, only_worn, scattered, some_of, turning, verdicts_of }
 
 // Runs sound yarn and then so many turns of wear, with two random faults a meter throughout.
 fn late_wear(
@@ -22,14 +22,14 @@ test "late wear on the back roller is named within 800 turns, however long the l
   set_time_limit(120s)
 
   (sound_km, seed) = each((0, 1), (6, 2), (20, 3), (60, 4))
-  expect late_wear(sound_km, 800, back_um, [0], u32(seed)) == [:no_pattern, :no_pattern, :worn]
+  expect late_wear(sound_km, 800, back_um, [0], u32(seed)) == only_worn([back_at])
 }
 
 test "late wear on a front roller is named within 300 turns, however long the lot has run" {
   set_time_limit(120s)
 
   (sound_km, seed) = each((0, 1), (1, 2), (6, 3), (20, 4))
-  expect late_wear(sound_km, 300, top_um, [0], u32(seed)) == [:no_pattern, :worn, :no_pattern]
+  expect late_wear(sound_km, 300, top_um, [0], u32(seed)) == only_worn([top_at])
 }
 
 test "a late patch that's too dense for the odds is named as soon after 60 km as after 20" {
@@ -37,7 +37,7 @@ test "a late patch that's too dense for the odds is named as soon after 60 km as
 
   offsets_um = List.filled_by(48, at => at * 25 * mm)
   verdicts = late_wear(each(20, 60), 500 * meter / back_um, back_um, offsets_um, 1)
-  expect verdicts == [:no_pattern, :no_pattern, :worn]
+  expect verdicts == only_worn([back_at])
 }
 
 type Thousands = Int where 0 <= it <= 40
@@ -101,5 +101,5 @@ test "a roller that was called worn still is, after its marks have long been for
   wear = turning(40, top_um, [0], 4 * mm)
   after =
     scattered(10_000, 5 * km, 1).map(mark => Mark { ..mark, start_um: mark.start_um + 4 * meter })
-  expect blame(Frame {}.marked(wear + after)) == [:no_pattern, :worn, :no_pattern]
+  expect blame(Frame {}.marked(wear + after)) == only_worn([top_at])
 }

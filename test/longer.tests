@@ -3,9 +3,9 @@
 
 import math { tau }
 import random
-import yarn { Roller, Verdict }
-import ./sample { back, front_bottom, front_top, meter, mm, roving, top_um }
-import ./spinning { Frame, Mark, blame, scattered, some_of, turning }
+import yarn { Roller }
+import ./sample { back, back_at, front_bottom, front_top, meter, mm, roving, top_at, top_um }
+import ./spinning { Frame, Mark, blame, only_worn, scattered, some_of, turning }
 
 type Front = Int where 0 <= it <= 1
 const fronts = [front_bottom, front_top]
@@ -44,10 +44,6 @@ fn in_runs(
   marks
 }
 
-fn only_worn(count: Size, worn: Int) -> List<Verdict> {
-  List.filled_by(count, at => if at == worn { Verdict.worn } else { :no_pattern })
-}
-
 type Run = Int where 8 <= it <= 60
 type Missed = Int where 0 <= it <= 150
 type LongerMm = Int where 200 <= it <= 4000
@@ -74,12 +70,12 @@ test "runs are one roller's wear and no other's, though they're far apart or amo
     each((8, 300, 0), (12, 1500, 0), (12, 25, 1000), (56, 150, 0))
   marks = in_runs(front_top, 80, run, least_missed, no_slip, 1)
   random_marks = scattered(random_faults, 500 * meter, 1)
-  expect blame(Frame {}.marked(marks + random_marks)) == only_worn(3, 1)
+  expect blame(Frame {}.marked(marks + random_marks)) == only_worn([top_at])
 }
 
 test "runs that are far apart are wear though the roller slips steadily" {
   slipping = Roller { ..front_top, circumference_um: 94_200 + each(-900, 370) }
-  expect blame(Frame {}.marked(in_runs(slipping, 80, 12, 1500, no_slip, 1))) == only_worn(3, 1)
+  expect blame(Frame {}.marked(in_runs(slipping, 80, 12, 1500, no_slip, 1))) == only_worn([top_at])
 }
 
 test "short runs are wear though they're so far apart that slip could nearly account for them" {
@@ -109,7 +105,7 @@ test "a roller that marks every turn is worn, however it slips and whatever is l
   roller = Roller { ..fronts[worn], tolerance_um: tolerance_mm * mm }
   longest = Roller { circumference_um: longest_m * meter, tolerance_um: longest_m * 10 * mm }
   marks = in_runs(roller, 1, 1000, 0, slip, 0)
-  expect blame(Frame { rollers: [roller, longest] }.marked(marks)) == only_worn(2, 0)
+  expect blame(Frame { rollers: [roller, longest] }.marked(marks)) == [:worn, :no_pattern]
 }
 
 type SeldomPercent = Int where 3 <= it <= 20
@@ -196,13 +192,13 @@ test "a front roller isn't blamed for a patch on a longer one that slips, and co
 test "a hundred marks that are a front turn apart on a 20 m roller are its wear" {
   offsets_um = List.filled_by(100, step => step * top_um)
   marks = turning(30, roving.circumference_um, offsets_um, 4 * mm)
-  expect blame(Frame { rollers: [front_top, back, roving] }.marked(marks)) == only_worn(3, 2)
+  expect blame(Frame { rollers: [front_top, back, roving] }.marked(marks)) == only_worn([2])
 }
 
 test "a front roller isn't blamed for a patch on the back one that shows on 2 turns in 100" {
   front = each(0, 1)
   marks = patch_on(back, fronts[front], 40_000, (100, 2), no_slip, 1)
-  expect blame(Frame {}.marked(marks)) == only_worn(3, 2)
+  expect blame(Frame {}.marked(marks)) == only_worn([back_at])
 }
 
 type HalfTurns = Int where 5 <= it <= 80
@@ -234,7 +230,7 @@ test "a front roller isn't blamed for a patch on a longer one, however seldom it
   marks = if shows_whole { patch } else { some_of(patch, shown, seed) }
   random_marks = scattered(marks.size * random_per_100_marks / 100, turns * longer_um, seed)
   verdicts = Frame { rollers: [fronts[front], longer] }.marked(marks + random_marks)
-  expect verdicts[0] is :no_pattern or blame(verdicts) == only_worn(2, 1)
+  expect verdicts[0] is :no_pattern or blame(verdicts) == [:no_pattern, :worn]
 }
 
 test "a front roller isn't blamed for a patch that comes and goes on one of a few times its size" {
@@ -248,7 +244,7 @@ test "a front roller isn't blamed for a patch that comes and goes on one of a fe
     start_um: mark.start_um + offset_um,
   }))
 
-  expect blame(Frame { rollers: [front_top, longer] }.marked(marks)) == only_worn(2, 1)
+  expect blame(Frame { rollers: [front_top, longer] }.marked(marks)) == [:no_pattern, :worn]
 }
 
 test "a patch that seldom shows isn't a front roller's, though its marks are where turns end" {

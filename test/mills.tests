@@ -3,8 +3,8 @@
 
 import random
 import yarn { Kind, Roller, Verdict }
-import ./sample { meter, mm }
-import ./spinning { Frame, Mark, blame, scattered, some_of, swinging, turning }
+import ./sample { back_at, bottom_at, meter, mm, top_at }
+import ./spinning { Frame, Mark, blame, only_worn, scattered, some_of, swinging, turning }
 
 type FrontMm = Int where 70 <= it <= 130
 type LargerPercent = Int where 10 <= it <= 40
@@ -50,10 +50,6 @@ fn real_turn_um(roller: Roller, slip: Slip) -> Int {
   roller.circumference_um + roller.tolerance_um * slip / 100
 }
 
-fn only_worn(positions: [Int]) -> List<Verdict> {
-  List.filled_by(3, at => if positions.has(at) { Verdict.worn } else { :no_pattern })
-}
-
 // Places in under half of a turn, in hundredths of it.
 type Place = Int where 0 <= it <= 40
 type Places = List<Place> where 1 <= it.size <= 4
@@ -71,7 +67,7 @@ test "in any mill, only the roller that leaves the marks is blamed" (
   marks = turning(300, turn_um, places.map(place => place * turn_um / 100), 4 * mm)
   verdicts = blame(frame.marked(marks + scattered(30, 300 * turn_um, seed), kind))
   is_back_misled = verdicts[2] is :worn and beats_on_back(frame, turn_um)
-  expect verdicts == only_worn(if is_back_misled { [worn, 2] } else { [worn] })
+  expect verdicts == only_worn(if is_back_misled { [worn, back_at] } else { [worn] })
 }
 
 test "the cause that's named is the worn roller, and not a sound one that also fits it" {
@@ -91,9 +87,7 @@ test "among rollers of related sizes, every pattern is put down to the one that'
   rollers = related_mm.map(size => Roller { circumference_um: size * mm, tolerance_um: mm })
   turn_um = related_mm[worn] * mm
   marks = turning(400, turn_um, places.map(place => place * turn_um / 100), 4 * mm)
-  for at, verdict in blame(Frame { rollers }.marked(marks)) {
-    expect verdict == if at == worn { Verdict.worn } else { :no_pattern }
-  }
+  expect blame(Frame { rollers }.marked(marks)) == only_worn([worn], listed: rollers.size)
 }
 
 // Says whether the marks of this turn creep by one reading in about one turn of the back roller.
@@ -109,8 +103,8 @@ test "marks that join and part in time with the back roller get it called worn t
     [100, 110, 1700].map(size => Roller { circumference_um: size * mm, tolerance_um: size * 7 })
   frame = Frame { rollers, join_um: 2 * mm }
   expect beats_on_back(frame, 100_119)
-  expect frame.marked(turning(300, 100_119, [0, 7008], 4 * mm)) == only_worn([0, 2])
-  expect blame(frame.marked(turning(300, 100_300, [0, 7008], 4 * mm))) == only_worn([0])
+  expect frame.marked(turning(300, 100_119, [0, 7008], 4 * mm)) == only_worn([bottom_at, back_at])
+  expect blame(frame.marked(turning(300, 100_300, [0, 7008], 4 * mm))) == only_worn([bottom_at])
 }
 
 type FrontPosition = Int where 0 <= it <= 1
@@ -159,7 +153,7 @@ test "with no tolerance and fine readings, an eccentric roller takes a longer lo
   }
 
   expect eccentric(frame, 140_970, 6, 0) == only_worn([])
-  expect blame(eccentric(frame, 140_970, 6, 0, turns: 4000)) == only_worn([1])
+  expect blame(eccentric(frame, 140_970, 6, 0, turns: 4000)) == only_worn([top_at])
 }
 
 test "an eccentric roller's own turn isn't given as the shorter spacing of one that's near a multiple" {
@@ -235,10 +229,10 @@ test "two front rollers that both leave marks are both worn in nine mills of ten
     }
 
     verdicts = both_marking(mill.frame(), u32(seed))
-    if verdicts == only_worn([0, 1]) {
+    if verdicts == only_worn([bottom_at, top_at]) {
       both_named += 1
     } else {
-      expect verdicts == only_worn([0]) or verdicts == only_worn([1])
+      expect verdicts == only_worn([bottom_at]) or verdicts == only_worn([top_at])
     }
   }
 
@@ -248,7 +242,8 @@ test "two front rollers that both leave marks are both worn in nine mills of ten
 test "both front rollers are worn, though the back one is only ten turns of one of them" {
   rollers =
     [82_000, 91_020, 820_000].map(size => Roller { circumference_um: size, tolerance_um: 0 })
-  expect both_marking(Frame { rollers, join_um: 0, reading_um: mm / 2 }, 0) == only_worn([0, 1])
+  expect both_marking(Frame { rollers, join_um: 0, reading_um: mm / 2 }, 0)
+    == only_worn([bottom_at, top_at])
 }
 
 // Marks that are exactly on the steps got it a shorter spacing, and those that are near got it

@@ -11,6 +11,11 @@ pub const front_top = Roller { circumference_um: 94_200, tolerance_um: mm }
 pub const back = Roller { circumference_um: 2544 * mm, tolerance_um: 25 * mm }
 pub const sample_rollers: List<Roller> = [front_bottom, front_top, back]
 
+// Their positions in the settings, which the verdicts follow.
+pub const bottom_at = 0
+pub const top_at = 1
+pub const back_at = 2
+
 pub const bottom_um = front_bottom.circumference_um
 pub const top_um = front_top.circumference_um
 pub const back_um = back.circumference_um

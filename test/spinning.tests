@@ -3,7 +3,7 @@
 import math { tau }
 import random
 import yarn { Kind, Lot, Roller, Settings, Table, Verdict }
-import ./sample { meter, mm, sample_rollers }
+import ./sample { meter, mm, new_lot, sample_rollers }
 
 // A frame and its sensor. The defaults are the sample caller's.
 pub data Frame {
@@ -110,4 +110,10 @@ pub fn blame(verdicts: [Verdict]) -> List<Verdict> {
   verdicts.map(verdict => {
     if verdict is :also_fits(cause) and verdicts[cause] is :worn { :no_pattern } else { verdict }
   })
+}
+
+// Returns the verdicts in which the rollers at these positions are worn, and no other has a
+// pattern.
+pub fn only_worn(positions: [Int], listed: Size = 3) -> List<Verdict> {
+  List.filled_by(listed, at => if positions.has(at) { Verdict.worn } else { :no_pattern })
 }

@@ -4,21 +4,15 @@
 import math { tau }
 import yarn { Decision, Roller, Summary, Verdict }
 import ./sample {
-  back, back_um, decisions, finished, front_bottom, front_top, km, meter, mm, new_lot, roving,
-  run_to, sample_rollers,
+  back, back_at, back_um, bottom_at, decisions, finished, front_bottom, front_top, km, meter, mm,
+  new_lot, roving, run_to, sample_rollers, top_at,
 }
-import ./spinning { blame }
+import ./spinning { blame, only_worn }
 
 // The counts of faults below depend on these very draws, which awk can repeat for the C caller.
 fn next_draw(draw: Int) -> Int { draw * 16_807 % 2_147_483_647 }
 
 fn verdicts(summary: Summary) -> List<Verdict> { summary.rollers.map(report => report.verdict) }
-
-fn expect_only_worn(summary: Summary, worn: Int) {
-  var expected = List.filled(summary.rollers.size, Verdict.no_pattern)
-  expected[worn] = :worn
-  expect blame(verdicts(summary)) == expected
-}
 
 // A roller marks so many turns in a row, and then misses `least_missed` or up to 49 more.
 fn with_runs(roller: Roller, run: Int, least_missed: Int) -> Summary {
@@ -39,11 +33,11 @@ fn with_runs(roller: Roller, run: Int, least_missed: Int) -> Summary {
 test "a front roller that marks in runs is worn, and fails the lot" {
   set_time_limit(120s)
 
-  worn = each(0, 1)
+  worn = each(bottom_at, top_at)
   (run, least_missed) = each((12, 25), (12, 10), (8, 25), (16, 25))
   summary = with_runs([front_bottom, front_top][worn], run, least_missed)
-  if (worn, run, least_missed) == (1, 12, 25) { expect summary.fault_count == 10_452 }
-  expect_only_worn(summary, worn)
+  if (worn, run, least_missed) == (top_at, 12, 25) { expect summary.fault_count == 10_452 }
+  expect blame(verdicts(summary)) == only_worn([worn])
   expect decisions(summary) == [:failed([:no_pattern]), :passed]
 }
 
@@ -60,18 +54,19 @@ test "a front roller that slips within its tolerance is worn, though a 20 m one 
   })
 
   summary = finished(edit lot)
-  expect_only_worn(summary, 0)
+  expect blame(verdicts(summary)) == only_worn([bottom_at], listed: 4)
   expect decisions(summary) == [:failed([:no_pattern]), :passed]
 }
 
 test "twelve marks that are a front turn apart on every back turn are the back roller's wear" {
-  var lot = new_lot(rollers: [front_bottom, front_top, back, roving].first_items(each(3, 4)))
+  listed = each(3, 4)
+  var lot = new_lot(rollers: [front_bottom, front_top, back, roving].first_items(listed))
   run_to(edit lot, km, at => {
     place_um = (at - 1) % back_um
     if place_um < 12 * 94_200 and place_um % 94_200 < 4 * mm { 1600 } else { 1000 }
   })
 
-  expect_only_worn(finished(edit lot), 2)
+  expect blame(verdicts(finished(edit lot))) == only_worn([back_at], listed)
 }
 
 test "an eccentric roller of a quarter the back one's size never gets that one called worn" {
@@ -90,10 +85,10 @@ test "an eccentric roller of a quarter the back one's size never gets that one c
       u32(thickness.to_int(0, 2000) else panic("the noise is bounded"))
     })
 
-    expect_only_worn(lot.summary(), 3)
+    expect blame(verdicts(lot.summary())) == only_worn([3], listed: 4)
   }
 
-  expect_only_worn(finished(edit lot), 3)
+  expect blame(verdicts(finished(edit lot))) == only_worn([3], listed: 4)
 }
 
 test "random faults give no roller a pattern with three or four readings to its turn" {
@@ -105,7 +100,7 @@ test "random faults give no roller a pattern with three or four readings to its 
   }
 
   summary = finished(edit lot)
-  expect verdicts(summary) == [:no_pattern, :no_pattern, :no_pattern]
+  expect verdicts(summary) == only_worn([])
 
   // With the longer readings, three thick ones in a row are long enough to be cut.
   expect decisions(summary)[0]
@@ -118,7 +113,7 @@ test "a worn front roller is named with a reading every 10 mm" {
     _ = lot.push(traveled_um, if traveled_um % 94_200 < 10 * mm { 1600 } else { 1000 })
   }
 
-  expect_only_worn(finished(edit lot), 1)
+  expect blame(verdicts(finished(edit lot))) == only_worn([top_at])
 }
 
 // How many readings in 10,000 are random faults.
@@ -161,12 +156,16 @@ fn seldom_marked(
 test "a front roller that marks 3 turns in 100 is worn, and fails the lot" {
   set_time_limit(120s)
 
-  (worn, listed, lot_km, faults) =
-    each((1, 3, 20, 12_333), (1, 3, 100, 61_712), (1, 4, 20, 12_333), (0, 3, 20, 13_060))
+  (worn, listed, lot_km, faults) = each(
+    (top_at, 3, 20, 12_333),
+    (top_at, 3, 100, 61_712),
+    (top_at, 4, 20, 12_333),
+    (bottom_at, 3, 20, 13_060),
+  )
   rollers = [front_bottom, front_top, back, roving].first_items(listed)
   summary = seldom_marked(rollers[worn], 3, few, lot_km * km, rollers: rollers)
   expect summary.fault_count == faults
-  expect_only_worn(summary, worn)
+  expect blame(verdicts(summary)) == only_worn([worn], listed)
   expect decisions(summary) == [:failed([:no_pattern]), :passed]
 }
 
@@ -177,7 +176,7 @@ test "a front roller that seldom marks is worn, in clean yarn or among random fa
     each((1, 0, 50, 5312), (10, many, 20, 97_958), (5, few, 2, 1675))
   summary = seldom_marked(front_top, percent, random_faults, lot_km * km)
   expect summary.fault_count == faults
-  expect_only_worn(summary, 1)
+  expect blame(verdicts(summary)) == only_worn([top_at])
 }
 
 test "twelve places on the back roller that seldom mark are its wear" {
@@ -186,7 +185,7 @@ test "twelve places on the back roller that seldom mark are its wear" {
   (percent, faults) = each((3, 22_071), (10, 38_603), (40, 108_923))
   summary = seldom_marked(back, percent, few, 50 * km, places: 12)
   expect summary.fault_count == faults
-  expect_only_worn(summary, 2)
+  expect blame(verdicts(summary)) == only_worn([back_at])
 }
 
 test "50 km in which no roller marks have no pattern, and pass fine" {
@@ -195,6 +194,6 @@ test "50 km in which no roller marks have no pattern, and pass fine" {
   (random_faults, faults) = each((few, 15_035), (many, 195_483))
   summary = seldom_marked(front_top, 0, random_faults, 50 * km)
   expect summary.fault_count == faults
-  expect verdicts(summary) == [:no_pattern, :no_pattern, :no_pattern]
+  expect verdicts(summary) == only_worn([])
   expect decisions(summary) == [:passed, :passed]
 }
