@@ -6,7 +6,9 @@ import ./sample {
   back, back_at, back_um, bottom_at, bottom_um, front_bottom, front_top, meter, mm, sample_rollers,
   top_at, top_um,
 }
-import ./spinning { Frame, Mark, blame, only_worn, scattered, some_of, swinging, turning }
+import ./spinning {
+  BackPlaceMm, Frame, Mark, blame, only_worn, scattered, some_of, swinging, turning,
+}
 
 fn marked(marks: [Mark], rollers: List<Roller> = sample_rollers) -> List<Verdict> {
   Frame { rollers }.marked(marks)
@@ -60,14 +62,13 @@ test "a part that skips most of its turns has a shorter spacing" {
 
 // How much longer than its circumference a turn of the back roller really is.
 type SlipMm = Int where -20 <= it <= 20
-type Percent = Int where 30 <= it <= 100
+type MarkedPercent = Int where 30 <= it <= 100
 type RandomPerMeter = Int where 0 <= it <= 2
 
 // Marks anywhere in a part of the turn, or on the steps that a shorter spacing would have there.
-type Place = Int where 0 <= it <= 1240
-type Places = List<Place> where 1 <= it.size <= 10
-type Parts = Int where 2 <= it <= 100
-data Patch { places_mm: Places, on_steps_of: Parts? }
+type PatchPlacesMm = List<BackPlaceMm> where 1 <= it.size <= 10
+type PatchParts = Int where 2 <= it <= 100
+data Patch { places_mm: PatchPlacesMm, on_steps_of: PatchParts? }
 
 fn Patch.offsets_um(self) -> List<Int> {
   step_um = if @on_steps_of is some(parts) { back_um / parts } else { 1 }
@@ -88,7 +89,7 @@ test "a roller whose marks keep to under half a turn is worn" (
 test "marks that keep to under half a turn have no shorter spacing, even if they come and go" (
   patch: Patch,
   slip: SlipMm,
-  percent: Percent,
+  percent: MarkedPercent,
   random_per_meter: RandomPerMeter,
   seed: u32,
 ) {
@@ -119,7 +120,7 @@ type FewParts = Int where 2 <= it <= 23
 test "a sound roller isn't called worn for a part that goes all the way round" (
   parts: FewParts,
   slip: SlipMm,
-  percent: Percent,
+  percent: MarkedPercent,
   seed: u32,
 ) {
   marks = some_of(turning(200 * parts, (back_um + slip * mm) / parts, [0], 4 * mm), percent, seed)
@@ -228,13 +229,13 @@ test "only the front roller that's eccentric is blamed" (
     == only_worn([front.at])
 }
 
-type FrontPlace = Int where 0 <= it <= 36
-type FrontPlaces = List<FrontPlace> where 1 <= it.size <= 4
+type FrontPlaceMm = Int where 0 <= it <= 36
+type FrontPlacesMm = List<FrontPlaceMm> where 1 <= it.size <= 4
 
 test "only the front roller that leaves the marks is blamed" (
   front: Front,
   slip_um: FrontSlipUm,
-  places_mm: FrontPlaces,
+  places_mm: FrontPlacesMm,
   seed: u32,
 ) {
   turn_um = front.roller.circumference_um + slip_um
@@ -379,7 +380,7 @@ type ManyPerMeter = Int where 0 <= it <= 10
 
 test "a roller isn't blamed for a patch that only comes every few turns, among any random faults" (
   multiple: Multiple,
-  places_mm: [Place; 10],
+  places_mm: [BackPlaceMm; 10],
   random_per_meter: ManyPerMeter,
   seed: u32,
 ) {
@@ -451,10 +452,10 @@ test "a sound roller isn't called worn for one that slips to nearly its size" {
   expect marked(marks, [back, sound]) == [:also_fits(1), :also_fits(0)]
 }
 
-type Missed = Int where 0 <= it <= 4
+type MissedReadings = Int where 0 <= it <= 4
 
 test "two front rollers that leave marks are both worn, though the sensor often misses readings" (
-  missed: Missed,
+  missed: MissedReadings,
   seed: u32,
 ) {
   all = turning(2200, bottom_um, [0], 4 * mm) + turning(2000, top_um, [0], 4 * mm)

@@ -5,15 +5,14 @@ import math { tau }
 import random
 import yarn { Roller }
 import ./sample { back, back_at, front_bottom, front_top, meter, mm, roving, top_at, top_um }
-import ./spinning { Frame, Mark, blame, only_worn, scattered, some_of, turning }
+import ./spinning { Frame, FrontAt, Mark, blame, only_worn, scattered, some_of, turning }
 
-type Front = Int where 0 <= it <= 1
 const fronts = [front_bottom, front_top]
 
 // How long each turn really is. The slip swings by a percent of the tolerance, over so many turns.
-type SwingPercent = Int where 0 <= it <= 100
-type SwingTurns = Int where 20 <= it <= 400
-data Slip { percent: SwingPercent, turns: SwingTurns, phase: u8 }
+type SlipSwingPercent = Int where 0 <= it <= 100
+type SlipSwingTurns = Int where 20 <= it <= 400
+data Slip { percent: SlipSwingPercent, turns: SlipSwingTurns, phase: u8 }
 
 fn Slip.turn_um(self, roller: Roller, turn: Int) -> Int {
   share = (tau * (F64(turn) / F64(@turns) + F64(@phase) / 256.0)).sin()
@@ -45,13 +44,13 @@ fn in_runs(
 }
 
 type Run = Int where 8 <= it <= 60
-type Missed = Int where 0 <= it <= 150
+type MissedTurns = Int where 0 <= it <= 150
 type LongerMm = Int where 200 <= it <= 4000
 
 test "a roller whose marks come in runs is worn, whatever longer one is listed" (
-  worn: Front,
+  worn: FrontAt,
   run: Run,
-  least_missed: Missed,
+  least_missed: MissedTurns,
   longer_mm: LongerMm,
   slip: Slip,
   seed: u32,
@@ -91,12 +90,12 @@ test "short runs are wear beside a roller of two and a half turns, or of just ov
   expect Frame { rollers: [front_bottom, longer] }.marked(marks)[0] is :worn
 }
 
-type ToleranceMm = Int where 1 <= it <= 2
+type FrontToleranceMm = Int where 1 <= it <= 2
 type LongestM = Int where 5 <= it <= 30
 
 test "a roller that marks every turn is worn, however it slips and whatever is listed" (
-  worn: Front,
-  tolerance_mm: ToleranceMm,
+  worn: FrontAt,
+  tolerance_mm: FrontToleranceMm,
   longest_m: LongestM,
   slip: Slip,
 ) {
@@ -114,7 +113,7 @@ type LongerCm = Int where 20 <= it <= 3000
 
 // The lot goes on until the roller is named, which mostly takes a few kilometers.
 test "a roller that marks its turns at random is named in the end, whatever longer one is listed" (
-  worn: Front,
+  worn: FrontAt,
   percent: SeldomPercent,
   random_per_100_marks: RandomPercent,
   longer_cm: LongerCm,
@@ -144,7 +143,7 @@ test "a roller that marks its turns at random is named in the end, whatever long
   expect lot.summary().rollers[0].verdict is :worn
 }
 
-type Percent = Int where 20 <= it <= 100
+type PatchPercent = Int where 20 <= it <= 100
 
 // Returns a patch whose ends are the most front turns apart that fit in half of the longer one's.
 // It has a percent of the marks between those, and shows on a percent of the turns.
@@ -174,9 +173,9 @@ fn patch_on(
 }
 
 test "a front roller isn't blamed for a patch on a longer one that slips, and comes and goes" (
-  front: Front,
+  front: FrontAt,
   is_roving: Bool,
-  percents: (Percent, Percent),
+  percents: (PatchPercent, PatchPercent),
   slip: Slip,
   seed: u32,
 ) {
@@ -208,10 +207,10 @@ type RarePercent = Int where 1 <= it <= 20
 // The patch shows as a whole or mark by mark. The sizes are near a simple ratio, since its marks
 // then keep their place on the front roller from one showing to the next.
 test "a front roller isn't blamed for a patch on a longer one, however seldom its marks show" (
-  front: Front,
+  front: FrontAt,
   half_turns: HalfTurns,
   off_mm: OffMm,
-  filled: Percent,
+  filled: PatchPercent,
   shown: RarePercent,
   shows_whole: Bool,
   random_per_100_marks: RandomPercent,

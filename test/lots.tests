@@ -45,7 +45,7 @@ table Sensor | nominal: Int {
   widest     | 1_000_000_000
 }
 
-data Mill {
+data DrawnSettings {
   sensor: Sensor,
   stretch: Slack,
   join_um: Slack,
@@ -61,7 +61,7 @@ fn bands(rises: [Slack], unit: Int) -> List<Int> {
   List.filled_by(rises.size, at => rises[..at + 1].sum(rise => unit * (1 + rise)))
 }
 
-fn Mill.settings(self) -> Settings {
+fn DrawnSettings.settings(self) -> Settings {
   table = Table {
     thick_percents: bands(@thick, 10),
     thin_percents: bands(@thin, 10).filter(percent => percent <= 100),
@@ -360,10 +360,10 @@ fn Model.expect_returned(self, returned: [Finding], edit earlier: List<Finding>)
   earlier.extend(returned)
 }
 
-test "a lot agrees with the plain model after every call" (mill: Mill, legs: Legs) {
-  settings = mill.settings()
+test "a lot agrees with the plain model after every call" (drawn: DrawnSettings, legs: Legs) {
+  settings = drawn.settings()
   var lot = Lot.new(settings), findings = List<Finding>()
-  var model = Model { settings, normal: mill.sensor.nominal * 1000 }
+  var model = Model { settings, normal: drawn.sensor.nominal * 1000 }
   for leg in legs {
     for reading in leg.readings {
       furthest_um = model.spots.size
@@ -406,19 +406,19 @@ fn inspect(settings: Settings, legs: [Leg]) -> (List<Finding>, Summary) {
 }
 
 test "a lot comes out the same without the readings from its stops, or those that go backward" (
-  mill: Mill,
+  drawn: DrawnSettings,
   legs: Legs,
 ) {
   moving = legs.map(leg => Leg { ..leg, readings: leg.readings.filter(each => each.advance > 0) })
-  expect inspect(mill.settings(), legs) == inspect(mill.settings(), moving)
+  expect inspect(drawn.settings(), legs) == inspect(drawn.settings(), moving)
 }
 
 test "the reach changes nothing but splices, and the decisions of grades that demand them" (
-  mill: Mill,
+  drawn: DrawnSettings,
   legs: Legs,
   reach: Slack,
 ) {
-  settings = mill.settings()
+  settings = drawn.settings()
   (findings, summary) = inspect(settings, legs)
   (other_findings, other) = inspect(Settings { ..settings, splice_reach_um: reach }, legs)
   expect other_findings == findings
@@ -438,11 +438,11 @@ test "the reach changes nothing but splices, and the decisions of grades that de
 
 // Lower thresholds and a longer joining distance change the faults themselves, and may merge them.
 test "yarn that was cut is still cut when any of the settings is tightened" (
-  mill: Mill,
+  drawn: DrawnSettings,
   legs: Legs,
   slack: [Slack; 5],
 ) {
-  loose = mill.settings()
+  loose = drawn.settings()
   var tight = Settings { ..loose, join_um: loose.join_um + slack[0] }
   tight.table.thick_percents[0] = max(1, loose.table.thick_percents[0] - 5 * slack[1])
   tight.table.thin_percents[0] = max(1, loose.table.thin_percents[0] - 4 * slack[2])
@@ -485,11 +485,11 @@ fn both_grades(first: Grade, second: Grade) -> Grade {
 }
 
 test "a lot that was too short or missed a demand is no better off when its grade is tightened" (
-  mill: Mill,
+  drawn: DrawnSettings,
   legs: Legs,
   extra: DrawnGrade,
 ) {
-  loose = mill.settings()
+  loose = drawn.settings()
   grades = loose.grades.map(grade => both_grades(grade, extra.grade(loose.table)))
   (_, before) = inspect(loose, legs)
   (_, after) = inspect(Settings { ..loose, grades }, legs)

@@ -4,7 +4,9 @@
 import random
 import yarn { Kind, Roller, Verdict }
 import ./sample { back_at, bottom_at, meter, mm, top_at }
-import ./spinning { Frame, Mark, blame, only_worn, scattered, some_of, swinging, turning }
+import ./spinning {
+  Frame, FrontAt, Mark, PlacePercent, blame, only_worn, scattered, some_of, swinging, turning,
+}
 
 type FrontMm = Int where 70 <= it <= 130
 type LargerPercent = Int where 10 <= it <= 40
@@ -41,24 +43,22 @@ fn Mill.frame(self) -> Frame {
   }
 }
 
-type Position = Int where 0 <= it <= 2
+type RollerAt = Int where 0 <= it <= 2
 
 // How much longer than its circumference a turn really is, as a percent of the tolerance.
-type Slip = Int where -80 <= it <= 80
+type SlipPercent = Int where -80 <= it <= 80
 
-fn real_turn_um(roller: Roller, slip: Slip) -> Int {
+fn real_turn_um(roller: Roller, slip: SlipPercent) -> Int {
   roller.circumference_um + roller.tolerance_um * slip / 100
 }
 
-// Places in under half of a turn, in hundredths of it.
-type Place = Int where 0 <= it <= 40
-type Places = List<Place> where 1 <= it.size <= 4
+type PlacePercents = List<PlacePercent> where 1 <= it.size <= 4
 
 test "in any mill, only the roller that leaves the marks is blamed" (
   mill: Mill,
-  worn: Position,
-  places: Places,
-  slip: Slip,
+  worn: RollerAt,
+  places: PlacePercents,
+  slip: SlipPercent,
   kind: Kind,
   seed: u32,
 ) {
@@ -82,7 +82,7 @@ type WornAt = Int where 1 <= it <= 4
 
 test "among rollers of related sizes, every pattern is put down to the one that's worn" (
   worn: WornAt,
-  places: Places,
+  places: PlacePercents,
 ) {
   rollers = related_mm.map(size => Roller { circumference_um: size * mm, tolerance_um: mm })
   turn_um = related_mm[worn] * mm
@@ -107,14 +107,13 @@ test "marks that join and part in time with the back roller get it called worn t
   expect blame(frame.marked(turning(300, 100_300, [0, 7008], 4 * mm))) == only_worn([bottom_at])
 }
 
-type FrontPosition = Int where 0 <= it <= 1
-type NoisePercent = Int where 3 <= it <= 8
+type MildNoisePercent = Int where 3 <= it <= 8
 
 // The yarn swings just as far as the table's lower first percent, and noise takes it over.
 fn eccentric(
   frame: Frame,
   turn_um: Int,
-  noise: NoisePercent,
+  noise: MildNoisePercent,
   seed: u32,
   turns: Int = 400,
 ) -> List<Verdict> {
@@ -124,9 +123,9 @@ fn eccentric(
 
 test "in any mill, only the front roller that's eccentric is blamed" (
   mill: Mill,
-  worn: FrontPosition,
-  slip: Slip,
-  noise: NoisePercent,
+  worn: FrontAt,
+  slip: SlipPercent,
+  noise: MildNoisePercent,
   seed: u32,
 ) {
   frame = mill.frame()
@@ -165,7 +164,7 @@ test "an eccentric roller's own turn isn't given as the shorter spacing of one t
 
 test "in any mill, no roller is worn for an eccentric part between the front ones' sizes" (
   mill: Mill,
-  noise: NoisePercent,
+  noise: MildNoisePercent,
   seed: u32,
 ) {
   frame = mill.frame()
@@ -300,12 +299,12 @@ test "two front rollers whose sizes are as 3 to 4 or 2 to 3 are both worn if bot
 // There are few sizes, so that rollers are often the same size, or multiples of one another.
 const sizes_mm = [40, 72, 80, 81, 96, 160, 480, 960]
 type SizeAt = Int where 0 <= it < 8
-type ToleranceMm = Int where 0 <= it <= 2
-data Listed { size: SizeAt, tolerance_mm: ToleranceMm }
+type ListedToleranceMm = Int where 0 <= it <= 2
+data Listed { size: SizeAt, tolerance_mm: ListedToleranceMm }
 type Listing = List<Listed> where 2 <= it.size <= 5
 
 // A part that leaves marks, and may or may not be listed.
-data Trouble { size: SizeAt, places: Places }
+data Trouble { size: SizeAt, places: PlacePercents }
 type Troubles = List<Trouble> where 1 <= it.size <= 2
 
 fn rollers_of(listing: [Listed]) -> List<Roller> {

@@ -3,12 +3,12 @@
 import random
 import yarn { Roller, Verdict }
 import ./sample { back, back_um, meter, mm }
-import ./spinning { Frame, Mark, blame, scattered, turning }
+import ./spinning { BackPlaceMm, Frame, Mark, PlacePercent, blame, scattered, turning }
 
 type Parts = Int where 2 <= it <= 4
-type ToleranceMm = Int where 2 <= it <= 12
+type PartToleranceMm = Int where 2 <= it <= 12
 
-fn part_of_back(parts: Parts, tolerance_mm: ToleranceMm = 8) -> Roller {
+fn part_of_back(parts: Parts, tolerance_mm: PartToleranceMm = 8) -> Roller {
   Roller { circumference_um: back_um / parts, tolerance_um: tolerance_mm * mm }
 }
 
@@ -18,7 +18,7 @@ type TurnsPercent = Int where 10 <= it <= 100
 // An eccentric roller's faults are ragged, and are few if it only just reaches the table.
 test "a sound roller is never called worn for the ragged faults of one that goes into it" (
   parts: Parts,
-  tolerance_mm: ToleranceMm,
+  tolerance_mm: PartToleranceMm,
   spread: SpreadPercent,
   percent: TurnsPercent,
   seed: u32,
@@ -38,12 +38,11 @@ test "a sound roller is never called worn for the ragged faults of one that goes
   }
 }
 
-type Place = Int where 0 <= it <= 1240
-type Places = List<Place> where 1 <= it.size <= 4
+type BackPlacesMm = List<BackPlaceMm> where 1 <= it.size <= 4
 
 test "a roller's own marks are its wear, though a sound one goes into it" (
   parts: Parts,
-  places_mm: Places,
+  places_mm: BackPlacesMm,
   seed: u32,
 ) {
   marks = turning(200, back_um, places_mm.map(place => place * mm), 4 * mm)
@@ -75,12 +74,11 @@ test "a sound roller isn't called worn for the marks of one that's just twice it
 }
 
 type WornMm = Int where 100 <= it <= 200
-type Hundredths = Int where 0 <= it <= 40
-type FewPlaces = List<Hundredths> where 1 <= it.size <= 3
+type FewPlacePercents = List<PlacePercent> where 1 <= it.size <= 3
 
 test "no patch on a roller gets a sound one of half its size blamed, among many random faults" (
   worn_mm: WornMm,
-  places: FewPlaces,
+  places: FewPlacePercents,
   seed: u32,
 ) {
   set_time_limit(120s)
@@ -92,7 +90,7 @@ test "no patch on a roller gets a sound one of half its size blamed, among many 
 // There's one mark, since two that join and part on alternate turns are a limit in README.md.
 test "a roller's own mark is its wear, though a sound one is just twice its size" (
   worn_mm: WornMm,
-  place: Hundredths,
+  place: PlacePercent,
 ) {
   rollers = [1, 2].map(times => Roller { circumference_um: times * worn_mm * mm, tolerance_um: mm })
   marks = turning(100, worn_mm * mm, [place * worn_mm * mm / 100], 4 * mm)

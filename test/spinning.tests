@@ -5,6 +5,13 @@ import random
 import yarn { Kind, Lot, Roller, Settings, Table, Verdict }
 import ./sample { meter, mm, new_lot, sample_rollers }
 
+// The position of either front roller.
+pub type FrontAt = Int where 0 <= it <= 1
+
+// A place in under half of a turn: on the back roller, or as a percent of any turn.
+pub type BackPlaceMm = Int where 0 <= it <= 1240
+pub type PlacePercent = Int where 0 <= it <= 40
+
 // A frame and its sensor. The defaults are the sample caller's.
 pub data Frame {
   rollers: List<Roller> = sample_rollers,
