@@ -1,6 +1,8 @@
 // Has the sample caller's settings, and runs whole lots with them for the other tests.
 
-import yarn { Decision, Demands, Grade, Limit, Lot, OffCount, Roller, Settings, Summary, Table }
+import yarn {
+  Decision, Demands, Grade, Limit, Lot, OffCount, Roller, Settings, Summary, Table, Verdict,
+}
 
 pub const mm = 1000
 pub const meter = 1000 * mm
@@ -130,3 +132,5 @@ pub fn thickness_among(places: [Place], traveled_um: Int) -> u32 {
 pub fn decisions(summary: Summary) -> List<Decision> {
   summary.grades.map(report => report.decision)
 }
+
+pub fn verdicts(summary: Summary) -> List<Verdict> { summary.rollers.map(report => report.verdict) }

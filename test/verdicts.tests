@@ -2,17 +2,15 @@
 // decisions that follow from them.
 
 import math { tau }
-import yarn { Decision, Roller, Summary, Verdict }
+import yarn { Decision, Roller, Summary }
 import ./sample {
   back, back_at, back_um, bottom_at, decisions, finished, front_bottom, front_top, km, meter, mm,
-  new_lot, roving, run_to, sample_rollers, top_at,
+  new_lot, roving, run_to, sample_rollers, top_at, top_um, verdicts,
 }
 import ./spinning { blame, only_worn }
 
 // The counts of faults below depend on these very draws, which awk can repeat for the C caller.
 fn next_draw(draw: Int) -> Int { draw * 16_807 % 2_147_483_647 }
-
-fn verdicts(summary: Summary) -> List<Verdict> { summary.rollers.map(report => report.verdict) }
 
 // A roller marks so many turns in a row, and then misses `least_missed` or up to 49 more.
 fn with_runs(roller: Roller, run: Int, least_missed: Int) -> Summary {
@@ -177,6 +175,26 @@ test "a front roller that seldom marks is worn, in clean yarn or among random fa
   summary = seldom_marked(front_top, percent, random_faults, lot_km * km)
   expect summary.fault_count == faults
   expect blame(verdicts(summary)) == only_worn([top_at])
+}
+
+test "a front roller that leaves thin marks on 3 turns in 100 is worn, and fails the lot" {
+  set_time_limit(120s)
+
+  var lot = new_lot(), draw = 1, next_turn_um = 0, marked_to_um = 0
+  run_to(edit lot, 20 * km, at => {
+    if at > next_turn_um {
+      draw = next_draw(draw)
+      if draw % 100 < 3 { marked_to_um = at + 2 * mm }
+      next_turn_um += top_um
+    }
+
+    if at <= marked_to_um { 600 } else { 1000 }
+  })
+
+  summary = finished(edit lot)
+  expect summary.fault_count == 6345
+  expect verdicts(summary) == only_worn([top_at])
+  expect decisions(summary)[0] == :failed([:no_pattern])
 }
 
 test "twelve places on the back roller that seldom mark are its wear" {
