@@ -118,6 +118,19 @@ check_what_parts_numbers_and_readings() {
   printf '1000 1000\r21000 5000\r' | inspect 1
 }
 
+check_a_last_line_that_is_cut_short_is_a_reading() {
+  printf '999998000 1000\n1000000000 10' | inspect
+  has "999.998 m: thin by 99% for 2 mm"
+  has "Length: 1000.000 m, faults: 1"
+}
+
+check_no_input_is_too_short_to_judge() {
+  inspect < /dev/null
+  has "Length: 0.000 m, faults: 0"
+  has "The lot is too short to judge for fine cloth."
+  has "The lot is too short to judge for coarse cloth."
+}
+
 check_a_full_disk_is_a_failure() {
   totals 1000 | exits_with 1 dist/inspect_checked > /dev/full
   errors_are "Can't write the report."
@@ -275,6 +288,23 @@ check_one_worn_roller_is_named() {
   dist/spin 2000 2544 | inspect
   has "The front top roller shows no pattern."
   has "The back bottom roller is worn."
+}
+
+# README.md shows this lot.
+check_a_worn_front_top_roller_in_uneven_yarn() {
+  dist/spin 2000 94.2 | inspect
+  has "Length: 2000.000 m, faults: 9644"
+  has "Evenness (CV): 12.87%"
+  has "Cuts for fine cloth: 17"
+  has "Splices for fine cloth: 17"
+  has "Cuts for coarse cloth: 3"
+  has "Splices for coarse cloth: 3"
+  has "The front top roller is worn."
+  has "The back bottom roller shows a pattern that also fits the front top one."
+  has "The lot fails for fine cloth:"
+  misses_are "- Its evenness figure is over 12.00%." "- Over 2.00% of it is off count." \
+    "- A roller shows a pattern." "- It's judged to need over 200 splices per 100 km."
+  has "The lot passes for coarse cloth."
 }
 
 # Faults every 110 mm come 23 to a turn of the back roller.
