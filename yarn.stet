@@ -9,10 +9,10 @@ must only panic explicitly
 import ./src/classes { are_rising }
 import ./src/demands { Showing }
 import ./src/faults { Gatherer, Piece }
+import ./src/geometry
 import ./src/grades
 import ./src/normal { Normal }
 import ./src/rollers { Rollers, are_reports_on }
-import ./src/spacing
 import ./src/splices { Splices, end_apart }
 import ./src/stretches { Stretches }
 import ./src/sums { Sums, is_ratio }
@@ -32,7 +32,7 @@ pub type Decision = demands.Decision
 pub type GradeFigures = demands.GradeFigures
 pub type GradeReport = demands.GradeReport
 pub type ClassCount = tally.ClassCount
-pub type Roller = spacing.Roller
+pub type Roller = geometry.Roller
 pub type Verdict = rollers.Verdict
 pub type RollerReport = rollers.RollerReport
 pub type Stretch = stretches.Stretch

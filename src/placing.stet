@@ -7,6 +7,7 @@
 
 import ./arrows { Arrow }
 import ./faults { Fault }
+import ./geometry { Roller }
 import ./normal { Length }
 import ./sides { Marks, Sides }
 import ./spread { Spread, far_lags }
@@ -67,9 +68,7 @@ data Longer { sides: Sides, spread: Spread, span: Size? }
 
 // Follows where the faults of one kind fall on one turn. What's shown stays so for the lot.
 pub type Placing {
-  turn_um: Int,
-  // The tolerance, as a share of the turn.
-  slip: F64,
+  roller: Roller,
   // The harmonics that no shorter listed roller could account for.
   own: Harmonics = every_harmonic,
   open: Turn = Turn { number: 0 },
@@ -90,23 +89,23 @@ pub type Placing {
   // The longer rollers that the faults aren't yet shown to go round.
   unrounded: List<Longer>,
 }
-  claim @turn_um > 0 and @lags.size >= near_lags
+  claim @roller.circumference_um > 0 and @lags.size >= near_lags
   claim if @has_leaned { @has_kept and @may_lean }
 
 // `longer` has the rollers that are about twice as long, or more.
-pub fn Placing.new(turn_um: Length, tolerance_um: Length, longer: [Sides]) -> Placing {
-  proved require turn_um > 0
+pub fn Placing.new(roller: Roller, longer: [Roller]) -> Placing {
+  proved require roller.is_valid()
 
-  unrounded = longer.map(sides => Longer {
-    sides,
-    spread: Spread.new(sides.turn_um, sides.slip, F64(turn_um)),
-    span: (sides.turn_um / F64(turn_um)).round().to_int(0, most_lags),
+  turn_um = roller.circumference_um
+  unrounded = longer.map(other => Longer {
+    sides: Sides.new(other),
+    spread: Spread.new(F64(other.circumference_um), other.most_drift(), F64(turn_um)),
+    span: (F64(other.circumference_um) / F64(turn_um)).round().to_int(0, most_lags),
   })
 
   has_coarse = unrounded.any(each => each.span is some(span) and span <= coarse_span)
   Placing {
-    turn_um,
-    slip: F64(tolerance_um) / F64(turn_um),
+    roller,
     lags: List.filled(max(near_lags, unrounded.filter_map(each => each.span).max() else 0), Lag {}),
     gaps: List.filled(if has_coarse { near_lags } else { 0 }, Lag {}),
     unrounded,
@@ -134,15 +133,15 @@ pub fn Placing.set_own(edit self, parts: Int, is_own: Bool) {
 // Takes in a fault, which has to begin after the earlier ones.
 pub fn Placing.add(edit self, fault: Fault) {
   // A reading of half a turn doesn't say where on it the fault was.
-  if @is_lopsided() or fault.resolution_um >= @turn_um / 2 { return }
+  if @is_lopsided() or fault.resolution_um >= @roller.circumference_um / 2 { return }
 
-  number = fault.start_um / @turn_um
+  number = fault.start_um / @roller.circumference_um
   if number != @open.number {
     @close_turn()
     @open = Turn { number }
   }
 
-  place = Arrow.at(F64(fault.start_um % @turn_um) / F64(@turn_um))
+  place = Arrow.at(F64(fault.start_um % @roller.circumference_um) / F64(@roller.circumference_um))
   var harmonic = place
   for edit arrow in @open.arrows {
     arrow = arrow.plus(harmonic)
@@ -164,7 +163,7 @@ fn Placing.close_turn(edit self) {
     if edit @lags.get(@open.number - earlier.number - 1) is some(lag) { lag.add(earlier, @open) }
     if @gaps.is_empty() { continue }
 
-    turns_apart = (@open.last_um - earlier.last_um) / F64(@turn_um)
+    turns_apart = (@open.last_um - earlier.last_um) / F64(@roller.circumference_um)
     if turns_apart.round().to_int(1, @gaps.size) is some(gap) { @gaps[gap - 1].add(earlier, @open) }
   }
 
@@ -198,10 +197,9 @@ fn Placing.weigh_sides(edit self) {
 
   mean = weighted_mean(agreements(lags, @drift, every_harmonic))
   marks = Marks {
-    middle_um: (F64(@open.number) + 0.5) * F64(@turn_um),
+    middle_um: (F64(@open.number) + 0.5) * F64(@roller.circumference_um),
     last_um: @open.last_um,
-    turn_um: F64(@turn_um),
-    slip: @slip,
+    roller: @roller,
     earlier: mean.fault_pairs / @open.faults,
     in_place: mean.in_place / @open.faults,
   }
@@ -236,7 +234,7 @@ fn Placing.look(edit self, harmonics: Harmonics) {
 
   // Where two other parts' marks merge, or a turn ends among a shorter part's, a few faults seem to
   // keep their place. The second grows with the slip.
-  least_share = 0.006 + min(0.05, (2.0 * @slip).powi(2))
+  least_share = 0.006 + min(0.05, (2.0 * @roller.slip()).powi(2))
   if not overall.exceeds(least_share * overall.fault_pairs, errors: 6.0) { return }
 
   // A few marks on a longer part only agree at a few lags, and two of them don't at the second. It
@@ -252,13 +250,15 @@ fn Placing.look(edit self, harmonics: Harmonics) {
   @drift = drift
   if harmonics == first_harmonic { @has_leaned = true }
   by_gap = agreements(@gaps, drift, harmonics)
-  @unrounded.retain(each => not each.is_gone_round(by_lag, by_gap, @turns, @turn_um))
+  @unrounded.retain(
+    each => not each.is_gone_round(by_lag, by_gap, @turns, @roller.circumference_um)
+  )
 }
 
 // Returns the drift that the faults follow best. If they follow one that's beyond the tolerance
 // even better, they belong to a part of another size, and it returns none.
 fn Placing.best_drift(self, harmonics: Harmonics) -> F64? {
-  beyond = (@slip / drift_step).ceil() + 2.0
+  beyond = (@roller.slip() / drift_step).ceil() + 2.0
   var best = -beyond, best_in_place = -F64.infinity(), steps = -beyond
   while steps <= beyond {
     in_place = weighted_mean(agreements(@lags[..near_lags], steps * drift_step, harmonics)).in_place

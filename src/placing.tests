@@ -2,7 +2,7 @@ const mm = 1000
 
 // Returns what these marks, on each of so many turns of a part, show about a roller of 100 mm.
 fn placing_of(turns: Int, turn_um: Int, offsets_mm: [Int]) -> Placing {
-  var placing = Placing.new(100 * mm, mm, [])
+  var placing = Placing.new(Roller { circumference_um: 100 * mm, tolerance_um: mm }, [])
   for turn in 0..turns {
     for offset_mm in offsets_mm {
       start_um = turn * turn_um + offset_mm * mm

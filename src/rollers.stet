@@ -1,7 +1,8 @@
 // Decides which rollers the repeating faults point to.
 
 import ./faults { Fault }
-import ./spacing { Evidence, Roller, Spacings, Watch }
+import ./geometry { Roller }
+import ./spacing { Spacings, Watch }
 
 pub type Verdict =
   // Faults don't repeat at this roller's circumference more than chance explains, or they don't

@@ -4,6 +4,8 @@
 // the roller can slip. So each half has odds against it, which a mark outside it raises. A random
 // fault is as likely to lower them. It doesn't matter how the marks come and go.
 
+import ./geometry { Roller }
+
 // Odds this high against every half are enough. They can go higher, so that the next few random
 // faults don't undo them.
 const convincing_odds = 1e6
@@ -15,9 +17,6 @@ const stake = 2.5
 
 // The halves are centered at this many even steps round the turn.
 const steps = 128
-
-// Faults still keep their place on a turn if they drift by this much beyond its tolerance.
-const extra_slip = 1.0 / 160.0
 
 // While marks stay away, slip could take a patch anywhere. So if runs of them stay away long enough
 // for it to move by this share of a turn, this many times in a row, they're judged together.
@@ -32,17 +31,17 @@ const most_turns = 1e6
 
 // The faults of one of the shorter turns.
 pub data Marks {
+  roller: Roller,
   middle_um: F64,
   // Where the last of them began.
   last_um: F64,
-  turn_um: F64,
-  // The shorter turn's tolerance, as a share of it.
-  slip: F64,
   // How many faults each of the turns just before had, on average, and how many of those were in
   // the same place as one of these.
   earlier: F64,
   in_place: F64,
 }
+
+fn Marks.turn_um(self) -> F64 { F64(@roller.circumference_um) }
 
 // Say whether they're some three turns into a run of marks, or six turns into a clean one. Chance
 // can imitate the first, but hardly the second.
@@ -53,7 +52,7 @@ fn Marks.are_run(self) -> Bool { @in_place >= 0.45 and @in_place >= 0.8 * @earli
 pub type Sides {
   pub readonly turn_um: F64,
   // How far a patch can move on each turn, as a share of it.
-  pub readonly slip: F64,
+  slip: F64,
   odds: [F64; steps] = [1.0; steps],
   // How many steps a patch could have moved that the odds don't yet allow for.
   slipped: F64 = 0.0,
@@ -66,8 +65,8 @@ pub type Sides {
   runs_go_round: Bool = false,
 }
 
-pub fn Sides.new(turn_um: Int, tolerance_um: Int) -> Sides {
-  Sides { turn_um: F64(turn_um), slip: F64(tolerance_um) / F64(turn_um) + extra_slip }
+pub fn Sides.new(roller: Roller) -> Sides {
+  Sides { turn_um: F64(roller.circumference_um), slip: roller.most_drift() }
 }
 
 // Says whether the latest marks are shown not to be a patch on this roller.
@@ -89,7 +88,7 @@ pub fn Sides.weigh(edit self, marks: Marks) {
 
   // The whole of their turn has to be outside a half. Going by just where they are would pick out
   // the random faults on one side of it. The last term allows for rounding to the steps.
-  reach = 0.25 + marks.turn_um / @turn_um / 2.0 + 2.0 / F64(steps)
+  reach = 0.25 + marks.turn_um() / @turn_um / 2.0 + 2.0 / F64(steps)
   place = middle - middle.floor()
   for step, edit odds in @odds {
     apart = (place - F64(step) / F64(steps)).abs()
@@ -133,10 +132,11 @@ fn Sides.gather_runs(edit self, marks: Marks, at: F64) {
 fn Sides.are_runs_all_round(self, marks: Marks) -> Bool {
   proved require not @runs_um.is_empty()
 
-  if marks.last_um - @runs_um[0] > most_turns * marks.turn_um { return false }
+  if marks.last_um - @runs_um[0] > most_turns * marks.turn_um() { return false }
   if can_keep_to(0.5, @runs_um, @turn_um, @slip) { return false }
 
-  @has_odds(odds_for_runs) or can_keep_to(0.25, @runs_um, marks.turn_um, marks.slip + extra_slip)
+  @has_odds(odds_for_runs)
+    or can_keep_to(0.25, @runs_um, marks.turn_um(), marks.roller.most_drift())
 }
 
 // Says whether some steady slip, of up to this much, keeps all the starts to a share of the turn.

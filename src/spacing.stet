@@ -6,50 +6,12 @@
 // lot or a bad patch of yarn doesn't count against a roller, and late wear isn't diluted.
 
 import ./faults { Fault }
+import ./geometry { Roller }
 import ./normal { Length }
 import ./patches { PatchOdds }
 import ./placing { Placing, all_harmonics }
 import ./rounds { Round, Steps }
-import ./sides { Sides }
 import ./starts { count_near }
-
-pub data Roller {
-  // The length of yarn that one turn makes. If the yarn is drafted after this roller, that's its
-  // own circumference times the draft.
-  circumference_um: Int,
-  // How far a spacing may be from the circumference, through slip, and still match.
-  tolerance_um: Int,
-}
-
-// With a tolerance of half a turn, every spacing would match, and wear could never be seen.
-pub fn Roller.is_valid(self) -> Bool { 0 <= @tolerance_um < @circumference_um / 2 }
-
-// Returns how many of its turns make one of the other's, if that's a whole number as near as their
-// faults can tell.
-pub fn Roller.fits_into(self, other: Roller) -> i128? {
-  proved require @is_valid() and other.is_valid()
-
-  other_um = i128(other.circumference_um)
-  turns = (other_um + @circumference_um / 2) / @circumference_um
-  turns_um = turns * @circumference_um
-
-  // Faults still keep their place on each turn if they drift by up to 1/160 beyond its tolerance.
-  slack_um = (other_um + turns_um) / 160 + other.tolerance_um + turns * @tolerance_um
-  if turns >= 1 and -slack_um <= other_um - turns_um <= slack_um { turns } else { none }
-}
-
-fn Roller.is_at_most_half_of(self, other: Roller) -> Bool {
-  proved require @is_valid() and other.is_valid()
-
-  other.circumference_um / 2 > @circumference_um or @fits_into(other) == 2
-}
-
-// A start is only known to within one reading, so that's allowed on top of the tolerance.
-fn Roller.reach_um(self, fault: Fault) -> Length {
-  proved require @is_valid()
-
-  @tolerance_um + min(fault.resolution_um, @circumference_um / 2 - @tolerance_um)
-}
 
 // Faults are said to repeat once that's this many times likelier than chance. Random yarn then
 // takes at least about this many faults to raise a false alarm.
@@ -98,16 +60,10 @@ fn Watch.new(roller: Roller, join_um: Int, listed: [Roller]) -> Watch {
 
   claim result.is_valid()
 
-  longer = listed
-    .filter(other => roller.is_at_most_half_of(other))
-    .map(other => Sides.new(other.circumference_um, other.tolerance_um))
-
+  longer = listed.filter(other => roller.is_at_most_half_of(other))
   var fractions = List<Fraction>()
   for parts in 2..=finest_fraction {
-    fraction = Roller {
-      circumference_um: roller.circumference_um / parts,
-      tolerance_um: roller.tolerance_um / parts,
-    }
+    fraction = roller.divided_by(parts)
 
     // Faults can't be closer than the joining distance, which skews the spacings near it.
     is_too_short =
@@ -117,13 +73,13 @@ fn Watch.new(roller: Roller, join_um: Int, listed: [Roller]) -> Watch {
     fractions.push(Fraction {
       evidence: Evidence { roller: fraction },
       round: round_of(roller, parts),
-      placing: Placing.new(fraction.circumference_um, fraction.tolerance_um, longer),
+      placing: Placing.new(fraction, longer),
     })
   }
 
   // The faults of a roller that goes into this one keep their places here too, and can show that
   // before they show it on their own turn. So this one needs evidence that they couldn't give.
-  var placing = Placing.new(roller.circumference_um, roller.tolerance_um, longer)
+  var placing = Placing.new(roller, longer)
   for parts in 2..=all_harmonics {
     if listed.any(other => other.fits_into(roller) == parts) { placing.set_own(parts, false) }
   }
