@@ -5,7 +5,7 @@
 // faults are as likely in either place, however many there are.
 
 import ./normal { Length }
-import ./starts { count_near }
+import ./starts { Starts }
 
 const convincing_odds = 1e9
 
@@ -27,13 +27,13 @@ pub fn PatchOdds.is_convincing(self) -> Bool { @by_far_side.any(odds => odds >= 
 pub fn PatchOdds.weigh(
   edit self,
   start_um: Length,
-  starts: [Length],
+  starts: Starts,
   turn_um: Length,
   reach_um: Length,
 ) {
-  same_side = count_near(starts, start_um - turn_um, reach_um)
+  same_side = starts.count_near(start_um - turn_um, reach_um)
   for at, halves in far_halves {
-    far_side = count_near(starts, start_um - i128(turn_um) * halves / 2, reach_um)
+    far_side = starts.count_near(start_um - i128(turn_um) * halves / 2, reach_um)
     odds = @by_far_side[at] * (1.0 + stake * F64((same_side - far_side).sign()))
 
     // The bounds keep the yarn from long ago from counting either way.

@@ -8,7 +8,7 @@
 
 import ./faults { Fault }
 import ./normal { Length }
-import ./starts { count_near, is_near, nearest }
+import ./starts { Starts, is_near }
 
 // How many steps make a turn: two, or an odd number.
 pub type Steps = Int where 2 <= it <= 100
@@ -45,7 +45,7 @@ pub fn Round.new(turn_um: Length, tolerance_um: Length, steps: Steps) -> Round {
 pub fn Round.is_shown(self) -> Bool { @opposite.is_convincing or @last_three.is_convincing }
 
 // Takes in a fault. `is_repeat` says whether one of the earlier `starts` is a step before it.
-pub fn Round.weigh(edit self, fault: Fault, is_repeat: Bool, starts: [Length]) {
+pub fn Round.weigh(edit self, fault: Fault, is_repeat: Bool, starts: Starts) {
   if @is_shown() or not @can_place(fault) { return }
 
   if @steps == 2 {
@@ -66,11 +66,11 @@ fn Round.can_place(self, fault: Fault) -> Bool {
 // With two steps, it takes two faults that are half a turn apart. The ends of a patch can be within
 // the tolerance of that. So if it's known how long this turn is, they're held closely to half of
 // it. That's known if the fault repeats, or if the turns have been steady.
-fn Round.weigh_half(edit self, fault: Fault, starts: [Length]) {
+fn Round.weigh_half(edit self, fault: Fault, starts: Starts) {
   proved require @can_place(fault)
 
   reading_um = fault.resolution_um
-  turn_ago_um = nearest(starts, fault.start_um - @turn_um, @tolerance_um + reading_um)
+  turn_ago_um = starts.nearest(fault.start_um - @turn_um, @tolerance_um + reading_um)
   if turn_ago_um is some(start_um) { @measure_turn(fault.start_um - start_um, reading_um) }
   turn_um = @last_turn_um else return
 
@@ -95,7 +95,7 @@ fn Round.measure_turn(edit self, turn_um: Int, reading_um: Length) {
 }
 
 // Looks for a fault on the first step that's over half a turn back.
-fn Round.weigh_far_step(edit self, fault: Fault, starts: [Length]) {
+fn Round.weigh_far_step(edit self, fault: Fault, starts: Starts) {
   proved require @can_place(fault)
 
   far_steps = (@steps + 1) / 2
@@ -104,21 +104,15 @@ fn Round.weigh_far_step(edit self, fault: Fault, starts: [Length]) {
 }
 
 // Asks whether the faults on the far side are closer to `place_um` than scattered ones would be.
-fn Round.weigh_opposite(
-  edit self,
-  fault: Fault,
-  starts: [Length],
-  place_um: Int,
-  reach_um: Length,
-) {
+fn Round.weigh_opposite(edit self, fault: Fault, starts: Starts, place_um: Int, reach_um: Length) {
   // One random fault could otherwise make a hit with each of several marks, so a try has to be
   // well past the last hit.
   if @opposite.last_hit_um is some(hit_um) and i128(place_um) - hit_um <= @step_um / 2 { return }
 
-  nearby = count_near(starts, place_um, @turn_um / 4)
+  nearby = starts.count_near(place_um, @turn_um / 4)
   if nearby == 0 { return }
 
-  if count_near(starts, place_um, reach_um) > 0 {
+  if starts.count_near(place_um, reach_um) > 0 {
     @opposite.hit(fault, F64(nearby) * share_in_reach(reach_um, @turn_um / 4))
   } else {
     @opposite.miss()
@@ -126,10 +120,10 @@ fn Round.weigh_opposite(
 }
 
 // Asks whether this fault and the two before it are whole steps apart, and spread round the turn.
-fn Round.weigh_last_three(edit self, fault: Fault, starts: [Length]) {
+fn Round.weigh_last_three(edit self, fault: Fault, starts: Starts) {
   proved require @can_place(fault)
 
-  [.., first_um, second_um] = starts else return
+  (first_um, second_um) = starts.last_two() else return
   later = @measure(fault.start_um - second_um, fault) else return
   if not later.is_whole { return @last_three.miss() }
 

@@ -7,11 +7,10 @@
 
 import ./faults { Fault }
 import ./geometry { Roller }
-import ./normal { Length }
 import ./patches { PatchOdds }
 import ./placing { Placing, all_harmonics }
 import ./rounds { Round, Steps }
-import ./starts { count_near }
+import ./starts { Starts }
 
 // Faults are said to repeat once that's this many times likelier than chance. Random yarn then
 // takes at least about this many faults to raise a false alarm.
@@ -107,7 +106,7 @@ pub fn Watch.keeps_place(self) -> Bool {
 }
 
 // Takes in a fault, and weighs it for the whole turn if the readings are fine enough for that.
-fn Watch.weigh_turn(edit self, fault: Fault, starts: [Length]) {
+fn Watch.weigh_turn(edit self, fault: Fault, starts: Starts) {
   proved require @is_valid()
 
   claim @is_valid()
@@ -127,7 +126,7 @@ fn Watch.weigh_turn(edit self, fault: Fault, starts: [Length]) {
 
 // A patch whose repeats show nothing is still a pattern, if the faults lean to one side of the
 // turn.
-fn Watch.weigh_patch(edit self, fault: Fault, starts: [Length]) {
+fn Watch.weigh_patch(edit self, fault: Fault, starts: Starts) {
   proved require @is_valid()
 
   claim @is_valid()
@@ -178,8 +177,7 @@ pub spec fn Watch.is_valid(self) -> Bool {
 
 // Follows the faults of one kind.
 pub type Spacings {
-  // Where the recent faults began, in order.
-  starts: List<Length> = [],
+  starts: Starts,
   // Only the claims read this, to show that no fault is left out.
   pub readonly fault_count: Int = 0,
   pub readonly watches: List<Watch>,
@@ -191,7 +189,10 @@ pub fn Spacings.new(rollers: [Roller], join_um: Int) -> Spacings {
 
   claim result.watches.size == rollers.size
 
-  Spacings { watches: rollers.map(roller => Watch.new(roller, join_um, rollers)) }
+  Spacings {
+    starts: Starts.new(rollers.map(roller => roller.circumference_um).max() else 0),
+    watches: rollers.map(roller => Watch.new(roller, join_um, rollers)),
+  }
 }
 
 // Takes in a fault, which has to begin after the earlier ones.
@@ -199,7 +200,6 @@ pub fn Spacings.add(edit self, fault: Fault) {
   claim @watches.size == old @watches.size and @fault_count == old @fault_count + 1
 
   @fault_count += 1
-  var longest_um = 0
   for edit watch in @watches {
     watch.weigh_turn(fault, @starts)
     for edit fraction in watch.fractions {
@@ -208,30 +208,24 @@ pub fn Spacings.add(edit self, fault: Fault) {
       fraction.round.weigh(fault, is_repeat, @starts)
       if fraction.round.is_shown() { fraction.placing.add(fault) }
     }
-
-    longest_um = max(longest_um, watch.turn.roller.circumference_um)
   }
 
-  // Old starts are dropped in bulk, so that each is moved about once. The last is kept however old
-  // it is, since a round looks at the last two.
-  stale = @starts.partition_point(start => (i128(fault.start_um) - start) / 2 > longest_um)
-  if stale > @starts.size / 2 { @starts.remove_range(0, stale - 1) }
-  @starts.push(fault.start_um)
+  @starts.add(fault.start_um)
 }
 
 // Returns whether the fault came one turn after another.
-fn Evidence.count(edit self, fault: Fault, starts: [Length]) -> Bool {
+fn Evidence.count(edit self, fault: Fault, starts: Starts) -> Bool {
   proved require @roller.is_valid()
 
   claim @roller == old @roller
 
   turn_ago_um = fault.start_um - @roller.circumference_um
-  is_repeat = count_near(starts, turn_ago_um, @roller.reach_um(fault)) > 0
+  is_repeat = starts.count_near(turn_ago_um, @roller.reach_um(fault)) > 0
   if is_repeat { @repeats += 1 }
   is_repeat
 }
 
-fn Evidence.weigh(edit self, fault: Fault, is_repeat: Bool, starts: [Length]) {
+fn Evidence.weigh(edit self, fault: Fault, is_repeat: Bool, starts: Starts) {
   proved require @roller.is_valid()
 
   claim @roller == old @roller
@@ -240,7 +234,7 @@ fn Evidence.weigh(edit self, fault: Fault, is_repeat: Bool, starts: [Length]) {
 
   half_turn_um = @roller.circumference_um / 2
   reach_um = @roller.reach_um(fault)
-  nearby = count_near(starts, fault.start_um - @roller.circumference_um, half_turn_um)
+  nearby = starts.count_near(fault.start_um - @roller.circumference_um, half_turn_um)
   if nearby == 0 { return }
 
   // Where faults are so dense that one is bound to be in reach, a repeat shows nothing.

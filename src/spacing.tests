@@ -1,4 +1,5 @@
 import random
+import ./normal { Length }
 
 const mm = 1000
 const front = Roller { circumference_um: 80 * mm, tolerance_um: mm }
@@ -74,7 +75,7 @@ test "only recent faults are kept" {
   var spacings = Spacings.new([front], 0)
   for start_um in every_turn(10_000, 10 * mm) {
     spacings.add(Fault { kind: :thin, start_um, length_um: mm, peak_percent: 50 })
-    expect spacings.starts.size < 40
+    expect spacings.starts.recent.size < 40
   }
 }
 
