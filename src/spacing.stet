@@ -1,34 +1,12 @@
-// Looks for faults that follow one another at a roller's circumference.
-//
-// Among enough faults, some are that far apart by chance. So each fault is weighed as evidence: we
-// look back between a half and one and a half turns, and ask whether the faults there are closer
-// to exactly one turn than scattered ones would be. Since that only compares nearby faults, a long
-// lot or a bad patch of yarn doesn't count against a roller, and late wear isn't diluted.
+// Shows each fault of one kind to a watch on each roller.
 
+import ./evidence { Evidence }
 import ./faults { Fault }
 import ./geometry { Roller }
 import ./patches { PatchOdds }
 import ./placing { Placing, all_harmonics }
 import ./rounds { Round, Steps }
 import ./starts { Starts }
-
-// Faults are said to repeat once that's this many times likelier than chance. Random yarn then
-// takes at least about this many faults to raise a false alarm.
-const convincing_odds = 1e9
-
-// The share of faults that a worn roller is supposed to repeat. A lower one finds fainter wear, but
-// needs more faults to be convinced.
-const repeating_share = 0.25
-
-// What the faults of one kind say about one roller.
-pub data Evidence {
-  roller: Roller,
-  // How many faults came one turn after another.
-  repeats: Int = 0,
-  odds: F64 = 1.0,
-  // Once it's true, it stays so for the rest of the lot.
-  is_convincing: Bool = false,
-}
 
 // Faults that repeat at a half, a third or any such fraction of a turn also repeat at a whole one,
 // though some other part makes them. So those spacings are watched too, as if they were rollers.
@@ -111,14 +89,13 @@ fn Watch.weigh_turn(edit self, fault: Fault, starts: Starts) {
 
   claim @is_valid()
 
-  is_repeat = @turn.count(fault, starts)
-
   // A short reading among long ones is no better, since it's on the same few places of the turn.
   (turn_um, reading_um) = (F64(@turn.roller.circumference_um), F64(fault.resolution_um))
   @usual_reading_um += (min(reading_um, turn_um / 2.0) - @usual_reading_um) / 32.0
-  if max(reading_um, @usual_reading_um) * F64(least_readings) > turn_um { return }
+  is_telling = max(reading_um, @usual_reading_um) * F64(least_readings) <= turn_um
+  _ = @turn.add(fault, starts, is_telling)
+  if not is_telling { return }
 
-  @turn.weigh(fault, is_repeat, starts)
   @rule_out_half()
   @placing.add(fault)
   @weigh_patch(fault, starts)
@@ -203,45 +180,11 @@ pub fn Spacings.add(edit self, fault: Fault) {
   for edit watch in @watches {
     watch.weigh_turn(fault, @starts)
     for edit fraction in watch.fractions {
-      is_repeat = fraction.evidence.count(fault, @starts)
-      fraction.evidence.weigh(fault, is_repeat, @starts)
+      is_repeat = fraction.evidence.add(fault, @starts)
       fraction.round.weigh(fault, is_repeat, @starts)
       if fraction.round.is_shown() { fraction.placing.add(fault) }
     }
   }
 
   @starts.add(fault.start_um)
-}
-
-// Returns whether the fault came one turn after another.
-fn Evidence.count(edit self, fault: Fault, starts: Starts) -> Bool {
-  proved require @roller.is_valid()
-
-  claim @roller == old @roller
-
-  turn_ago_um = fault.start_um - @roller.circumference_um
-  is_repeat = starts.count_near(turn_ago_um, @roller.reach_um(fault)) > 0
-  if is_repeat { @repeats += 1 }
-  is_repeat
-}
-
-fn Evidence.weigh(edit self, fault: Fault, is_repeat: Bool, starts: Starts) {
-  proved require @roller.is_valid()
-
-  claim @roller == old @roller
-
-  if @is_convincing { return }
-
-  half_turn_um = @roller.circumference_um / 2
-  reach_um = @roller.reach_um(fault)
-  nearby = starts.count_near(fault.start_um - @roller.circumference_um, half_turn_um)
-  if nearby == 0 { return }
-
-  // Where faults are so dense that one is bound to be in reach, a repeat shows nothing.
-  chance = min(1.0, F64(nearby) * F64(2 * reach_um + 1) / F64(2 * half_turn_um + 1))
-  surprise = if is_repeat { 1.0 / chance } else { 0.0 }
-
-  // The odds never fall under even, so sound yarn earlier in the lot can't excuse later wear.
-  @odds = max(1.0, @odds * (1.0 - repeating_share + repeating_share * surprise))
-  if @odds >= convincing_odds { @is_convincing = true }
 }
