@@ -2,7 +2,8 @@
 
 import ./faults { Fault }
 import ./geometry { Roller }
-import ./spacing { Spacings, Watch }
+import ./spacing { Spacings }
+import ./watches { Watch }
 
 pub type Verdict =
   // Faults don't repeat at this roller's circumference more than chance explains, or they don't

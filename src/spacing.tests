@@ -1,4 +1,5 @@
 import random
+import ./evidence { Evidence }
 import ./normal { Length }
 
 const mm = 1000
