@@ -8,21 +8,13 @@
 import ./arrows { Arrow }
 import ./faults { Fault }
 import ./geometry { Roller }
+import ./harmonics { Harmonics, all_harmonics, every_harmonic, first_harmonic }
 import ./normal { Length }
 import ./sides { Marks, Sides }
 import ./spread { Spread, far_lags }
 
 // The lags that are judged. With more, a part of another size could seem to come back into place.
 const near_lags = 16
-
-// The arrows of marks on opposite sides cancel out, so there's an arrow for each half, third and
-// quarter of the turn too. Together they also pick out a clean mark from random faults sooner.
-pub const all_harmonics = 4
-
-// Which of them count, beginning with the one for the whole turn. That one always does.
-type Harmonics = [Bool; all_harmonics]
-const first_harmonic: Harmonics = [true, false, false, false]
-const every_harmonic: Harmonics = [true; all_harmonics]
 
 // Slip makes the place drift. Drifts are tried in steps of this share of a turn, on each turn.
 const drift_step = 0.0025
@@ -69,8 +61,6 @@ data Longer { sides: Sides, spread: Spread, span: Size? }
 // Follows where the faults of one kind fall on one turn. What's shown stays so for the lot.
 pub type Placing {
   roller: Roller,
-  // The harmonics that no shorter listed roller could account for.
-  own: Harmonics = every_harmonic,
   open: Turn = Turn { number: 0 },
   // The turns with faults that are recent enough to be compared.
   recent: Deque<Turn> = Deque(),
@@ -121,23 +111,15 @@ pub fn Placing.is_lopsided(self) -> Bool { @has_leaned and @unrounded.is_empty()
 // Whether they'd be lopsided if the second lag were left out.
 pub fn Placing.may_be_lopsided(self) -> Bool { @may_lean and @unrounded.is_empty() }
 
-// Sets whether the harmonics count that a part would give if it went into the turn this many times.
-pub fn Placing.set_own(edit self, parts: Int, is_own: Bool) {
-  proved require parts >= 2
-
-  for at, edit counts in @own {
-    if (at + 1) % parts == 0 { counts = is_own }
-  }
-}
-
-// Takes in a fault, which has to begin after the earlier ones.
-pub fn Placing.add(edit self, fault: Fault) {
+// Takes in a fault, which has to begin after the earlier ones. Only `harmonics` count toward
+// its keeping its place.
+pub fn Placing.add(edit self, fault: Fault, harmonics: Harmonics = every_harmonic) {
   // A reading of half a turn doesn't say where on it the fault was.
   if @is_lopsided() or fault.resolution_um >= @roller.circumference_um / 2 { return }
 
   number = fault.start_um / @roller.circumference_um
   if number != @open.number {
-    @close_turn()
+    @close_turn(harmonics)
     @open = Turn { number }
   }
 
@@ -152,7 +134,7 @@ pub fn Placing.add(edit self, fault: Fault) {
   @open.last_um = F64(fault.start_um)
 }
 
-fn Placing.close_turn(edit self) {
+fn Placing.close_turn(edit self, harmonics: Harmonics) {
   is_waiting = @has_kept and not @unrounded.is_empty()
   most_lag = if is_waiting { max(@lags.size, far_lags) } else { @lags.size }
   while @recent.first() is some(oldest) and @open.number - oldest.number > most_lag {
@@ -175,7 +157,7 @@ fn Placing.close_turn(edit self) {
 
   // Ragged faults show best in the first harmonic alone, and clean marks in all of them.
   @look(first_harmonic)
-  if @own != first_harmonic { @look(@own) }
+  if harmonics != first_harmonic { @look(harmonics) }
   if @turns >= remembered_turns {
     @turns /= 2
     for edit lag in @lags { lag.halve() }

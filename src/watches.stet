@@ -3,8 +3,9 @@
 import ./evidence { Evidence }
 import ./faults { Fault }
 import ./geometry { Roller }
+import ./harmonics { OwnHarmonics, all_harmonics }
 import ./patches { PatchOdds }
-import ./placing { Placing, all_harmonics }
+import ./placing { Placing }
 import ./rounds { Round, Steps }
 import ./starts { Starts }
 
@@ -13,6 +14,7 @@ import ./starts { Starts }
 pub data Watch {
   turn: Evidence,
   patch: PatchOdds,
+  harmonics: OwnHarmonics,
   placing: Placing,
   fractions: List<Fraction>,
   // A running mean of the faults' first readings, in which none counts as over half a turn.
@@ -54,14 +56,13 @@ pub fn Watch.new(roller: Roller, join_um: Int, listed: [Roller]) -> Watch {
     })
   }
 
-  // The faults of a roller that goes into this one keep their places here too, and can show that
-  // before they show it on their own turn. So this one needs evidence that they couldn't give.
-  var placing = Placing.new(roller, longer)
-  for parts in 2..=all_harmonics {
-    if listed.any(other => other.fits_into(roller) == parts) { placing.set_own(parts, false) }
+  Watch {
+    turn: Evidence { roller },
+    patch: PatchOdds.new(),
+    harmonics: OwnHarmonics.new(roller, listed),
+    placing: Placing.new(roller, longer),
+    fractions,
   }
-
-  Watch { turn: Evidence { roller }, patch: PatchOdds.new(), placing, fractions }
 }
 
 // A turn is halved as often as it can be, and what's left is divided into an odd number of steps.
@@ -92,8 +93,8 @@ pub fn Watch.add(edit self, fault: Fault, starts: Starts) {
   is_telling = @follow_readings(fault)
   _ = @turn.add(fault, starts, is_telling)
   if is_telling {
-    @rule_out_half()
-    @placing.add(fault)
+    if @fractions.first() is some(half) { @harmonics.weigh(@turn, half.evidence) }
+    @placing.add(fault, @harmonics.counted)
     @weigh_patch(fault, starts)
   }
 
@@ -130,16 +131,6 @@ fn Watch.weigh_patch(edit self, fault: Fault, starts: Starts) {
   roller = @turn.roller
   @patch.weigh(fault.start_um, starts, roller.circumference_um, roller.reach_um(fault))
   @turn.is_convincing = @patch.is_convincing() and @placing.is_lopsided()
-}
-
-// The two ends of a patch that's nearly half a turn long give the same harmonics as a roller of
-// half the size. But that one's faults would repeat at half a turn too, at least half as often.
-// The margin is wide, since the counts can still be small.
-fn Watch.rule_out_half(edit self) {
-  half = @fractions.first() else return
-  if @turn.is_convincing and half.evidence.repeats < @turn.repeats / 4 - 8 {
-    @placing.set_own(2, true)
-  }
 }
 
 // Returns the fractions at which faults repeat all the way round the turn.
