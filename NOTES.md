@@ -56,5 +56,5 @@ README.md gives the limits of rules 6 to 8.
 - If thick and thin places give a roller different verdicts, `worn` comes first, then `also_fits`, then `shorter_spacing`.
 - A roller `also_fits` another that's its size or goes into it a whole number of times. If its own faults don't lean to one side, it also fits a worn one of a half to three times its size whose marks fall on two to four even steps of its turn, or a worn one whose turn fits more faults than its own shorter spacing does.
 - Of several causes, the smallest is named, and then the one with the least tolerance. Of two rollers with just the same settings, it's the first. But if that cause's faults don't lean to one side, and it also fits a roller whose faults do, that roller is named.
-- A shorter spacing is looked for down to a hundredth of the circumference, but not under 20 mm, at twice `join_um` or less, or at twice the sum of the roller's tolerance and a reading or less. Once it has been shown to go round, that stays for the rest of the lot.
-- The spacing that's named can be a multiple of the part's own, until there are enough faults to show that the finer one goes round too.
+- A shorter spacing is looked for down to a hundredth of the circumference, but not under 20 mm, at twice `join_um` or less, or at twice the sum of the roller's tolerance and a reading or less. Once it has been shown to fill the turn, that stays for the rest of the lot.
+- The spacing that's named can be a multiple of the part's own, until there are enough faults to show that the finer one fills it too.

@@ -192,7 +192,7 @@ fn is_one_of_worn_pair(watches: [Watch], at: Size) -> Bool {
 // A fraction that's only near the true spacing catches a few of its repeats, so this passes over
 // any that has under half as many as the best.
 fn shorter_spacing(watch: Watch) -> Int? {
-  convincing = watch.all_round().map(fraction => fraction.evidence)
+  convincing = watch.shorter_spacings().map(fraction => fraction.evidence)
   best = try convincing.max_by(each => each.repeats)
   convincing.last_where(each => each.repeats >= best.repeats / 2)?.roller.circumference_um
 }
@@ -259,7 +259,7 @@ fn outnumbers_fractions(cause: Watch, effect: Watch) -> Bool {
 
   not effect.placing.is_kept()
     and effect.keeps_place()
-    and effect.all_round().all(fraction => fraction.evidence.repeats < cause.turn.repeats)
+    and effect.shorter_spacings().all(fraction => fraction.evidence.repeats < cause.turn.repeats)
 }
 
 table stronger(first: Verdict, second: Verdict) -> Verdict {

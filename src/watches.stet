@@ -2,11 +2,11 @@
 
 import ./evidence { Evidence }
 import ./faults { Fault }
+import ./filling { Filling, Steps }
 import ./geometry { Roller }
 import ./harmonics { OwnHarmonics, all_harmonics }
 import ./patches { PatchOdds }
 import ./placing { Placing }
-import ./rounds { Round, Steps }
 import ./starts { Starts }
 
 // Faults that repeat at a half, a third or any such fraction of a turn also repeat at a whole one,
@@ -22,7 +22,7 @@ pub data Watch {
 }
 
 // A watch's fractions are in order, from a half down.
-pub data Fraction { evidence: Evidence, round: Round, placing: Placing }
+pub data Fraction { evidence: Evidence, filling: Filling, placing: Placing }
 
 // This only bounds the work for each fault. A finer fraction would be lost in a tolerance of 0.5%.
 const finest_fraction = 100
@@ -51,7 +51,7 @@ pub fn Watch.new(roller: Roller, join_um: Int, listed: [Roller]) -> Watch {
     if is_too_short or not fraction.is_valid() { break }
     fractions.push(Fraction {
       evidence: Evidence { roller: fraction },
-      round: round_of(roller, parts),
+      filling: filling_of(roller, parts),
       placing: Placing.new(fraction, longer),
     })
   }
@@ -66,22 +66,22 @@ pub fn Watch.new(roller: Roller, join_um: Int, listed: [Roller]) -> Watch {
 }
 
 // A turn is halved as often as it can be, and what's left is divided into an odd number of steps.
-// So a twelfth has to go round a quarter, which has to go round a half, which has to go round the
-// turn. Then a patch on an unlisted part isn't taken for a yet shorter spacing either.
-fn round_of(roller: Roller, parts: Steps) -> Round {
+// So a twelfth has to fill a quarter, which has to fill a half, which has to fill the turn. Then a
+// patch on an unlisted part isn't taken for a yet shorter spacing either.
+fn filling_of(roller: Roller, parts: Steps) -> Filling {
   proved require roller.is_valid()
 
   var steps = parts, wholes = 1
   while steps > 2 and steps % 2 == 0 { (steps, wholes) = (steps / 2, wholes * 2) }
-  Round.new(roller.circumference_um / wholes, roller.tolerance_um / wholes, steps)
+  Filling.new(roller.circumference_um / wholes, roller.tolerance_um / wholes, steps)
 }
 
 // Says whether there's a pattern whose faults keep their place on this turn, or on a fraction of it
-// that goes all the way round. Any other pattern is an accident of some other part's faults.
+// that fills it. Any other pattern is an accident of some other part's faults.
 pub fn Watch.keeps_place(self) -> Bool {
   if not @turn.is_convincing { return false }
 
-  @placing.is_kept() or @all_round().any(fraction => fraction.placing.is_lopsided())
+  @placing.is_kept() or @shorter_spacings().any(fraction => fraction.placing.is_lopsided())
 }
 
 // Takes in a fault, given the starts of the earlier ones.
@@ -115,8 +115,8 @@ fn Fraction.add(edit self, fault: Fault, starts: Starts) {
   claim @evidence.roller.is_valid()
 
   is_repeat = @evidence.add(fault, starts)
-  @round.weigh(fault, is_repeat, starts)
-  if @round.is_shown() { @placing.add(fault) }
+  @filling.weigh(fault, is_repeat, starts)
+  if @filling.is_shown() { @placing.add(fault) }
 }
 
 // A patch whose repeats show nothing is still a pattern, if the faults lean to one side of the
@@ -133,24 +133,24 @@ fn Watch.weigh_patch(edit self, fault: Fault, starts: Starts) {
   @turn.is_convincing = @patch.is_convincing() and @placing.is_lopsided()
 }
 
-// Returns the fractions at which faults repeat all the way round the turn.
-pub fn Watch.all_round(self) -> List<read Fraction> {
+// Returns the fractions at which faults repeat, and that fill the turn.
+pub fn Watch.shorter_spacings(self) -> List<read Fraction> {
   var found = List<read Fraction>()
   for at, fraction in @fractions {
-    if fraction.evidence.is_convincing and @goes_round(at + 2) { found.push(fraction) }
+    if fraction.evidence.is_convincing and @is_filled_by(at + 2) { found.push(fraction) }
   }
 
   found
 }
 
-fn Watch.goes_round(self, parts: Int) -> Bool {
+fn Watch.is_filled_by(self, parts: Int) -> Bool {
   proved require parts <= @fractions.size + 1
 
   var left = parts
   while left >= 2 {
-    round = @fractions[left - 2].round
-    if not round.is_shown() { return false }
-    left /= round.steps
+    filling = @fractions[left - 2].filling
+    if not filling.is_shown() { return false }
+    left /= filling.steps
   }
 
   true

@@ -1,4 +1,4 @@
-// Looks for faults that go on in even steps all the way round a turn.
+// Asks whether a shorter spacing fills a turn, so that faults on its steps leave no half clean.
 //
 // Repeats at a short spacing don't show that, since the marks of one worn patch have them too. It
 // takes faults that are whole steps apart, and that no part of under half a turn could hold. A
@@ -13,7 +13,7 @@ import ./starts { Starts, is_near }
 // How many steps make a turn: two, or an odd number.
 pub type Steps = Int where 2 <= it <= 100
 
-pub type Round {
+pub type Filling {
   turn_um: Length,
   tolerance_um: Length,
   pub readonly steps: Steps,
@@ -31,8 +31,8 @@ pub type Round {
 }
   claim @step_um * @steps <= @turn_um and @step_tolerance_um * @steps <= @tolerance_um
 
-pub fn Round.new(turn_um: Length, tolerance_um: Length, steps: Steps) -> Round {
-  Round {
+pub fn Filling.new(turn_um: Length, tolerance_um: Length, steps: Steps) -> Filling {
+  Filling {
     turn_um,
     tolerance_um,
     steps,
@@ -42,10 +42,10 @@ pub fn Round.new(turn_um: Length, tolerance_um: Length, steps: Steps) -> Round {
 }
 
 // Once it's shown, it stays so for the rest of the lot.
-pub fn Round.is_shown(self) -> Bool { @opposite.is_convincing or @last_three.is_convincing }
+pub fn Filling.is_shown(self) -> Bool { @opposite.is_convincing or @last_three.is_convincing }
 
 // Takes in a fault. `is_repeat` says whether one of the earlier `starts` is a step before it.
-pub fn Round.weigh(edit self, fault: Fault, is_repeat: Bool, starts: Starts) {
+pub fn Filling.weigh(edit self, fault: Fault, is_repeat: Bool, starts: Starts) {
   if @is_shown() or not @can_place(fault) { return }
 
   if @steps == 2 {
@@ -59,14 +59,14 @@ pub fn Round.weigh(edit self, fault: Fault, is_repeat: Bool, starts: Starts) {
 
 // If a turn can be off by half a step, any fault would seem to be on a step. Nor could faults at
 // such short steps give the roller a pattern.
-fn Round.can_place(self, fault: Fault) -> Bool {
+fn Filling.can_place(self, fault: Fault) -> Bool {
   fault.resolution_um < @step_um / 2 - @tolerance_um
 }
 
 // With two steps, it takes two faults that are half a turn apart. The ends of a patch can be within
 // the tolerance of that. So if it's known how long this turn is, they're held closely to half of
 // it. That's known if the fault repeats, or if the turns have been steady.
-fn Round.weigh_half(edit self, fault: Fault, starts: Starts) {
+fn Filling.weigh_half(edit self, fault: Fault, starts: Starts) {
   proved require @can_place(fault)
 
   reading_um = fault.resolution_um
@@ -85,7 +85,7 @@ fn Round.weigh_half(edit self, fault: Fault, starts: Starts) {
   @weigh_opposite(fault, starts, fault.start_um - turn_um / 2, reach_um)
 }
 
-fn Round.measure_turn(edit self, turn_um: Int, reading_um: Length) {
+fn Filling.measure_turn(edit self, turn_um: Int, reading_um: Length) {
   if @last_turn_um is some(last_um) {
     is_steady = is_near(last_um, turn_um, reading_um)
     if is_steady { @steady_turns += 1 } else { @unsteady_turns += 1 }
@@ -95,7 +95,7 @@ fn Round.measure_turn(edit self, turn_um: Int, reading_um: Length) {
 }
 
 // Looks for a fault on the first step that's over half a turn back.
-fn Round.weigh_far_step(edit self, fault: Fault, starts: Starts) {
+fn Filling.weigh_far_step(edit self, fault: Fault, starts: Starts) {
   proved require @can_place(fault)
 
   far_steps = (@steps + 1) / 2
@@ -104,7 +104,13 @@ fn Round.weigh_far_step(edit self, fault: Fault, starts: Starts) {
 }
 
 // Asks whether the faults on the far side are closer to `place_um` than scattered ones would be.
-fn Round.weigh_opposite(edit self, fault: Fault, starts: Starts, place_um: Int, reach_um: Length) {
+fn Filling.weigh_opposite(
+  edit self,
+  fault: Fault,
+  starts: Starts,
+  place_um: Int,
+  reach_um: Length,
+) {
   // One random fault could otherwise make a hit with each of several marks, so a try has to be
   // well past the last hit.
   if @opposite.last_hit_um is some(hit_um) and i128(place_um) - hit_um <= @step_um / 2 { return }
@@ -119,8 +125,8 @@ fn Round.weigh_opposite(edit self, fault: Fault, starts: Starts, place_um: Int, 
   }
 }
 
-// Asks whether this fault and the two before it are whole steps apart, and spread round the turn.
-fn Round.weigh_last_three(edit self, fault: Fault, starts: Starts) {
+// Asks whether this fault and the two before it are whole steps apart, and spread over the turn.
+fn Filling.weigh_last_three(edit self, fault: Fault, starts: Starts) {
   proved require @can_place(fault)
 
   (first_um, second_um) = starts.last_two() else return
@@ -139,7 +145,7 @@ fn Round.weigh_last_three(edit self, fault: Fault, starts: Starts) {
 data Gap { steps: Int, is_whole: Bool, chance: F64 } where 0 <= steps < 100
 
 // Returns none for a gap so long that slip could add a quarter of a step to it.
-fn Round.measure(self, gap_um: Int, fault: Fault) -> Gap? {
+fn Filling.measure(self, gap_um: Int, fault: Fault) -> Gap? {
   proved require @can_place(fault)
 
   length_um = try Length.of(gap_um)
@@ -155,7 +161,7 @@ fn Round.measure(self, gap_um: Int, fault: Fault) -> Gap? {
   }
 }
 
-// Says whether three faults with these gaps leave no half of the turn clean. Taken round the turn,
+// Says whether three faults with these gaps leave no half of the turn clean. Taken along the turn,
 // each gap is then under half of it, either forward or backward.
 fn is_spread(earlier: Int, later: Int, steps: Steps) -> Bool {
   proved require 0 <= earlier < 100 and 0 <= later < 100
@@ -177,7 +183,7 @@ const hit_shares = [0.08, 0.3, 0.9]
 // the risk of a false alarm doesn't keep growing with the length of a long one.
 const least_odds = 1000.0
 
-// How much likelier the tries so far are if faults go round than if they hit by chance.
+// How much likelier the tries so far are if faults fill the turn than if they hit by chance.
 data Odds {
   tries: Int = 0,
   by_share: [F64; 3] = [1.0; 3],
