@@ -2,19 +2,14 @@
 //
 // Repeats one turn apart don't show that. Another part's faults have them too, if it's of nearly
 // this size or leaves two marks that far apart. But only this part's are still in the same place
-// many turns later. So each turn's faults are summed up as an arrow, which is compared with those
-// of the turns before it. The number of turns between two is their lag.
+// many turns later. So the faults have to agree at many lags.
 
-import ./arrows { Arrow }
 import ./faults { Fault }
 import ./geometry { Roller }
-import ./harmonics { Harmonics, all_harmonics, every_harmonic, first_harmonic }
-import ./normal { Length }
+import ./harmonics { Harmonics, every_harmonic, first_harmonic }
+import ./lags { Agreement, Lag, Turn, add_pairs, agreements, halve, near_lags, weighted_mean }
 import ./sides { Marks, Sides }
 import ./spread { Spread, far_lags }
-
-// The lags that are judged. With more, a part of another size could seem to come back into place.
-const near_lags = 16
 
 // Slip makes the place drift. Drifts are tried in steps of this share of a turn, on each turn.
 const drift_step = 0.0025
@@ -28,32 +23,6 @@ const most_lags = 128
 
 // If a longer roller has no more turns than this in its own, they say too little about its sides.
 const coarse_span = 8
-
-data Turn {
-  number: Length,
-  // Where its last fault began.
-  last_um: F64 = 0.0,
-  faults: F64 = 0.0,
-  arrows: [Arrow; all_harmonics] = [Arrow {}; all_harmonics],
-}
-
-// Sums over the pairs of turns that have one lag.
-data Lag {
-  fault_pairs: F64 = 0.0,
-  // How far the later turn's faults had moved from the earlier one's.
-  shifts: [Arrow; all_harmonics] = [Arrow {}; all_harmonics],
-  // The variance that a shift would have in any one direction, if the moves were random.
-  variances: [F64; all_harmonics] = [0.0; all_harmonics],
-}
-
-// Of the pairs of faults at a lag, about how many were in the same place, with its standard error.
-data Agreement {
-  fault_pairs: F64 = 0.0,
-  in_place: F64 = 0.0,
-  error: F64 = 0.0,
-  // How many had moved alike, whether or not that kept them in place.
-  in_step: F64 = 0.0,
-}
 
 // A longer roller, with the lag that's nearest to its turn unless that's over `most_lags`.
 data Longer { sides: Sides, spread: Spread, span: Size? }
@@ -123,15 +92,7 @@ pub fn Placing.add(edit self, fault: Fault, harmonics: Harmonics = every_harmoni
     @open = Turn { number }
   }
 
-  place = Arrow.at(F64(fault.start_um % @roller.circumference_um) / F64(@roller.circumference_um))
-  var harmonic = place
-  for edit arrow in @open.arrows {
-    arrow = arrow.plus(harmonic)
-    harmonic = harmonic.turned_by(place)
-  }
-
-  @open.faults += 1.0
-  @open.last_um = F64(fault.start_um)
+  @open.add(fault.start_um, @roller.circumference_um)
 }
 
 fn Placing.close_turn(edit self, harmonics: Harmonics) {
@@ -141,12 +102,12 @@ fn Placing.close_turn(edit self, harmonics: Harmonics) {
     @recent.pop_front()
   }
 
-  for earlier in @recent {
-    if edit @lags.get(@open.number - earlier.number - 1) is some(lag) { lag.add(earlier, @open) }
-    if @gaps.is_empty() { continue }
-
-    turns_apart = (@open.last_um - earlier.last_um) / F64(@roller.circumference_um)
-    if turns_apart.round().to_int(1, @gaps.size) is some(gap) { @gaps[gap - 1].add(earlier, @open) }
+  add_pairs(edit @lags, @recent, @open, earlier => @open.number - earlier.number)
+  if not @gaps.is_empty() {
+    turn_um = F64(@roller.circumference_um)
+    add_pairs(edit @gaps, @recent, @open, earlier => {
+      ((@open.last_um - earlier.last_um) / turn_um).round().to_int()
+    })
   }
 
   if not @unrounded.is_empty() { @weigh_sides() }
@@ -160,8 +121,8 @@ fn Placing.close_turn(edit self, harmonics: Harmonics) {
   if harmonics != first_harmonic { @look(harmonics) }
   if @turns >= remembered_turns {
     @turns /= 2
-    for edit lag in @lags { lag.halve() }
-    for edit gap in @gaps { gap.halve() }
+    halve(edit @lags)
+    halve(edit @gaps)
   }
 
   // Each look takes time, and is another chance of a false alarm.
@@ -171,10 +132,7 @@ fn Placing.close_turn(edit self, harmonics: Harmonics) {
 // Tells each longer roller how well the open turn's faults agree with those just before them.
 fn Placing.weigh_sides(edit self) {
   var lags = [Lag {}; near_lags]
-  for earlier in @recent {
-    if edit lags.get(@open.number - earlier.number - 1) is some(lag) { lag.add(earlier, @open) }
-  }
-
+  add_pairs(edit lags, @recent, @open, earlier => @open.number - earlier.number)
   if lags.all(lag => lag.fault_pairs == 0.0) { return }
 
   mean = weighted_mean(agreements(lags, @drift, every_harmonic))
@@ -198,11 +156,7 @@ fn Placing.weigh_spread(edit self) {
         continue
       }
 
-      var lag = Lag {}
-      lag.add(earlier, @open)
-      drifted = Arrow.at(@drift * F64(@open.number - earlier.number))
-      in_place = lag.agreement(drifted, every_harmonic).in_place / lag.fault_pairs
-      each.spread.weigh(earlier.last_um, @open.last_um, in_place)
+      each.spread.weigh(earlier.last_um, @open.last_um, @open.share_in_place(earlier, @drift))
     }
   }
 
@@ -312,71 +266,3 @@ fn agrees_between_turns(by_gap: [Agreement], span: F64) -> Bool {
 
   between.sum() / F64(between.size) > 0.8 * whole.sum() / F64(whole.size)
 }
-
-fn Lag.add(edit self, earlier: Turn, later: Turn) {
-  @fault_pairs += earlier.faults * later.faults
-  for at in 0..all_harmonics {
-    shift = later.arrows[at].seen_from(earlier.arrows[at])
-    @shifts[at] = @shifts[at].plus(shift)
-    @variances[at] += shift.length_squared() / 2.0
-  }
-}
-
-fn Lag.halve(edit self) {
-  @fault_pairs /= 2.0
-  for edit shift in @shifts { shift = shift.halved() }
-  for edit variance in @variances { variance /= 4.0 }
-}
-
-// Says how well the faults at each lag agree with a place that drifts this much on each turn.
-fn agreements(lags: [Lag], drift: F64, harmonics: Harmonics) -> List<Agreement> {
-  claim result.size == lags.size
-
-  one_turn = Arrow.at(drift)
-  var by_lag = List<Agreement>(), drifted = one_turn
-  for lag in lags {
-    by_lag.push(lag.agreement(drifted, harmonics))
-    drifted = drifted.turned_by(one_turn)
-  }
-
-  by_lag
-}
-
-fn Lag.agreement(self, drifted: Arrow, harmonics: Harmonics) -> Agreement {
-  var in_place = 0.0, in_step = 0.0, variance = 0.0, expected = drifted
-  for at, counts in harmonics {
-    if counts {
-      in_place += @shifts[at].seen_from(expected).x
-      in_step += @shifts[at].length()
-      variance += @variances[at]
-    }
-
-    expected = expected.turned_by(drifted)
-  }
-
-  count = F64(harmonics.count(counts => counts))
-
-  // The error is at least one pair, or two or three that land in place by chance would convince.
-  Agreement {
-    fault_pairs: @fault_pairs,
-    in_place: in_place / count,
-    error: (variance.sqrt() / count).hypot(1.0),
-    in_step: in_step / count,
-  }
-}
-
-// The weights fall evenly with the lag. That makes the mean negative for a part of another size.
-fn weighted_mean(by_lag: [Agreement]) -> Agreement {
-  count = F64(by_lag.size)
-  var mean = Agreement {}, variance = 0.0
-  for at, each in by_lag {
-    weight = 2.0 * (count - F64(at)) / (count * (count + 1.0))
-    mean.in_place += weight * each.in_place
-    mean.fault_pairs += weight * each.fault_pairs
-    variance += (weight * each.error).powi(2)
-  }
-
-  Agreement { ..mean, error: variance.sqrt() }
-}
-
-fn Agreement.exceeds(self, least: F64, errors: F64) -> Bool { @in_place > least + errors * @error }
