@@ -18,8 +18,10 @@ pub data Roller {
 // With a tolerance of half a turn, every spacing would match, and wear could never be seen.
 pub fn Roller.is_valid(self) -> Bool { 0 <= @tolerance_um < @circumference_um / 2 }
 
+pub fn Roller.turn_um(self) -> F64 { F64(@circumference_um) }
+
 // Returns the tolerance as a share of the turn.
-pub fn Roller.slip(self) -> F64 { F64(@tolerance_um) / F64(@circumference_um) }
+pub fn Roller.slip(self) -> F64 { F64(@tolerance_um) / @turn_um() }
 
 // Returns how far faults that keep their place can move on each turn, as a share of it.
 pub fn Roller.most_drift(self) -> F64 { @slip() + 1.0 / F64(drift_parts) }

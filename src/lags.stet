@@ -37,6 +37,9 @@ pub data Agreement {
   in_step: F64 = 0.0,
 }
 
+// How well faults agreed at each lag, in a look at so many turns that found them in their place.
+pub data Look { harmonics: Harmonics, drift: F64, by_lag: List<Agreement>, turns: Size }
+
 // Takes in the start of a fault that's on this turn.
 pub fn Turn.add(edit self, start_um: Length, turn_um: Int) {
   proved require turn_um > 0

@@ -104,7 +104,7 @@ pub fn Watch.add(edit self, fault: Fault, starts: Starts) {
 // Takes in a fault's first reading, and returns whether the readings are fine enough for the turn.
 // A short one among long ones is no better, since it's on the same few places of the turn.
 fn Watch.follow_readings(edit self, fault: Fault) -> Bool {
-  (turn_um, reading_um) = (F64(@turn.roller.circumference_um), F64(fault.resolution_um))
+  (turn_um, reading_um) = (@turn.roller.turn_um(), F64(fault.resolution_um))
   @usual_reading_um += (min(reading_um, turn_um / 2.0) - @usual_reading_um) / 32.0
   max(reading_um, @usual_reading_um) * F64(least_readings) <= turn_um
 }

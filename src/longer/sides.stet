@@ -4,7 +4,9 @@
 // the roller can slip. So each half has odds against it, which a mark outside it raises. A random
 // fault is as likely to lower them. It doesn't matter how the marks come and go.
 
-import ./geometry { Roller }
+import ../geometry { Roller }
+import ../harmonics { every_harmonic }
+import ../lags { Lag, Turn, add_pairs, agreements, near_lags, weighted_mean }
 
 // Odds this high against every half are enough. They can go higher, so that the next few random
 // faults don't undo them.
@@ -30,7 +32,7 @@ const odds_for_runs = 1e3
 const most_turns = 1e6
 
 // The faults of one of the shorter turns.
-pub data Marks {
+pub type Marks {
   roller: Roller,
   middle_um: F64,
   // Where the last of them began.
@@ -41,7 +43,21 @@ pub data Marks {
   in_place: F64,
 }
 
-fn Marks.turn_um(self) -> F64 { F64(@roller.circumference_um) }
+// Returns how well a turn's faults agree with those just before them, or none if there aren't any.
+pub fn Marks.of(roller: Roller, turn: Turn, recent: Deque<Turn>, drift: F64) -> Marks? {
+  var lags = [Lag {}; near_lags]
+  add_pairs(edit lags, recent, turn, earlier => turn.number - earlier.number)
+  if lags.all(lag => lag.fault_pairs == 0.0) { return none }
+
+  mean = weighted_mean(agreements(lags, drift, every_harmonic))
+  Marks {
+    roller,
+    middle_um: (F64(turn.number) + 0.5) * roller.turn_um(),
+    last_um: turn.last_um,
+    earlier: mean.fault_pairs / turn.faults,
+    in_place: mean.in_place / turn.faults,
+  }
+}
 
 // Say whether they're some three turns into a run of marks, or six turns into a clean one. Chance
 // can imitate the first, but hardly the second.
@@ -50,7 +66,7 @@ fn Marks.are_run(self) -> Bool { @in_place >= 0.45 and @in_place >= 0.8 * @earli
 
 // Follows one longer roller.
 pub type Sides {
-  pub readonly turn_um: F64,
+  turn_um: F64,
   // How far a patch can move on each turn, as a share of it.
   slip: F64,
   odds: [F64; steps] = [1.0; steps],
@@ -66,7 +82,7 @@ pub type Sides {
 }
 
 pub fn Sides.new(roller: Roller) -> Sides {
-  Sides { turn_um: F64(roller.circumference_um), slip: roller.most_drift() }
+  Sides { turn_um: roller.turn_um(), slip: roller.most_drift() }
 }
 
 // Says whether the latest marks are shown not to be a patch on this roller.
@@ -88,7 +104,7 @@ pub fn Sides.weigh(edit self, marks: Marks) {
 
   // The whole of their turn has to be outside a half. Going by just where they are would pick out
   // the random faults on one side of it. The last term allows for rounding to the steps.
-  reach = 0.25 + marks.turn_um() / @turn_um / 2.0 + 2.0 / F64(steps)
+  reach = 0.25 + marks.roller.turn_um() / @turn_um / 2.0 + 2.0 / F64(steps)
   place = middle - middle.floor()
   for step, edit odds in @odds {
     apart = (place - F64(step) / F64(steps)).abs()
@@ -123,20 +139,20 @@ fn Sides.gather_runs(edit self, marks: Marks, at: F64) {
   @last_run = at
   if @runs_um.size < judged_runs { return }
 
-  if @are_runs_all_round(marks) { @runs_go_round = true }
+  if @do_runs_go_round(marks) { @runs_go_round = true }
   @runs_um.clear()
 }
 
 // A patch that seldom shows comes in such runs too. If it slips steadily, it keeps to half of this
 // turn. If it doesn't, it loses its place on the shorter one, and gives no odds against its half.
-fn Sides.are_runs_all_round(self, marks: Marks) -> Bool {
+fn Sides.do_runs_go_round(self, marks: Marks) -> Bool {
   proved require not @runs_um.is_empty()
 
-  if marks.last_um - @runs_um[0] > most_turns * marks.turn_um() { return false }
+  if marks.last_um - @runs_um[0] > most_turns * marks.roller.turn_um() { return false }
   if can_keep_to(0.5, @runs_um, @turn_um, @slip) { return false }
 
   @has_odds(odds_for_runs)
-    or can_keep_to(0.25, @runs_um, marks.turn_um(), marks.roller.most_drift())
+    or can_keep_to(0.25, @runs_um, marks.roller.turn_um(), marks.roller.most_drift())
 }
 
 // Says whether some steady slip, of up to this much, keeps all the starts to a share of the turn.

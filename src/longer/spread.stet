@@ -8,7 +8,8 @@
 // A fault counts as a mark by how well it agrees with another on the shorter turn. That's as often
 // negative as positive for a random one.
 
-import ./arrows { Arrow }
+import ../arrows { Arrow }
+import ../lags { Turn }
 
 // Two faults are only asked to agree if they're under this many of the shorter turns apart.
 pub const far_lags = 64
@@ -27,19 +28,18 @@ const least_errors = 3.0
 // Sums over marks, or over pairs of them. Opposite places have the same arrow in `two_sides`.
 data Leans { all: F64 = 0.0, one_side: Arrow = Arrow {}, two_sides: Arrow = Arrow {} }
 
-// One turn of the longer roller.
-data Turn { number: F64, marks: Leans = Leans {} }
+data LongerTurn { number: F64, marks: Leans = Leans {} }
 
 // Follows one longer roller. Nothing is forgotten, so the faintest marks tell in the end.
 pub type Spread {
   turn_um: F64,
   // Two faults that are this far apart aren't asked to agree.
-  pub readonly reach_um: F64,
+  reach_um: F64,
   // How many turns apart two turns are if they're compared. They're too far to share a fault.
   least_lag: F64,
   most_lag: F64,
-  open: Turn = Turn { number: 0.0 },
-  recent: Deque<Turn> = Deque(),
+  open: LongerTurn = LongerTurn { number: 0.0 },
+  recent: Deque<LongerTurn> = Deque(),
   in_place: F64 = 0.0,
   pairs: Leans = Leans {},
   variance: F64 = 0.0,
@@ -60,13 +60,22 @@ pub fn Spread.is_even(self) -> Bool {
   @in_place > 0.0 and @pairs.all > lean + least_errors * @variance.sqrt()
 }
 
+// Takes in one of the shorter turns, by how well its faults agree with each recent one's.
+pub fn Spread.weigh_turn(edit self, turn: Turn, recent: Deque<Turn>, drift: F64) {
+  for earlier in recent {
+    if earlier.faults == 0.0 or turn.last_um - earlier.last_um >= @reach_um { continue }
+
+    @weigh(earlier.last_um, turn.last_um, turn.share_in_place(earlier, drift))
+  }
+}
+
 // Takes in two faults that are in reach, of which the later is the latest so far. `in_place` is 1
 // if they're in the same place on the shorter turn.
-pub fn Spread.weigh(edit self, earlier_um: F64, later_um: F64, in_place: F64) {
+fn Spread.weigh(edit self, earlier_um: F64, later_um: F64, in_place: F64) {
   number = (later_um / @turn_um).floor()
   if number != @open.number {
     @close_turn()
-    @open = Turn { number }
+    @open = LongerTurn { number }
   }
 
   // The weights fall evenly with the gap, so that a part of another size doesn't seem to agree.
