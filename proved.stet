@@ -43,7 +43,7 @@ pub fn sum_up(settings: Settings, calls: [Call]) -> (List<Finding>, Summary) {
 
   var lot = Lot.new(settings), findings = List<Finding>()
   for at, call in calls {
-    invariant is_furthest(lot.length_um, calls[..at]) and has_counted(lot, settings, findings)
+    invariant is_furthest(lot.length_um, calls[..at]) and has_tallied(lot, settings, findings)
 
     call_and_count(edit lot, call, settings, edit findings)
   }
@@ -60,7 +60,7 @@ spec fn is_furthest(length_um: Int, calls: [Call]) -> Bool {
       or any call in calls { call is :push(traveled_um, _) and traveled_um == length_um })
 }
 
-spec fn has_counted(lot: Lot, settings: Settings, findings: [Finding]) -> Bool {
+spec fn has_tallied(lot: Lot, settings: Settings, findings: [Finding]) -> Bool {
   lot.table == settings.table
     and lot.tally.grades == settings.grades
     and lot.tally.total == findings.size
@@ -74,9 +74,9 @@ spec fn has_counted(lot: Lot, settings: Settings, findings: [Finding]) -> Bool {
 }
 
 fn call_and_count(edit lot: Lot, call: Call, settings: Settings, edit findings: List<Finding>) {
-  proved require has_counted(lot, settings, findings)
+  proved require has_tallied(lot, settings, findings)
 
-  claim has_counted(lot, settings, findings)
+  claim has_tallied(lot, settings, findings)
   claim lot.length_um
     == if call is :push(traveled_um, _) {
       max(old lot.length_um, traveled_um)
@@ -497,10 +497,10 @@ spec fn are_rejected(rejected: [Fault], findings: [Finding], grade: Grade) -> Bo
     and every at in 1..rejected.size { rejected[at - 1].end_um() < rejected[at].end_um() }
 }
 
-spec fn has_spliced(lot: Lot, at: Size, findings: [Finding], rejected: [Fault]) -> Bool {
+spec fn has_exact_splices(lot: Lot, at: Size, findings: [Finding], rejected: [Fault]) -> Bool {
   at < lot.splices.size
     and are_rejected(rejected, findings, lot.tally.grades[at])
-    and lot.splices[at].has_counted(rejected)
+    and lot.splices[at].are_exact_for(rejected)
     and lot.splices[at].is_ready_for(rejected, lot.thick.open)
     and lot.splices[at].is_ready_for(rejected, lot.thin.open)
 }
@@ -512,9 +512,9 @@ fn call_and_splice(
   edit findings: List<Finding>,
   edit rejected: List<Fault>,
 ) {
-  proved require has_spliced(lot, at, findings, rejected)
+  proved require has_exact_splices(lot, at, findings, rejected)
 
-  claim has_spliced(lot, at, findings, rejected) and lot.tally.grades == old lot.tally.grades
+  claim has_exact_splices(lot, at, findings, rejected) and lot.tally.grades == old lot.tally.grades
   claim lot.splices[at].reach_um == (old lot).splices[at].reach_um
 
   (was_thick, was_thin) = (lot.thick.open, lot.thin.open)
@@ -534,7 +534,7 @@ fn call_and_splice(
   (first, second) = in_order_of_end(thick, thin)
   if first is some(fault) and grade.rejects(fault) { rejected.push(fault) }
   if second is some(fault) and grade.rejects(fault) { rejected.push(fault) }
-  prove lot.splices[at].has_counted(rejected)
+  prove lot.splices[at].are_exact_for(rejected)
   prove lot.splices[at].is_ready_for(rejected, lot.thick.open)
   prove lot.splices[at].is_ready_for(rejected, lot.thin.open)
   prove every i in 1..rejected.size { rejected[i - 1].end_um() < rejected[i].end_um() }

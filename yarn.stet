@@ -138,7 +138,7 @@ pub type Lot {
   internal readonly stretches: Stretches,
   internal readonly rollers: Rollers,
 }
-  claim @table.is_valid()
+  claim is_usable_table(@table)
   claim @thick.kind is :thick and @thick.threshold_percent == @table.thick_percents[0]
   claim @thin.kind is :thin and @thin.threshold_percent == @table.thin_percents[0]
   claim @thick.is_before(@length_um) and @thin.is_before(@length_um)
@@ -154,7 +154,7 @@ pub type Lot {
   }
   // An open fault ends after any that's finished, since both kinds wait for the same `join_um`.
   claim @thick.join_um == @thin.join_um >= 0
-  claim is_usable_table(@table) and end_apart(@thick.open, @thin.open)
+  claim end_apart(@thick.open, @thin.open)
   claim @thick.is_recent(@length_um) and @thin.is_recent(@length_um)
   claim every each in @splices {
     each.is_before(@thick.open)
@@ -294,7 +294,7 @@ export fn Lot.push(edit self, traveled_um: Int, thickness: u32) -> List<Finding>
     if yarn.length_um < @normal.stretch_um {
       @stretches.has_only_opened(before, yarn)
     } else {
-      @stretches.has_counted(before, yarn, before.measure(yarn))
+      @stretches.has_added_stretch(before, yarn, before.measure(yarn))
     }
   }
 
@@ -445,9 +445,8 @@ spec fn Lot.accounts_for(self, before: Lot, findings: [Finding]) -> Bool {
   finished = findings.map(finding => finding.fault)
   @thick.has_kept(before.thick, finished.filter(fault => fault.kind is :thick))
     and @thin.has_kept(before.thin, finished.filter(fault => fault.kind is :thin))
-    and @has_counted(before, findings)
-    and @has_graded(before, findings)
-    and @has_cut(before, @thick.closed(before.thick), @thin.closed(before.thin))
+    and @has_classified(before, findings)
+    and @has_cut(before, findings)
     and @has_spliced(before, @thick.closed(before.thick), @thin.closed(before.thin))
     and findings
       == @finding_of(@thick.closed(before.thick)) + @finding_of(@thin.closed(before.thin))
@@ -460,7 +459,7 @@ spec fn Lot.finding_of(self, closed: Fault?) -> [Finding] {
 }
 
 // The counts have grown since `before` by exactly these findings, each in the class it belongs to.
-spec fn Lot.has_counted(self, before: Lot, findings: [Finding]) -> Bool {
+spec fn Lot.has_classified(self, before: Lot, findings: [Finding]) -> Bool {
   @table == before.table
     and (every finding in findings { @table.puts(finding.fault, finding.class) })
     and @tally.total == before.tally.total + findings.size
@@ -471,22 +470,13 @@ spec fn Lot.has_counted(self, before: Lot, findings: [Finding]) -> Bool {
 }
 
 // Each grade's cuts have grown since `before` by the number of these findings that it rejects.
-spec fn Lot.has_graded(self, before: Lot, findings: [Finding]) -> Bool {
+spec fn Lot.has_cut(self, before: Lot, findings: [Finding]) -> Bool {
   @tally.grades == before.tally.grades and every at, grade in @tally.grades {
     @tally.cuts[at] == before.tally.cuts[at] + findings.count(found => grade.rejects(found.fault))
   }
 }
 
-// The same, in terms of the faults that have closed.
-spec fn Lot.has_cut(self, before: Lot, thick: Fault?, thin: Fault?) -> Bool {
-  every at, grade in @tally.grades {
-    @tally.cuts[at]
-      == before.tally.cuts[at]
-        + Int(thick is some(first) and grade.rejects(first))
-        + Int(thin is some(second) and grade.rejects(second))
-  }
-}
-
+// Each grade's splices have taken in the faults that have closed since `before`.
 spec fn Lot.has_spliced(self, before: Lot, thick: Fault?, thin: Fault?) -> Bool {
   every at, grade in @tally.grades {
     @splices[at] == before.splices[at].after(grade, thick, thin, @thick.open else @thin.open)

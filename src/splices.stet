@@ -117,7 +117,8 @@ spec fn splices_before(faults: [Fault], reach_um: Int, next_um: Int) -> Int {
     + Int(next_um - last.end_um() > reach_um)
 }
 
-pub spec fn Splices.has_counted(self, faults: [Fault]) -> Bool {
+// These are the splices that just these faults need.
+pub spec fn Splices.are_exact_for(self, faults: [Fault]) -> Bool {
   @last == faults.last() and @count == splices_for(faults, @reach_um)
 }
 
@@ -175,9 +176,9 @@ pub proof fn counting_stays_exact(
 
   require splices.is_before(thick) and splices.is_before(thin) and end_apart(thick, thin)
   require thick is none or thin is none or open is none
-  require splices.has_counted(faults) and splices.is_ready_for(faults, open)
+  require splices.are_exact_for(faults) and splices.is_ready_for(faults, open)
   require splices.is_ready_for(faults, thick) and splices.is_ready_for(faults, thin)
 
-  claim splices.after(grade, thick, thin, open).has_counted(more)
+  claim splices.after(grade, thick, thin, open).are_exact_for(more)
   claim splices.after(grade, thick, thin, open).is_ready_for(more, open)
 }

@@ -83,7 +83,12 @@ pub spec fn Stretches.has_only_opened(self, before: Stretches, yarn: Sums) -> Bo
 }
 
 // The stretch, which has these sums, has been counted once in each total.
-pub spec fn Stretches.has_counted(self, before: Stretches, yarn: Sums, stretch: Stretch) -> Bool {
+pub spec fn Stretches.has_added_stretch(
+  self,
+  before: Stretches,
+  yarn: Sums,
+  stretch: Stretch,
+) -> Bool {
   @nominal == before.nominal
     and @full.is_sum_of(before.full, yarn)
     and @open == Sums.empty()
@@ -118,7 +123,7 @@ pub fn Stretches.add(edit self, thickness: u32, length_um: Length) {
 pub fn Stretches.end(edit self) {
   proved require @open.length_um > 0
 
-  claim @has_counted(old self, old @open, (old self).measure(old @open))
+  claim @has_added_stretch(old self, old @open, (old self).measure(old @open))
 
   stretch = @measure(@open)
   least_even = @least_even else stretch
