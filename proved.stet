@@ -7,6 +7,7 @@ import ./src/splices {
   counting_stays_exact, in_order_of_end, splices_for, tightening_lowers_no_judged_count,
 }
 import ./src/sums { Sums, is_ratio }
+import ./src/tally { is_at_most_per_100_km, is_per_100_km }
 import ./yarn { Class, Fault, Finding, Grade, Kind, Length, Lot, Settings, Stretch, Summary }
 
 pub type Call = push(Int, u32) | finish
@@ -399,8 +400,8 @@ fn sum_up_both(loose: Lot, tight: Lot) -> (Summary, Summary) {
     if report.decision is :passed { before.grades[at].decision is :passed }
   } by {
     passing_is_no_easier(
-      showing_of(before, at),
-      showing_of(after, at),
+      before.showing(at),
+      after.showing(at),
       loose.tally.grades[at].demands,
       tight.tally.grades[at].demands,
       before.grades[at].decision,
@@ -408,15 +409,6 @@ fn sum_up_both(loose: Lot, tight: Lot) -> (Summary, Summary) {
   }
 
   (before, after)
-}
-
-spec fn showing_of(summary: Summary, at: Int) -> Showing {
-  Showing {
-    length_um: summary.length_um,
-    lot: summary.figures,
-    grade: summary.grades.get(at)?.figures,
-    rollers: summary.rollers,
-  }
 }
 
 proof fn passing_is_no_easier(
@@ -757,16 +749,8 @@ spec fn shows_grades(summary: Summary, full: [Full], settings: Settings) -> Bool
       limit_percent = settings.grades[at].demands.off_count?.limit_percent
       (report.figures is none) == (summary.figures is none)
         and if report.figures is some(figures) {
-          is_ratio(
-            figures.cuts_per_100_km,
-            summary.cuts[at] * 100 * 1000 * 1_000_000,
-            summary.length_um,
-          )
-            and is_ratio(
-              figures.splices_per_100_km,
-              summary.splices[at] * 100 * 1000 * 1_000_000,
-              summary.length_um,
-            )
+          is_per_100_km(figures.cuts_per_100_km, summary.cuts[at], summary.length_um)
+            and is_per_100_km(figures.splices_per_100_km, summary.splices[at], summary.length_um)
             and (figures.off_count_share is none) == (limit_percent is none)
             and if figures.off_count_share is some(share) {
               is_ratio(share, 10_000 * off_count_of(full, limit_percent), length_of(full))
@@ -786,10 +770,10 @@ spec fn passes_only_good_yarn(summary: Summary, readings: [Reading], settings: S
       if summary.grades[at].decision is :passed {
         (if grade.demands.max_offset is some(most) { 10_000 * off_volume <= most * nominal_volume })
           and (if grade.demands.max_splices_per_100_km is some(most) {
-            summary.splices[at] * 100 * 1000 * 1_000_000 <= most * summary.length_um
+            is_at_most_per_100_km(most, summary.splices[at], summary.length_um)
           })
           and if grade.demands.max_cuts_per_100_km is some(most) {
-            summary.cuts[at] * 100 * 1000 * 1_000_000 <= most * summary.length_um
+            is_at_most_per_100_km(most, summary.cuts[at], summary.length_um)
           }
       }
     }
@@ -867,7 +851,7 @@ fn sum_up_survey(lot: Lot, settings: Settings, seen: Survey) -> Summary {
   prove every at, report in summary.grades {
     if report.decision is :passed
         and settings.grades[at].demands.max_splices_per_100_km is some(most) {
-      summary.splices[at] * 100 * 1000 * 1_000_000 <= most * summary.length_um
+      is_at_most_per_100_km(most, summary.splices[at], summary.length_um)
     }
   }
 

@@ -16,7 +16,7 @@ import ./src/rollers { Rollers, are_reports_on }
 import ./src/splices { Splices, end_apart }
 import ./src/stretches { Stretches }
 import ./src/sums { Sums, is_ratio }
-import ./src/tally { Tally, per_100_km }
+import ./src/tally { Tally, is_per_100_km, per_100_km }
 
 pub type Length = normal.Length
 pub type Kind = faults.Kind
@@ -351,13 +351,7 @@ export fn Lot.summary(self) -> Summary {
   // **Each decision is the one that the figures shown call for.**
   claim result.decides(@tally.grades)
   claim every at, report in result.grades {
-    report.decision
-      == Showing {
-        length_um: @length_um,
-        lot: result.figures,
-        grade: report.figures,
-        rollers: result.rollers,
-      }.decide(@tally.grades[at].demands)
+    report.decision == result.showing(at).decide(@tally.grades[at].demands)
   }
 
   claim result.figures == @stretches.figures() and result.rollers == @rollers.reports()
@@ -385,15 +379,20 @@ export fn Lot.summary(self) -> Summary {
   }
 }
 
+// What it shows of the lot for the grade at this position.
+internal spec fn Summary.showing(self, at: Int) -> Showing {
+  Showing {
+    length_um: @length_um,
+    lot: @figures,
+    grade: @grades.get(at)?.figures,
+    rollers: @rollers,
+  }
+}
+
 internal spec fn Summary.decides(self, settings_grades: [Grade]) -> Bool {
   @grades.size == settings_grades.size
     and (every at, report in @grades {
-      Showing {
-        length_um: @length_um,
-        lot: @figures,
-        grade: report.figures,
-        rollers: @rollers,
-      }.calls_for(settings_grades[at].demands, report.decision)
+      @showing(at).calls_for(settings_grades[at].demands, report.decision)
     })
     and if @first_passed is some(first) {
       0 <= first < @grades.size
@@ -409,17 +408,9 @@ internal spec fn Lot.has_figures(self, at: Int, shown: GradeFigures?) -> Bool {
   figures = shown else return full_um == 0
   full_um > 0
     and 0 <= at < @tally.grades.size
-    and is_ratio(figures.cuts_per_100_km, @tally.cuts[at] * 100 * 1000 * 1_000_000, @length_um)
-    and is_ratio(
-      figures.splices_per_100_km,
-      @splices[at].count * 100 * 1000 * 1_000_000,
-      @length_um,
-    )
-    and is_ratio(
-      figures.judged_splices_per_100_km,
-      @splices[at].judged * 100 * 1000 * 1_000_000,
-      @length_um,
-    )
+    and is_per_100_km(figures.cuts_per_100_km, @tally.cuts[at], @length_um)
+    and is_per_100_km(figures.splices_per_100_km, @splices[at].count, @length_um)
+    and is_per_100_km(figures.judged_splices_per_100_km, @splices[at].judged, @length_um)
     and (figures.off_count_share is none) == (@tally.grades[at].demands.off_count is none)
     and if figures.off_count_share is some(share) {
       is_ratio(share, 10_000 * @stretches.off_count_um[at], full_um)
@@ -491,6 +482,7 @@ fn Lot.record(edit self, thick: Fault?, thin: Fault?) -> List<Finding> {
   proved require @is_next(thick) and @is_next(thin)
 
   claim identical(@rollers, (old @rollers).after(thick).after(thin))
+  claim @has_classified(old self, result) and @has_cut(old self, result)
   claim @has_spliced(old self, thick, thin)
   claim result == @finding_of(thick) + @finding_of(thin)
 

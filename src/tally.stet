@@ -63,11 +63,24 @@ pub fn Tally.class_counts(self) -> List<ClassCount> {
   @by_class.map((class, count) => ClassCount { class, count })
 }
 
+// The claims have their own 100 km, so that a slip in the code's can't pass.
+spec fn times_100_km(count: Int) -> Int { count * 100 * 1000 * 1_000_000 }
+
+// `figure` is the count for each 100 km of a lot of this length, rounded up.
+pub spec fn is_per_100_km(figure: Int, count: Int, length_um: Int) -> Bool {
+  is_ratio(figure, times_100_km(count), length_um)
+}
+
+// With no rounding, the count comes to no more than `most` for each 100 km.
+pub spec fn is_at_most_per_100_km(most: Int, count: Int, length_um: Int) -> Bool {
+  times_100_km(count) <= most * length_um
+}
+
 // Returns a count of cuts or splices, for each 100 km of a lot of this length.
 pub fn per_100_km(count: Int, length_um: Length) -> Int {
   proved require length_um > 0 and 0 <= count <= 2 * length_um
 
-  claim is_ratio(result, count * 100 * 1000 * 1_000_000, length_um)
+  claim is_per_100_km(result, count, length_um)
 
   Int((i128(count) * um_per_100_km).div_round(length_um, :up) else never)
 }
