@@ -18,7 +18,6 @@ README.md gives the limits of rules 6 to 8.
 ## Other rules
 
 ### Readings and faults
-- A reading that repeats the total length was taken while the yarn was stopped.
 - The furthest total is zero at first, so the sample caller also stops at a first total of under -1 m. The faults that it has printed before it stops stay printed.
 - Sizes are whole percents, rounded toward zero.
 - A stretch ends with the first reading that completes it. In the normal, a reading never counts as less than one sensor unit.
@@ -32,11 +31,9 @@ README.md gives the limits of rules 6 to 8.
 - A negative reach is only given as the reason for refusing settings if nothing else is wrong with them. A negative demand comes just before it, and names the first grade that has one.
 
 ### Cuts, splices and decisions
-- A fault is one cut, however long it is.
 - The reach is measured from the end of one fault to the start of the next. A fault that the grade doesn't reject joins nothing, and neither `finish` nor a stretch's end parts a splice.
 - A grade's splices can go down in mid-lot, when a long fault is returned that joins those of the other kind inside it.
 - Judged splices take a grade's rejected faults in the order that they end. One is counted if it begins more than the reach past the end of the last that was counted, unless the fault just before it is within reach and as bad. The end of a counted fault moves on over each next one that's within reach and as bad as the one before. "As bad" means of the same kind, and no smaller or shorter.
-- The yarn after the last full stretch counts in the lot's length, offset, and cuts and splices per 100 km, but not in its evenness, its two worst stretches or an off-count share.
 - Missed demands are listed in the order evenness, offset, cuts, off count, pattern, splices. A lot that's too short for a grade has none listed, though it has the grade's figures once a stretch is full.
 - If no rollers are listed, the demand for no pattern is always met.
 
